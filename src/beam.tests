@@ -1,3 +1,5 @@
+import random
+
 test "energies, worked by hand" {
   tracks = Tracks { channels: [[1, 2, 0], [0, 1, 2]], frames: 3 }
 
@@ -12,4 +14,55 @@ test "channels that don't overlap add their own energies" {
 
 test "an empty clip has no energy" {
   expect plain_energies(Tracks { channels: [[], []], frames: 0 }, [[0, 0], [3, 0]]) == [0, 0]
+}
+
+fn random_tracks(edit rng: random.Rng, channel_count: Size, frames: Size) -> Tracks {
+  limit = loudest(channel_count)
+  var channels = List<List<i16>>()
+  for _ in 0..channel_count {
+    channels.push(List.filled_by(frames, _ => i16(rng.between(-limit, limit))))
+  }
+
+  Tracks { channels, frames }
+}
+
+fn expect_agreement(seed: Int, channel_count: Size, frames: Size, count: Size, longest: Size) {
+  var rng = random.new(seed), positions = List<Delays>()
+  tracks = random_tracks(edit rng, channel_count, frames)
+  for _ in 0..count {
+    positions.push(List.filled_by(channel_count, _ => rng.between(0, longest)))
+  }
+
+  expect energies(tracks, positions) == plain_energies(tracks, positions)
+}
+
+test "the vector version agrees with the plain one" (
+  seed: Int,
+  channels: u8,
+  frames: u16,
+  count: u8,
+  longest: u8,
+) {
+  expect_agreement(seed, 1 + channels % 20, frames % 1200, count % 4, longest)
+}
+
+test "they agree at the edges of a span and of a tile" {
+  frames = each(0, 1, span - 1, span, span + 1, tile - 1, tile, tile + 1, 2 * tile + 1)
+  expect_agreement(1, 3, frames, 2, each(0, 1, span, 2100))
+}
+
+test "they agree at the edges of a batch" {
+  expect_agreement(2, 2, 20, each(0, batch - 1, batch, batch + 1, 2 * batch + 1), 9)
+}
+
+test "the loudest clip doesn't wrap" {
+  channel_count = each(1, 2, 7, 16, 256)
+  sample = each(-1, 1) * loudest(channel_count)
+  tracks = Tracks {
+    channels: List.filled(channel_count, List.filled(600, i16(sample))),
+    frames: 600,
+  }
+
+  sum = channel_count * sample
+  expect energies(tracks, [List.filled(channel_count, 0)]) == [600 * sum * sum]
 }
