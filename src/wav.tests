@@ -1,0 +1,79 @@
+import codec
+
+fn hex(text: Str) -> List<u8> { codec.from_hex(text.replace(" ", "")) else panic("it's hex") }
+
+fn chunk(name: Str, body: [u8]) -> List<u8> {
+  concat([name, u32(body.size).le_bytes(), body, List.filled(body.size % 2, u8(0))])
+}
+
+fn riff(chunks: List<List<u8>>) -> List<u8> { chunk("RIFF", concat(["WAVE", chunks.join([])])) }
+
+// Two channels of 16 bits, at 8,000 samples a second.
+const stereo = "0100 0200 401f0000 007d0000 0400 1000"
+
+fn file_of(format: Str, frames: Str) -> List<u8> {
+  riff([chunk("fmt ", hex(format)), chunk("data", hex(frames))])
+}
+
+test "the format, worked by hand" {
+  recording = Recording { rate: 8000, frames: 2, channels: [[0.5, -1.0], [0.0, -0.25]] }
+  file = file_of(stereo, "0040 0000 0080 00e0")
+  expect encode(recording) == file
+  expect decode(file) == recording
+}
+
+test "full scale doesn't wrap" {
+  file = encode(Recording { rate: 8000, frames: 1, channels: [[1.0], [-1.0]] })
+  expect file == file_of(stereo, "ff7f 0080")
+}
+
+test "decoding undoes encoding" (rate: SampleRate, frames: List<(i16, i16, i16)>) {
+  recording = Recording {
+    rate,
+    frames: frames.size,
+    channels: [
+      frames.map(frame => F32(frame.0) / 32_768.0),
+      frames.map(frame => F32(frame.1) / 32_768.0),
+      frames.map(frame => F32(frame.2) / 32_768.0),
+    ],
+  }
+
+  expect decode(encode(recording)) == recording
+}
+
+test "a field recorder's file, with 24 bits, an extensible header and a chunk of odd size" {
+  format = "feff 0200 401f0000 80bb0000 0600 1800 1600 1800 00000000"
+    + "0100 0000 0000 1000 8000 00aa00389b71"
+  file =
+    riff([chunk("bext", "odd"), chunk("fmt ", hex(format)), chunk("data", hex("000040 ffffff"))])
+  expect decode(file).channels == [[0.5], [-1.0 / 8_388_608.0]]
+}
+
+test "32-bit samples" {
+  file = file_of("0100 0200 401f0000 00fa0000 0800 2000", "00000020 00000080")
+  expect decode(file).channels == [[0.25], [-1.0]]
+}
+
+test "a file that's cut short anywhere is refused" {
+  file = file_of(stereo, "0040 0000 0080 00e0")
+  for size in 0..12 { expect decode(file[..size]) fails :not_wav }
+  for size in 12..file.size { expect decode(file[..size]) fails :truncated }
+}
+
+test "each refusal gives its reason" {
+  expect decode("RIFF....AVI LIST") fails :not_wav
+  expect decode(riff([chunk("data", [])])) fails :no_format
+  expect decode(file_of("0100 0200", "")) fails :no_format
+  expect decode(file_of("feff 0200 401f0000 007d0000 0400 1000", "")) fails :no_format
+  expect decode(file_of("0300 0200 401f0000 00fa0000 0800 2000", "")) fails :unsupported
+  expect decode(file_of("0100 0200 401f0000 803e0000 0200 0800", "")) fails :unsupported
+  expect decode(file_of("0100 0100 401f0000 803e0000 0200 1000", "")) fails :bad_channels
+  expect decode(file_of("0100 0101 401f0000 80be3e00 0202 1000", "")) fails :bad_channels
+  expect decode(file_of("0100 0200 00000000 00000000 0400 1000", "")) fails :bad_rate
+  expect decode(file_of("0100 0200 401f0000 007d0000 0600 1000", "")) fails :bad_frame_size
+  expect decode(file_of(stereo, "0040")) fails :bad_frame_size
+}
+
+test "a file holds up to 4 GB" {
+  expect can_hold(16, 134_217_726) and not can_hold(16, 134_217_727)
+}
