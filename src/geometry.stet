@@ -5,8 +5,10 @@
 
 pub const speed_of_sound = 343.0  // metres a second, in air at 20 °C
 
-// The upper limit keeps every sum and square of lengths far from overflow.
-pub type Length = F64 where 0.001 <= it <= 10_000.0, "has to be from 0.001 to 10000 metres"
+// This is far out of earshot, and keeps every delay and count of steps far from overflow.
+const max_length = 10_000.0
+
+pub type Length = F64 where 0.001 <= it <= max_length, "has to be from 0.001 to 10000 metres"
 
 // The microphones share a 16-bit sum, which leaves each of 256 with 8 bits.
 pub type MicrophoneCount = Int where 2 <= it <= 256
@@ -15,6 +17,19 @@ pub type MicrophoneCount = Int where 2 <= it <= 256
 pub type SampleRate = Int where 8000 <= it <= 768_000
 
 pub data Point { x: F64, y: F64 }
+
+// A place in the meadow is written as X,Y.
+pub Point is Shown, FromText {
+  misfit = "has to be X,Y in metres, with Y above 0 and neither beyond 10000"
+
+  fn text(self) -> Text { "{@x},{@y}" }
+
+  fn read(text: Str) -> Point? {
+    (left, right) = text.cut(',')
+    point = Point { x: try left.to_float(), y: try (try right).to_float() }
+    if point.x.abs() <= max_length and 0.0 < point.y <= max_length { point } else { none }
+  }
+}
 
 pub fn Point.distance_to(self, other: Point) -> F64 {
   (across, along) = (@x - other.x, @y - other.y)

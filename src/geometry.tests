@@ -32,3 +32,8 @@ test "the smallest and largest grids" {
   expect Grid.covering(0.001, 0.001, 10.0).points() == [Point { x: 0.0, y: 10.0 }]
   expect Grid.covering(10_000.0, 10_000.0, 0.001).size() == 10_000_001 * 10_000_000
 }
+
+test "a place is read as X,Y" {
+  expect Point.read("-1.5,2") == Point { x: -1.5, y: 2.0 }
+  expect Point.read(each("", "1", "1,", "1,2,3", "1,0", "1,-2", "nan,1", "1,inf", "1e9,1")) is none
+}

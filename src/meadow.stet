@@ -60,7 +60,8 @@ fn pulse(pitch: F64, time: F64) -> F64 {
 // same seed gives the same noise.
 pub fn Meadow.record(self, row: Row, rate: SampleRate, frames: Size, seed: Int) -> Recording {
   var channels = parallel.filled_by(row.count, index => {
-    @heard_at(row.microphone(index), rate, frames, random.stream(seed, index))
+    var rng = random.stream(seed, index)
+    @heard_at(row.microphone(index), rate, frames, edit rng)
   })
 
   peak = peak_of(channels)
@@ -78,7 +79,7 @@ fn Meadow.heard_at(
   microphone: Point,
   rate: SampleRate,
   frames: Size,
-  take rng: random.Rng,
+  edit rng: random.Rng,
 ) -> List<F32> {
   // Wind is noise with only its lowest 50 Hz or so, and is about four times as loud as the hiss.
   gust = tau * 50.0 / F64(rate)
