@@ -11,7 +11,7 @@ import ./wav
 type Command =
   | simulate(Simulate)  // make up a recording of chirps and background noise
 
-const default_spacing = 0.15
+const default_spacing = 0.2
 
 data Simulate {
   out: cli.File,                      // the WAV file to write

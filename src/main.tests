@@ -8,7 +8,7 @@ test "simulate writes a recording, and says what's in it" with scenarios {
     result = run_command("simulate -o a.wav --seconds 0.01 --cricket -0.5,1 --tone 1,2")
     expect result == CommandResult {
       stdout: """
-        Recorded 0.01 s from 16 microphones, 0.15 m apart.
+        Recorded 0.01 s from 16 microphones, 0.2 m apart.
           cricket at -0.5,1
           tone at 1,2
 

@@ -1,0 +1,54 @@
+// Listens to a recording at chosen positions, and makes a map of what it hears.
+import parallel
+import ./beam { Delays, Tracks }
+import ./geometry { Grid, Point, Row, SampleRate }
+import ./recording { Recording, peak_of }
+
+// A recording that's been scaled to whole numbers, and the row that made it.
+pub type Listener { row: Row, rate: SampleRate, tracks: Tracks }
+
+// Scales the loudest sample to the most that the 16-bit sum allows. All channels share one gain.
+pub fn Listener.new(recording: Recording, row: Row) -> Listener {
+  require recording.channels.size == row.count
+
+  peak = F64(peak_of(recording.channels))
+  gain = if peak > 0.0 { F64(beam.loudest(row.count)) / peak } else { 1.0 }
+  channels = parallel.map(recording.channels, channel => channel.map(sample => {
+    i16((F64(sample) * gain).round().to_int() else panic("samples are finite"))
+  }))
+
+  Listener { row, rate: recording.rate, tracks: Tracks { channels, frames: recording.frames } }
+}
+
+// The ways to add up and measure, which give the same energies.
+pub type Method = vector | plain
+
+// Working out the delays for only this many positions at a time saves memory on a large map.
+const positions_at_once = 8192
+
+pub fn Listener.energies(self, points: [Point], method: Method = :vector) -> List<Int> {
+  var energies = List<Int>()
+  for part in points.chunks(positions_at_once) {
+    positions: List<Delays> = parallel.map(part, point => @row.delays(point, @rate))
+    energies.append(match method {
+      :vector => beam.energies(@tracks, positions)
+      :plain => beam.plain_energies(@tracks, positions)
+    })
+  }
+
+  energies
+}
+
+// The energy at each of a grid's positions.
+pub data EnergyMap { grid: Grid, energies: List<Int> } where energies.size == grid.size()
+
+pub fn Listener.map(self, grid: Grid, method: Method = :vector) -> EnergyMap {
+  EnergyMap { grid, energies: @energies(grid.points(), method) }
+}
+
+// Returns the index of the position with the most energy. In a tie, that's the nearest line's.
+pub fn EnergyMap.peak(self) -> Size {
+  claim result < @energies.size and every energy in @energies { energy <= @energies[result] }
+
+  @energies.find_max_by(energy => energy) else panic("a grid has a position")
+}
