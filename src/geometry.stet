@@ -78,6 +78,10 @@ fn steps_in(length: Length, step: Length) -> Int {
 
 pub fn Grid.size(self) -> Size { @columns * @lines }
 
+pub fn Grid.width(self) -> F64 { F64(@columns - 1) * @step }
+
+pub fn Grid.depth(self) -> F64 { F64(@lines) * @step }
+
 pub fn Grid.point(self, index: Size) -> Point {
   require index < @size()
 

@@ -5,7 +5,7 @@ import ./geometry { Grid, Point, Row, SampleRate }
 import ./recording { Recording, peak_of }
 
 // A recording that's been scaled to whole numbers, and the row that made it.
-pub type Listener { row: Row, rate: SampleRate, tracks: Tracks }
+pub type Listener { row: Row, rate: SampleRate, tracks: Tracks, pub readonly gain: F64 }
 
 // Scales the loudest sample to the most that the 16-bit sum allows. All channels share one gain.
 pub fn Listener.new(recording: Recording, row: Row) -> Listener {
@@ -17,7 +17,12 @@ pub fn Listener.new(recording: Recording, row: Row) -> Listener {
     i16((F64(sample) * gain).round().to_int() else panic("samples are finite"))
   }))
 
-  Listener { row, rate: recording.rate, tracks: Tracks { channels, frames: recording.frames } }
+  Listener {
+    row,
+    rate: recording.rate,
+    tracks: Tracks { channels, frames: recording.frames },
+    gain,
+  }
 }
 
 // The ways to add up and measure, which give the same energies.
@@ -39,11 +44,14 @@ pub fn Listener.energies(self, points: [Point], method: Method = :vector) -> Lis
   energies
 }
 
-// The energy at each of a grid's positions.
-pub data EnergyMap { grid: Grid, energies: List<Int> } where energies.size == grid.size()
+// The energy at each of a grid's positions. `unaligned` is the channels' own energies added up,
+// which is about what a position gets if nothing lines up there.
+pub data EnergyMap { grid: Grid, energies: List<Int>, unaligned: Int }
+  where energies.size == grid.size()
 
 pub fn Listener.map(self, grid: Grid, method: Method = :vector) -> EnergyMap {
-  EnergyMap { grid, energies: @energies(grid.points(), method) }
+  unaligned = @tracks.channels.sum(channel => channel.sum(sample => Int(sample) * Int(sample)))
+  EnergyMap { grid, energies: @energies(grid.points(), method), unaligned }
 }
 
 // Returns the index of the position with the most energy. In a tie, that's the nearest line's.
@@ -51,4 +59,10 @@ pub fn EnergyMap.peak(self) -> Size {
   claim result < @energies.size and every energy in @energies { energy <= @energies[result] }
 
   @energies.find_max_by(energy => energy) else panic("a grid has a position")
+}
+
+// Returns how many times the unaligned energy a position has. That's about 1 for noise, and nears
+// the number of microphones for a lone singer. Silence has 0.
+pub fn EnergyMap.contrast(self, index: Size) -> F64 {
+  if @unaligned == 0 { 0.0 } else { F64(@energies[index]) / F64(@unaligned) }
 }

@@ -45,5 +45,17 @@ test "a quiet recording is scaled up to fill the sum, and silence stays silent" 
 }
 
 test "the first of equal energies is the peak" {
-  expect EnergyMap { grid: Grid.covering(1.0, 2.0, 1.0), energies: [1, 7, 7, 3] }.peak() == 1
+  expect EnergyMap {
+    grid: Grid.covering(1.0, 2.0, 1.0),
+    energies: [1, 7, 7, 3],
+    unaligned: 1,
+  }.peak() == 1
+}
+
+test "contrast is about 1 for noise, and near the number of microphones for a singer" {
+  grid = Grid.covering(0.001, 0.5, 0.5)
+  expect 7.0 < listen_to(grid.point(0)).map(grid).contrast(0) <= 8.0
+
+  noise = Meadow { singers: [], noise: 1.0 }.record(row, 8000, 8000, 1)
+  expect Listener.new(noise, row).map(grid).contrast(0).is_near(1.0, 0.25)
 }
