@@ -7,6 +7,8 @@ import ./recording { Recording }
 // In hertz. A sound at either edge keeps half of its amplitude.
 pub data Band { low: F64, high: F64 } where 0.0 < low < high
 
+pub fn Band.middle(self) -> F64 { (@low + @high) / 2.0 }
+
 // Whether a recording at this rate has the whole band in it.
 pub fn Band.fits(self, rate: SampleRate) -> Bool { @high < F64(rate) / 2.0 }
 

@@ -1,0 +1,40 @@
+// The row and the map are small here, to keep the tests quick.
+import ./geometry { Grid }
+import ./meadow { Meadow, Singer }
+
+const row = Row { count: 8, spacing: 0.1 }
+const band = Band { low: 3000.0, high: 7000.0 }
+const grid = Grid { columns: 11, lines: 10, step: 0.04 }
+
+fn cricket(index: Size, pitch: F64) -> Singer {
+  Singer { position: grid.point(index), song: :chirps(pitch, 0.0, 0.3) }
+}
+
+fn find_in(singers: List<Singer>, noise: F64, seed: Int = 1) -> List<Found> {
+  heard = band.apply(Meadow { singers, noise }.record(row, 48_000, 900, seed))
+  find(heard, row, band, Listener.new(heard, row).map(grid))
+}
+
+test "a lone cricket is listed once, with or without noise" {
+  singer = cricket(70, 4500.0)
+  expect find_in([singer], each(0.0, 0.3)) == [Found { position: singer.position, level: 1.0 }]
+}
+
+test "two crickets are listed with the louder first" {
+  (near, far) = (cricket(46, 4400.0), cricket(96, 4800.0))
+  found = find_in([far, near], 0.1)
+  expect found.map(singer => singer.position) == [near.position, far.position]
+  expect 0.2 < found[1].level < 0.6
+}
+
+test "noise alone has no singers" { expect find_in([], 1.0, each(1..=4)) == [] }
+
+test "silence has no singers" { expect find_in([], 0.0) == [] }
+
+test "only a much fainter peak beside a singer is taken for its trace" {
+  singer = Found { position: Point { x: 0.0, y: 1.0 }, level: 1.0 }
+  (beside, apart) = (Point { x: 0.1, y: 1.0 }, Point { x: 0.5, y: 1.0 })
+  expect Found { position: beside, level: 0.1 }.is_trace_of(singer, row, 48_000, band)
+  expect not Found { position: beside, level: 0.5 }.is_trace_of(singer, row, 48_000, band)
+  expect not Found { position: apart, level: 0.1 }.is_trace_of(singer, row, 48_000, band)
+}

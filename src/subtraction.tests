@@ -1,0 +1,36 @@
+import ./meadow { Meadow, Singer }
+
+const row = Row { count: 8, spacing: 0.1 }
+const left = Singer { position: Point { x: -0.2, y: 0.3 }, song: :chirps(4400.0, 0.0, 0.3) }
+const right = Singer { position: Point { x: 0.2, y: 0.3 }, song: :chirps(4800.0, 0.001, 0.3) }
+
+fn record(singers: List<Singer>) -> Recording {
+  Meadow { singers, noise: 0.0 }.record(row, 48_000, 1000, 1)
+}
+
+fn energy(recording: Recording) -> F64 {
+  recording.channels.sum(channel => channel.sum(sample => F64(sample) * F64(sample)))
+}
+
+fn share_left(singers: List<Singer>, silenced: [Singer]) -> F64 {
+  recording = record(singers)
+  energy(without_singers(recording, row, silenced.map(singer => singer.position)))
+    / energy(recording)
+}
+
+test "subtracting a lone singer leaves next to nothing" {
+  expect share_left([left], [left]) < 0.0001
+}
+
+// These two sing at the same moment, so each disturbs the fit of the other. One round leaves 3.5%.
+test "subtracting two singers leaves a fortieth of their energy at most" {
+  expect share_left([left, right], [left, right]) < 0.025
+}
+
+test "subtracting one of two equal singers leaves the other" {
+  expect share_left([left, right], [left]).is_near(0.5, 0.1)
+}
+
+test "silence stays silent" {
+  expect without_singers(record([]), row, [left.position]) == record([])
+}
