@@ -2,14 +2,21 @@
 import cli
 import io
 import random
-import ./geometry { Length, MicrophoneCount, Point, Row, SampleRate }
+import ./chart
+import ./filter { Band }
+import ./geometry { Grid, Length, MicrophoneCount, Point, Row, SampleRate, speed_of_sound }
 import ./meadow { Meadow }
+import ./recording { Recording }
+import ./report { Setup }
+import ./singers
+import ./steering { Listener }
 import ./wav
 
 // Maps where crickets are singing, from a row of microphones along the edge of a meadow. Lengths
 // are in metres. X runs along the row from its middle, and Y runs into the meadow.
 type Command =
-  | simulate(Simulate)  // make up a recording of chirps and background noise
+  | simulate(Simulate)                 // make up a recording of chirps and background noise
+  | map(recording: cli.File, Mapping)  // map a WAV file that has a channel for each microphone
 
 const default_spacing = 0.2
 
@@ -26,6 +33,17 @@ data Simulate {
   seed: Int = 1,                      // another seed gives other crickets and other noise
 }
 
+data Mapping {
+  spacing: Length = default_spacing,  // the gap between microphones
+  width: Length = 6.0,                // how far the map runs along the row
+  depth: Length = 4.0,                // how far the map runs into the meadow
+  step: Length = 0.02,                // the gap between positions
+  low: Pitch = 3000.0,                // the lowest pitch to listen for, in hertz
+  high: Pitch = 7000.0,               // the highest
+} where low < high, "--low has to be below --high"
+
+// No cricket sings this low, and wind there would pass for one.
+type Pitch = F64 where it >= 1000.0, "has to be at least 1000 Hz"
 type Noise = F64 where 0.0 <= it <= 1000.0, "has to be from 0 to 1000"
 type Seconds = F64 where it >= 0.001, "has to be at least 0.001"
 
@@ -34,6 +52,11 @@ Command is cli.Cli
 Simulate is cli.Cli {
   out as "-o --out FILE", cricket as "--cricket X,Y", tone as "--tone X,Y"
 }
+
+Mapping is cli.Cli
+
+// A slip in --step could otherwise ask for more memory than any machine has.
+const max_positions = 100_000_000
 
 // A request that can't be met. It exits with 2, as any mistake on the command line does.
 type Refusal { message: LogLine }
@@ -70,15 +93,47 @@ fn Simulate.meadow(self) -> Meadow {
   Meadow { singers: crickets + @tone.map(meadow.tone_at), noise: @noise }
 }
 
+fn map_recording(file: cli.File, options: Mapping) {
+  recording = wav.decode(io.read(file.path()))
+  setup = options.setup(recording)
+  heard = setup.band.apply(recording)
+  map = Listener.new(heard, setup.row).map(setup.grid)
+  found = singers.find(heard, setup.row, setup.band, map)
+  picture = chart.draw(map, setup.row, found.map(singer => singer.position))
+  io.write_stdout(report.write(setup, recording, picture, found))
+}
+
+// Refuses options that don't suit the recording.
+fn Mapping.setup(self, recording: Recording) -> Setup {
+  row = Row { count: recording.channels.size, spacing: @spacing }
+  band = Band { low: @low, high: @high }
+  grid = Grid.covering(@width, @depth, @step)
+  if not band.fits(recording.rate) {
+    fail Refusal { message: "--high has to be below half the sample rate of {recording.rate} Hz" }
+  }
+
+  if recording.seconds() < row.length() / speed_of_sound {
+    fail Refusal { message: "the clip is shorter than the time that sound takes to cross the row" }
+  }
+
+  if grid.size() > max_positions {
+    fail Refusal { message: "that's over 100 million positions, so use a larger --step" }
+  }
+
+  Setup { row, band, grid }
+}
+
 fn main() -> u8 {
   command = cli.read<Command>("crickets") catch e { return cli.report(e) }
   {
     match command {
       :simulate(options) => simulate(options)
+      :map(file, options) => map_recording(file, options)
     }
   } catch e {
     return match e {
       Refusal(refusal) => io.report(2, "crickets: {refusal.message}")
+      wav.Problem(problem) => io.report(1, "crickets: can't map the recording: {problem.message}")
       io.Error(reason) => io.report(1, "crickets: {reason}")
     }
   }

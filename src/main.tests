@@ -1,5 +1,5 @@
 // These tests run the real main on a simulated machine. The clips are short, to keep them quick.
-import server/scenarios { CommandResult, read_file, read_file_bytes, run_command }
+import server/scenarios { CommandResult, read_file, read_file_bytes, run_command, write_file }
 
 fn with_tool(scene: fn()) { scenarios.run(main, autostart: false, scene) }
 
@@ -43,5 +43,53 @@ test "simulate refuses what it can't record, and writes nothing" with scenarios 
     result = run_command("simulate -o a.wav {options}")
     expect result.exit_code == 2 and result.stderr.contains(message)
     expect read_file("a.wav") is none
+  })
+}
+
+const small_clip =
+  "simulate -o a.wav --seconds 0.02 --microphones 6 --spacing 0.1 --cricket 0.08,0.2"
+
+const small_map = "map a.wav --spacing 0.1 --width 0.24 --depth 0.3"
+
+test "map finds the cricket that simulate placed, and admits its limits" with scenarios {
+  with_tool(() => {
+    expect run_command(small_clip).exit_code == 0
+    result = run_command(small_map)
+    expect result.exit_code == 0 and result.stderr == ""
+    expect result.stdout.contains("     1        0.08        0.20         0.0\n\n")
+    expect result.stdout.contains("Distance gets vague far from the microphones")
+    expect result.stdout.contains("Pure tones can leave ghost peaks")
+  })
+}
+
+test "map refuses options that don't suit the recording" with scenarios {
+  (options, message) = each(
+    ("--low 5000 --high 4000", "--low has to be below --high"),
+    ("--low 20", "at least 1000 Hz"),
+    ("--high 24000", "below half the sample rate of 48000 Hz"),
+    ("--spacing 2", "the clip is shorter than"),
+    ("--step 0.001 --width 100 --depth 100", "over 100 million positions"),
+    ("--step nan", "--step"),
+  )
+
+  with_tool(() => {
+    expect run_command(small_clip).exit_code == 0
+    result = run_command("map a.wav {options}")
+    expect result.exit_code == 2 and result.stdout == "" and result.stderr.contains(message)
+  })
+}
+
+test "map refuses a missing or damaged recording" with scenarios {
+  with_tool(() => {
+    expect run_command("map a.wav")
+      == CommandResult { exit_code: 1, stderr: "crickets: \"a.wav\": no such file or folder\n" }
+
+    expect run_command(small_clip).exit_code == 0
+    whole = read_file_bytes("a.wav") else panic("it was saved")
+    write_file("a.wav", whole[..whole.size - 1])
+    expect run_command("map a.wav") == CommandResult {
+      exit_code: 1,
+      stderr: "crickets: can't map the recording: the file is cut short\n",
+    }
   })
 }

@@ -1,4 +1,5 @@
-// The row and the map are small here, to keep the tests quick.
+// The row and the map are small here, to keep the tests quick. test/accuracy.sh tries the real
+// ones.
 import ./geometry { Grid }
 import ./meadow { Meadow, Singer }
 

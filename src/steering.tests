@@ -12,7 +12,8 @@ fn listen_to(place: Point) -> Listener {
   Listener.new(scene.record(row, 48_000, 900, 1), row)
 }
 
-// The row and the map are small here, to keep the tests quick.
+// The row and the map are small here, to keep the tests quick. test/accuracy.sh tries the real
+// ones.
 fn peak_for(place: Point) -> Point {
   grid = Grid.covering(0.4, 0.44, 0.02)
   grid.point(listen_to(place).map(grid).peak())

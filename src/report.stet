@@ -1,0 +1,61 @@
+// Puts a map and its singers into words.
+import ./filter { Band }
+import ./geometry { Grid, Row, speed_of_sound }
+import ./recording { Recording }
+import ./singers { Found }
+
+const caveats = """
+  Distance gets vague far from the microphones, and off the ends of the row.
+  Trust a singer's direction more than its distance.
+  Pure tones can leave ghost peaks where nothing is singing, and a ghost can
+  outshine the real peak. A loud singer outside the map can leave one too.
+
+  """
+
+// What a map was made from.
+pub data Setup { row: Row, band: Band, grid: Grid }
+
+// `picture` is the map, with the singers marked on it.
+pub fn write(setup: Setup, recording: Recording, picture: Str, singers: [Found]) -> Text {
+  claim result.ends_with(caveats)
+
+  var text = heading(setup, recording)
+  text.add("\n{picture}\n{singer_table(singers)}\n")
+  if is_too_coarse(setup) {
+    text.add("The step is over half a wavelength, so a singer near the row can fall between\n")
+    text.add("positions and be misplaced. A smaller --step is more reliable.\n")
+  }
+
+  text.add(caveats)
+  text
+}
+
+fn heading(setup: Setup, recording: Recording) -> Text {
+  Setup { row, band, grid } = setup
+  """
+    {recording.seconds().round_to(3)} s from {row.count} microphones, {row.spacing} m apart, filtered to {band.low}-{band.high} Hz
+    {grid.size().with_noun("position", "positions")}, {grid.step} m apart
+
+    """
+}
+
+fn singer_table(singers: [Found]) -> Text {
+  if singers.is_empty() { return "No singer stands out from the noise.\n" }
+
+  var text = table_line("Singer", ["x (m)", "y (m)", "level (dB)"])
+  for index, singer in singers {
+    (x, y, level) = (singer.position.x, singer.position.y, 10.0 * singer.level.log10())
+    text.add(table_line("{index + 1}", [x.to_fixed(2), y.to_fixed(2), level.to_fixed(1)]))
+  }
+
+  text
+}
+
+fn table_line(name: Str, cells: List<Text>) -> Text {
+  "{name.pad_start(6)}{cells.map(cell => cell.pad_start(12)).join("")}\n"
+}
+
+// The sharpest peaks are about half a wavelength wide.
+fn is_too_coarse(setup: Setup) -> Bool {
+  setup.grid.step > speed_of_sound / setup.band.middle() / 2.0
+}

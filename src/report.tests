@@ -1,0 +1,44 @@
+import ./geometry { Point }
+
+const clip = Recording { rate: 48_000, frames: 0, channels: [[], []] }
+
+fn setup_with(step: F64) -> Setup {
+  Setup {
+    row: Row { count: 2, spacing: 0.2 },
+    band: Band { low: 3000.0, high: 7000.0 },
+    grid: Grid.covering(6.0, 4.0, step),
+  }
+}
+
+test "a report, in full" {
+  singers = [
+    Found { position: Point { x: -0.3, y: 1.56 }, level: 1.0 },
+    Found { position: Point { x: 2.0, y: 3.5 }, level: 0.5 },
+  ]
+
+  expect write(setup_with(0.02), clip, "PICTURE\n", singers) == """
+    0 s from 2 microphones, 0.2 m apart, filtered to 3000-7000 Hz
+    60,200 positions, 0.02 m apart
+
+    PICTURE
+
+    Singer       x (m)       y (m)  level (dB)
+         1       -0.30        1.56         0.0
+         2        2.00        3.50        -3.0
+
+    Distance gets vague far from the microphones, and off the ends of the row.
+    Trust a singer's direction more than its distance.
+    Pure tones can leave ghost peaks where nothing is singing, and a ghost can
+    outshine the real peak. A loud singer outside the map can leave one too.
+
+    """
+}
+
+test "a report says when nothing was found" {
+  expect write(setup_with(0.02), clip, "", []).contains("No singer stands out")
+}
+
+test "a report warns of a step that's over half a wavelength" {
+  expect write(setup_with(0.035), clip, "", []).contains("smaller --step")
+  expect not write(setup_with(0.034), clip, "", []).contains("smaller --step")
+}
