@@ -36,6 +36,12 @@ pub fn Point.distance_to(self, other: Point) -> F64 {
   (across * across + along * along).sqrt()
 }
 
+// From the middle of the row.
+pub fn Point.distance(self) -> F64 { @distance_to(Point { x: 0.0, y: 0.0 }) }
+
+// In degrees from straight ahead, and positive to the right.
+pub fn Point.bearing(self) -> F64 { @x.atan2(@y).to_degrees() }
+
 // Evenly spaced microphones. The first is at the left, where x is lowest.
 pub data Row { count: MicrophoneCount, spacing: Length }
 

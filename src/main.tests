@@ -56,7 +56,8 @@ test "map finds the cricket that simulate placed, and admits its limits" with sc
     expect run_command(small_clip).exit_code == 0
     result = run_command(small_map)
     expect result.exit_code == 0 and result.stderr == ""
-    expect result.stdout.contains("     1        0.08        0.20         0.0\n\n")
+    expect result.stdout.contains("     1        0.08        0.20         0.0        21.8   0.")
+    expect not result.stdout.contains("\n     2   ")
     expect result.stdout.contains("Distance gets vague far from the microphones")
     expect result.stdout.contains("Pure tones can leave ghost peaks")
   })

@@ -1,4 +1,5 @@
 // Puts a map and its singers into words.
+import ./distance { Spread }
 import ./filter { Band }
 import ./geometry { Grid, Row, speed_of_sound }
 import ./recording { Recording }
@@ -42,18 +43,36 @@ fn heading(setup: Setup, recording: Recording) -> Text {
 fn singer_table(singers: [Found]) -> Text {
   if singers.is_empty() { return "No singer stands out from the noise.\n" }
 
-  var text = table_line("Singer", ["x (m)", "y (m)", "level (dB)"])
+  var text = table_line("Singer", ["x (m)", "y (m)", "level (dB)", "bearing"], "distance (m)")
   for index, singer in singers {
-    (x, y, level) = (singer.position.x, singer.position.y, 10.0 * singer.level.log10())
-    text.add(table_line("{index + 1}", [x.to_fixed(2), y.to_fixed(2), level.to_fixed(1)]))
+    (position, level) = (singer.position, 10.0 * singer.level.log10())
+    cells = [
+      fixed(position.x, 2),
+      fixed(position.y, 2),
+      fixed(level, 1),
+      fixed(position.bearing(), 1),
+    ]
+    text.add(table_line("{index + 1}", cells, describe(singer.spread)))
   }
 
+  text.add("Bearings are in degrees right of straight ahead, from the middle of the row.\n")
+  text.add("Any distance in a singer's range fits its sound to within 1 dB.\n")
   text
 }
 
-fn table_line(name: Str, cells: List<Text>) -> Text {
-  "{name.pad_start(6)}{cells.map(cell => cell.pad_start(12)).join("")}\n"
+fn table_line(name: Str, cells: [Text], last: Str) -> Text {
+  "{name.pad_start(6)}{cells.map(cell => cell.pad_start(12)).join("")}   {last}\n"
 }
+
+fn describe(spread: Spread) -> Text {
+  match spread.farthest {
+    some(farthest) => "{fixed(spread.nearest, 2)} to {fixed(farthest, 2)}"
+    none => "{fixed(spread.nearest, 2)} or more"
+  }
+}
+
+// Adding zero turns -0 into 0.
+fn fixed(number: F64, places: Int) -> Text { (number.round_to(places) + 0.0).to_fixed(places) }
 
 // The sharpest peaks are about half a wavelength wide.
 fn is_too_coarse(setup: Setup) -> Bool {

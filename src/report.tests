@@ -12,8 +12,16 @@ fn setup_with(step: F64) -> Setup {
 
 test "a report, in full" {
   singers = [
-    Found { position: Point { x: -0.3, y: 1.56 }, level: 1.0 },
-    Found { position: Point { x: 2.0, y: 3.5 }, level: 0.5 },
+    Found {
+      position: Point { x: -0.3, y: 1.56 },
+      level: 1.0,
+      spread: Spread { nearest: 1.5, farthest: 1.7 },
+    },
+    Found {
+      position: Point { x: -0.001, y: 3.5 },
+      level: 0.5,
+      spread: Spread { nearest: 2.5, farthest: none },
+    },
   ]
 
   expect write(setup_with(0.02), clip, "PICTURE\n", singers) == """
@@ -22,9 +30,11 @@ test "a report, in full" {
 
     PICTURE
 
-    Singer       x (m)       y (m)  level (dB)
-         1       -0.30        1.56         0.0
-         2        2.00        3.50        -3.0
+    Singer       x (m)       y (m)  level (dB)     bearing   distance (m)
+         1       -0.30        1.56         0.0       -10.9   1.50 to 1.70
+         2        0.00        3.50        -3.0         0.0   2.50 or more
+    Bearings are in degrees right of straight ahead, from the middle of the row.
+    Any distance in a singer's range fits its sound to within 1 dB.
 
     Distance gets vague far from the microphones, and off the ends of the row.
     Trust a singer's direction more than its distance.

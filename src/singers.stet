@@ -3,6 +3,7 @@
 // A singer's ghosts can be stronger than a quieter singer's true peak, so the map's local peaks
 // would be a poor list. Instead this takes the strongest peak, subtracts that sound from the
 // recording, and maps what's left. The singer's ghosts go away with it.
+import ./distance { Spread }
 import ./filter { Band }
 import ./geometry { Point, Row, SampleRate }
 import ./recording { Recording }
@@ -10,7 +11,7 @@ import ./steering { EnergyMap, Listener }
 import ./subtraction { without_singers }
 
 // `level` is the power as heard at the row, as a fraction of the first singer's.
-pub data Found { position: Point, level: F64 }
+pub data Found { position: Point, level: F64, spread: Spread }
 
 // Subtracting a singer leaves a trace of it, so peaks this far below the first aren't trusted.
 const faintest_level = 0.01
@@ -29,12 +30,13 @@ pub fn find(heard: Recording, row: Row, band: Band, map: EnergyMap) -> List<Foun
     needed = least_contrast(band, heard.seconds(), row, silenced.size)
     if rest_map.contrast(peak) < needed or level < faintest_level { break }
 
-    candidate = Found { position: map.grid.point(peak), level }
+    position = map.grid.point(peak)
+    candidate = Found { position, level, spread: distance.spread(listener, position) }
     if not found.any(singer => candidate.is_trace_of(singer, row, heard.rate, band)) {
       found.push(candidate)
     }
 
-    silenced.push(candidate.position)
+    silenced.push(position)
     rest = without_singers(rest, row, silenced)
     listener = Listener.new(rest, row)
     rest_map = listener.map(map.grid)

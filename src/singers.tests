@@ -18,7 +18,8 @@ fn find_in(singers: List<Singer>, noise: F64, seed: Int = 1) -> List<Found> {
 
 test "a lone cricket is listed once, with or without noise" {
   singer = cricket(70, 4500.0)
-  expect find_in([singer], each(0.0, 0.3)) == [Found { position: singer.position, level: 1.0 }]
+  found = find_in([singer], each(0.0, 0.3))
+  expect found.map(peak => (peak.position, peak.level)) == [(singer.position, 1.0)]
 }
 
 test "two crickets are listed with the louder first" {
@@ -32,10 +33,13 @@ test "noise alone has no singers" { expect find_in([], 1.0, each(1..=4)) == [] }
 
 test "silence has no singers" { expect find_in([], 0.0) == [] }
 
+fn peak_at(x: F64, level: F64) -> Found {
+  Found { position: Point { x, y: 1.0 }, level, spread: Spread { nearest: 0.0, farthest: none } }
+}
+
 test "only a much fainter peak beside a singer is taken for its trace" {
-  singer = Found { position: Point { x: 0.0, y: 1.0 }, level: 1.0 }
-  (beside, apart) = (Point { x: 0.1, y: 1.0 }, Point { x: 0.5, y: 1.0 })
-  expect Found { position: beside, level: 0.1 }.is_trace_of(singer, row, 48_000, band)
-  expect not Found { position: beside, level: 0.5 }.is_trace_of(singer, row, 48_000, band)
-  expect not Found { position: apart, level: 0.1 }.is_trace_of(singer, row, 48_000, band)
+  singer = peak_at(0.0, 1.0)
+  expect peak_at(0.1, 0.1).is_trace_of(singer, row, 48_000, band)
+  expect not peak_at(0.1, 0.5).is_trace_of(singer, row, 48_000, band)
+  expect not peak_at(0.5, 0.1).is_trace_of(singer, row, 48_000, band)
 }

@@ -12,7 +12,7 @@ expect_singers() {
   "$PROGRAM" map clip.wav > report
   awk -v places="$places" -v tolerance="$tolerance" '
     /^Singer/ { in_table = 1; next }
-    /^$/ { in_table = 0 }
+    /^Bearings/ { in_table = 0 }
     in_table { found++; x[found] = $2; y[found] = $3 }
     END {
       count = split(places, place, " ")
@@ -51,3 +51,13 @@ expect_singers "-0.7,0.3 1.2,3.1" 0.2 --cricket -0.7,0.3 --cricket 1.2,3.1 --sec
 # Four at once, of which two are nearly in line.
 expect_singers "-1.5,2 0.2,0.9 0.5,2.4 1.7,1.5" 0.15 --seconds 0.4 \
   --cricket -1.5,2 --cricket 0.2,0.9 --cricket 0.5,2.4 --cricket 1.7,1.5
+
+# Far from the row, off its ends and even beyond the map, the range still has the true distance.
+for place in 0.3,3.9 -2.5,3.3 2.8,0.35 -2.2,0.25 0.5,4.6; do
+  "$PROGRAM" simulate --out clip.wav --cricket "$place" --seconds 0.05 --noise 0.02 > /dev/null
+  "$PROGRAM" map clip.wav > report
+  awk -v place="$place" '
+    BEGIN { split(place, at, ","); distance = sqrt(at[1] ^ 2 + at[2] ^ 2) }
+    /^Singer/ { getline; is_within = $6 <= distance && ($7 == "or" || distance <= $8) }
+    END { exit !is_within }' report || { echo "the range misses $place"; cat report; exit 1; }
+done
