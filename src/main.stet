@@ -9,7 +9,7 @@ import ./meadow { Meadow }
 import ./recording { Recording }
 import ./report { Setup }
 import ./singers
-import ./steering { Listener }
+import ./steering { EnergyMap, Listener }
 import ./wav
 
 // Maps where crickets are singing, from a row of microphones along the edge of a meadow. Lengths
@@ -40,6 +40,7 @@ data Mapping {
   step: Length = 0.02,                // the gap between positions
   low: Pitch = 3000.0,                // the lowest pitch to listen for, in hertz
   high: Pitch = 7000.0,               // the highest
+  check: Bool,                        // also make the map one sample at a time, and compare the two
 } where low < high, "--low has to be below --high"
 
 // No cricket sings this low, and wind there would pass for one.
@@ -97,10 +98,23 @@ fn map_recording(file: cli.File, options: Mapping) {
   recording = wav.decode(io.read(file.path()))
   setup = options.setup(recording)
   heard = setup.band.apply(recording)
-  map = Listener.new(heard, setup.row).map(setup.grid)
+  listener = Listener.new(heard, setup.row)
+  map = if options.check { checked_map(listener, setup.grid) } else { listener.map(setup.grid) }
   found = singers.find(heard, setup.row, setup.band, map)
   picture = chart.draw(map, setup.row, found.map(singer => singer.position))
   io.write_stdout(report.write(setup, recording, picture, found))
+}
+
+// Makes the map both ways, and says how long each took.
+fn checked_map(listener: Listener, grid: Grid) -> EnergyMap {
+  started = Clock.monotonic()
+  map = listener.map(grid, :vector)
+  switched = Clock.monotonic()
+  if map != listener.map(grid, :plain) { panic("the vector map differs from the plain one") }
+
+  (vector_ms, plain_ms) = ((switched - started).ms(), (Clock.monotonic() - switched).ms())
+  Log.line("The maps agree exactly. Vectors took {vector_ms} ms, and plain code {plain_ms} ms.")
+  map
 }
 
 // Refuses options that don't suit the recording.

@@ -94,3 +94,12 @@ test "map refuses a missing or damaged recording" with scenarios {
     }
   })
 }
+
+test "--check compares the two maps, and leaves the report as it was" with scenarios {
+  with_tool(() => {
+    expect run_command(small_clip).exit_code == 0
+    result = run_command("{small_map} --check")
+    expect result.exit_code == 0 and result.stderr.contains("The maps agree exactly.")
+    expect result.stdout == run_command(small_map).stdout
+  })
+}

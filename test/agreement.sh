@@ -1,0 +1,21 @@
+#!/bin/sh
+# Compares the vector map with the plain one at full size, on the processor's real instructions.
+set -eu
+
+# Simulates with the options in $1, and maps with those in $2.
+expect_agreement() {
+  "$PROGRAM" simulate --out clip.wav $1 > /dev/null
+  "$PROGRAM" map clip.wav --check $2 > report 2> log || { cat log; exit 1; }
+  grep -F 'The maps agree exactly' log
+}
+
+# The spec's size: a second from sixteen microphones, and several thousand positions.
+expect_agreement "--seed 4" "--step 0.08"
+grep -qF '3,800 positions' report
+
+# A distant tone is equally loud in every channel, so the 16-bit sum is as full as it gets.
+expect_agreement "--tone 0,9000 --noise 0 --seconds 0.1" "--width 0.001 --depth 9000 --step 100"
+
+# The fewest and the most microphones, and more positions than are handled at once.
+expect_agreement "--microphones 2 --seconds 0.013" "--step 0.04"
+expect_agreement "--microphones 256 --spacing 0.02 --seconds 0.05" "--spacing 0.02 --step 0.3"
