@@ -93,16 +93,19 @@ simd fn Padded.add_energies(self, positions: [Delays], edit totals: [Int]) {
   for from in 0..@length by tile {
     to = min(from + tile, @length)
     for index, delays in positions {
-      var energy = 0
-      for time in from..to by span { energy += @span_energy(delays, time) }
-      totals[index] += energy
+      var squares = [u64(0); 16]
+      for time in from..to by span { add_squares(@delayed_sums(delays, time), edit squares) }
+
+      var energy = u64(0)
+      for lane in 0..16 { energy = energy +% squares[lane] }
+      totals[index] += Int(energy)
     }
   }
 }
 
-// Nothing here wraps, since Tracks keeps each sum within 16 bits. The wrapping operators only spare
-// the vector code its overflow checks.
-inline fn Padded.span_energy(self, delays: [Size], time: Size) -> Int {
+// Nothing below wraps. Tracks keeps each sum within 16 bits, so four squares fit in 32, and a
+// tile's fit in 64. The wrapping operators only spare the vector code its overflow checks.
+inline fn Padded.delayed_sums(self, delays: [Size], time: Size) -> [i16; span] {
   var sums = [i16(0); span], undelayed = @margin + time
   for delay in delays {
     slice = @samples[undelayed - delay..undelayed - delay + span]
@@ -110,7 +113,19 @@ inline fn Padded.span_energy(self, delays: [Size], time: Size) -> Int {
     undelayed += @stride
   }
 
-  var energy = 0
-  for lane in 0..span { energy = energy +% Int(i32(sums[lane]) * i32(sums[lane])) }
-  energy
+  sums
+}
+
+// Squaring two neighbors and adding them is one instruction. Widening is slower, so it comes last.
+inline fn add_squares(sums: [i16; span], edit squares: [u64; 16]) {
+  var pairs = [u32(0); span / 2]
+  for lane in 0..span / 2 {
+    (even, odd) = (i32(sums[2 * lane]), i32(sums[2 * lane + 1]))
+    pairs[lane] = u32.wrap(even *% even +% odd *% odd)
+  }
+
+  for lane in 0..16 {
+    (first, second) = (pairs[lane] +% pairs[lane + 16], pairs[lane + 32] +% pairs[lane + 48])
+    squares[lane] = squares[lane] +% u64(first) +% u64(second)
+  }
 }
