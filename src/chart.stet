@@ -1,4 +1,4 @@
-// Draws a map as text, with the microphones along the bottom.
+// Draws a map for a terminal, with the microphones along the bottom.
 import ./geometry { Grid, Point, Row }
 import ./steering { EnergyMap }
 
@@ -6,25 +6,33 @@ import ./steering { EnergyMap }
 const max_width = 66
 const max_height = 24
 
-const shades = " .:-=+*#%@"
 const label_width = 7
 
 // A map with less contrast than this stays faint, so that noise isn't stretched to look like song.
-const least_full_scale_db = 3.0
+const least_full_scale = 2.0
+
+pub type Style = shades | colors
+
+const shades = " .:-=+*#%@"
+
+// From a terminal's 256 colors, these run from black through purple and red to pale yellow.
+const ramp = [16, 17, 53, 54, 90, 126, 162, 161, 167, 203, 208, 214, 220, 226, 228, 230]
+const reset = "\u{1b}[0m"
 
 // Draws the map, and numbers the `marks` from 1.
-pub fn draw(map: EnergyMap, row: Row, marks: [Point]) -> Text {
+pub fn draw(map: EnergyMap, row: Row, marks: [Point], style: Style = :shades) -> Text {
   layout = Layout.new(map.grid)
-  full_scale = max(decibels(map.contrast(map.peak())), least_full_scale_db)
+  full_scale = max(map.contrast(map.peak()), least_full_scale)
 
   var lines = List.filled_by(layout.height, line => List.filled_by(layout.width, column => {
-    level = decibels(layout.most_contrast(map, column, line)) / full_scale
-    shades[(level * F64(shades.size)).to_int_clamped(0, shades.size - 1)]
+    near = layout.most_contrast(map, column, 2 * line)
+    far = layout.most_contrast(map, column, 2 * line + 1)
+    style.cell((near - 1.0) / (full_scale - 1.0), (far - 1.0) / (full_scale - 1.0))
   }))
 
   // Where marks overlap, the earlier one stays on top.
   for index, mark in reverse marks {
-    write_over(edit lines[layout.line_of(mark.y)], layout.column_of(mark.x), "{index + 1}")
+    write_over(edit lines[layout.line_of(mark.y)], layout.column_of(mark.x), "{index + 1}", style)
   }
 
   var labels: List<Text> = List.filled(layout.height, "")
@@ -32,16 +40,51 @@ pub fn draw(map: EnergyMap, row: Row, marks: [Point]) -> Text {
 
   var text = ""
   for line in reverse 0..layout.height {
-    text.add("{labels[line].pad_start(label_width)} |{lines[line].utf8_lossy()}|\n")
+    text.add("{labels[line].pad_start(label_width)} |{style.join(lines[line])}|\n")
   }
 
   text.add(bottom_axis(layout, row))
-  text.add("Metres, with o for a microphone. The shades {shades.trim()} rise to ")
-  text.add("{full_scale.to_fixed(1)} dB above\nthe power of the channels when nothing lines up.\n")
+  text.add("Metres, with o for a microphone.\n")
+  text.add(
+    "Power: 1 [{style.key()}] {full_scale.to_fixed(1)} times that of sound that doesn't line up\n"
+  )
   text
 }
 
-fn decibels(ratio: F64) -> F64 { 10.0 * ratio.log10() }
+// One character of the map, from the levels of its two halves. Levels run from 0 to 1.
+fn Style.cell(self, near: F64, far: F64) -> Text {
+  match self {
+    :shades => "{Char(shades[rung(max(near, far), shades.size)])}"
+    :colors => "\u{1b}[38;5;{ramp[rung(far, ramp.size)]};48;5;{ramp[rung(near, ramp.size)]}m▀"
+  }
+}
+
+fn rung(level: F64, rungs: Size) -> Size { (level * F64(rungs)).to_int_clamped(0, rungs - 1) }
+
+// In color, a mark is black on bright green, which the ramp doesn't have.
+fn Style.mark(self, digit: Char) -> Text {
+  match self {
+    :shades => "{digit}"
+    :colors => "\u{1b}[38;5;16;48;5;121m{digit}"
+  }
+}
+
+fn Style.join(self, cells: [Text]) -> Text {
+  match self {
+    :shades => cells.join("")
+    :colors => cells.join("") + reset
+  }
+}
+
+fn Style.key(self) -> Text {
+  rungs = match self {
+    :shades => shades.size
+    :colors => ramp.size
+  }
+
+  levels = List.filled_by(rungs, index => (F64(index) + 0.5) / F64(rungs))
+  @join(levels.map(level => @cell(level, level)))
+}
 
 // How a grid is stretched or squeezed into characters. Line 0 is nearest to the microphones.
 type Layout { grid: Grid, width: Size, height: Size }
@@ -56,10 +99,10 @@ fn Layout.new(grid: Grid) -> Layout {
   }
 }
 
-// A character shows the best of the positions that it covers, so that a narrow peak isn't lost.
-fn Layout.most_contrast(self, map: EnergyMap, column: Size, line: Size) -> F64 {
+// Half of a character shows the best of the positions under it, so that a narrow peak isn't lost.
+fn Layout.most_contrast(self, map: EnergyMap, column: Size, half_line: Size) -> F64 {
   (left, right) = covered(column, @width, @grid.columns)
-  (near, far) = covered(line, @height, @grid.lines)
+  (near, far) = covered(half_line, 2 * @height, @grid.lines)
   var most = 0.0
   for y in near..far {
     for x in left..right { most = max(most, map.contrast(y * @grid.columns + x)) }
@@ -103,10 +146,10 @@ fn bottom_axis(layout: Layout, row: Row) -> Text {
 }
 
 // Writes a label at a column, or as near to it as it fits.
-fn write_over(edit line: [u8], column: Size, label: Str) {
+fn write_over(edit line: [Text], column: Size, label: Str, style: Style) {
   size = min(label.size, line.size)
   start = min(column, line.size - size)
-  line[start..start + size].copy_from(label.bytes[..size])
+  for index in 0..size { line[start + index] = style.mark(Char(label[index])) }
 }
 
 // Returns up to eight round numbers from `low` to `high`, each with its label.

@@ -10,7 +10,7 @@ fn map_with_peak(grid: Grid, index: Size) -> EnergyMap {
 test "a map, drawn in full" {
   grid = Grid { columns: 33, lines: 4, step: 0.125 }
   var map = map_with_peak(grid, 33 + 4)
-  map.energies[3 * 33 + 32] = 330
+  map.energies[3 * 33 + 32] = 600
   expect draw(map, row, [Point { x: 1.0, y: 0.375 }]) == """
         0.5 |                                                                ++|
         0.4 |                                                 1                |
@@ -18,8 +18,8 @@ test "a map, drawn in full" {
             |                                                                  |
           0 +-----------------o---------------o---------------o----------------+
             -2               -1               0               1               2
-    Metres, with o for a microphone. The shades .:-=+*#%@ rise to 10.0 dB above
-    the power of the channels when nothing lines up.
+    Metres, with o for a microphone.
+    Power: 1 [ .:-=+*#%@] 10.0 times that of sound that doesn't line up
 
     """
 }
@@ -49,6 +49,14 @@ test "a map of any shape fits 80 columns" (columns: u8, lines: u8, millimetres: 
 
   marks = List.filled(12, grid.point(grid.size() - 1))
   expect draw(map_with_peak(grid, 0), row, marks).lines().all(line => line.size <= 80)
+}
+
+test "in color, a character shows two halves, and no color leaks past the frame" {
+  grid = Grid { columns: 66, lines: 2, step: 1.0 }
+  picture = draw(map_with_peak(grid, 66), row, [grid.point(65)], :colors)
+  line = picture.lines()[0].cut('|').1 else panic("it has a frame")
+  expect line.starts_with("\u{1b}[38;5;230;48;5;16m▀\u{1b}[38;5;16;48;5;16m▀")
+  expect line.ends_with("\u{1b}[38;5;16;48;5;121m1\u{1b}[0m|")
 }
 
 test "ticks are round numbers" {

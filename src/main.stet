@@ -2,6 +2,7 @@
 import cli
 import io
 import random
+import terminal
 import ./chart
 import ./filter { Band }
 import ./geometry { Grid, Length, MicrophoneCount, Point, Row, SampleRate, speed_of_sound }
@@ -101,7 +102,13 @@ fn map_recording(file: cli.File, options: Mapping) {
   listener = Listener.new(heard, setup.row)
   map = if options.check { checked_map(listener, setup.grid) } else { listener.map(setup.grid) }
   found = singers.find(heard, setup.row, setup.band, map)
-  picture = chart.draw(map, setup.row, found.map(singer => singer.position))
+  style: chart.Style = if terminal.palette(:output) is :ansi256 | :true_color {
+    :colors
+  } else {
+    :shades
+  }
+
+  picture = chart.draw(map, setup.row, found.map(singer => singer.position), style)
   io.write_stdout(report.write(setup, recording, picture, found))
 }
 
