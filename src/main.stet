@@ -42,6 +42,7 @@ data Mapping {
   low: Pitch = 3000.0,                // the lowest pitch to listen for, in hertz
   high: Pitch = 7000.0,               // the highest
   check: Bool,                        // also make the map one sample at a time, and compare the two
+  csv: cli.File?,                     // also save every position's power in this file
 } where low < high, "--low has to be below --high"
 
 // No cricket sings this low, and wind there would pass for one.
@@ -101,6 +102,8 @@ fn map_recording(file: cli.File, options: Mapping) {
   heard = setup.band.apply(recording)
   listener = Listener.new(heard, setup.row)
   map = if options.check { checked_map(listener, setup.grid) } else { listener.map(setup.grid) }
+  if options.csv is some(csv) { save_csv(csv.path(), file.path(), map) }
+
   found = singers.find(heard, setup.row, setup.band, map)
   style: chart.Style = if terminal.palette(:output) is :ansi256 | :true_color {
     :colors
@@ -110,6 +113,19 @@ fn map_recording(file: cli.File, options: Mapping) {
 
   picture = chart.draw(map, setup.row, found.map(singer => singer.position), style)
   io.write_stdout(report.write(setup, recording, picture, found))
+}
+
+fn save_csv(out: Path, recording: Path, map: EnergyMap) {
+  // The table is never saved over the recording.
+  claim before io.save_or_print(saved, _) {
+    saved == out and io.is_same_file(out, recording) returned false
+  }
+
+  if io.is_same_file(out, recording) {
+    fail Refusal { message: "--csv names the recording itself" }
+  }
+
+  io.save_or_print(out, add => report.write_csv(map, add))
 }
 
 // Makes the map both ways, and says how long each took.

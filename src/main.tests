@@ -103,3 +103,16 @@ test "--check compares the two maps, and leaves the report as it was" with scena
     expect result.stdout == run_command(small_map).stdout
   })
 }
+
+test "--csv saves the map, but never over the recording" with scenarios {
+  with_tool(() => {
+    expect run_command(small_clip).exit_code == 0
+    before = read_file_bytes("a.wav")
+    expect run_command("{small_map} --csv ./a.wav")
+      == CommandResult { exit_code: 2, stderr: "crickets: --csv names the recording itself\n" }
+
+    expect run_command("{small_map} --csv a.csv").exit_code == 0
+    expect read_file("a.csv")?.lines().size == 1 + 13 * 15
+    expect read_file_bytes("a.wav") == before
+  })
+}

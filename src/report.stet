@@ -4,6 +4,7 @@ import ./filter { Band }
 import ./geometry { Grid, Row, speed_of_sound }
 import ./recording { Recording }
 import ./singers { Found }
+import ./steering { EnergyMap }
 
 const caveats = """
   Distance gets vague far from the microphones, and off the ends of the row.
@@ -77,4 +78,13 @@ fn fixed(number: F64, places: Int) -> Text { (number.round_to(places) + 0.0).to_
 // The sharpest peaks are about half a wavelength wide.
 fn is_too_coarse(setup: Setup) -> Bool {
   setup.grid.step > speed_of_sound / setup.band.middle() / 2.0
+}
+
+// Writes a line for each position. The power is on the same scale as in the picture.
+pub fn write_csv<E>(map: EnergyMap, add: fn([u8]) fails E) {
+  add("x,y,power\n")
+  for index in 0..map.grid.size() {
+    position = map.grid.point(index)
+    add("{fixed(position.x, 4)},{fixed(position.y, 4)},{fixed(map.contrast(index), 6)}\n")
+  }
 }

@@ -52,3 +52,10 @@ test "a report warns of a step that's over half a wavelength" {
   expect write(setup_with(0.035), clip, "", []).contains("smaller --step")
   expect not write(setup_with(0.034), clip, "", []).contains("smaller --step")
 }
+
+test "the CSV has a line for each position" {
+  var csv = List<u8>()
+  map = EnergyMap { grid: Grid.covering(0.5, 0.5, 0.5), energies: [1, 9], unaligned: 4 }
+  write_csv(map, bytes => csv.extend(bytes))
+  expect csv.utf8() == "x,y,power\n-0.2500,0.5000,0.250000\n0.2500,0.5000,2.250000\n"
+}

@@ -22,6 +22,23 @@ expect_exit 0 "$PROGRAM" simulate --out meadow.wav --cricket 0.5,1
 expect_text out 'cricket at 0.5,1'
 [ "$(wc -c < meadow.wav)" -eq $((44 + 16 * 48000 * 2)) ]
 
+# A second from sixteen microphones, over the default map.
+expect_exit 0 "$PROGRAM" map meadow.wav --csv meadow.csv
+expect_text out '60,200 positions'
+expect_text out 'ghost peaks'
+[ "$(wc -l < meadow.csv)" -eq 60201 ]
+sort -t, -k3 -n meadow.csv | tail -n 1 > strongest
+expect_text strongest '0.5000,1.0000,'
+
+# A link to the recording is still the recording.
+cp meadow.wav original.wav
+ln -s meadow.wav link.csv
+expect_exit 2 "$PROGRAM" map meadow.wav --step 0.5 --csv link.csv
+cmp meadow.wav original.wav
+
+expect_exit 1 "$PROGRAM" map meadow.csv
+expect_text err "isn't a WAV file"
+
 expect_exit 1 "$PROGRAM" simulate --out missing/meadow.wav
 expect_text err 'no such file or folder'
 
