@@ -116,3 +116,19 @@ test "--csv saves the map, but never over the recording" with scenarios {
     expect read_file_bytes("a.wav") == before
   })
 }
+
+test "any samples at all can be mapped" (frames: List<(i8, i16, Bool)>) with scenarios {
+  channels = [
+    frames.map(frame => F32(frame.0) / 32_768.0),
+    frames.map(frame => F32(frame.1) / 32_768.0),
+    frames.map(frame => if frame.2 { F32(1) } else { F32(-1) }),
+  ]
+
+  with_tool(() => {
+    write_file("a.wav", wav.encode(Recording { rate: 16_000, frames: frames.size, channels }))
+
+    // Sound crosses this row within one sample, so only an empty clip is too short.
+    result = run_command("map a.wav --spacing 0.01 --step 3")
+    expect result.exit_code == if frames.is_empty() { 2 } else { 0 }
+  })
+}
