@@ -14,3 +14,19 @@
    leave ghost peaks.
 5. A damaged recording is refused with a reason, and never crashes the command.
 6. Making a map never harms my recording.
+
+## Other rules
+- Sound travels at 343 m/s, the meadow is flat, and each delay is rounded to a whole sample.
+- A row has 2 to 256 evenly spaced microphones. They share a 16-bit sum, so after filtering the
+  samples are scaled to fit it, which leaves 12 bits each for sixteen microphones.
+- Power isn't corrected for distance. A singer's level is as heard at the row, against the first's.
+- The picture and the CSV show the whole recording, ghosts included. The list of singers comes from
+  subtracting each one and mapping again, so a faint singer's number may stand on a dark spot.
+- A singer is listed only if it stands clear of the noise, and is within 20 dB of the first. A much
+  fainter peak right beside a singer is taken for a trace of it. There are always fewer singers than
+  microphones.
+- The report warns if `--step` is over half a wavelength, since a near singer may then be misplaced.
+- `map` refuses a clip that's shorter than sound takes to cross the row, a band that reaches half the
+  sample rate, and a map of over 100 million positions.
+- `simulate` replaces its output file, and the same options always give the same recording.
+- The exit code is 1 if a file can't be read, decoded or written, and 2 for options that can't be met.
