@@ -1,3 +1,4 @@
+import random
 import ./meadow { Meadow, Singer }
 
 const row = Row { count: 8, spacing: 0.1 }
@@ -25,6 +26,17 @@ test "subtracting a lone singer leaves next to nothing" {
 // These two sing at the same moment, so each disturbs the fit of the other. One round leaves 3.5%.
 test "subtracting two singers leaves a fortieth of their energy at most" {
   expect share_left([left, right], [left, right]) < 0.025
+}
+
+// Whatever is left is mapped again, where as little as a hundredth could pass for another singer.
+test "subtracting every singer leaves too little to be listed" (seed: Int, has_third: Bool) {
+  var rng = random.new(seed), singers = List<Singer>()
+  for x in [-0.3, 0.3, 0.0].first_items(if has_third { 3 } else { 2 }) {
+    position = Point { x: x + 0.1 * (rng.float() - 0.5), y: 0.2 + 0.2 * rng.float() }
+    singers.push(meadow.cricket_at(position, 0.02, edit rng))
+  }
+
+  expect share_left(singers, singers) < 0.002
 }
 
 test "subtracting one of two equal singers leaves the other" {
