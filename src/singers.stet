@@ -13,14 +13,14 @@ import ./subtraction { without_singers }
 // `level` is the power as heard at the row, as a fraction of the first singer's.
 pub data Found { position: Point, level: F64, spread: Spread }
 
-// Subtracting a singer leaves a trace of it, so peaks this far below the first aren't trusted.
-const faintest_level = 0.01
+// Subtracting a singer leaves a trace of it, so peaks 22 dB below the first aren't trusted.
+const faintest_level = 0.0063
 
 // Returns the singers in the order that they were found, which begins with the map's peak. `map`
 // has to be the map of `heard`, which has been filtered to `band`.
 pub fn find(heard: Recording, row: Row, band: Band, map: EnergyMap) -> List<Found> {
   var found = List<Found>(), silenced = List<Point>()
-  var rest = copy heard, listener = Listener.new(heard, row), rest_map = copy map
+  var listener = Listener.new(heard, row), rest_map = copy map
   first_power = peak_power(listener, map)
 
   // A row can only tell apart fewer sounds than it has microphones.
@@ -32,13 +32,14 @@ pub fn find(heard: Recording, row: Row, band: Band, map: EnergyMap) -> List<Foun
 
     position = map.grid.point(peak)
     candidate = Found { position, level, spread: distance.spread(listener, position) }
-    if not found.any(singer => candidate.is_trace_of(singer, row, heard.rate, band)) {
+    if not found.any(
+      singer => candidate.is_trace_of(singer, row, heard.rate, band, map.grid.step)
+    ) {
       found.push(candidate)
     }
 
     silenced.push(position)
-    rest = without_singers(rest, row, silenced)
-    listener = Listener.new(rest, row)
+    listener = Listener.new(without_singers(heard, row, silenced), row)
     rest_map = listener.map(map.grid)
   }
 
@@ -63,11 +64,25 @@ fn least_contrast(band: Band, seconds: F64, row: Row, subtracted: Size) -> F64 {
   (1.25 + 8.0 * deviation) * F64(row.count) / F64(row.count - subtracted)
 }
 
-// If a singer's position was a little out, subtracting it leaves a much fainter peak beside it,
-// whose delays are within two cycles of the singer's all along the row.
-fn Found.is_trace_of(self, singer: Found, row: Row, rate: SampleRate, band: Band) -> Bool {
+// If a singer's position was a little out, subtracting it leaves a much fainter peak beside it.
+// Near the row, where a peak can be narrower than the map's step, that trace is louder and farther
+// off.
+fn Found.is_trace_of(
+  self,
+  singer: Found,
+  row: Row,
+  rate: SampleRate,
+  band: Band,
+  step: F64,
+) -> Bool {
+  is_near_row = singer.position.y <= 25.0 * step
+  (cycles, share) = if is_near_row { (2.0, 0.2) } else { (1.5, 0.08) }
+  @cycles_from(singer, row, rate, band) < cycles and @level < share * singer.level
+}
+
+// How much the delays differ from the singer's along the row, in cycles of the band's middle pitch.
+fn Found.cycles_from(self, singer: Found, row: Row, rate: SampleRate, band: Band) -> F64 {
   (own, others) = (row.delays(@position, rate), row.delays(singer.position, rate))
   gaps = List.filled_by(row.count, index => own[index] - others[index]).sorted()
-  cycles = F64(gaps[row.count - 1] - gaps[0]) / F64(rate) * band.middle()
-  cycles < 2.0 and @level < singer.level / 5.0
+  F64(gaps[row.count - 1] - gaps[0]) / F64(rate) * band.middle()
 }

@@ -37,9 +37,19 @@ fn peak_at(x: F64, level: F64) -> Found {
   Found { position: Point { x, y: 1.0 }, level, spread: Spread { nearest: 0.0, farthest: none } }
 }
 
+// Whether a peak this far to one side of a singer, which is a metre from the row, is its trace.
+fn is_trace(x: F64, level: F64, step: F64) -> Bool {
+  peak_at(x, level).is_trace_of(peak_at(0.0, 1.0), row, 48_000, band, step)
+}
+
 test "only a much fainter peak beside a singer is taken for its trace" {
-  singer = peak_at(0.0, 1.0)
-  expect peak_at(0.1, 0.1).is_trace_of(singer, row, 48_000, band)
-  expect not peak_at(0.1, 0.5).is_trace_of(singer, row, 48_000, band)
-  expect not peak_at(0.5, 0.1).is_trace_of(singer, row, 48_000, band)
+  expect is_trace(0.1, 0.1, grid.step)
+  expect not is_trace(0.1, 0.5, grid.step)
+  expect not is_trace(0.5, 0.1, grid.step)
+}
+
+test "over 25 steps from the row, a trace has to be fainter and closer" {
+  expect is_trace(0.1, 0.05, step: 0.02)
+  expect not is_trace(0.1, 0.1, step: 0.02)
+  expect is_trace(0.18, 0.05, step: 0.04) and not is_trace(0.18, 0.05, step: 0.02)
 }

@@ -1,31 +1,70 @@
 // Takes known singers out of a recording, so that fainter ones can be heard.
 import math
+import parallel
 import ./geometry { Point, Row }
 import ./recording { Recording }
 
-// Each singer leaks a little into the estimate of the others' songs, so subtracting one puts back a
-// faint copy of another. Every round shrinks those copies.
+// How a singer's song is fitted to each channel.
+type Fit =
+  | strict  // just as loud and as late as its position says
+  | loose   // as best suits the channel, which allows for a microphone or a position that's off
+
+// Each singer leaks into the estimates of the others' songs. So in every round, each is fitted
+// afresh to what the others leave, which shrinks the leaks.
 const rounds = 3
 
+// `recording` has to have all of these singers whole. One that was subtracted earlier took parts of
+// the others with it, and what's left of them no longer sounds as if it came from their positions.
 pub fn without_singers(recording: Recording, row: Row, positions: [Point]) -> Recording {
   require recording.channels.size == row.count
 
   var channels = recording.channels.map(channel => channel.map(sample => F64(sample)))
-  for _ in 0..rounds {
-    for position in reverse positions {
-      delays = row.delays(position, recording.rate)
-      song = estimate_song(channels, delays, loudnesses(row, position))
-      channels.parallel_each((index, edit channel) => {
-        remove_song(edit channel, song[delays[index]..delays[index] + channel.size + 2])
-      })
-    }
-  }
+  var voices = positions.map(position => Voice {
+    delays: row.delays(position, recording.rate),
+    loudnesses: loudnesses(row, position),
+  })
+
+  // Strict fits come first, since loose ones are slow to separate songs that are alike.
+  refit(edit voices, edit channels, :strict)
+  refit(edit voices, edit channels, :loose)
 
   Recording {
     rate: recording.rate,
     frames: recording.frames,
     channels: channels.map(channel => channel.map(sample => F32(sample))),
   }
+}
+
+// How a singer reaches each microphone, and the sound that has been subtracted for it so far.
+type Voice { delays: List<Size>, loudnesses: List<F64>, subtracted: Sound? = none }
+
+// Each channel hears its own share of the song, and of the song's slope, which makes up for a delay
+// that's a sample or so out.
+type Sound { song: List<F64>, slope: List<F64>, shares: List<Share> }
+type Share { song: F64, slope: F64 }
+
+fn refit(edit voices: [Voice], edit channels: [List<F64>], fit: Fit) {
+  for _ in 0..rounds {
+    for edit voice in voices {
+      if voice.subtracted.take() is some(earlier) {
+        earlier.add_to(edit channels, voice.delays, 1.0)
+      }
+
+      sound = voice.estimate_sound(channels, fit)
+      sound.add_to(edit channels, voice.delays, -1.0)
+      voice.subtracted = sound
+    }
+  }
+}
+
+fn Sound.add_to(self, edit channels: [List<F64>], delays: [Size], factor: F64) {
+  channels.parallel_each((index, edit channel) => {
+    (start, end) = (delays[index], delays[index] + channel.size)
+    (song, slope, share) = (@song[start..end], @slope[start..end], @shares[index])
+    for frame, edit sample in channel {
+      sample += factor * (share.song * song[frame] + share.slope * slope[frame])
+    }
+  })
 }
 
 // How loud a singer should be at each microphone. No distance counts as less than half the spacing,
@@ -36,37 +75,55 @@ fn loudnesses(row: Row, position: Point) -> List<F64> {
   })
 }
 
-// Returns the song that best explains the delayed channels, with a silent sample at each end.
-fn estimate_song(channels: [List<F64>], delays: [Size], loudnesses: [F64]) -> List<F64> {
-  size = channels[0].size + (delays.max() else panic("a row has microphones")) + 2
-  var sums = List.filled(size, 0.0), weights = List.filled(size, 0.0)
-  for index, channel in channels {
-    (start, loudness) = (1 + delays[index], loudnesses[index])
-    for frame, sample in channel {
-      sums[start + frame] += loudness * sample
-      weights[start + frame] += loudness * loudness
-    }
+fn Voice.estimate_sound(self, channels: [List<F64>], fit: Fit) -> Sound {
+  song = estimate_song(channels, @delays, @loudnesses)
+
+  // The song is silent beyond its ends.
+  slope =
+    List.filled_by(song.size, time => (song.get(time + 1) else 0.0) - (song.get(time - 1) else 0.0))
+  shares = match fit {
+    :strict => @loudnesses.map(loudness => Share { song: loudness, slope: 0.0 })
+    :loose => parallel.filled_by(channels.size, index => {
+      channel = channels[index]
+      (start, end) = (@delays[index], @delays[index] + channel.size)
+      Share {
+        song: share_of(channel, song[start..end]),
+        slope: share_of(channel, slope[start..end]),
+      }
+    })
   }
 
-  List.filled_by(size, time => if weights[time] > 0.0 { sums[time] / weights[time] } else { 0.0 })
+  Sound { song, slope, shares }
 }
 
-// The song has an extra sample at each end. Its slope is fitted too, which makes up for a delay
-// that's a sample or so out.
-fn remove_song(edit channel: [F64], song: [F64]) {
-  require song.size == channel.size + 2
+// A piece of a song that's this long stays in the processor's cache while the channels are added.
+const piece_size = 2048
 
-  slope = List.filled_by(channel.size, frame => song[frame + 2] - song[frame])
-  remove_share(edit channel, song[1..song.size - 1])
-  remove_share(edit channel, slope)
+// Returns the song that best explains the delayed channels.
+fn estimate_song(channels: [List<F64>], delays: [Size], loudnesses: [F64]) -> List<F64> {
+  var song = List.filled(channels[0].size + (delays.max() else panic("a row has microphones")), 0.0)
+  song.parallel_chunks(piece_size, (first, edit piece) => {
+    var weights = List.filled(piece.size, 0.0)
+    for index, channel in channels {
+      (start, loudness) = (delays[index] - first, loudnesses[index])
+      for time in max(start, 0)..min(start + channel.size, piece.size) {
+        piece[time] += loudness * channel[time - start]
+        weights[time] += loudness * loudness
+      }
+    }
+
+    for time, weight in weights {
+      if weight > 0.0 { piece[time] /= weight }
+    }
+  })
+
+  song
 }
 
-// Subtracts the multiple of `shape` that leaves the least energy.
-fn remove_share(edit samples: [F64], shape: [F64]) {
+// Returns the multiple of `shape` that would leave the least energy if it were subtracted.
+fn share_of(samples: [F64], shape: [F64]) -> F64 {
   require samples.size == shape.size
 
   energy = math.dot(shape, shape)
-  if energy == 0.0 { return }
-  share = math.dot(samples, shape) / energy
-  for index, edit sample in samples { sample -= share * shape[index] }
+  if energy == 0.0 { 0.0 } else { math.dot(samples, shape) / energy }
 }

@@ -23,12 +23,12 @@ test "subtracting a lone singer leaves next to nothing" {
   expect share_left([left], [left]) < 0.0001
 }
 
-// These two sing at the same moment, so each disturbs the fit of the other. One round leaves 3.5%.
-test "subtracting two singers leaves a fortieth of their energy at most" {
-  expect share_left([left, right], [left, right]) < 0.025
+// These two sing at the same moment, so each disturbs the fit of the other.
+test "subtracting two singers leaves a thousandth of their energy at most" {
+  expect share_left([left, right], [left, right]) < 0.001
 }
 
-// Whatever is left is mapped again, where as little as a hundredth could pass for another singer.
+// Whatever is left is mapped again, where less than a hundredth could pass for another singer.
 test "subtracting every singer leaves too little to be listed" (seed: Int, has_third: Bool) {
   var rng = random.new(seed), singers = List<Singer>()
   for x in [-0.3, 0.3, 0.0].first_items(if has_third { 3 } else { 2 }) {

@@ -2,6 +2,7 @@
 // every cricket once, and nothing else.
 //
 // The clips are made here, since `simulate` has only one shape of song, and perfect microphones.
+// Run this with `stet test --thorough --scripts`, since an unoptimized build takes many minutes.
 import error
 import exec
 import io
