@@ -97,6 +97,16 @@ const faint_scenes: List<Scene> = [
   },
 ]
 
+// The first two are heard at nearly the same pitch, and at the same moment.
+const duet = Scene {
+  pulse: pure,
+  crickets: [
+    cricket(1.069, 1.51, 4726.0, 0.0219),
+    cricket(-0.509, 2.81, 4720.0, 0.0196),
+    cricket(0.973, 1.033, 4463.0, 0.0138),
+  ],
+}
+
 fn Cricket.heard_at(self, microphone: Point, time: F64, pulse: Pulse) -> F64 {
   distance = @place.distance_to(microphone)
   in_chirp = time - distance / speed_of_sound - @start
@@ -154,7 +164,7 @@ fn Scene.is_listed_rightly(self) -> Bool {
 }
 
 fn main() {
-  var scenes = copy faint_scenes
+  var scenes = faint_scenes + [duet]
   for seed in 1..=40 {
     scenes.push(random_scene(seed, if seed <= 10 { usual } else { pure }))
   }
