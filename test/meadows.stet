@@ -44,6 +44,17 @@ fn random_scene(seed: Int, pulse: Pulse) -> Scene {
   Scene { crickets, pulse, unevenness: if seed % 2 == 0 { 0.15 } else { 0.0 } }
 }
 
+// The second cricket is heard within 40 Hz and 4 ms of the first.
+fn unison_scene(seed: Int) -> Scene {
+  var rng = random.stream(seed, 1), scene = random_scene(seed, pure)
+  leader = scene.crickets[0]
+  edit follower = scene.crickets[1]
+  lag = (leader.place.distance() - follower.place.distance()) / speed_of_sound
+  follower.pitch = leader.pitch + 80.0 * (rng.float() - 0.5)
+  follower.start = leader.start + lag + 0.008 * (rng.float() - 0.5)
+  scene
+}
+
 // In each of these, one cricket is near a limit of what's listed.
 const faint_scenes: List<Scene> = [
   // The last is about 20 dB below the first.
@@ -168,6 +179,8 @@ fn main() {
   for seed in 1..=40 {
     scenes.push(random_scene(seed, if seed <= 10 { usual } else { pure }))
   }
+
+  for seed in 41..=70 { scenes.push(unison_scene(seed)) }
 
   var wrong = 0
   for scene in scenes {
