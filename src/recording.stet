@@ -6,6 +6,10 @@ pub data Recording { rate: SampleRate, frames: Size, channels: List<List<F32>> }
 
 pub fn Recording.seconds(self) -> F64 { F64(@frames) / F64(@rate) }
 
+pub fn Recording.energy(self) -> F64 {
+  @channels.sum(channel => channel.sum(sample => F64(sample) * F64(sample)))
+}
+
 // Returns the largest magnitude of any sample, or 0 if there are none.
 pub fn peak_of(channels: [List<F32>]) -> F32 {
   var peak = F32(0)

@@ -20,30 +20,59 @@ const faintest_level = 0.0063
 // has to be the map of `heard`, which has been filtered to `band`.
 pub fn find(heard: Recording, row: Row, band: Band, map: EnergyMap) -> List<Found> {
   var found = List<Found>(), silenced = List<Point>()
-  var listener = Listener.new(heard, row), rest_map = copy map
+  var listener = Listener.new(heard, row), rest_map = copy map, rest_energy = heard.energy()
   first_power = peak_power(listener, map)
 
   // A row can only tell apart fewer sounds than it has microphones.
   while silenced.size < row.count - 1 {
-    peak = rest_map.peak()
-    level = peak_power(listener, rest_map) / first_power
     needed = least_contrast(band, heard.seconds(), row, silenced.size)
-    if rest_map.contrast(peak) < needed or level < faintest_level { break }
+    if rest_map.contrast(rest_map.peak()) < needed { break }
 
-    position = map.grid.point(peak)
-    candidate = Found { position, level, spread: distance.spread(listener, position) }
-    if not found.any(
-      singer => candidate.is_trace_of(singer, row, heard.rate, band, map.grid.step)
-    ) {
+    var candidate = strongest(listener, rest_map, first_power)
+    if candidate.level < faintest_level { break }
+
+    // A loose fit also subtracts most of any cricket that sings in unison with a known one, and
+    // what's left of it may peak at a ghost. A strict fit spares it, so that's worth a second map
+    // if what it spares is over half of the candidate's own energy.
+    strict_rest = without_singers(heard, row, silenced, :strict)
+    own_energy = peak_power(listener, rest_map) / F64(row.count)
+    if strict_rest.energy() - rest_energy > own_energy / 2.0 {
+      strict = Listener.new(strict_rest, row)
+      rival = strongest(strict, strict.map(map.grid), first_power)
+
+      // A strict fit can leave a loud trace, so its peak doesn't count beside a singer.
+      is_apart = found.all(singer => rival.cycles_from(singer, row, heard.rate, band) >= 2.0)
+      if is_apart and rival.is_likelier_than(candidate, heard, row, silenced) { candidate = rival }
+    }
+
+    step = map.grid.step
+    if not found.any(singer => candidate.is_trace_of(singer, row, heard.rate, band, step)) {
       found.push(candidate)
     }
 
-    silenced.push(position)
-    listener = Listener.new(without_singers(heard, row, silenced), row)
+    silenced.push(candidate.position)
+    rest = without_singers(heard, row, silenced)
+    rest_energy = rest.energy()
+    listener = Listener.new(rest, row)
     rest_map = listener.map(map.grid)
   }
 
   found
+}
+
+fn strongest(listener: Listener, map: EnergyMap, first_power: F64) -> Found {
+  position = map.grid.point(map.peak())
+  level = peak_power(listener, map) / first_power
+  Found { position, level, spread: distance.spread(listener, position) }
+}
+
+// Whether this peak is the louder, and explains more of the recording along with the known singers.
+fn Found.is_likelier_than(self, other: Found, heard: Recording, row: Row, known: [Point]) -> Bool {
+  @level > other.level and @unexplained(heard, row, known) < other.unexplained(heard, row, known)
+}
+
+fn Found.unexplained(self, heard: Recording, row: Row, known: [Point]) -> F64 {
+  without_singers(heard, row, known + [@position]).energy()
 }
 
 // Undoes the listener's gain, so that the peaks of different maps can be compared.

@@ -5,17 +5,22 @@ import ./geometry { Point, Row }
 import ./recording { Recording }
 
 // How a singer's song is fitted to each channel.
-type Fit =
+pub type Fit =
   | strict  // just as loud and as late as its position says
   | loose   // as best suits the channel, which allows for a microphone or a position that's off
 
 // Each singer leaks into the estimates of the others' songs. So in every round, each is fitted
 // afresh to what the others leave, which shrinks the leaks.
-const rounds = 3
+const rounds = 5
 
 // `recording` has to have all of these singers whole. One that was subtracted earlier took parts of
 // the others with it, and what's left of them no longer sounds as if it came from their positions.
-pub fn without_singers(recording: Recording, row: Row, positions: [Point]) -> Recording {
+pub fn without_singers(
+  recording: Recording,
+  row: Row,
+  positions: [Point],
+  fit: Fit = :loose,
+) -> Recording {
   require recording.channels.size == row.count
 
   var channels = recording.channels.map(channel => channel.map(sample => F64(sample)))
@@ -26,7 +31,7 @@ pub fn without_singers(recording: Recording, row: Row, positions: [Point]) -> Re
 
   // Strict fits come first, since loose ones are slow to separate songs that are alike.
   refit(edit voices, edit channels, :strict)
-  refit(edit voices, edit channels, :loose)
+  if fit is :loose { refit(edit voices, edit channels, :loose) }
 
   Recording {
     rate: recording.rate,

@@ -9,14 +9,10 @@ fn record(singers: List<Singer>) -> Recording {
   Meadow { singers, noise: 0.0 }.record(row, 48_000, 1000, 1)
 }
 
-fn energy(recording: Recording) -> F64 {
-  recording.channels.sum(channel => channel.sum(sample => F64(sample) * F64(sample)))
-}
-
-fn share_left(singers: List<Singer>, silenced: [Singer]) -> F64 {
+fn share_left(singers: List<Singer>, silenced: [Singer], fit: Fit = :loose) -> F64 {
   recording = record(singers)
-  energy(without_singers(recording, row, silenced.map(singer => singer.position)))
-    / energy(recording)
+  rest = without_singers(recording, row, silenced.map(singer => singer.position), fit)
+  rest.energy() / recording.energy()
 }
 
 test "subtracting a lone singer leaves next to nothing" {
@@ -41,6 +37,11 @@ test "subtracting every singer leaves too little to be listed" (seed: Int, has_t
 
 test "subtracting one of two equal singers leaves the other" {
   expect share_left([left, right], [left]).is_near(0.5, 0.1)
+}
+
+test "a strict fit leaves far more of a singer in unison than a loose one does" {
+  twin = Singer { ..right, song: left.song }
+  expect share_left([left, twin], [left], :strict) > 2.0 * share_left([left, twin], [left])
 }
 
 test "silence stays silent" {
