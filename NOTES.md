@@ -1,7 +1,8 @@
 # Notes
 
 ## Open questions
-None.
+- Rules 3 and 7 can still fail for nearly pure songs in unison, and for a cricket very near the row.
+  README.md gives those limits, under "What's listed". Are they acceptable?
 
 ## Rules that must always hold
 1. The map is the one that a plain sample-by-sample version makes, however loud the recording is.
