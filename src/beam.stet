@@ -1,6 +1,7 @@
 // Delay and sum: lines the channels up for a position, adds them, and measures the result.
 //
 // Samples are whole numbers, so nothing here is rounded, and the order of the sums doesn't matter.
+import ./walk
 
 // A clip that's ready to be added up. Its samples are small enough that one from each channel can
 // be added in 16 bits.
@@ -55,6 +56,10 @@ pub fn energies(tracks: Tracks, positions: [Delays]) -> List<Int> {
   var longest_delay: Size = 0
   for delays in positions {
     for delay in delays { longest_delay = max(longest_delay, delay) }
+  }
+
+  if walk.is_worthwhile(tracks, positions.size, longest_delay) {
+    return walk.energies(tracks, positions)
   }
 
   padded = pad(tracks, longest_delay)

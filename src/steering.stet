@@ -28,12 +28,12 @@ pub fn Listener.new(recording: Recording, row: Row) -> Listener {
 // The ways to add up and measure, which give the same energies.
 pub type Method = vector | plain
 
-// Working out the delays for only this many positions at a time saves memory on a large map.
-const positions_at_once = 8192
+// Working out only this many delays at a time saves memory on a large map.
+const delays_at_once = 1 << 20
 
 pub fn Listener.energies(self, points: [Point], method: Method = :vector) -> List<Int> {
   var energies = List<Int>()
-  for part in points.chunks(positions_at_once) {
+  for part in points.chunks(delays_at_once / @row.count) {
     positions: List<Delays> = parallel.map(part, point => @row.delays(point, @rate))
     energies.append(match method {
       :vector => beam.energies(@tracks, positions)

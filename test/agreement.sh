@@ -16,6 +16,12 @@ grep -qF '3,800 positions' report
 # A distant tone is equally loud in every channel, so the 16-bit sum is as full as it gets.
 expect_agreement "--tone 0,9000 --noise 0 --seconds 0.1" "--width 0.001 --depth 9000 --step 100"
 
-# The fewest and the most microphones, and more positions than are handled at once.
+# A tone like that, on a map that's large enough to be walked.
+expect_agreement "--tone 0,9000 --noise 0 --seconds 0.3 --spacing 0.02" "--spacing 0.02 --step 0.1"
+
+# More positions than are handled at once.
+expect_agreement "--microphones 2 --seconds 0.001" "--step 0.006"
+
+# The fewest and the most microphones.
 expect_agreement "--microphones 2 --seconds 0.013" "--step 0.04"
 expect_agreement "--microphones 256 --spacing 0.02 --seconds 0.05" "--spacing 0.02 --step 0.3"
