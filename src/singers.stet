@@ -34,7 +34,7 @@ pub fn find(heard: Recording, row: Row, band: Band, map: EnergyMap) -> List<Foun
     // A loose fit also subtracts most of any cricket that sings in unison with a known one, and
     // what's left of it may peak at a ghost. A strict fit spares it, so that's worth a second map
     // if what it spares is over half of the candidate's own energy.
-    strict_rest = without_singers(heard, row, silenced, :strict)
+    strict_rest = without_singers(heard, row, silenced, :strict).whole()
     own_energy = peak_power(listener, rest_map) / F64(row.count)
     if strict_rest.energy() - rest_energy > own_energy / 2.0 {
       strict = Listener.new(strict_rest, row)
@@ -51,7 +51,7 @@ pub fn find(heard: Recording, row: Row, band: Band, map: EnergyMap) -> List<Foun
     }
 
     silenced.push(candidate.position)
-    rest = without_singers(heard, row, silenced)
+    rest = without_singers(heard, row, silenced).whole()
     rest_energy = rest.energy()
     listener = Listener.new(rest, row)
     rest_map = listener.map(map.grid)
@@ -72,7 +72,7 @@ fn Found.is_likelier_than(self, other: Found, heard: Recording, row: Row, known:
 }
 
 fn Found.unexplained(self, heard: Recording, row: Row, known: [Point]) -> F64 {
-  without_singers(heard, row, known + [@position]).energy()
+  without_singers(heard, row, known + [@position]).whole().energy()
 }
 
 // Undoes the listener's gain, so that the peaks of different maps can be compared.

@@ -1,7 +1,13 @@
 // Takes known singers out of a recording, so that fainter ones can be heard.
-import math
+//
+// Only the singers' songs are stored. What they leave of a channel is worked out where it's needed,
+// a block at a time, which is quicker than reading and writing it in memory.
+import hint
 import parallel
-import ./geometry { Point, Row }
+import cpu/simd512
+import ./blocks { Block, Vector, add_products, add_scaled, block, hop, only, silence, spoiled }
+import ./geometry { Point, Row, SampleRate }
+import ./leftover { Channel, Sound, within_clip }
 import ./recording { Recording }
 
 // How a singer's song is fitted to each channel.
@@ -13,6 +19,22 @@ pub type Fit =
 // afresh to what the others leave, which shrinks the leaks.
 const rounds = 5
 
+// What's left of a recording without some singers.
+pub type Rest { pub readonly recording: read Recording, voices: List<Voice> }
+
+// A song is empty until it's been fitted. Then it has a block of silence before it, and more after.
+type Voice { arrivals: List<Arrival>, song: List<F64> = [] }
+
+// How a singer reaches one microphone. The channel hears its own share of the song, and of the
+// song's slope, which makes up for a delay that's a sample or so out.
+type Arrival { delay: Size, loudness: F64, song_share: F64, slope_share: F64 = 0.0 }
+
+// Songs and their pieces are a whole number of blocks, and of hops.
+const grain = hop * block / hop.gcd(block)
+
+// How much of a song one core takes at a time.
+const piece_size = 4 * grain
+
 // `recording` has to have all of these singers whole. One that was subtracted earlier took parts of
 // the others with it, and what's left of them no longer sounds as if it came from their positions.
 pub fn without_singers(
@@ -20,115 +42,232 @@ pub fn without_singers(
   row: Row,
   positions: [Point],
   fit: Fit = :loose,
-) -> Recording {
+) -> Rest {
+  from recording
   require recording.channels.size == row.count
 
-  var channels = recording.channels.map(channel => channel.map(sample => F64(sample)))
-  var voices = positions.map(position => Voice {
-    delays: row.delays(position, recording.rate),
-    loudnesses: loudnesses(row, position),
-  })
+  voices = positions.map(position => Voice.new(row, position, recording.rate))
+  var rest = Rest { recording, voices }
 
-  // Strict fits come first, since loose ones are slow to separate songs that are alike.
-  refit(edit voices, edit channels, :strict)
-  if fit is :loose { refit(edit voices, edit channels, :loose) }
-
-  Recording {
-    rate: recording.rate,
-    frames: recording.frames,
-    channels: channels.map(channel => channel.map(sample => F32(sample))),
+  // Strict fits come first, since loose ones are slow to separate songs that are alike. Nothing
+  // leaks into a lone singer's.
+  for _ in 0..(if positions.size == 1 { 1 } else { rounds }) {
+    for singer in 0..positions.size { rest.fit_strictly(singer) }
   }
+
+  if fit is :loose { rest.loosen() }
+  rest
 }
 
-// How a singer reaches each microphone, and the sound that has been subtracted for it so far.
-type Voice { delays: List<Size>, loudnesses: List<F64>, subtracted: Sound? = none }
-
-// Each channel hears its own share of the song, and of the song's slope, which makes up for a delay
-// that's a sample or so out.
-type Sound { song: List<F64>, slope: List<F64>, shares: List<Share> }
-type Share { song: F64, slope: F64 }
-
-fn refit(edit voices: [Voice], edit channels: [List<F64>], fit: Fit) {
+// Turns a strict fit into a loose one.
+pub fn Rest.loosen(edit self) {
   for _ in 0..rounds {
-    for edit voice in voices {
-      if voice.subtracted.take() is some(earlier) {
-        earlier.add_to(edit channels, voice.delays, 1.0)
-      }
-
-      sound = voice.estimate_sound(channels, fit)
-      sound.add_to(edit channels, voice.delays, -1.0)
-      voice.subtracted = sound
-    }
+    for singer in 0..@voices.size { @fit_loosely(singer) }
   }
 }
 
-fn Sound.add_to(self, edit channels: [List<F64>], delays: [Size], factor: F64) {
-  channels.parallel_each((index, edit channel) => {
-    (start, end) = (delays[index], delays[index] + channel.size)
-    (song, slope, share) = (@song[start..end], @slope[start..end], @shares[index])
-    for frame, edit sample in channel {
-      sample += factor * (share.song * song[frame] + share.slope * slope[frame])
-    }
-  })
-}
-
-// How loud a singer should be at each microphone. No distance counts as less than half the spacing,
-// so that the estimate never rests on one microphone alone.
-fn loudnesses(row: Row, position: Point) -> List<F64> {
-  List.filled_by(row.count, index => {
-    1.0 / max(row.microphone(index).distance_to(position), row.spacing / 2.0)
-  })
-}
-
-fn Voice.estimate_sound(self, channels: [List<F64>], fit: Fit) -> Sound {
-  song = estimate_song(channels, @delays, @loudnesses)
-
-  // The song is silent beyond its ends.
-  slope =
-    List.filled_by(song.size, time => (song.get(time + 1) else 0.0) - (song.get(time - 1) else 0.0))
-  shares = match fit {
-    :strict => @loudnesses.map(loudness => Share { song: loudness, slope: 0.0 })
-    :loose => parallel.filled_by(channels.size, index => {
-      channel = channels[index]
-      (start, end) = (@delays[index], @delays[index] + channel.size)
-      Share {
-        song: share_of(channel, song[start..end]),
-        slope: share_of(channel, slope[start..end]),
-      }
-    })
+// No distance counts as less than half the spacing, so that a song's estimate never rests on one
+// microphone alone.
+fn Voice.new(row: Row, position: Point, rate: SampleRate) -> Voice {
+  delays = row.delays(position, rate)
+  Voice {
+    arrivals: List.filled_by(row.count, index => {
+      loudness = 1.0 / max(row.microphone(index).distance_to(position), row.spacing / 2.0)
+      Arrival { delay: delays[index], loudness, song_share: loudness }
+    }),
   }
-
-  Sound { song, slope, shares }
 }
 
-// A piece of a song that's this long stays in the processor's cache while the channels are added.
-const piece_size = 2048
+fn Voice.longest_delay(self) -> Size {
+  @arrivals.max_by(arrival => arrival.delay)?.delay else panic("a row has microphones")
+}
 
-// Returns the song that best explains the delayed channels.
-fn estimate_song(channels: [List<F64>], delays: [Size], loudnesses: [F64]) -> List<F64> {
-  var song = List.filled(channels[0].size + (delays.max() else panic("a row has microphones")), 0.0)
-  song.parallel_chunks(piece_size, (first, edit piece) => {
-    var weights = List.filled(piece.size, 0.0)
+// Takes a singer's song away to be fitted, which puts that singer back into the rest.
+fn Rest.take_song(edit self, singer: Size) -> List<F64> {
+  edit voice = @voices[singer]
+  if not voice.song.is_empty() { return replace(edit voice.song, []) }
+  length = (@recording.frames + voice.longest_delay()).round_up(grain)
+  List.filled(block + length + block, 0.0)
+}
+
+fn Rest.fit_strictly(edit self, singer: Size) {
+  var song = @take_song(singer)
+  channels = @channels()
+  song[block..song.size - block].parallel_chunks(piece_size, (first, edit piece) => {
+    @voices[singer].estimate_strictly(channels, first, edit piece)
+  })
+
+  @voices[singer].song = song
+}
+
+fn Rest.fit_loosely(edit self, singer: Size) {
+  var song = @take_song(singer)
+  length = song.size - 2 * block
+  bounds = List.filled_by(
+    length.ceil_div(piece_size) + 1,
+    index => block + min(index * piece_size, length),
+  )
+  channels = @channels()
+  pieces = parallel.map_parts(edit song, bounds, (index, edit piece) => {
+    @voices[singer].estimate_loosely(channels, index * piece_size, edit piece)
+  })
+
+  @voices[singer].song = song
+  for channel, edit arrival in @voices[singer].arrivals {
+    arrival.song_share = best_share(pieces.map(piece => piece[channel].0))
+    arrival.slope_share = best_share(pieces.map(piece => piece[channel].1))
+  }
+}
+
+// How a channel compares with a shape: the sum of their products, and the shape's own energy.
+type Likeness { product: F64, energy: F64 }
+
+// Returns the multiple of the shape that would leave the least energy if it were subtracted.
+fn best_share(pieces: [Likeness]) -> F64 {
+  energy = pieces.sum(piece => piece.energy)
+  if energy == 0.0 { 0.0 } else { pieces.sum(piece => piece.product) / energy }
+}
+
+// Writes the song that best explains the delayed channels, given that no other voice has a slope.
+simd fn Voice.estimate_strictly(self, channels: [Channel], first: Size, edit piece: [F64]) {
+  simd512.enable()
+  (frames, longest_delay, scale) = (channels[0].samples.size, @longest_delay(), @scale())
+  for at in 0..piece.size by block {
+    time = first + at
+    if time < longest_delay or time + block > frames {
+      var lefts = List.filled(channels.size, silence())
+      blocks.store(@song_near_edge(channels, time, edit lefts), edit piece[at..at + block])
+      continue
+    }
+
+    channels[0].prefetch_songs(time + longest_delay)
+    var song = silence()
     for index, channel in channels {
-      (start, loudness) = (delays[index] - first, loudnesses[index])
-      for time in max(start, 0)..min(start + channel.size, piece.size) {
-        piece[time] += loudness * channel[time - start]
-        weights[time] += loudness * loudness
+      arrival = @arrivals[index]
+      (frame, weight) = (time - arrival.delay, arrival.loudness * scale)
+      add_scaled(edit song, blocks.load_narrow(channel.heard(frame), 0), weight)
+      for sound in channel.sounds {
+        add_scaled(edit song, blocks.load(sound.song, block + frame), weight * sound.song_factor)
       }
     }
 
-    for time, weight in weights {
-      if weight > 0.0 { piece[time] /= weight }
-    }
-  })
-
-  song
+    blocks.store(song, edit piece[at..at + block])
+  }
 }
 
-// Returns the multiple of `shape` that would leave the least energy if it were subtracted.
-fn share_of(samples: [F64], shape: [F64]) -> F64 {
-  require samples.size == shape.size
+// Sums that are still spread over a vector's lanes.
+type Sums { song: Vector = [0.0; 8], slope: Vector = [0.0; 8] }
 
-  energy = math.dot(shape, shape)
-  if energy == 0.0 { 0.0 } else { math.dot(samples, shape) / energy }
+// Writes the song that best explains the delayed channels. Returns each channel's likeness to the
+// song, and to its slope.
+simd fn Voice.estimate_loosely(
+  self,
+  channels: [Channel],
+  first: Size,
+  edit piece: [F64],
+) -> List<(Likeness, Likeness)> {
+  simd512.enable()
+  (frames, longest_delay, scale) = (channels[0].samples.size, @longest_delay(), @scale())
+  var lefts = List.filled(channels.size, silence()), products = List.filled(channels.size, Sums {})
+  var energies = Sums {}, edge_energies = List.filled(channels.size, Sums {})
+  for at in 0..piece.size by hop {
+    time = first + at - spoiled
+    is_near_edge = time < longest_delay or time + block > frames
+    var whole = silence()
+    if is_near_edge {
+      add_scaled(edit whole, @song_near_edge(channels, time, edit lefts), 1.0)
+    } else {
+      channels[0].prefetch_songs(time + longest_delay)
+      for index, edit left in lefts {
+        channels[index].left(time - @arrivals[index].delay, edit left)
+      }
+
+      whole = silence()  // Starting here frees its registers for the loop above.
+      for index, left in lefts {
+        add_scaled(edit whole, left, @arrivals[index].loudness * scale)
+      }
+    }
+
+    blocks.store_unspoiled(whole, edit piece[at..at + hop], sample => sample)
+    song = only(whole, spoiled, spoiled + hop)
+    slope = only(blocks.slope(whole), spoiled, spoiled + hop)
+    for index, edit sums in products {
+      left = lefts[index]
+      add_products(edit sums.song, left, song)
+      add_products(edit sums.slope, left, slope)
+    }
+
+    if is_near_edge {
+      for index, edit sums in edge_energies {
+        (start, end) = within_clip(time - @arrivals[index].delay, frames)
+        add_products(edit sums.song, song, only(song, start, end))
+        add_products(edit sums.slope, slope, only(slope, start, end))
+      }
+    } else {
+      add_products(edit energies.song, song, song)
+      add_products(edit energies.slope, slope, slope)
+    }
+  }
+
+  List.filled_by(channels.size, index => {
+    (product, edge) = (products[index], edge_energies[index])
+    (
+      Likeness { product: product.song.sum(), energy: energies.song.sum() + edge.song.sum() },
+      Likeness { product: product.slope.sum(), energy: energies.slope.sum() + edge.slope.sum() },
+    )
+  })
+}
+
+// What the channels' weighted sum is multiplied by to give the song, where all of them hear it.
+fn Voice.scale(self) -> F64 {
+  1.0 / @arrivals.sum(arrival => arrival.loudness * arrival.loudness)
+}
+
+// The start and the end of a song reach only some of the microphones during the clip. This also
+// fills `lefts` with what's left of each channel.
+simd fn Voice.song_near_edge(self, channels: [Channel], time: Int, edit lefts: [Block]) -> Block {
+  hint.no_inline()
+  simd512.enable()
+  var song = silence(), weights = silence()
+  for index, channel in channels {
+    (frame, loudness) = (time - @arrivals[index].delay, @arrivals[index].loudness)
+    (start, end) = within_clip(frame, channel.samples.size)
+    lefts[index] = channel.left_near_edge(frame)
+    add_scaled(edit song, lefts[index], loudness)
+    add_scaled(edit weights, only(blocks.filled(loudness), start, end), loudness)
+  }
+
+  blocks.build((row, lane) => {
+    if weights[row][lane] > 0.0 { song[row][lane] / weights[row][lane] } else { 0.0 }
+  })
+}
+
+pub fn Rest.channels(self) -> List<Channel> {
+  var channels = List<Channel>()
+  for index, samples in @recording.channels {
+    var sounds = List<Sound>()
+    for voice in @voices {
+      if voice.song.is_empty() { continue }
+      Arrival { delay, song_share, slope_share, .. } = voice.arrivals[index]
+      sounds.push(Sound {
+        song: voice.song[delay..],
+        song_factor: -song_share,
+        slope_factor: -slope_share,
+      })
+    }
+
+    channels.push(Channel { samples, sounds })
+  }
+
+  channels
+}
+
+pub fn Rest.whole(self) -> Recording {
+  channels = parallel.map(@channels(), channel => {
+    var samples = List.filled(@recording.frames, F32(0))
+    channel.read(0, edit samples)
+    samples
+  })
+
+  Recording { rate: @recording.rate, frames: @recording.frames, channels }
 }

@@ -1,5 +1,6 @@
 import random
 import ./meadow { Meadow, Singer }
+import ./plain
 
 const row = Row { count: 8, spacing: 0.1 }
 const left = Singer { position: Point { x: -0.2, y: 0.3 }, song: :chirps(4400.0, 0.0, 0.3) }
@@ -12,7 +13,7 @@ fn record(singers: List<Singer>) -> Recording {
 fn share_left(singers: List<Singer>, silenced: [Singer], fit: Fit = :loose) -> F64 {
   recording = record(singers)
   rest = without_singers(recording, row, silenced.map(singer => singer.position), fit)
-  rest.energy() / recording.energy()
+  rest.whole().energy() / recording.energy()
 }
 
 test "subtracting a lone singer leaves next to nothing" {
@@ -45,5 +46,29 @@ test "a strict fit leaves far more of a singer in unison than a loose one does" 
 }
 
 test "silence stays silent" {
-  expect without_singers(record([]), row, [left.position]) == record([])
+  expect without_singers(record([]), row, [left.position]).whole() == record([])
+}
+
+// The two add in different orders, but in 64 bits, so they differ by a 32-bit rounding at most.
+fn expect_agreement(seed: Int, frames: Size, singers: Size, spacing: F64, fit: Fit) {
+  var rng = random.new(seed)
+  short_row = Row { count: 4, spacing }
+  places = List.filled_by(singers, _ => Point { x: 2.0 * rng.float() - 1.0, y: rng.float() })
+  recording = Meadow { singers: [], noise: 1.0 }.record(short_row, 48_000, frames, seed)
+  expected = plain.without_singers(recording, short_row, places, fit)
+  for index, channel in without_singers(recording, short_row, places, fit).whole().channels {
+    for frame, sample in channel {
+      expect sample.is_near(expected.channels[index][frame], sample.abs() * F32.epsilon() + 1e-13)
+    }
+  }
+}
+
+test "subtraction agrees with the plain version" (seed: Int, frames: u8, singers: u8, fit: Fit) {
+  expect_agreement(seed, frames, singers % 4, 0.1, fit)
+}
+
+test "they agree across pieces" { expect_agreement(1, piece_size + 70, 2, 0.1, :loose) }
+
+test "they agree if the delays are longer than a block, or than the clip" {
+  expect_agreement(2, each(1, block, 500), 2, 0.6, each(:strict, :loose))
 }

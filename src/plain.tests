@@ -1,0 +1,126 @@
+// Slow, plain versions of the steps that have been tuned, for the tests to compare them with.
+import math
+import parallel
+import ./geometry { Point, Row }
+import ./recording { Recording }
+import ./subtraction { Fit }
+
+const rounds = 5
+
+pub fn without_singers(
+  recording: Recording,
+  row: Row,
+  positions: [Point],
+  fit: Fit = :loose,
+) -> Recording {
+  require recording.channels.size == row.count
+
+  var channels = recording.channels.map(channel => channel.map(sample => F64(sample)))
+  var voices = positions.map(position => Voice {
+    delays: row.delays(position, recording.rate),
+    loudnesses: loudnesses(row, position),
+  })
+
+  // Strict fits come first, since loose ones are slow to separate songs that are alike.
+  refit(edit voices, edit channels, :strict)
+  if fit is :loose { refit(edit voices, edit channels, :loose) }
+
+  Recording {
+    rate: recording.rate,
+    frames: recording.frames,
+    channels: channels.map(channel => channel.map(sample => F32(sample))),
+  }
+}
+
+// How a singer reaches each microphone, and the sound that has been subtracted for it so far.
+type Voice { delays: List<Size>, loudnesses: List<F64>, subtracted: Sound? = none }
+
+// Each channel hears its own share of the song, and of the song's slope, which makes up for a delay
+// that's a sample or so out.
+type Sound { song: List<F64>, slope: List<F64>, shares: List<Share> }
+type Share { song: F64, slope: F64 }
+
+fn refit(edit voices: [Voice], edit channels: [List<F64>], fit: Fit) {
+  for _ in 0..rounds {
+    for edit voice in voices {
+      if voice.subtracted.take() is some(earlier) {
+        earlier.add_to(edit channels, voice.delays, 1.0)
+      }
+
+      sound = voice.estimate_sound(channels, fit)
+      sound.add_to(edit channels, voice.delays, -1.0)
+      voice.subtracted = sound
+    }
+  }
+}
+
+fn Sound.add_to(self, edit channels: [List<F64>], delays: [Size], factor: F64) {
+  channels.parallel_each((index, edit channel) => {
+    (start, end) = (delays[index], delays[index] + channel.size)
+    (song, slope, share) = (@song[start..end], @slope[start..end], @shares[index])
+    for frame, edit sample in channel {
+      sample += factor * (share.song * song[frame] + share.slope * slope[frame])
+    }
+  })
+}
+
+// How loud a singer should be at each microphone. No distance counts as less than half the spacing,
+// so that the estimate never rests on one microphone alone.
+fn loudnesses(row: Row, position: Point) -> List<F64> {
+  List.filled_by(row.count, index => {
+    1.0 / max(row.microphone(index).distance_to(position), row.spacing / 2.0)
+  })
+}
+
+fn Voice.estimate_sound(self, channels: [List<F64>], fit: Fit) -> Sound {
+  song = estimate_song(channels, @delays, @loudnesses)
+
+  // The song is silent beyond its ends.
+  slope =
+    List.filled_by(song.size, time => (song.get(time + 1) else 0.0) - (song.get(time - 1) else 0.0))
+  shares = match fit {
+    :strict => @loudnesses.map(loudness => Share { song: loudness, slope: 0.0 })
+    :loose => parallel.filled_by(channels.size, index => {
+      channel = channels[index]
+      (start, end) = (@delays[index], @delays[index] + channel.size)
+      Share {
+        song: share_of(channel, song[start..end]),
+        slope: share_of(channel, slope[start..end]),
+      }
+    })
+  }
+
+  Sound { song, slope, shares }
+}
+
+// A piece of a song that's this long stays in the processor's cache while the channels are added.
+const piece_size = 2048
+
+// Returns the song that best explains the delayed channels.
+fn estimate_song(channels: [List<F64>], delays: [Size], loudnesses: [F64]) -> List<F64> {
+  var song = List.filled(channels[0].size + (delays.max() else panic("a row has microphones")), 0.0)
+  song.parallel_chunks(piece_size, (first, edit piece) => {
+    var weights = List.filled(piece.size, 0.0)
+    for index, channel in channels {
+      (start, loudness) = (delays[index] - first, loudnesses[index])
+      for time in max(start, 0)..min(start + channel.size, piece.size) {
+        piece[time] += loudness * channel[time - start]
+        weights[time] += loudness * loudness
+      }
+    }
+
+    for time, weight in weights {
+      if weight > 0.0 { piece[time] /= weight }
+    }
+  })
+
+  song
+}
+
+// Returns the multiple of `shape` that would leave the least energy if it were subtracted.
+fn share_of(samples: [F64], shape: [F64]) -> F64 {
+  require samples.size == shape.size
+
+  energy = math.dot(shape, shape)
+  if energy == 0.0 { 0.0 } else { math.dot(samples, shape) / energy }
+}
