@@ -19,6 +19,24 @@ pub fn loudest(channel_count: Size) -> Int {
   32_767 / channel_count
 }
 
+// The channels' own energies added up, over their first `frames` samples.
+pub simd fn Tracks.unaligned(self, frames: Size) -> Int {
+  var total = 0
+  for channel in @channels {
+    // This many squares can't wrap.
+    for run in channel[..frames].chunks(1 << 20) {
+      var squares = u64(0)
+      for sample in run {
+        squares = squares +% u64(u32.wrap(i32(sample) * i32(sample)))
+      }
+
+      total += Int(squares)
+    }
+  }
+
+  total
+}
+
 // For one position, how many samples each channel is delayed by.
 pub type Delays = List<Size>
 

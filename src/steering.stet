@@ -50,7 +50,7 @@ pub data EnergyMap { grid: Grid, energies: List<Int>, unaligned: Int }
   where energies.size == grid.size()
 
 pub fn Listener.map(self, grid: Grid, method: Method = :vector) -> EnergyMap {
-  unaligned = @tracks.channels.sum(channel => channel.sum(sample => Int(sample) * Int(sample)))
+  unaligned = @tracks.unaligned(@tracks.frames)
   EnergyMap { grid, energies: @energies(grid.points(), method), unaligned }
 }
 
