@@ -1,6 +1,6 @@
 // Measures how vague a singer's distance is.
 import ./geometry { Point }
-import ./steering { Listener }
+import ./survey { Peak, Survey }
 
 // The distances from the middle of the row that fit the sound about as well as the peak does. There
 // is no `farthest` if the row can't tell the singer from a very distant one.
@@ -14,20 +14,19 @@ const ratio = 1.01
 const steps = 300
 
 // Listens along the line from the middle of the row through `peak`, even beyond the map's edge.
-pub fn spread(listener: Listener, peak: Point) -> Spread {
+pub fn spread(survey: Survey, peak: Peak) -> Spread {
   Spread {
-    nearest: end_of_fit(listener, peak, 1.0 / ratio) else 0.0,
-    farthest: end_of_fit(listener, peak, ratio),
+    nearest: end_of_fit(survey, peak, 1.0 / ratio) else 0.0,
+    farthest: end_of_fit(survey, peak, ratio),
   }
 }
 
 // Returns the first distance that doesn't fit, as the peak's is multiplied again and again.
-fn end_of_fit(listener: Listener, peak: Point, factor: F64) -> F64? {
+fn end_of_fit(survey: Survey, peak: Peak, factor: F64) -> F64? {
   points = List.filled_by(steps, step => {
-    Point { x: peak.x * factor.powi(step), y: peak.y * factor.powi(step) }
+    Point { x: peak.position.x * factor.powi(step), y: peak.position.y * factor.powi(step) }
   })
 
-  energies = listener.energies(points)
-  end = try energies.find_where(energy => F64(energy) < good_fit * F64(energies[0]))
+  end = try survey.first_below(points, good_fit * F64(peak.energy))
   points[end].distance()
 }

@@ -1,14 +1,16 @@
 import ./geometry { Row }
 import ./meadow { Meadow, Singer }
+import ./steering { Listener }
+import ./subtraction { without_singers }
 
 const row = Row { count: 8, spacing: 0.1 }
 
 fn spread_at(place: Point) -> Spread {
   singer = Singer { position: place, song: :tone(4500.0) }
-  spread(
-    Listener.new(Meadow { singers: [singer], noise: 0.0 }.record(row, 48_000, 500, 1), row),
-    place,
-  )
+  recording = Meadow { singers: [singer], noise: 0.0 }.record(row, 48_000, 500, 1)
+  whole = without_singers(recording, row, [])
+  energy = Listener.new(recording, row).energies([place])[0]
+  spread(Survey.new(whole, row, whole.loudness()), Peak { position: place, energy })
 }
 
 // With exact delays, the energy is 1 dB down at 0.258 m and 0.349 m. Each delay is rounded to a

@@ -63,6 +63,11 @@ pub fn Row.delays(self, source: Point, rate: SampleRate) -> List<Size> {
   distances.map(distance => to_samples((farthest - distance) / speed_of_sound, rate))
 }
 
+// No position has a longer delay. One more sample allows for rounding.
+pub fn Row.longest_delay(self, rate: SampleRate) -> Size {
+  to_samples(@length() / speed_of_sound, rate) + 1
+}
+
 fn to_samples(seconds: F64, rate: SampleRate) -> Size {
   Size((seconds * F64(rate)).round().to_int() else panic("a position is finite"))
 }

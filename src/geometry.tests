@@ -23,6 +23,17 @@ test "no delay is longer than sound takes to cross the row" (
   expect delays.all(delay => delay <= 25 * (count - 1))
 }
 
+test "no delay is longer than the row's longest, even in line with it" (
+  count: MicrophoneCount,
+  millimetres: u8,
+  rate: SampleRate,
+  x: i16,
+) {
+  row = Row { count, spacing: F64(1 + Int(millimetres)) / 1000.0 }
+  delays = row.delays(Point { x: F64(x) / 8.0, y: 0.0 }, rate)
+  expect delays.all(delay => delay <= row.longest_delay(rate))
+}
+
 test "a grid runs from left to right, and then away from the row" {
   points = Grid.covering(1.0, 1.0, 0.5).points().map(point => (point.x, point.y))
   expect points == [(-0.5, 0.5), (0.0, 0.5), (0.5, 0.5), (-0.5, 1.0), (0.0, 1.0), (0.5, 1.0)]

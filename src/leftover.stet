@@ -1,5 +1,6 @@
 // Works out what's left of one channel, once the singers' songs are subtracted from it.
 import hint
+import parallel
 import cpu/simd512
 import ./blocks { Block, block, hop, only, silence, spoiled }
 
@@ -7,6 +8,45 @@ import ./blocks { Block, block, hop, only, silence, spoiled }
 // block before the channel does.
 pub data Channel { samples: [F32], sounds: List<Sound> }
 pub data Sound { song: [F64], song_factor: F64, slope_factor: F64 }
+
+// Reading this much of each channel in turn keeps the songs in the processor's fastest cache.
+pub const run = 4 * hop
+
+// The largest magnitude of any sample, and the sum of their squares.
+pub data Loudness { peak: F32 = 0.0, energy: F64 = 0.0 }
+
+pub fn loudness(channels: [Channel]) -> Loudness {
+  piece_size = 32 * run
+  frames = channels[0].samples.size
+  pieces = parallel.filled_by(frames.ceil_div(piece_size), piece => {
+    loudness_between(channels, piece * piece_size, min((piece + 1) * piece_size, frames))
+  })
+
+  Loudness {
+    peak: pieces.map(piece => piece.peak).max() else 0.0,
+    energy: pieces.sum(piece => piece.energy),
+  }
+}
+
+// Only the clip's last run may go past `end`, and it's silent there.
+simd fn loudness_between(channels: [Channel], start: Size, end: Size) -> Loudness {
+  simd512.enable()
+  var samples = [F32(0); run], peaks = [F32(0); 16], energies = [0.0; 16]
+  for first in start..end by run {
+    for channel in channels {
+      channel.read(first, edit samples)
+      for at in 0..run by 16 {
+        for lane in 0..16 {
+          size = samples[at + lane].abs()
+          peaks[lane] = if size > peaks[lane] { size } else { peaks[lane] }
+          energies[lane] = F64(size).mul_add(F64(size), energies[lane])
+        }
+      }
+    }
+  }
+
+  Loudness { peak: peaks.max() else panic("there are lanes"), energy: energies.sum() }
+}
 
 // Fills `out` with what's left of the channel from the frame `first` on. It's silent after the
 // clip.

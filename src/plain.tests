@@ -1,8 +1,10 @@
 // Slow, plain versions of the steps that have been tuned, for the tests to compare them with.
 import math
 import parallel
+import ./distance { Spread }
 import ./geometry { Point, Row }
 import ./recording { Recording }
+import ./steering { Listener }
 import ./subtraction { Fit }
 
 const rounds = 5
@@ -123,4 +125,21 @@ fn share_of(samples: [F64], shape: [F64]) -> F64 {
 
   energy = math.dot(shape, shape)
   if energy == 0.0 { 0.0 } else { math.dot(samples, shape) / energy }
+}
+
+pub fn spread(listener: Listener, peak: Point) -> Spread {
+  Spread {
+    nearest: end_of_fit(listener, peak, 1.0 / 1.01) else 0.0,
+    farthest: end_of_fit(listener, peak, 1.01),
+  }
+}
+
+fn end_of_fit(listener: Listener, peak: Point, factor: F64) -> F64? {
+  points = List.filled_by(300, step => {
+    Point { x: peak.x * factor.powi(step), y: peak.y * factor.powi(step) }
+  })
+
+  energies = listener.energies(points)
+  end = try energies.find_where(energy => F64(energy) < 0.8 * F64(energies[0]))
+  points[end].distance()
 }

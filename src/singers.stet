@@ -2,13 +2,15 @@
 //
 // A singer's ghosts can be stronger than a quieter singer's true peak, so the map's local peaks
 // would be a poor list. Instead this takes the strongest peak, subtracts that sound from the
-// recording, and maps what's left. The singer's ghosts go away with it.
+// recording, and finds the peak of what's left. The singer's ghosts go away with it.
 import ./distance { Spread }
 import ./filter { Band }
-import ./geometry { Point, Row, SampleRate }
+import ./geometry { Grid, Point, Row, SampleRate }
+import ./leftover { Loudness }
 import ./recording { Recording }
-import ./steering { EnergyMap, Listener }
-import ./subtraction { without_singers }
+import ./steering { EnergyMap }
+import ./subtraction { Rest, without_singers }
+import ./survey { Peak, Survey }
 
 // `level` is the power as heard at the row, as a fraction of the first singer's.
 pub data Found { position: Point, level: F64, spread: Spread }
@@ -19,66 +21,87 @@ const faintest_level = 0.0063
 // Returns the singers in the order that they were found, which begins with the map's peak. `map`
 // has to be the map of `heard`, which has been filtered to `band`.
 pub fn find(heard: Recording, row: Row, band: Band, map: EnergyMap) -> List<Found> {
-  var found = List<Found>(), silenced = List<Point>()
-  var listener = Listener.new(heard, row), rest_map = copy map, rest_energy = heard.energy()
-  first_power = peak_power(listener, map)
+  if map.contrast(map.peak()) < least_contrast(band, heard.seconds(), row, 0) { return [] }
+
+  whole = without_singers(heard, row, [])
+  survey = Survey.new(whole, row, whole.loudness())
+  peak = Peak { position: map.grid.point(map.peak()), energy: map.energies[map.peak()] }
+  search = Search { heard, row, band, grid: map.grid, first_power: power(survey, peak) }
+  var found: List<Found> = [search.describe(survey, peak)], silenced: List<Point> = [peak.position]
 
   // A row can only tell apart fewer sounds than it has microphones.
   while silenced.size < row.count - 1 {
-    needed = least_contrast(band, heard.seconds(), row, silenced.size)
-    if rest_map.contrast(rest_map.peak()) < needed { break }
-
-    var candidate = strongest(listener, rest_map, first_power)
-    if candidate.level < faintest_level { break }
-
-    // A loose fit also subtracts most of any cricket that sings in unison with a known one, and
-    // what's left of it may peak at a ghost. A strict fit spares it, so that's worth a second map
-    // if what it spares is over half of the candidate's own energy.
-    strict_rest = without_singers(heard, row, silenced, :strict).whole()
-    own_energy = peak_power(listener, rest_map) / F64(row.count)
-    if strict_rest.energy() - rest_energy > own_energy / 2.0 {
-      strict = Listener.new(strict_rest, row)
-      rival = strongest(strict, strict.map(map.grid), first_power)
-
-      // A strict fit can leave a loud trace, so its peak doesn't count beside a singer.
-      is_apart = found.all(singer => rival.cycles_from(singer, row, heard.rate, band) >= 2.0)
-      if is_apart and rival.is_likelier_than(candidate, heard, row, silenced) { candidate = rival }
+    (loose, rival) = search.candidates(found, silenced) else break
+    next = if rival is some(strict) and search.prefers(strict, loose, silenced) {
+      strict
+    } else {
+      loose
     }
 
-    step = map.grid.step
-    if not found.any(singer => candidate.is_trace_of(singer, row, heard.rate, band, step)) {
-      found.push(candidate)
+    if not found.any(singer => next.is_trace_of(singer, row, heard.rate, band, map.grid.step)) {
+      found.push(next)
     }
 
-    silenced.push(candidate.position)
-    rest = without_singers(heard, row, silenced).whole()
-    rest_energy = rest.energy()
-    listener = Listener.new(rest, row)
-    rest_map = listener.map(map.grid)
+    silenced.push(next.position)
   }
 
   found
 }
 
-fn strongest(listener: Listener, map: EnergyMap, first_power: F64) -> Found {
-  position = map.grid.point(map.peak())
-  level = peak_power(listener, map) / first_power
-  Found { position, level, spread: distance.spread(listener, position) }
+type Search { heard: read Recording, row: Row, band: Band, grid: Grid, first_power: F64 }
+
+// Returns the strongest peak that's left, if it stands out, and maybe a rival to it.
+fn Search.candidates(self, found: [Found], silenced: [Point]) -> (Found, Found?)? {
+  var rest = without_singers(@heard, @row, silenced, :strict)
+  strict_loudness = rest.loudness()
+  rest.loosen()
+  loudness = rest.loudness()
+  needed = least_contrast(@band, @heard.seconds(), @row, silenced.size)
+  candidate = try @strongest(rest, loudness, needed)
+  if candidate.level < faintest_level { return none }
+
+  // A loose fit also subtracts most of any cricket that sings in unison with a known one, and
+  // what's left of it may peak at a ghost. A strict fit spares it, so that's worth a second look
+  // if what it spares is over half of the candidate's own energy.
+  own_energy = candidate.level * @first_power / F64(@row.count)
+  if strict_loudness.energy - loudness.energy <= own_energy / 2.0 { return (candidate, none) }
+  rival = @strongest(without_singers(@heard, @row, silenced, :strict), strict_loudness, 0.0)
+    else panic("no contrast is below 0")
+
+  // A strict fit can leave a loud trace, so its peak doesn't count beside a singer.
+  is_apart = found.all(singer => rival.cycles_from(singer, @row, @heard.rate, @band) >= 2.0)
+  (candidate, if is_apart { rival } else { none })
 }
 
-// Whether this peak is the louder, and explains more of the recording along with the known singers.
-fn Found.is_likelier_than(self, other: Found, heard: Recording, row: Row, known: [Point]) -> Bool {
-  @level > other.level and @unexplained(heard, row, known) < other.unexplained(heard, row, known)
+// This takes `rest`, so that its songs are freed before any others are fitted.
+fn Search.strongest(self, take rest: Rest, loudness: Loudness, needed_contrast: F64) -> Found? {
+  var survey = Survey.new(rest, @row, loudness)
+  peak = try survey.peak(@grid, needed_contrast)
+  @describe(survey, peak)
 }
 
-fn Found.unexplained(self, heard: Recording, row: Row, known: [Point]) -> F64 {
-  without_singers(heard, row, known + [@position]).whole().energy()
+fn Search.describe(self, survey: Survey, peak: Peak) -> Found {
+  Found {
+    position: peak.position,
+    level: power(survey, peak) / @first_power,
+    spread: distance.spread(survey, peak),
+  }
 }
 
-// Undoes the listener's gain, so that the peaks of different maps can be compared.
-fn peak_power(listener: Listener, map: EnergyMap) -> F64 {
-  F64(map.energies[map.peak()]) / (listener.gain * listener.gain)
+// Whether `rival` is the louder, and explains more of the recording along with the known singers.
+// With the same position, it would explain just as much.
+fn Search.prefers(self, rival: Found, other: Found, known: [Point]) -> Bool {
+  rival.level > other.level
+    and rival.position != other.position
+    and @unexplained(known + [rival.position]) < @unexplained(known + [other.position])
 }
+
+fn Search.unexplained(self, positions: [Point]) -> F64 {
+  without_singers(@heard, @row, positions).loudness().energy
+}
+
+// Undoes the survey's gain, so that the peaks of different maps can be compared.
+fn power(survey: Survey, peak: Peak) -> F64 { F64(peak.energy) / (survey.gain * survey.gain) }
 
 // The contrast that a peak needs to be more than noise.
 //

@@ -1,7 +1,10 @@
 // The row and the map are small here, to keep the tests quick. test/accuracy.sh tries the real
 // ones.
-import ./geometry { Grid }
+import random
 import ./meadow { Meadow, Singer }
+import ./plain
+import ./recording { peak_of }
+import ./steering { Listener }
 
 const row = Row { count: 8, spacing: 0.1 }
 const band = Band { low: 3000.0, high: 7000.0 }
@@ -52,4 +55,71 @@ test "over 25 steps from the row, a trace has to be fainter and closer" {
   expect is_trace(0.1, 0.05, step: 0.02)
   expect not is_trace(0.1, 0.1, step: 0.02)
   expect is_trace(0.18, 0.05, step: 0.04) and not is_trace(0.18, 0.05, step: 0.02)
+}
+
+// The slow way to the same list: store what each subtraction leaves, and map all of it.
+fn plain_find(heard: Recording, map: EnergyMap) -> List<Found> {
+  var found = List<Found>(), silenced = List<Point>()
+  var rest = copy heard, rest_map = copy map
+  first_power = peak_power(heard, map)
+
+  // A row can only tell apart fewer sounds than it has microphones.
+  while silenced.size < row.count - 1 {
+    needed = least_contrast(band, heard.seconds(), row, silenced.size)
+    if rest_map.contrast(rest_map.peak()) < needed { break }
+
+    var candidate = strongest(rest, rest_map, first_power)
+    if candidate.level < faintest_level { break }
+
+    strict = plain.without_singers(heard, row, silenced, :strict)
+    own_energy = peak_power(rest, rest_map) / F64(row.count)
+    if strict.energy() - rest.energy() > own_energy / 2.0 {
+      rival = strongest(strict, Listener.new(strict, row).map(map.grid), first_power)
+      is_apart = found.all(singer => rival.cycles_from(singer, row, heard.rate, band) >= 2.0)
+      if is_apart and rival.is_likelier_than(candidate, heard, silenced) { candidate = rival }
+    }
+
+    if not found.any(singer => candidate.is_trace_of(singer, row, heard.rate, band, grid.step)) {
+      found.push(candidate)
+    }
+
+    silenced.push(candidate.position)
+    rest = plain.without_singers(heard, row, silenced)
+    rest_map = Listener.new(rest, row).map(map.grid)
+  }
+
+  found
+}
+
+fn strongest(rest: Recording, map: EnergyMap, first_power: F64) -> Found {
+  position = map.grid.point(map.peak())
+  level = peak_power(rest, map) / first_power
+  Found { position, level, spread: plain.spread(Listener.new(rest, row), position) }
+}
+
+fn Found.is_likelier_than(self, other: Found, heard: Recording, known: [Point]) -> Bool {
+  @level > other.level and @unexplained(heard, known) < other.unexplained(heard, known)
+}
+
+fn Found.unexplained(self, heard: Recording, known: [Point]) -> F64 {
+  plain.without_singers(heard, row, known + [@position]).energy()
+}
+
+fn peak_power(rest: Recording, map: EnergyMap) -> F64 {
+  gain = steering.gain_for(peak_of(rest.channels), row)
+  F64(map.energies[map.peak()]) / (gain * gain)
+}
+
+test "the list is the plain version's" (seed: Int, count: u8, is_noisy: Bool, in_unison: Bool) {
+  set_time_limit(120s)
+  var rng = random.new(seed), singers = List<Singer>()
+  for _ in 0..count % 4 {
+    pitch = if in_unison { 4500.0 } else { 4300.0 + 600.0 * rng.float() }
+    singers.push(cricket(rng.below(grid.size()), pitch))
+  }
+
+  noise = if is_noisy { 0.3 } else { 0.0 }
+  heard = band.apply(Meadow { singers, noise }.record(row, 48_000, 600, seed))
+  map = Listener.new(heard, row).map(grid)
+  expect find(heard, row, band, map) == plain_find(heard, map)
 }

@@ -1,27 +1,37 @@
 // Listens to a recording at chosen positions, and makes a map of what it hears.
 import parallel
+import cpu/simd512
 import ./beam { Delays, Tracks }
 import ./geometry { Grid, Point, Row, SampleRate }
 import ./recording { Recording, peak_of }
 
 // A recording that's been scaled to whole numbers, and the row that made it.
-pub type Listener { row: Row, rate: SampleRate, tracks: Tracks, pub readonly gain: F64 }
+pub data Listener { row: Row, rate: SampleRate, tracks: Tracks }
 
-// Scales the loudest sample to the most that the 16-bit sum allows. All channels share one gain.
 pub fn Listener.new(recording: Recording, row: Row) -> Listener {
   require recording.channels.size == row.count
 
-  peak = F64(peak_of(recording.channels))
-  gain = if peak > 0.0 { F64(beam.loudest(row.count)) / peak } else { 1.0 }
-  channels = parallel.map(recording.channels, channel => channel.map(sample => {
-    i16((F64(sample) * gain).round().to_int() else panic("samples are finite"))
-  }))
+  gain = gain_for(peak_of(recording.channels), row)
+  channels = parallel.map(recording.channels, channel => {
+    var scaled = List.filled(channel.size, i16(0))
+    scale(channel, gain, edit scaled)
+    scaled
+  })
 
-  Listener {
-    row,
-    rate: recording.rate,
-    tracks: Tracks { channels, frames: recording.frames },
-    gain,
+  Listener { row, rate: recording.rate, tracks: Tracks { channels, frames: recording.frames } }
+}
+
+// Scales the loudest sample to the most that the 16-bit sum allows. All channels share one gain.
+pub fn gain_for(peak: F32, row: Row) -> F64 {
+  if peak > 0.0 { F64(beam.loudest(row.count)) / F64(peak) } else { 1.0 }
+}
+
+pub simd fn scale(samples: [F32], gain: F64, edit scaled: [i16]) {
+  require scaled.size == samples.size
+
+  simd512.enable()
+  for index, sample in samples {
+    scaled[index] = i16((F64(sample) * gain).round().to_int() else panic("samples are finite"))
   }
 }
 
@@ -58,11 +68,20 @@ pub fn Listener.map(self, grid: Grid, method: Method = :vector) -> EnergyMap {
 pub fn EnergyMap.peak(self) -> Size {
   claim result < @energies.size and every energy in @energies { energy <= @energies[result] }
 
-  @energies.find_max_by(energy => energy) else panic("a grid has a position")
+  strongest(@energies)
 }
+
+pub fn strongest(energies: [Int]) -> Size {
+  require energies.size > 0
+  claim result < energies.size and every energy in energies { energy <= energies[result] }
+
+  energies.find_max_by(energy => energy) else panic("there's a position")
+}
+
+pub fn EnergyMap.contrast(self, index: Size) -> F64 { contrast(F64(@energies[index]), @unaligned) }
 
 // Returns how many times the unaligned energy a position has. That's about 1 for noise, and nears
 // the number of microphones for a lone singer. Silence has 0.
-pub fn EnergyMap.contrast(self, index: Size) -> F64 {
-  if @unaligned == 0 { 0.0 } else { F64(@energies[index]) / F64(@unaligned) }
+pub fn contrast(energy: F64, unaligned: Int) -> F64 {
+  if unaligned == 0 { 0.0 } else { energy / F64(unaligned) }
 }

@@ -7,7 +7,7 @@ import parallel
 import cpu/simd512
 import ./blocks { Block, Vector, add_products, add_scaled, block, hop, only, silence, spoiled }
 import ./geometry { Point, Row, SampleRate }
-import ./leftover { Channel, Sound, within_clip }
+import ./leftover { Channel, Loudness, Sound, within_clip }
 import ./recording { Recording }
 
 // How a singer's song is fitted to each channel.
@@ -262,12 +262,4 @@ pub fn Rest.channels(self) -> List<Channel> {
   channels
 }
 
-pub fn Rest.whole(self) -> Recording {
-  channels = parallel.map(@channels(), channel => {
-    var samples = List.filled(@recording.frames, F32(0))
-    channel.read(0, edit samples)
-    samples
-  })
-
-  Recording { rate: @recording.rate, frames: @recording.frames, channels }
-}
+pub fn Rest.loudness(self) -> Loudness { leftover.loudness(@channels()) }

@@ -10,6 +10,16 @@ fn record(singers: List<Singer>) -> Recording {
   Meadow { singers, noise: 0.0 }.record(row, 48_000, 1000, 1)
 }
 
+fn Rest.whole(self) -> Recording {
+  channels = parallel.map(@channels(), channel => {
+    var samples = List.filled(@recording.frames, F32(0))
+    channel.read(0, edit samples)
+    samples
+  })
+
+  Recording { rate: @recording.rate, frames: @recording.frames, channels }
+}
+
 fn share_left(singers: List<Singer>, silenced: [Singer], fit: Fit = :loose) -> F64 {
   recording = record(singers)
   rest = without_singers(recording, row, silenced.map(singer => singer.position), fit)

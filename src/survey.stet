@@ -1,0 +1,145 @@
+// Answers questions about the map of what's left of a recording, without making that map.
+//
+// Estimates rule out most positions. Those that they can't are measured by delay and sum, so each
+// answer is exactly the one that the whole map would give.
+import parallel
+import ./beam { Tracks }
+import ./correlation { Correlations }
+import ./geometry { Grid, Point, Row, SampleRate }
+import ./leftover { Channel, Loudness, run }
+import ./steering { Listener }
+import ./subtraction { Rest }
+
+pub type Survey {
+  channels: List<Channel>,
+  frames: Size,
+  row: Row,
+  rate: SampleRate,
+  pub readonly gain: F64,
+  correlations: Correlations? = none,
+}
+
+pub data Peak { position: Point, energy: Int }
+
+// `loudness` has to be that of `rest`.
+pub fn Survey.new(rest: Rest, row: Row, loudness: Loudness) -> Survey {
+  from rest
+  require rest.recording.channels.size == row.count
+
+  Survey {
+    channels: rest.channels(),
+    frames: rest.recording.frames,
+    row,
+    rate: rest.recording.rate,
+    gain: steering.gain_for(loudness.peak, row),
+  }
+}
+
+// Returns the map's peak, unless it has less than this contrast.
+pub fn Survey.peak(edit self, grid: Grid, least_contrast: F64) -> Peak? {
+  longest_lag = @row.longest_delay(@rate)
+  if not correlation.is_affordable(@row.count, @frames, longest_lag) {
+    return @strongest(grid.points(), least_contrast)
+  }
+
+  correlations =
+    Correlations.new(@row.count, @frames, longest_lag, (start, end) => @tracks(start, end))
+  estimates = parallel.filled_by(grid.size(), index => {
+    correlations.energy(@row.delays(grid.point(index), @rate))
+  })
+
+  best = estimates.max() else panic("a grid has a position")
+  (slack, unaligned) = (correlations.slack(@row.count), correlations.unaligned)
+  @correlations = correlations
+  if steering.contrast(best + slack, unaligned) < least_contrast { return none }
+
+  var contenders = List<Point>()
+  for index, estimate in estimates {
+    if estimate + slack >= best - slack { contenders.push(grid.point(index)) }
+  }
+
+  @strongest(contenders, least_contrast)
+}
+
+// In a tie, this takes the first, as a map does.
+fn Survey.strongest(self, points: [Point], least_contrast: F64) -> Peak? {
+  Measured { energies, unaligned } = @measure(points)
+  index = steering.strongest(energies)
+  if steering.contrast(F64(energies[index]), unaligned) < least_contrast { return none }
+  Peak { position: points[index], energy: energies[index] }
+}
+
+// Returns the index of the first point that has less than this energy.
+pub fn Survey.first_below(self, points: [Point], limit: F64) -> Size? {
+  var doubtful = List<Size>(), surely: Size? = none
+  for index, point in points {
+    if @correlations is some(correlations) {
+      excess = correlations.energy(@row.delays(point, @rate)) - limit
+      if excess > correlations.slack(@row.count) { continue }
+      if excess < -correlations.slack(@row.count) {
+        surely = index
+        break
+      }
+    }
+
+    doubtful.push(index)
+  }
+
+  // It's usually one of the first few.
+  first_few = min(doubtful.size, 12)
+  for batch in [doubtful[..first_few], doubtful[first_few..]] {
+    if batch.is_empty() { break }
+    energies = @measure(batch.map(index => points[index])).energies
+    if energies.find_where(energy => F64(energy) < limit) is some(place) { return batch[place] }
+  }
+
+  surely
+}
+
+type Measured { energies: List<Int>, unaligned: Int }
+
+// A few points are measured on pieces of the clip that fit the processor's cache. The pieces
+// overlap by the longest delay, and the overlaps' own energies are taken away, which leaves the
+// exact total.
+fn Survey.measure(self, points: [Point]) -> Measured {
+  overlap = @row.longest_delay(@rate)
+  piece_size = if points.size > 512 { max(@frames, 1) } else { max(32 * overlap, 2048) }
+  pieces = parallel.filled_by(@frames.ceil_div(piece_size), piece => {
+    (start, end) = (piece * piece_size, min((piece + 1) * piece_size, @frames))
+    beyond = min(end + overlap, @frames)
+    tracks = @tracks(start, beyond)
+    unaligned = tracks.unaligned(end - start)
+    var energies = @listen_to(tracks).energies(points)
+    if beyond > end {
+      for index, twice in @listen_to(@tracks(end, beyond)).energies(points) {
+        energies[index] -= twice
+      }
+    }
+
+    Measured { energies, unaligned }
+  })
+
+  Measured {
+    energies: List.filled_by(points.size, index => pieces.sum(piece => piece.energies[index])),
+    unaligned: pieces.sum(piece => piece.unaligned),
+  }
+}
+
+fn Survey.listen_to(self, take tracks: Tracks) -> Listener {
+  Listener { row: @row, rate: @rate, tracks }
+}
+
+fn Survey.tracks(self, start: Size, end: Size) -> Tracks {
+  frames = end - start
+  var channels = List.filled_by(@channels.size, _ => List.filled(frames, i16(0)))
+  var samples = [F32(0); run]
+  for at in 0..frames by run {
+    size = min(run, frames - at)
+    for index, edit channel in channels {
+      @channels[index].read(start + at, edit samples[..size])
+      steering.scale(samples[..size], @gain, edit channel[at..at + size])
+    }
+  }
+
+  Tracks { channels, frames }
+}
