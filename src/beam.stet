@@ -8,9 +8,18 @@ import ./walk
 pub data Tracks { channels: List<List<i16>>, frames: Size }
   where channels.size > 0,
     every channel in channels {
-      channel.size == frames
-        and every sample in channel { Int(sample).abs() <= loudest(channels.size) }
+      channel.size == frames and is_within(channel, loudest(channels.size))
     }
+
+// This looks at every sample without stopping, so that it's vectorized.
+pub simd fn is_within(samples: [i16], limit: Int) -> Bool {
+  require limit >= 0
+  tested claim result == every sample in samples { Int(sample).abs() <= limit }
+
+  var least = i16(0), most = i16(0)
+  for sample in samples { (least, most) = (min(least, sample), max(most, sample)) }
+  -limit <= least and most <= limit
+}
 
 // The largest sample that each of this many channels may have.
 pub fn loudest(channel_count: Size) -> Int {
@@ -23,14 +32,17 @@ pub fn loudest(channel_count: Size) -> Int {
 pub simd fn Tracks.unaligned(self, frames: Size) -> Int {
   var total = 0
   for channel in @channels {
-    // This many squares can't wrap.
-    for run in channel[..frames].chunks(1 << 20) {
-      var squares = u64(0)
-      for sample in run {
-        squares = squares +% u64(u32.wrap(i32(sample) * i32(sample)))
+    for run in channel[..frames].chunks(16 * tile) {
+      var squares = [u64(0); 16], samples = [i16(0); span]
+      whole_spans = run.size - run.size % span
+      for at in 0..whole_spans by span {
+        slice = run[at..at + span]
+        for lane in 0..span { samples[lane] = slice[lane] }
+        add_squares(samples, edit squares)
       }
 
-      total += Int(squares)
+      for lane in 0..16 { total += Int(squares[lane]) }
+      for sample in run[whole_spans..] { total += Int(sample) * Int(sample) }
     }
   }
 

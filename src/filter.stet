@@ -1,6 +1,5 @@
 // Keeps the band that crickets sing in, and drops the wind below it and the hiss above it.
 import math { pi }
-import parallel
 import ./geometry { SampleRate }
 import ./recording { Recording }
 
@@ -13,23 +12,48 @@ pub fn Band.middle(self) -> F64 { (@low + @high) / 2.0 }
 pub fn Band.fits(self, rate: SampleRate) -> Bool { @high < F64(rate) / 2.0 }
 
 // Every channel gets the same filter, so the delays between them don't change.
-pub fn Band.apply(self, recording: Recording) -> Recording {
+pub fn Band.apply(self, take recording: Recording) -> Recording {
   require @fits(recording.rate)
 
-  channels = parallel.map(recording.channels, channel => {
-    [first, ..] = channel else return []
-    var before = Section.new(self, recording.rate), after = copy before
+  Recording { rate, frames, channels: unfiltered } = take recording
+  var channels = unfiltered
+  section = Section.new(self, rate)
+  if frames > 0 {
+    channels.parallel_chunks(lanes, (_, edit group) => section.apply_twice(edit group))
+  }
 
-    // A recorder's constant offset would sound like a click in every channel at once, as if from
-    // straight ahead. Measuring from the first sample removes it.
-    channel.map(sample => F32(after.next(before.next(F64(sample) - F64(first)))))
-  })
+  Recording { rate, frames, channels }
+}
 
-  Recording { rate: recording.rate, frames: recording.frames, channels }
+// Each output has to wait for the last, so this many channels are filtered side by side.
+const lanes = 4
+type Vector = [F64; lanes]
+
+simd fn Section.apply_twice(self, edit group: [List<F32>]) {
+  var before = State {}, after = State {}, offsets = [0.0; lanes], run = [[F32(0); 256]; lanes]
+
+  // A recorder's constant offset would sound like a click in every channel at once, as if from
+  // straight ahead. Measuring from the first sample removes it.
+  for lane, channel in group { offsets[lane] = F64(channel[0]) }
+
+  for start in 0..group[0].size by 256 {
+    size = min(256, group[0].size - start)
+    for lane, channel in group { run[lane][..size].copy_from(channel[start..start + size]) }
+    for frame in 0..size {
+      var samples = [F64(run[0][frame]), F64(run[1][frame]), F64(run[2][frame]), F64(run[3][frame])]
+      for lane in 0..lanes { samples[lane] -= offsets[lane] }
+      @step(edit before, edit samples)
+      @step(edit after, edit samples)
+      for lane in 0..lanes { run[lane][frame] = F32(samples[lane]) }
+    }
+
+    for lane, edit channel in group { channel[start..start + size].copy_from(run[lane][..size]) }
+  }
 }
 
 // A second-order band-pass filter (a biquad), made by the bilinear transform.
-type Section { gain: F64, feedback: (F64, F64), state: (F64, F64) = (0.0, 0.0) }
+type Section { gain: F64, feedback: (F64, F64) }
+type State { next: Vector = [0.0; lanes], later: Vector = [0.0; lanes] }
 
 fn Section.new(band: Band, rate: SampleRate) -> Section {
   low = (pi * band.low / F64(rate)).tan()
@@ -42,8 +66,12 @@ fn Section.new(band: Band, rate: SampleRate) -> Section {
   }
 }
 
-fn Section.next(edit self, input: F64) -> F64 {
-  output = @gain * input + @state.0
-  @state = (@state.1 - @feedback.0 * output, -@gain * input - @feedback.1 * output)
-  output
+inline fn Section.step(self, edit state: State, edit samples: Vector) {
+  for lane in 0..lanes {
+    input = samples[lane]
+    output = @gain * input + state.next[lane]
+    state.next[lane] = state.later[lane] - @feedback.0 * output
+    state.later[lane] = -@gain * input - @feedback.1 * output
+    samples[lane] = output
+  }
 }

@@ -1,3 +1,5 @@
+import ./geometry { Row }
+import ./meadow { Meadow }
 import ./recording { peak_of }
 
 const band = Band { low: 3000.0, high: 7000.0 }
@@ -28,4 +30,27 @@ test "an empty clip stays empty" { expect filtered([]) == [] }
 
 test "the band has to be below half the sample rate" {
   expect band.fits(14_001) and not band.fits(14_000)
+}
+
+fn Section.plain_step(self, edit state: (F64, F64), input: F64) -> F64 {
+  output = @gain * input + state.0
+  state = (state.1 - @feedback.0 * output, -@gain * input - @feedback.1 * output)
+  output
+}
+
+fn plain_filtered(channel: [F32]) -> List<F32> {
+  section = Section.new(band, 48_000)
+  var before = (0.0, 0.0), after = (0.0, 0.0)
+  channel.map(sample => {
+    F32(
+      section.plain_step(edit after, section.plain_step(edit before, F64(sample) - F64(channel[0])))
+    )
+  })
+}
+
+test "each channel is filtered just as it would be alone" (seed: Int, count: u8, frames: u16) {
+  row = Row { count: 2 + count % 8, spacing: 0.1 }
+  recording = Meadow { singers: [], noise: 1.0 }.record(row, 48_000, frames % 600, seed)
+  expect band.apply(recording).channels
+    == recording.channels.map(channel => plain_filtered(channel))
 }

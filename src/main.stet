@@ -100,8 +100,7 @@ fn map_recording(file: cli.File, options: Mapping) {
   recording = wav.decode(io.read(file.path()))
   setup = options.setup(recording)
   heard = setup.band.apply(recording)
-  listener = Listener.new(heard, setup.row)
-  map = if options.check { checked_map(listener, setup.grid) } else { listener.map(setup.grid) }
+  map = make_map(heard, setup, options.check)
   if options.csv is some(csv) { save_csv(csv.path(), file.path(), map) }
 
   found = singers.find(heard, setup.row, setup.band, map)
@@ -112,7 +111,13 @@ fn map_recording(file: cli.File, options: Mapping) {
   }
 
   picture = chart.draw(map, setup.row, found.map(singer => singer.position), style)
-  io.write_stdout(report.write(setup, recording, picture, found))
+  io.write_stdout(report.write(setup, heard, picture, found))
+}
+
+// The listener's copy of the clip is freed here, before any singers are fitted.
+fn make_map(heard: Recording, setup: Setup, is_checked: Bool) -> EnergyMap {
+  listener = Listener.new(heard, setup.row)
+  if is_checked { checked_map(listener, setup.grid) } else { listener.map(setup.grid) }
 }
 
 fn save_csv(out: Path, recording: Path, map: EnergyMap) {

@@ -1,3 +1,4 @@
+import parallel
 import ./geometry { SampleRate }
 
 // What each microphone heard, from the left of the row to the right. Samples run from -1 to 1.
@@ -12,10 +13,18 @@ pub fn Recording.energy(self) -> F64 {
 
 // Returns the largest magnitude of any sample, or 0 if there are none.
 pub fn peak_of(channels: [List<F32>]) -> F32 {
-  var peak = F32(0)
-  for channel in channels {
-    for sample in channel { peak = max(peak, sample.abs()) }
+  parallel.map(channels, channel => peak_in(channel)).max() else 0.0
+}
+
+simd fn peak_in(samples: [F32]) -> F32 {
+  var peaks = [F32(0); 32], peak = F32(0)
+  whole = samples.size - samples.size % 32
+  for at in 0..whole by 32 {
+    part = samples[at..at + 32]
+    for lane in 0..32 { peaks[lane] = max(peaks[lane], part[lane].abs()) }
   }
 
+  for lane in 0..32 { peak = max(peak, peaks[lane]) }
+  for sample in samples[whole..] { peak = max(peak, sample.abs()) }
   peak
 }

@@ -30,9 +30,16 @@ pub simd fn scale(samples: [F32], gain: F64, edit scaled: [i16]) {
   require scaled.size == samples.size
 
   simd512.enable()
+
+  // Stopping at a bad sample would keep this from being vectorized, so it's reported afterward.
+  var misfits = u16(0)
   for index, sample in samples {
-    scaled[index] = i16((F64(sample) * gain).round().to_int() else panic("samples are finite"))
+    level = (F64(sample) * gain).round()
+    misfits |= if level.abs() <= 32_767.0 { 0 } else { 1 }
+    scaled[index] = i16(level.to_int_clamped(-32_767, 32_767))
   }
+
+  if misfits != 0 { panic("scaled samples fit in 16 bits") }
 }
 
 // The ways to add up and measure, which give the same energies.
