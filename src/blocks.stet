@@ -21,9 +21,14 @@ pub inline fn load(samples: [F64], at: Int) -> Block {
   build((row, lane) => part[lanes * row + lane])
 }
 
-pub inline fn load_narrow(samples: [F32], at: Int) -> Block {
-  part = samples[at..at + block]
-  build((row, lane) => F64(part[lanes * row + lane]))
+pub inline fn load_narrow(samples: [F32]) -> Block {
+  require samples.size == block
+
+  build((row, lane) => F64(samples[lanes * row + lane]))
+}
+
+pub inline fn prefetch(samples: [F64], at: Int) {
+  for row in 0..rows { samples.prefetch(at + lanes * row) }
 }
 
 pub inline fn store(samples: Block, edit out: [F64]) {
@@ -37,16 +42,18 @@ pub inline fn store(samples: Block, edit out: [F64]) {
 pub inline fn store_unspoiled<T: Plain>(samples: Block, edit out: [T], convert: fn(F64) -> T) {
   require out.size == hop
 
-  for lane in spoiled..lanes { out[lane - spoiled] = convert(samples[0][lane]) }
+  // Whole vectors are quicker to store, so the first and the last overlap their neighbors.
+  (a, b, y, z) = (samples[0], samples[1], samples[rows - 2], samples[rows - 1])
+  first = [a[2], a[3], a[4], a[5], a[6], a[7], b[0], b[1]]
+  last = [y[6], y[7], z[0], z[1], z[2], z[3], z[4], z[5]]
+  for lane in 0..lanes { out[lane] = convert(first[lane]) }
   for row in 1..rows - 1 {
     for lane in 0..lanes {
       out[lanes * row + lane - spoiled] = convert(samples[row][lane])
     }
   }
 
-  for lane in 0..lanes - spoiled {
-    out[block - lanes + lane - spoiled] = convert(samples[rows - 1][lane])
-  }
+  for lane in 0..lanes { out[hop - lanes + lane] = convert(last[lane]) }
 }
 
 pub inline fn add_scaled(edit total: Block, samples: Block, factor: F64) {

@@ -57,7 +57,7 @@ pub simd fn Channel.read(self, first: Size, edit out: [F32]) {
     frame = first + at - spoiled
     if at + hop <= out.size and 0 <= frame <= @samples.size - block {
       var left = silence()
-      @left(frame, edit left)
+      @left(frame, run, edit left)
       blocks.store_unspoiled(left, edit out[at..at + hop], sample => F32(sample))
     } else {
       blocks.store_unspoiled(@left_near_edge(frame), edit last, sample => F32(sample))
@@ -68,8 +68,8 @@ pub simd fn Channel.read(self, first: Size, edit out: [F32]) {
 }
 
 // The block at `frame` has to be inside the clip.
-pub inline fn Channel.left(self, frame: Int, edit out: Block) {
-  @with_sounds(@heard(frame), frame, edit out)
+pub inline fn Channel.left(self, frame: Int, ahead: Size, edit out: Block) {
+  @with_sounds(block_at(@samples, frame, ahead), frame, edit out)
 }
 
 // This block can be anywhere, and is silent outside the clip.
@@ -93,7 +93,7 @@ pub fn within_clip(frame: Int, frames: Size) -> (Int, Int) {
 
 // The slope of a sum is the sum of the slopes, so one serves for all of the sounds.
 inline fn Channel.with_sounds(self, heard: [F32], frame: Int, edit out: Block) {
-  var left = blocks.load_narrow(heard, 0), sloping = silence()
+  var left = blocks.load_narrow(heard), sloping = silence()
   for sound in @sounds {
     blocks.add_twice(
       sound.song,
@@ -109,14 +109,9 @@ inline fn Channel.with_sounds(self, heard: [F32], frame: Int, edit out: Block) {
   blocks.fill(edit out, (row, lane) => left[row][lane] + slope[row][lane])
 }
 
-// A fit reads more streams than the processor prefetches by itself.
-pub inline fn Channel.heard(self, frame: Int) -> [F32] {
-  for line in 0..block / 16 { @samples.prefetch(frame + block + 16 * (line + 1)) }
-  @samples[frame..frame + block]
-}
-
-pub inline fn Channel.prefetch_songs(self, time: Int) {
-  for sound in @sounds {
-    for line in 0..block / 8 { sound.song.prefetch(time + 3 * block + 8 * line) }
-  }
+// This prefetches the block that's `ahead` by so many frames, since there are too many channels for
+// the processor to follow by itself.
+pub inline fn block_at(samples: [F32], frame: Int, ahead: Size) -> [F32] {
+  for line in 0..block / 16 { samples.prefetch(frame + ahead + 16 * line) }
+  samples[frame..frame + block]
 }

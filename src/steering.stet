@@ -32,9 +32,9 @@ pub simd fn scale(samples: [F32], gain: F64, edit scaled: [i16]) {
   simd512.enable()
 
   // Stopping at a bad sample would keep this from being vectorized, so it's reported afterward.
-  var misfits = u16(0)
+  var misfits = u32(0)
   for index, sample in samples {
-    level = (F64(sample) * gain).round()
+    level = F32((F64(sample) * gain).round())
     misfits |= if level.abs() <= 32_767.0 { 0 } else { 1 }
     scaled[index] = i16(level.to_int_clamped(-32_767, 32_767))
   }

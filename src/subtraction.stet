@@ -49,12 +49,8 @@ pub fn without_singers(
   voices = positions.map(position => Voice.new(row, position, recording.rate))
   var rest = Rest { recording, voices }
 
-  // Strict fits come first, since loose ones are slow to separate songs that are alike. Nothing
-  // leaks into a lone singer's.
-  for _ in 0..(if positions.size == 1 { 1 } else { rounds }) {
-    for singer in 0..positions.size { rest.fit_strictly(singer) }
-  }
-
+  // Strict fits come first, since loose ones are slow to separate songs that are alike.
+  rest.fit_strictly()
   if fit is :loose { rest.loosen() }
   rest
 }
@@ -84,17 +80,55 @@ fn Voice.longest_delay(self) -> Size {
 
 // Takes a singer's song away to be fitted, which puts that singer back into the rest.
 fn Rest.take_song(edit self, singer: Size) -> List<F64> {
-  edit voice = @voices[singer]
-  if not voice.song.is_empty() { return replace(edit voice.song, []) }
-  length = (@recording.frames + voice.longest_delay()).round_up(grain)
-  List.filled(block + length + block, 0.0)
+  if @voices[singer].song.is_empty() {
+    return List.filled(block + @song_length(singer) + block, 0.0)
+  }
+
+  replace(edit @voices[singer].song, [])
 }
 
-fn Rest.fit_strictly(edit self, singer: Size) {
+fn Rest.song_length(self, singer: Size) -> Size {
+  (@recording.frames + @voices[singer].longest_delay()).round_up(grain)
+}
+
+// A strict fit at one moment depends only on the moments near it. So all the rounds are finished on
+// one stretch of the clip at a time, which reads the recording once for each singer, and not once
+// in every round. Each fit lags the one before it by the longest delay, so that it finds the other
+// songs just as it would if the whole clip were fitted at once.
+fn Rest.fit_strictly(edit self, stretch: Size = 256 * grain) {
+  longest_delay = @voices.map(voice => voice.longest_delay()).max() else return
+  lag = (longest_delay + block).round_up(grain)
+  count = @voices.size
+  fits = if count == 1 { 1 } else { rounds * count }  // Nothing leaks into a lone singer's.
+  reach = (fits - 1) * lag
+  stride = max(stretch, 4 * reach)
+  var mixes = List.filled(count, List<F64>())
+  for front in 0..@recording.frames + longest_delay + reach by stride {
+    back = max(front - reach, 0)
+    for singer, edit mix in mixes {
+      size = max(min(front + stride, @song_length(singer)) - back, 0)
+      mix.grow_to(size, 0.0)
+      mix[..size].parallel_chunks(piece_size, (first, edit piece) => {
+        @voices[singer].mix(@recording, back + first, edit piece)
+      })
+    }
+
+    for fit in 0..fits {
+      singer = fit % count
+      start = max(front - fit * lag, 0)
+      end = min(front + stride - fit * lag, @song_length(singer))
+      if start < end {
+        @fit_part_strictly(singer, start, mixes[singer][start - back..end - back])
+      }
+    }
+  }
+}
+
+fn Rest.fit_part_strictly(edit self, singer: Size, start: Size, mix: [F64]) {
   var song = @take_song(singer)
   channels = @channels()
-  song[block..song.size - block].parallel_chunks(piece_size, (first, edit piece) => {
-    @voices[singer].estimate_strictly(channels, first, edit piece)
+  song[block + start..block + start + mix.size].parallel_chunks(piece_size, (first, edit piece) => {
+    @voices[singer].estimate_strictly(channels, mix[first..], start + first, edit piece)
   })
 
   @voices[singer].song = song
@@ -128,10 +162,36 @@ fn best_share(pieces: [Likeness]) -> F64 {
   if energy == 0.0 { 0.0 } else { pieces.sum(piece => piece.product) / energy }
 }
 
+// Writes the weighted sum of the delayed channels, except near the edges of the clip.
+simd fn Voice.mix(self, recording: Recording, first: Size, edit piece: [F64]) {
+  simd512.enable()
+  (longest_delay, scale) = (@longest_delay(), @scale())
+  for at in 0..piece.size by block {
+    time = first + at
+    if time < longest_delay or time + block > recording.frames { continue }
+
+    var mix = silence()
+    for index, arrival in @arrivals {
+      heard = leftover.block_at(recording.channels[index], time - arrival.delay, 2 * block)
+      add_scaled(edit mix, blocks.load_narrow(heard), arrival.loudness * scale)
+    }
+
+    blocks.store(mix, edit piece[at..at + block])
+  }
+}
+
 // Writes the song that best explains the delayed channels, given that no other voice has a slope.
-simd fn Voice.estimate_strictly(self, channels: [Channel], first: Size, edit piece: [F64]) {
+// That's the mix, less what the others leak into it.
+simd fn Voice.estimate_strictly(
+  self,
+  channels: [Channel],
+  mix: [F64],
+  first: Size,
+  edit piece: [F64],
+) {
   simd512.enable()
   (frames, longest_delay, scale) = (channels[0].samples.size, @longest_delay(), @scale())
+  fronts = @song_fronts(channels)
   for at in 0..piece.size by block {
     time = first + at
     if time < longest_delay or time + block > frames {
@@ -140,12 +200,13 @@ simd fn Voice.estimate_strictly(self, channels: [Channel], first: Size, edit pie
       continue
     }
 
-    channels[0].prefetch_songs(time + longest_delay)
-    var song = silence()
+    for (sung, front) in fronts { blocks.prefetch(sung, time + front) }
+    blocks.prefetch(mix, at + 2 * block)
+    blocks.prefetch(piece, at + block)
+    var song = blocks.load(mix, at)
     for index, channel in channels {
       arrival = @arrivals[index]
       (frame, weight) = (time - arrival.delay, arrival.loudness * scale)
-      add_scaled(edit song, blocks.load_narrow(channel.heard(frame), 0), weight)
       for sound in channel.sounds {
         add_scaled(edit song, blocks.load(sound.song, block + frame), weight * sound.song_factor)
       }
@@ -168,6 +229,7 @@ simd fn Voice.estimate_loosely(
 ) -> List<(Likeness, Likeness)> {
   simd512.enable()
   (frames, longest_delay, scale) = (channels[0].samples.size, @longest_delay(), @scale())
+  fronts = @song_fronts(channels)
   var lefts = List.filled(channels.size, silence()), products = List.filled(channels.size, Sums {})
   var energies = Sums {}, edge_energies = List.filled(channels.size, Sums {})
   for at in 0..piece.size by hop {
@@ -177,9 +239,10 @@ simd fn Voice.estimate_loosely(
     if is_near_edge {
       add_scaled(edit whole, @song_near_edge(channels, time, edit lefts), 1.0)
     } else {
-      channels[0].prefetch_songs(time + longest_delay)
+      for (sung, front) in fronts { blocks.prefetch(sung, time + front) }
+      blocks.prefetch(piece, at + block)
       for index, edit left in lefts {
-        channels[index].left(time - @arrivals[index].delay, edit left)
+        channels[index].left(time - @arrivals[index].delay, block + 16, edit left)
       }
 
       whole = silence()  // Starting here frees its registers for the loop above.
@@ -216,6 +279,24 @@ simd fn Voice.estimate_loosely(
       Likeness { product: product.slope.sum(), energy: energies.slope.sum() + edge.slope.sum() },
     )
   })
+}
+
+// Returns each other song, and how far past a block's time to prefetch it. The channel that reads
+// farthest into a song is the one that has least of it left.
+fn Voice.song_fronts(self, channels: [Channel]) -> List<([F64], Int)> {
+  from channels
+
+  var fronts = List<([F64], Int)>()
+  for other in 0..channels[0].sounds.size {
+    remaining = List.filled_by(
+      channels.size,
+      index => channels[index].sounds[other].song.size + @arrivals[index].delay,
+    )
+    leader = remaining.find_min_by(size => size) else panic("a row has microphones")
+    fronts.push((channels[leader].sounds[other].song, 3 * block - @arrivals[leader].delay))
+  }
+
+  fronts
 }
 
 // What the channels' weighted sum is multiplied by to give the song, where all of them hear it.

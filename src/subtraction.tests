@@ -82,3 +82,20 @@ test "they agree across pieces" { expect_agreement(1, piece_size + 70, 2, 0.1, :
 test "they agree if the delays are longer than a block, or than the clip" {
   expect_agreement(2, each(1, block, 500), 2, 0.6, each(:strict, :loose))
 }
+
+test "fitting a stretch at a time changes nothing" {
+  set_time_limit(120s)
+  pair = Row { count: 2, spacing: 6.0 }
+  var rng = random.new(1)
+  samples = List.filled_by(36_000, _ => F32(rng.float()))
+  recording = Recording {
+    rate: 48_000,
+    frames: samples.size,
+    channels: [samples.reversed(), samples],
+  }
+
+  places = [Point { x: -4.0, y: 0.1 }, Point { x: 5.0, y: 0.2 }]
+  var rest = Rest { recording, voices: places.map(place => Voice.new(pair, place, 48_000)) }
+  rest.fit_strictly(stretch: grain)
+  expect rest.voices == without_singers(recording, pair, places, :strict).voices
+}
