@@ -30,12 +30,20 @@ pub fn find(heard: Recording, row: Row, band: Band, map: EnergyMap) -> List<Foun
   var found: List<Found> = [search.describe(survey, peak)], silenced: List<Point> = [peak.position]
 
   // A row can only tell apart fewer sounds than it has microphones.
+  var foreseen: Outlook? = none
   while silenced.size < row.count - 1 {
-    (loose, rival) = search.candidates(found, silenced) else break
-    next = if rival is some(strict) and search.prefers(strict, loose, silenced) {
-      strict
-    } else {
-      loose
+    outlook = foreseen.take() else search.outlook(silenced)
+    var next = outlook.candidate else break
+
+    // The rival wins if it explains more of the recording along with the known singers.
+    if outlook.rival is some(rival) and search.is_challenge(rival, next, found) {
+      without_rival = search.outlook(copy silenced + [rival.position])
+      without_next = search.outlook(copy silenced + [next.position])
+      if without_rival.unexplained < without_next.unexplained {
+        (next, foreseen) = (rival, without_rival)
+      } else {
+        foreseen = without_next
+      }
     }
 
     if not found.any(singer => next.is_trace_of(singer, row, heard.rate, band, map.grid.step)) {
@@ -50,31 +58,40 @@ pub fn find(heard: Recording, row: Row, band: Band, map: EnergyMap) -> List<Foun
 
 type Search { heard: read Recording, row: Row, band: Band, grid: Grid, first_power: F64 }
 
-// Returns the strongest peak that's left, if it stands out, and maybe a rival to it.
-fn Search.candidates(self, found: [Found], silenced: [Point]) -> (Found, Found?)? {
+// The energy that's left without some singers, and its strongest peak if that stands out. `rival`
+// is the peak after a strict fit, if that's worth considering.
+type Outlook { unexplained: F64, candidate: Found? = none, rival: Found? = none }
+
+// With this many singers, fitting them strictly again takes much longer than looking for a rival
+// that may not be needed.
+const many_singers = 3
+
+fn Search.outlook(self, silenced: [Point]) -> Outlook {
   var rest = without_singers(@heard, @row, silenced, :strict)
   strict_loudness = rest.loudness()
+  early_rival = if silenced.size >= many_singers { @strongest(rest, strict_loudness) } else { none }
+
   rest.loosen()
   loudness = rest.loudness()
+  unexplained = loudness.energy
   needed = least_contrast(@band, @heard.seconds(), @row, silenced.size)
-  candidate = try @strongest(rest, loudness, needed)
-  if candidate.level < faintest_level { return none }
+  candidate = @strongest(rest, loudness, needed) else return Outlook { unexplained }
+  if candidate.level < faintest_level { return Outlook { unexplained } }
 
   // A loose fit also subtracts most of any cricket that sings in unison with a known one, and
   // what's left of it may peak at a ghost. A strict fit spares it, so that's worth a second look
   // if what it spares is over half of the candidate's own energy.
   own_energy = candidate.level * @first_power / F64(@row.count)
-  if strict_loudness.energy - loudness.energy <= own_energy / 2.0 { return (candidate, none) }
-  rival = @strongest(without_singers(@heard, @row, silenced, :strict), strict_loudness, 0.0)
-    else panic("no contrast is below 0")
+  if strict_loudness.energy - unexplained <= own_energy / 2.0 {
+    return Outlook { unexplained, candidate }
+  }
 
-  // A strict fit can leave a loud trace, so its peak doesn't count beside a singer.
-  is_apart = found.all(singer => rival.cycles_from(singer, @row, @heard.rate, @band) >= 2.0)
-  (candidate, if is_apart { rival } else { none })
+  rival =
+    early_rival else @strongest(without_singers(@heard, @row, silenced, :strict), strict_loudness)
+  Outlook { unexplained, candidate, rival }
 }
 
-// This takes `rest`, so that its songs are freed before any others are fitted.
-fn Search.strongest(self, take rest: Rest, loudness: Loudness, needed_contrast: F64) -> Found? {
+fn Search.strongest(self, rest: Rest, loudness: Loudness, needed_contrast: F64 = 0.0) -> Found? {
   var survey = Survey.new(rest, @row, loudness)
   peak = try survey.peak(@grid, needed_contrast)
   @describe(survey, peak)
@@ -88,16 +105,11 @@ fn Search.describe(self, survey: Survey, peak: Peak) -> Found {
   }
 }
 
-// Whether `rival` is the louder, and explains more of the recording along with the known singers.
-// With the same position, it would explain just as much.
-fn Search.prefers(self, rival: Found, other: Found, known: [Point]) -> Bool {
-  rival.level > other.level
-    and rival.position != other.position
-    and @unexplained(known + [rival.position]) < @unexplained(known + [other.position])
-}
-
-fn Search.unexplained(self, positions: [Point]) -> F64 {
-  without_singers(@heard, @row, positions).loudness().energy
+// A strict fit can leave a loud trace, so its peak doesn't count beside a singer.
+fn Search.is_challenge(self, rival: Found, candidate: Found, singers: [Found]) -> Bool {
+  rival.level > candidate.level
+    and rival.position != candidate.position
+    and singers.all(singer => rival.cycles_from(singer, @row, @heard.rate, @band) >= 2.0)
 }
 
 // Undoes the survey's gain, so that the peaks of different maps can be compared.

@@ -113,7 +113,7 @@ fn peak_power(rest: Recording, map: EnergyMap) -> F64 {
 test "the list is the plain version's" (seed: Int, count: u8, is_noisy: Bool, in_unison: Bool) {
   set_time_limit(120s)
   var rng = random.new(seed), singers = List<Singer>()
-  for _ in 0..count % 4 {
+  for _ in 0..count % 6 {
     pitch = if in_unison { 4500.0 } else { 4300.0 + 600.0 * rng.float() }
     singers.push(cricket(rng.below(grid.size()), pitch))
   }
