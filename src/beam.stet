@@ -14,7 +14,7 @@ pub data Tracks { channels: List<List<i16>>, frames: Size }
 // This looks at every sample without stopping, so that it's vectorized.
 pub simd fn is_within(samples: [i16], limit: Int) -> Bool {
   require limit >= 0
-  tested claim result == every sample in samples { Int(sample).abs() <= limit }
+  claim result == every sample in samples { Int(sample).abs() <= limit }
 
   var least = i16(0), most = i16(0)
   for sample in samples { (least, most) = (min(least, sample), max(most, sample)) }

@@ -25,7 +25,7 @@ type SampleWidth = Int where 2 <= it <= 4  // in bytes
 type Format { channels: MicrophoneCount, rate: SampleRate, width: SampleWidth }
 
 pub fn decode(file: [u8]) -> Recording fails Problem {
-  tested claim never panics
+  claim never panics
 
   if file.size < 12 or not file.starts_with("RIFF") or not file[8..].starts_with("WAVE") {
     fail :not_wav
