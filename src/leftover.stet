@@ -1,5 +1,4 @@
 // Works out what's left of one channel, once the singers' songs are subtracted from it.
-import hint
 import parallel
 import cpu/simd512
 import ./blocks { Block, block, hop, only, silence, spoiled }
@@ -74,7 +73,6 @@ pub inline fn Channel.left(self, frame: Int, ahead: Size, edit out: Block) {
 
 // This block can be anywhere, and is silent outside the clip.
 pub simd fn Channel.left_near_edge(self, frame: Int) -> Block {
-  hint.no_inline()
   simd512.enable()
   (start, end) = within_clip(frame, @samples.size)
   if start == end { return silence() }

@@ -2,7 +2,6 @@
 //
 // Only the singers' songs are stored. What they leave of a channel is worked out where it's needed,
 // a block at a time, which is quicker than reading and writing it in memory.
-import hint
 import parallel
 import cpu/simd512
 import ./blocks { Block, Vector, add_products, add_scaled, block, hop, only, silence, spoiled }
@@ -307,7 +306,6 @@ fn Voice.scale(self) -> F64 {
 // The start and the end of a song reach only some of the microphones during the clip. This also
 // fills `lefts` with what's left of each channel.
 simd fn Voice.song_near_edge(self, channels: [Channel], time: Int, edit lefts: [Block]) -> Block {
-  hint.no_inline()
   simd512.enable()
   var song = silence(), weights = silence()
   for index, channel in channels {
