@@ -56,9 +56,12 @@ pub fn without_singers(
 
 // Turns a strict fit into a loose one.
 pub fn Rest.loosen(edit self) {
-  for _ in 0..rounds {
-    for singer in 0..@voices.size { @fit_loosely(singer) }
-  }
+  for fit in 0..@fit_count() { @fit_loosely(fit % @voices.size) }
+}
+
+// The singers take turns. Nothing leaks into a lone singer's song, so that needs only one round.
+fn Rest.fit_count(self) -> Size {
+  if @voices.size == 1 { 1 } else { rounds * @voices.size }
 }
 
 // No distance counts as less than half the spacing, so that a song's estimate never rests on one
@@ -97,8 +100,7 @@ fn Rest.song_length(self, singer: Size) -> Size {
 fn Rest.fit_strictly(edit self, stretch: Size = 256 * grain) {
   longest_delay = @voices.map(voice => voice.longest_delay()).max() else return
   lag = (longest_delay + block).round_up(grain)
-  count = @voices.size
-  fits = if count == 1 { 1 } else { rounds * count }  // Nothing leaks into a lone singer's.
+  (count, fits) = (@voices.size, @fit_count())
   reach = (fits - 1) * lag
   stride = max(stretch, 4 * reach)
   var mixes = List.filled(count, List<F64>())
