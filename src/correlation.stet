@@ -6,7 +6,6 @@
 //
 // The clip is transformed in windows that overlap by the longest lag. That counts a pair of samples
 // twice if both are in an overlap, so the overlaps' own correlations are taken away.
-import parallel
 import cpu/simd512
 import ./beam { Delays, Tracks }
 import ./fourier { Transform, Vector, lanes }
@@ -17,10 +16,14 @@ const windows_in_piece = 8
 const overlaps = windows_in_piece / 2
 const spectra_per_channel = overlaps + 1
 
-// Only this many pieces are added up in 32 bits, which limits the rounding in a clip of any length.
-const most_pieces_in_part = 32
+// The cores first take a piece each, and then share out the frequencies of that batch of pieces.
+const pieces_in_batch = 4
+const frequencies_at_once = 16  // in vectors
 
-// As a share of the most energy that any position could have. Three transforms and a part's sums
+// Only this many pieces are added up in 32 bits, which limits the rounding in a clip of any length.
+const most_pieces_in_sum = 8 * pieces_in_batch
+
+// As a share of the most energy that any position could have. Three transforms and those sums
 // could lose about 2e-5 if every rounding went the same way, and in practice lose under 1e-6.
 const greatest_error = 5e-5
 
@@ -59,30 +62,41 @@ pub fn Correlations.new(
   reach = longest_lag.round_up(lanes)
   piece_size = windows_in_piece * (transform.size - 2 * reach)
   pieces = frames.ceil_div(piece_size)
-  part_count = min(pieces.ceil_div(most_pieces_in_part).round_up(4), pieces)
-  pairs = pairs_of(channel_count)
+  pair_count = pairs_of(channel_count).size
   length = transform.size / lanes
 
-  parts = parallel.filled_by(part_count, part => {
-    var spectra = List.filled(channel_count * spectra_per_channel * stride_for(length), Vector {})
-    var products = List.filled(length * pairs.size, Vector {}), unaligned = 0
-    for piece in part * pieces / part_count..(part + 1) * pieces / part_count {
-      tracks = read(piece * piece_size, min((piece + 1) * piece_size + reach, frames))
-      unaligned += tracks.unaligned(min(piece_size, tracks.frames))
-      find_spectra(tracks, transform, reach, edit spectra)
-      add_products(spectra, channel_count, length, edit products)
+  var by_pair = List.filled(pair_count * (2 * reach + 1), 0.0), unaligned = 0
+  var products = List.filled(length * pair_count, Vector {})
+  var batch = List.filled(min(pieces, pieces_in_batch), Piece {})
+  for first in 0..pieces by pieces_in_batch {
+    batch.truncate(pieces - first)
+    batch.parallel_each((index, edit piece) => {
+      start = (first + index) * piece_size
+      tracks = read(start, min(start + piece_size + reach, frames))
+      piece.unaligned = tracks.unaligned(min(piece_size, tracks.frames))
+      piece.spectra.grow_to(channel_count * spectra_per_channel * stride_for(length), Vector {})
+      find_spectra(tracks, transform, reach, edit piece.spectra)
+    })
+
+    unaligned += batch.sum(piece => piece.unaligned)
+    products.parallel_chunks(frequencies_at_once * pair_count, (start, edit part) => {
+      add_products(batch, channel_count, length, start / pair_count, edit part)
+    })
+
+    done = first + batch.size
+    if done % most_pieces_in_sum == 0 or done == pieces {
+      by_pair.parallel_chunks(2 * reach + 1, (start, edit lags) => {
+        add_lags(products, start / lags.size, transform, edit lags)
+      })
+
+      if done < pieces { products.fill(Vector {}) }
     }
-
-    Correlations { reach, by_pair: to_lags(products, pairs.size, transform, reach), unaligned }
-  })
-
-  var by_pair = List.filled(pairs.size * (2 * reach + 1), 0.0)
-  for part in parts {
-    for index, correlation in part.by_pair { by_pair[index] += correlation }
   }
 
-  Correlations { reach, by_pair, unaligned: parts.sum(part => part.unaligned) }
+  Correlations { reach, by_pair, unaligned }
 }
+
+type Piece { spectra: List<Vector> = [], unaligned: Int = 0 }
 
 // The true energy is within `slack()` of this.
 pub fn Correlations.energy(self, delays: Delays) -> F64 {
@@ -156,69 +170,77 @@ inline fn widen(samples: [i16], at: Size, edit wide: [F32; lanes]) {
   }
 }
 
-// Adds each spectrum times the conjugate of each earlier channel's.
+// Adds each spectrum times the conjugate of each earlier channel's. `products` has those of every
+// pair for one vector of frequencies after another, from the `first`.
 simd fn add_products(
-  spectra: [Vector],
+  batch: [Piece],
   channel_count: Size,
   length: Size,
+  first: Size,
   edit products: [Vector],
 ) {
   simd512.enable()
-  var column = List.filled(channel_count, [Vector {}; spectra_per_channel]), next: Size = 0
-  for at in 0..length {
-    for channel, edit own in column {
-      for index in 0..spectra_per_channel {
-        place = (channel * spectra_per_channel + index) * stride_for(length) + at
-        spectra.prefetch(place + 1)
-        own[index] = spectra[place]
-      }
-    }
-
-    for channel, own in column {
-      for other in column[..channel] {
-        products.prefetch(next + 16)
-        edit product = products[next]
-        var real = product.real, imaginary = product.imaginary
+  pair_count = channel_count * (channel_count - 1) / 2
+  var column = List.filled(channel_count, [Vector {}; spectra_per_channel])
+  for at in 0..products.size / pair_count {
+    for piece in batch {
+      for channel, edit own in column {
         for index in 0..spectra_per_channel {
-          (a, b) = (own[index], other[index])
-          for lane in 0..lanes {
-            x = if index == overlaps { -a.real[lane] } else { a.real[lane] }
-            y = if index == overlaps { -a.imaginary[lane] } else { a.imaginary[lane] }
-            real[lane] = x.mul_add(b.real[lane], y.mul_add(b.imaginary[lane], real[lane]))
-            imaginary[lane] =
-              y.mul_add(b.real[lane], (-x).mul_add(b.imaginary[lane], imaginary[lane]))
-          }
+          place = (channel * spectra_per_channel + index) * stride_for(length) + first + at
+          piece.spectra.prefetch(place + 1)
+          own[index] = piece.spectra[place]
         }
+      }
 
-        product.real = real
-        product.imaginary = imaginary
-        next += 1
+      var next = at * pair_count
+      for channel, own in column {
+        for other in column[..channel] {
+          products.prefetch(next + 16)
+          add_product(own, other, edit products[next])
+          next += 1
+        }
       }
     }
   }
 }
 
-// A second transform turns a pair's products into its correlations.
-fn to_lags(products: [Vector], pair_count: Size, transform: Transform, reach: Size) -> List<F64> {
-  (size, length) = (transform.size, transform.size / lanes)
-  var by_pair = List<F64>(), scrambled = List.filled(length, Vector {}), ordered = copy scrambled
-  by_pair.reserve(pair_count * (2 * reach + 1))
-  for pair in 0..pair_count {
-    for at, edit vector in scrambled { vector = products[at * pair_count + pair] }
-    for at, edit vector in ordered {
-      for lane in 0..lanes {
-        place = transform.place_of(at * lanes + lane)
-        vector.real[lane] = scrambled[place / lanes].real[place % lanes]
-        vector.imaginary[lane] = scrambled[place / lanes].imaginary[place % lanes]
-      }
-    }
-
-    transform.apply(edit ordered)
-    for lag in -reach..=reach {
-      place = transform.place_of(if lag < 0 { lag + size } else { lag })
-      by_pair.push(F64(ordered[place / lanes].real[place % lanes]) / F64(size))
+inline fn add_product(
+  own: [Vector; spectra_per_channel],
+  other: [Vector; spectra_per_channel],
+  edit product: Vector,
+) {
+  var real = product.real, imaginary = product.imaginary
+  for index in 0..spectra_per_channel {
+    (a, b) = (own[index], other[index])
+    for lane in 0..lanes {
+      x = if index == overlaps { -a.real[lane] } else { a.real[lane] }
+      y = if index == overlaps { -a.imaginary[lane] } else { a.imaginary[lane] }
+      real[lane] = x.mul_add(b.real[lane], y.mul_add(b.imaginary[lane], real[lane]))
+      imaginary[lane] = y.mul_add(b.real[lane], (-x).mul_add(b.imaginary[lane], imaginary[lane]))
     }
   }
 
-  by_pair
+  product.real = real
+  product.imaginary = imaginary
+}
+
+// A second transform turns a pair's products into its correlations.
+fn add_lags(products: [Vector], pair: Size, transform: Transform, edit lags: [F64]) {
+  (size, length, reach) = (transform.size, transform.size / lanes, lags.size / 2)
+  pair_count = products.size / length
+  scrambled = List.filled_by(length, at => products[at * pair_count + pair])
+  var ordered = List.filled(length, Vector {})
+  for at, edit vector in ordered {
+    for lane in 0..lanes {
+      place = transform.place_of(at * lanes + lane)
+      vector.real[lane] = scrambled[place / lanes].real[place % lanes]
+      vector.imaginary[lane] = scrambled[place / lanes].imaginary[place % lanes]
+    }
+  }
+
+  transform.apply(edit ordered)
+  for lag in -reach..=reach {
+    place = transform.place_of(if lag < 0 { lag + size } else { lag })
+    lags[reach + lag] += F64(ordered[place / lanes].real[place % lanes]) / F64(size)
+  }
 }

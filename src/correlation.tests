@@ -38,8 +38,8 @@ test "estimates are close to the plain energies" (seed: Int, channels: u8, frame
 }
 
 // With lags of up to 16, a window starts every 96 frames, and a piece every 768.
-test "they're close at the edges of a window and of a piece, and with many pieces in a part" {
-  expect_close_on_noise(1, 2, each(0, 1, 96, 97, 767, 768, 769, 784, 785, 7000), 16)
+test "they're close at the edges of a window and of a piece, and with more pieces than a batch or a sum" {
+  expect_close_on_noise(1, 2, each(0, 1, 96, 97, 767, 768, 769, 784, 785, 7000, 26_000), 16)
 }
 
 test "they're close on the loudest clip" {
