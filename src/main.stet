@@ -97,6 +97,15 @@ fn Simulate.meadow(self) -> Meadow {
 }
 
 fn map_recording(file: cli.File, options: Mapping) {
+  // The recording is read, and nothing is saved but the table, which is compared with that file.
+  claim never uses files except [io.read, save_csv]
+  claim before save_csv(_, spared, _) { io.read(spared) returned _ }
+
+  // All that's printed is the report, with its warnings.
+  claim before io.write_stdout(text) { text.ends_with(report.caveats) }
+  claim if succeeds { io.write_stdout returned _ }
+  claim if succeeds and options.check { checked_map returned _ }
+
   recording = wav.decode(io.read(file.path()))
   setup = options.setup(recording)
   heard = setup.band.apply(recording)
@@ -126,6 +135,8 @@ fn save_csv(out: Path, recording: Path, map: EnergyMap) {
     saved == out and io.is_same_file(out, recording) returned false
   }
 
+  claim never uses files except [io.is_same_file, io.save_or_print]
+
   if io.is_same_file(out, recording) {
     fail Refusal { message: "--csv names the recording itself" }
   }
@@ -135,6 +146,14 @@ fn save_csv(out: Path, recording: Path, map: EnergyMap) {
 
 // Makes the map both ways, and says how long each took.
 fn checked_map(listener: Listener, grid: Grid) -> EnergyMap {
+  // It only says that the maps agree once it has made both, and they do.
+  claim before Log.line(_) {
+    any Listener.map(_, _, first) returned vector {
+      first is :vector
+        and any Listener.map(_, _, second) returned plain { second is :plain and vector == plain }
+    }
+  }
+
   started = Clock.monotonic()
   map = listener.map(grid, :vector)
   switched = Clock.monotonic()

@@ -6,7 +6,7 @@ import ./recording { Recording }
 import ./singers { Found }
 import ./steering { EnergyMap }
 
-const caveats = """
+pub const caveats = """
   Distance gets vague far from the microphones, and off the ends of the row.
   Trust a singer's direction more than its distance.
   Pure tones can leave ghost peaks where nothing is singing, and a ghost can

@@ -49,6 +49,10 @@ pub type Method = vector | plain
 const delays_at_once = 1 << 20
 
 pub fn Listener.energies(self, points: [Point], method: Method = :vector) -> List<Int> {
+  // The two give the same answers, so only this shows that `--check` has two maps to compare.
+  claim before beam.energies(_, _) { method is :vector }
+  claim before beam.plain_energies(_, _) { method is :plain }
+
   var energies = List<Int>()
   for part in points.chunks(delays_at_once / @row.count) {
     positions: List<Delays> = parallel.map(part, point => @row.delays(point, @rate))
@@ -67,6 +71,8 @@ pub data EnergyMap { grid: Grid, energies: List<Int>, unaligned: Int }
   where energies.size == grid.size()
 
 pub fn Listener.map(self, grid: Grid, method: Method = :vector) -> EnergyMap {
+  claim before Listener.energies(_, _, used) { used == method }
+
   unaligned = @tracks.unaligned(@tracks.frames)
   EnergyMap { grid, energies: @energies(grid.points(), method), unaligned }
 }

@@ -13,6 +13,9 @@ expect_agreement() {
 expect_agreement "--seed 4" "--step 0.08"
 grep -qF '3,800 positions' report
 
+# The plain map takes over a hundred times as long. If the times are alike, one method made both.
+awk '{ exit !($12 > 4 * $7) }' log || { echo "the plain map was as quick as the vector one"; exit 1; }
+
 # A distant tone is equally loud in every channel, so the 16-bit sum is as full as it gets.
 expect_agreement "--tone 0,9000 --noise 0 --seconds 0.1" "--width 0.001 --depth 9000 --step 100"
 
