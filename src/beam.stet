@@ -1,6 +1,7 @@
 // Delay and sum: lines the channels up for a position, adds them, and measures the result.
 //
 // Samples are whole numbers, so nothing here is rounded, and the order of the sums doesn't matter.
+import ./energy { energy_between, energy_of, sample_at, square, sum_at, sum_of_first }
 import ./walk
 
 // A clip that's ready to be added up. Its samples are small enough that one from each channel can
@@ -57,17 +58,31 @@ pub type Delays = List<Size>
 // sample counts once at every position.
 pub fn plain_energies(tracks: Tracks, positions: [Delays]) -> List<Int> {
   require every delays in positions { delays.size == tracks.channels.size }
+  claim result.size == positions.size
+  claim every index, delays in positions { result[index] == energy_of(tracks, delays) }
 
-  positions.map(delays => {
-    var energy = 0
-    for time in 0..tracks.frames + (delays.max() else panic("a clip has channels")) {
-      var sum = 0
-      for index, channel in tracks.channels { sum += channel.get(time - delays[index]) else 0 }
-      energy += sum * sum
+  positions.map(delays => plain_energy(tracks, delays))
+}
+
+fn plain_energy(tracks: Tracks, delays: Delays) -> Int {
+  require delays.size == tracks.channels.size
+  claim result == energy_of(tracks, delays)
+
+  var energy = 0
+  for time in 0..tracks.frames + (delays.max() else panic("a clip has channels")) {
+    invariant energy == energy_between(tracks, delays, 0, time)
+
+    var sum = 0
+    for index, channel in tracks.channels {
+      invariant sum == sum_of_first(tracks, delays, time, index)
+
+      sum += channel.get(time - delays[index]) else 0
     }
 
-    energy
-  })
+    energy += sum * sum
+  }
+
+  energy
 }
 
 // How many samples are added at a time. They fill eight AVX2 registers.
