@@ -46,6 +46,7 @@ pub proof fn first_sums_fit(tracks: Tracks, delays: [Size], time: Int, count: In
   require 0 <= count <= tracks.channels.size
   decreases count
   claim sum_of_first(tracks, delays, time, count).abs() <= count * (32_767 / tracks.channels.size)
+  claim sum_of_first(tracks, delays, time, count).abs() <= 32_767
 
   if count > 0 {
     first_sums_fit(tracks, delays, time, count - 1)
@@ -111,4 +112,17 @@ pub proof fn padding_adds_nothing(tracks: Tracks, delays: [Size], start: Int, en
   energies_join(tracks, delays, 0, last, end)
   silence_has_no_energy(tracks, delays, start, 0)
   silence_has_no_energy(tracks, delays, last, end)
+}
+
+// The squares of a vector's first lanes, added up.
+pub spec fn squares_before(sums: [i16], lane: Int) -> Int {
+  decreases lane
+
+  if 0 < lane <= sums.size { squares_before(sums, lane - 1) + square(sums[lane - 1]) } else { 0 }
+}
+
+pub proof fn next_pair(sums: [i16], pair: Int) {
+  require 0 <= 2 * pair <= sums.size - 2
+  claim squares_before(sums, 2 * pair + 2)
+    == squares_before(sums, 2 * pair) + square(sums[2 * pair]) + square(sums[2 * pair + 1])
 }
