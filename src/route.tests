@@ -2,7 +2,7 @@ import random
 
 test "every position is visited once" {
   var rng = random.new(1)
-  count = each(0, 1, 2, 3, 65, longest_route + 1)
+  count = each(0, 1, 2, 3, 65, longest_route + 1, 2 * longest_route + 1)
   positions: List<Delays> = List.filled_by(count, _ => [rng.between(0, 300), rng.between(0, 9)])
   visited = plan(positions).join([]).map(stop => Int(stop.position))
   expect visited.sorted() == List.filled_by(count, index => index)
