@@ -71,6 +71,7 @@ pub fn Tracks.suits(self, positions: [Delays], limit: Size) -> Bool {
 // sample counts once at every position.
 pub fn plain_energies(tracks: Tracks, positions: [Delays]) -> List<Int> {
   require tracks.suits(positions, greatest_delay)
+  claim never panics
   claim result.size == positions.size
   claim every index, delays in positions { result[index] == energy_of(tracks, delays) }
 
@@ -78,24 +79,26 @@ pub fn plain_energies(tracks: Tracks, positions: [Delays]) -> List<Int> {
 }
 
 fn plain_energy(tracks: Tracks, delays: Delays) -> Int {
-  require delays.size == tracks.channels.size
+  require delays.size == tracks.channels.size, every delay in delays { delay <= greatest_delay }
+  claim never panics
   claim result == energy_of(tracks, delays)
 
-  var energy = 0
+  var total = 0
   for time in 0..tracks.frames + (delays.max() else panic("a clip has channels")) {
-    invariant energy == energy_between(tracks, delays, 0, time)
+    invariant total == energy_between(tracks, delays, 0, time)
 
     var sum = 0
     for index, channel in tracks.channels {
-      invariant sum == sum_of_first(tracks, delays, time, index)
+      invariant sum == sum_of_first(tracks, delays, time, index) and sum.abs() <= 32_768 * index
 
       sum += channel.get(time - delays[index]) else 0
     }
 
-    energy += sum * sum
+    proof energy.energy_fits(tracks, delays, 0, time + 1)
+    total += sum * sum
   }
 
-  energy
+  total
 }
 
 // How many samples are added at a time. They fill eight AVX2 registers.
@@ -109,7 +112,8 @@ const batch = 128
 // Returns the same as `plain_energies`, using vector instructions and every core.
 pub fn energies(tracks: Tracks, positions: [Delays]) -> List<Int> {
   require tracks.suits(positions, greatest_delay)
-  tested claim same as plain_energies
+  claim same as plain_energies
+  claim never panics
 
   longest_delay = longest_of(positions)
   if walk.is_worthwhile(tracks, positions.size, longest_delay) {

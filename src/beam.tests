@@ -66,3 +66,10 @@ test "the loudest clip doesn't wrap" {
   sum = channel_count * sample
   expect energies(tracks, [List.filled(channel_count, 0)]) == [600 * sum * sum]
 }
+
+test "they agree on either side of the shortest clip that's walked" {
+  frames = each(8191, 8192)
+  tracks = Tracks { channels: [List.filled(frames, i16(0))], frames }
+  expect walk.is_worthwhile(tracks, 240, 5) == (frames == 8192)
+  expect_agreement(3, 2, frames, 240, 5)
+}

@@ -56,6 +56,7 @@ pub fn Listener.energies(self, points: [Point], method: Method = :vector) -> Lis
   var energies = List<Int>()
   for part in points.chunks(delays_at_once / @row.count) {
     positions: List<Delays> = parallel.map(part, point => @row.delays(point, @rate))
+    if not @tracks.suits(positions, beam.greatest_delay) { panic("a delay is at most a clip long") }
     energies.append(match method {
       :vector => beam.energies(@tracks, positions)
       :plain => beam.plain_energies(@tracks, positions)

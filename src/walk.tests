@@ -42,3 +42,9 @@ test "the loudest clip doesn't wrap" {
   sum = channel_count * sample
   expect energies(tracks, positions) == [600 * sum * sum, 600 * sum * sum]
 }
+
+test "a walk is chosen for delays as long as it can take, and no longer" {
+  tracks = Tracks { channels: List.filled(16, List.filled(8192, i16(1))), frames: 8192 }
+  expect is_worthwhile(tracks, 1_000_000, 16_384)
+  expect not is_worthwhile(tracks, 1_000_000, 16_385)
+}
