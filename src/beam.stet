@@ -131,13 +131,7 @@ fn longest_of(positions: [Delays]) -> Size {
   claim result == 0 or any delays in positions { delays.has(result) }
 
   var longest: Size = 0
-  for index, delays in positions {
-    invariant every earlier in positions[..index] {
-      every delay in earlier { delay <= longest }
-    }
-
-    longest = max(longest, delays.max() else 0)
-  }
+  for delays in positions { longest = max(longest, delays.max() else 0) }
 
   longest
 }
@@ -152,7 +146,6 @@ fn afresh_energies(tracks: Tracks, positions: [Delays], longest_delay: Size) -> 
   padded = pad(tracks, longest_delay)
   var totals = List.filled(positions.size, 0)
   totals.parallel_chunks(batch, (first, edit part) => {
-    invariant totals.size == positions.size
     invariant every index in 0..min(first, positions.size) {
       totals[index] == energy_of(tracks, positions[index])
     }
@@ -194,7 +187,7 @@ fn pad(tracks: Tracks, margin: Size) -> Padded {
 
   var samples = List.filled(tracks.channels.size * stride, i16(0))
   for index, channel in tracks.channels {
-    invariant samples.size == tracks.channels.size * stride
+    // The earlier channels are in place, and the rest is still silent.
     invariant every done in 0..index {
       holds(samples, done * stride, stride, margin, tracks.channels[done])
     }
@@ -202,16 +195,7 @@ fn pad(tracks: Tracks, margin: Size) -> Padded {
     invariant every at in index * stride..samples.size { samples[at] == 0 }
 
     start = index * stride + margin
-    spec before = samples
-    prove (index + 1) * stride <= samples.size
     samples[start..start + channel.size].copy_from(channel)
-    prove holds(samples, index * stride, stride, margin, channel)
-    prove every done in 0..index {
-      holds(samples, done * stride, stride, margin, tracks.channels[done])
-    } by {
-      prove done * stride + stride <= index * stride
-      prove holds(before, done * stride, stride, margin, tracks.channels[done])
-    }
   }
 
   Padded { tracks, samples, stride, margin, length }
@@ -226,21 +210,12 @@ simd fn Padded.find_energies(self, positions: [Delays], edit totals: [Int]) {
   totals.fill(0)
   var from = 0
   while from < @length {
-    invariant from % span == 0 and 0 <= from <= @length
     invariant every index, delays in positions {
       totals[index] == energy_between(@tracks, delays, 0, from)
     }
 
     to = min(from + tile, @length)
     for index, delays in positions {
-      invariant every done in 0..index {
-        totals[done] == energy_between(@tracks, positions[done], 0, to)
-      }
-
-      invariant every left in index..positions.size {
-        totals[left] == energy_between(@tracks, positions[left], 0, from)
-      }
-
       proof energy.energies_join(@tracks, delays, 0, from, to)
       proof energy.energy_fits(@tracks, delays, 0, to)
       totals[index] += @energy_in_tile(delays, from, to)
@@ -268,7 +243,6 @@ inline fn Padded.energy_in_tile(self, delays: [Size], from: Size, to: Size) -> I
     invariant squares.sum() == energy_between(@tracks, delays, from, time)
 
     sums = @delayed_sums(delays, time)
-    proof energy.energy_fits(@tracks, delays, from, time)
     proof energy.energies_join(@tracks, delays, from, time, time + span)
     proof span_has_energy(@tracks, delays, time, sums, span)
     add_squares(sums, edit squares)
@@ -280,7 +254,6 @@ inline fn Padded.energy_in_tile(self, delays: [Size], from: Size, to: Size) -> I
   for lane in 0..16 {
     invariant total == squares[..lane].sum()
 
-    prove squares[..lane + 1].sum() <= squares.sum()
     total = total +% squares[lane]
   }
 
@@ -301,27 +274,13 @@ inline fn Padded.delayed_sums(self, delays: [Size], time: Size) -> [i16; span] {
       sums[lane] == sum_of_first(@tracks, delays, time + lane, index)
     }
 
-    prove holds(@samples, index * @stride, @stride, @margin, @tracks.channels[index])
     slice = @samples[undelayed - delay..undelayed - delay + span]
     for lane in 0..span {
-      invariant every done in 0..lane {
-        sums[done] == sum_of_first(@tracks, delays, time + done, index + 1)
-      }
-
-      invariant every left in lane..span {
-        sums[left] == sum_of_first(@tracks, delays, time + left, index)
-      }
-
       proof energy.first_sums_fit(@tracks, delays, time + lane, index + 1)
-      prove slice[lane] == sample_at(@tracks.channels[index], time + lane - delay)
       sums[lane] = sums[lane] +% slice[lane]
     }
 
     undelayed += @stride
-  }
-
-  prove every lane in 0..span { sums[lane] >= -32_767 } by {
-    energy.sum_fits(@tracks, delays, time + lane)
   }
 
   sums
@@ -346,7 +305,6 @@ inline fn add_squares(sums: [i16; span], edit squares: [u64; 16]) {
   }
 
   for lane in 0..16 {
-    invariant every left in lane..16 { squares[left] == (old squares)[left] }
     invariant if fits {
       squares.sum()
         == (old squares).sum()
@@ -359,11 +317,6 @@ inline fn add_squares(sums: [i16; span], edit squares: [u64; 16]) {
           - squares_before(sums, 96)
     }
 
-    prove squares[lane] <= (old squares).sum()
-    proof energy.next_pair(sums, lane)
-    proof energy.next_pair(sums, lane + 16)
-    proof energy.next_pair(sums, lane + 32)
-    proof energy.next_pair(sums, lane + 48)
     (first, second) = (pairs[lane] +% pairs[lane + 16], pairs[lane + 32] +% pairs[lane + 48])
     squares[lane] = squares[lane] +% u64(first) +% u64(second)
   }

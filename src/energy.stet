@@ -48,11 +48,7 @@ pub proof fn first_sums_fit(tracks: Tracks, delays: [Size], time: Int, count: In
   claim sum_of_first(tracks, delays, time, count).abs() <= count * (32_767 / tracks.channels.size)
   claim sum_of_first(tracks, delays, time, count).abs() <= 32_767
 
-  if count > 0 {
-    first_sums_fit(tracks, delays, time, count - 1)
-    prove sample_at(tracks.channels[count - 1], time - (delays.get(count - 1) else 0)).abs()
-      <= 32_767 / tracks.channels.size
-  }
+  if count > 0 { first_sums_fit(tracks, delays, time, count - 1) }
 }
 
 // However loud the clip is, a sum fits in 16 bits.
@@ -82,24 +78,12 @@ pub proof fn energies_join(tracks: Tracks, delays: [Size], start: Int, middle: I
   if middle < end { energies_join(tracks, delays, start, middle, end - 1) }
 }
 
-proof fn sum_is_silent(tracks: Tracks, delays: [Size], time: Int, count: Int) {
-  require time < 0 or every delay in delays { tracks.frames + delay <= time }
-  decreases count
-  claim sum_of_first(tracks, delays, time, count) == 0
-
-  if count > 0 { sum_is_silent(tracks, delays, time, count - 1) }
-}
-
 proof fn silence_has_no_energy(tracks: Tracks, delays: [Size], start: Int, end: Int) {
   require end <= 0 or every delay in delays { tracks.frames + delay <= start }
   decreases end - start
   claim energy_between(tracks, delays, start, end) == 0
 
-  if start < end {
-    silence_has_no_energy(tracks, delays, start, end - 1)
-    sum_is_silent(tracks, delays, end - 1, tracks.channels.size)
-    prove square(0) == 0 by { unfold square(0) }
-  }
+  if start < end { silence_has_no_energy(tracks, delays, start, end - 1) }
 }
 
 // A sum may start early or run late, since it's silent there.
@@ -107,11 +91,7 @@ pub proof fn padding_adds_nothing(tracks: Tracks, delays: [Size], start: Int, en
   require delays.size > 0, start <= 0, every delay in delays { tracks.frames + delay <= end }
   claim energy_between(tracks, delays, start, end) == energy_of(tracks, delays)
 
-  last = tracks.frames + (delays.max() else 0)
-  energies_join(tracks, delays, start, 0, end)
-  energies_join(tracks, delays, 0, last, end)
   silence_has_no_energy(tracks, delays, start, 0)
-  silence_has_no_energy(tracks, delays, last, end)
 }
 
 // The squares of a vector's first lanes, added up.
@@ -119,10 +99,4 @@ pub spec fn squares_before(sums: [i16], lane: Int) -> Int {
   decreases lane
 
   if 0 < lane <= sums.size { squares_before(sums, lane - 1) + square(sums[lane - 1]) } else { 0 }
-}
-
-pub proof fn next_pair(sums: [i16], pair: Int) {
-  require 0 <= 2 * pair <= sums.size - 2
-  claim squares_before(sums, 2 * pair + 2)
-    == squares_before(sums, 2 * pair) + square(sums[2 * pair]) + square(sums[2 * pair + 1])
 }

@@ -45,14 +45,7 @@ pub fn plan(positions: [Delays]) -> List<List<Stop>> {
 
   if positions.is_empty() { return [] }
   groups = group(positions)
-  routes = parallel.map(groups, indexes => route_through(positions, indexes))
-  prove every index, indexes in groups {
-    every position in indexes {
-      any stop in routes[index] { stop.position == position }
-    }
-  }
-
-  routes
+  parallel.map(groups, indexes => route_through(positions, indexes))
 }
 
 spec fn is_grouped(groups: [List<Size>], position: Int) -> Bool {
@@ -168,11 +161,7 @@ fn route_through(positions: [Delays], indexes: [Size]) -> List<Stop> {
 
   costs = move_costs(positions, indexes)
   var order = nearest_first(costs)
-  for _ in 0..3 {
-    invariant is_order(order, indexes.size)
-
-    untangle(edit order, costs)
-  }
+  for _ in 0..3 { untangle(edit order, costs) }
 
   var stops = List<Stop>(), shift = 0, previous = indexes[order[0]]
   for turn, place in order {
@@ -185,12 +174,6 @@ fn route_through(positions: [Delays], indexes: [Size]) -> List<Stop> {
     shift += best_shift(positions[previous], positions[position])
     stops.push(Stop { position, shift })
     previous = position
-  }
-
-  prove every place, index in indexes {
-    any stop in stops { stop.position == index }
-  } by {
-    prove order.has(place)
   }
 
   stops
@@ -263,8 +246,6 @@ inline fn find_costs(channels: [[u8; longest_route]], from: Size, count: Size, e
   claim reaches_first(line, count)
 
   for block in 0..count.ceil_div(64) {
-    invariant every place in 0..64 * block { line[place] < unreachable }
-
     first = 64 * block
     var totals = [[u8(0); 64]; 3]
     for channel, delays in channels {
@@ -272,10 +253,6 @@ inline fn find_costs(channels: [[u8; longest_route]], from: Size, count: Size, e
 
       others = delays[first..first + 64]
       for choice in 0..3 {
-        invariant every lane in 0..64 {
-          totals[0][lane] <= 2 * channel + if choice > 0 { 2 } else { 0 }
-        }
-
         add_costs(others, delays[from] +% u8.wrap(choice - 1), edit totals[choice])
       }
     }
@@ -308,7 +285,6 @@ simd fn nearest_first(costs: [Costs]) -> List<Size> {
 
   var order = List<Size>(), visited = [u8(0); longest_route], open = copy visited, at: Size = 0
   for turn in 0..costs.size {
-    invariant order.size == turn and every place in order { place < costs.size }
     invariant every place in 0..longest_route {
       visited[place] == 0 or visited[place] == unreachable and order.has(place)
     }
@@ -317,14 +293,11 @@ simd fn nearest_first(costs: [Costs]) -> List<Size> {
     invariant turn == costs.size or at < costs.size and visited[at] == 0
 
     order.push(at)
-    spec before = visited[..costs.size]
     visited[at] = unreachable
-    prove visited[..costs.size] == before.with_item_at(at, unreachable)
     at = cheapest(costs[at], visited, edit open)
     prove if turn + 1 < costs.size { visited[..costs.size].has(0) }
   }
 
-  prove every place in 0..costs.size { visited[..costs.size][place] != 0 }
   order
 }
 
@@ -420,14 +393,5 @@ inline fn reverse_between(
   claim can_untangle(order, turns, old order.size)
 
   order[start..end].reverse()
-  prove every turn in 0..order.size {
-    (old order)[turn] == order[if start <= turn < end { start + end - 1 - turn } else { turn }]
-  }
-
-  prove is_order(order, order.size)
-  for moved in start..end {
-    invariant every turn in turns { 0 <= turn < order.size }
-
-    turns[order[moved]] = moved
-  }
+  for moved in start..end { turns[order[moved]] = moved }
 }

@@ -52,21 +52,13 @@ pub inline fn Squares.add(edit self, first: Vector, second: Vector, terms: Proof
 
   (a, b) = (paired_squares(first), paired_squares(second))
   for lane in 0..16 {
-    invariant every done in 0..lane { lane_has_at_most(@wrapped[done], @coarse[done], terms + 1) }
-    invariant every left in lane..16 {
-      @wrapped[left] == (old @wrapped)[left] and @coarse[left] == (old @coarse)[left]
-    }
-
     invariant value_before(@wrapped, @coarse, lane)
       == value_before(old @wrapped, old @coarse, lane)
         + squares_before(first, 2 * lane)
         + squares_before(second, 2 * lane)
 
     spec before = self
-    proof energy.next_pair(first, lane)
-    proof energy.next_pair(second, lane)
     term = a[lane] +% b[lane]  // Four squares fit in 32 bits.
-    prove term == a[lane] + b[lane]
     proof term_adds(@wrapped[lane], @coarse[lane], term, terms)
     @wrapped[lane] = @wrapped[lane] +% term
     @coarse[lane] = @coarse[lane] +% (term >> 16)
@@ -78,10 +70,6 @@ proof fn term_adds(wrapped: u32, coarse: u32, term: u32, terms: Int) {
   require 0 <= terms < most_terms, lane_has_at_most(wrapped, coarse, terms)
   claim lane_has_at_most(wrapped +% term, coarse +% (term >> 16), terms + 1)
   claim lane_value(wrapped +% term, coarse +% (term >> 16)) == lane_value(wrapped, coarse) + term
-
-  prove coarse +% (term >> 16) == coarse + term / 65_536
-  prove remainder(wrapped +% term, coarse +% (term >> 16))
-    == remainder(wrapped, coarse) + term % 65_536
 }
 
 pub inline fn Squares.total(self) -> Int {
@@ -90,8 +78,6 @@ pub inline fn Squares.total(self) -> Int {
 
   var total = 0
   for lane in 0..16 {
-    invariant total == value_before(@wrapped, @coarse, lane) and 0 <= total <= lane * (1 << 49)
-
     prove @wrapped[lane] -% (@coarse[lane] <<% 16) == remainder(@wrapped[lane], @coarse[lane])
     total += (Int(@coarse[lane]) << 16) + Int(@wrapped[lane] -% (@coarse[lane] <<% 16))
   }

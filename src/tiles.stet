@@ -23,8 +23,6 @@ pub fn tile_for(stretch: Size) -> Size {
   claim depth <= result <= longest_tile and result % depth == 0
 
   count = max(stretch.ceil_div(longest_tile), 1).round_up(8)
-  prove stretch <= count * longest_tile
-  prove stretch.ceil_div(count) <= longest_tile
   max(stretch.ceil_div(count), 1).round_up(depth)
 }
 
@@ -75,11 +73,7 @@ pub fn Layout.new(tracks: Tracks, positions: [Delays], routes: [List<Stop>]) -> 
       every stop in routes[done] { is_between(positions, stop, earliest, latest) }
     }
 
-    spec outer = (earliest, latest)
-    for turn, stop in stops {
-      invariant -longest_route <= earliest <= outer.0 and outer.1 <= latest <= limit + longest_route
-      invariant every done in 0..turn { is_between(positions, stops[done], earliest, latest) }
-
+    for stop in stops {
       earliest = min(earliest, stop.shift)
       latest = max(latest, (positions[stop.position].max() else 0) + stop.shift)
     }
@@ -91,7 +85,8 @@ pub fn Layout.new(tracks: Tracks, positions: [Delays], routes: [List<Stop>]) -> 
 
   // Channels that are a multiple of 4 KB apart would compete for the same cache sets.
   stride = (tile + margin).round_up(64) + 37
-  prove tracks.channels.size * limit <= 1 << 18
+
+  // This is why delays are limited: a place in the table has to fit in 32 bits.
   prove tracks.channels.size * stride <= tracks.channels.size * (limit + 2048)
   Layout { tracks, stretch, tile, margin, latest, stride }
 }
@@ -159,7 +154,6 @@ inline fn Layout.slice_at(self, part: Size, delay: Int) -> u32 {
   claim never panics
   claim result / @stride == part and result % @stride == @latest - delay
 
-  prove (part + 1) * @stride <= 2 * @tracks.channels.size * @stride
   u32(part * @stride + @latest - delay)
 }
 
@@ -198,7 +192,6 @@ pub simd fn Layout.table(self, first: Size, size: Size) -> List<Vector> {
   (channel_count, count) = (@tracks.channels.size, size + @margin)
   var table = List.filled(2 * channel_count * @stride, [i16(0); lanes])
   for index, channel in @tracks.channels {
-    invariant table.size == 2 * channel_count * @stride
     invariant every part in 0..index { @has_part(table, part, first, size) }
     invariant every part in channel_count..channel_count + index {
       @has_part(table, part, first, size)
@@ -206,25 +199,9 @@ pub simd fn Layout.table(self, first: Size, size: Size) -> List<Vector> {
 
     invariant every at in index * @stride..channel_count * @stride { table[at] == [i16(0); lanes] }
 
-    spec before = table
     (start, middle) = (index * @stride, channel_count * @stride)
-    prove start + @stride <= middle
     deal(channel, first - @margin, @stretch, edit table[start..start + count])
     find_rises(table[..middle][start..start + count], edit table[middle..][start..start + count])
-
-    prove @has_part(table, index, first, size)
-    prove @has_part(table, channel_count + index, first, size)
-    prove every part in 0..index { @has_part(table, part, first, size) } by {
-      prove part * @stride + @stride <= start
-      prove @has_part(before, part, first, size)
-    }
-
-    prove every part in channel_count..channel_count + index {
-      @has_part(table, part, first, size)
-    } by {
-      prove middle <= part * @stride and part * @stride + @stride <= middle + start
-      prove @has_part(before, part, first, size)
-    }
   }
 
   table
@@ -284,26 +261,23 @@ inline fn find_rises(samples: [Vector], edit rises: [Vector]) {
   }
 }
 
-// A slice stays inside the table, and holds what it's worth.
+// A slice stays inside the table, and a block of it from `time` on holds what it's worth.
 pub proof fn slice_is_in_table(
   layout: Layout,
   table: [Vector],
   first: Int,
   size: Int,
   slice: Int,
-  row: Int,
+  time: Int,
 ) {
-  require layout.is_table(table, first, size), layout.is_slice(slice), 0 <= row < size
+  require layout.is_table(table, first, size), layout.is_slice(slice), 0 <= time <= size - depth
   claim 0 <= slice and slice + size <= table.size
-  claim every lane in 0..lanes {
-    is_low_part(
-      table[slice + row][lane],
-      layout.worth(slice, layout.start() + first + row + lane * layout.stretch),
-    )
+  claim every row in 0..depth {
+    every lane in 0..lanes {
+      is_low_part(
+        table[slice + time + row][lane],
+        layout.worth(slice, layout.start() + first + time + row + lane * layout.stretch),
+      )
+    }
   }
-
-  part = slice / layout.stride
-  prove slice == part * layout.stride + slice % layout.stride
-  prove layout.has_part(table, part, first, size)
-  prove layout.is_row(table[slice + row], part, slice % layout.stride + row + first - layout.margin)
 }

@@ -92,7 +92,6 @@ fn walk_all(layout: Layout, positions: ProofOnly<List<Delays>>, walks: [Walk]) -
     spec (middle, end) = (index * share, min(index * share + share, layout.stretch))
     prove all_totals(layout, positions, walks, part, middle, end)
     for at, more in part {
-      invariant totals.size == walks.size
       invariant every other, walk in walks {
         are_totals(layout, positions, walk, totals[other], 0, if other < at { end } else { middle })
       }
@@ -140,12 +139,10 @@ fn walk_part(
   var totals = no_totals(walks), first = start
   while first < end {
     invariant start <= first <= end and first % depth == 0
-    invariant all_totals(layout, positions, walks, totals, start, first)
 
     size = min(layout.tile, end - first)
     table = layout.table(first, size)
     for index, walk in walks {
-      invariant totals.size == walks.size
       invariant every other, each in walks {
         are_totals(
           layout,
@@ -190,7 +187,6 @@ simd fn walk_tile(
   var squares = List.filled(walk.moves.size, Squares.new())
   slices = walk.slices[..]
   for block in 0..size / depth {
-    invariant squares.size == walk.moves.size
     invariant every move, stop in walk.stops {
       has_swept(squares[move], layout, positions, stop, first, depth * block)
     }
@@ -198,7 +194,6 @@ simd fn walk_tile(
     time = depth * block
     vectors = table[time..]
     var sums = [[i16(0); lanes]; depth], next: Size = 0
-    prove is_before(sums, layout, positions, walk, 0, first + time)
     for index, move in walk.moves {
       invariant squares.size == walk.moves.size and next == walk.begin(index)
       invariant is_before(sums, layout, positions, walk, index, first + time)
@@ -213,52 +208,20 @@ simd fn walk_tile(
         )
       }
 
-      prove walk.is_move(layout, positions, index)
-      proof move_starts(sums, layout, positions, walk, index, first + time)
       while next < move.added {
-        invariant walk.begin(index) <= next <= move.added
+        // Only the sums' low 16 bits are right until the move ends.
         invariant is_under_way(sums, layout, positions, walk, index, first + time, next, next)
 
         proof tiles.slice_is_in_table(layout, table, first, size, slices[next], time)
-        slice = vectors[slices[next]..Int(slices[next]) + depth]
-        spec before = sums
-        add_slice(slice, edit sums)
-        proof slice_is_there(layout, table, first, size, slices[next], time, slice)
-        proof slice_is_added(
-          before,
-          sums,
-          slice,
-          layout,
-          positions,
-          walk,
-          index,
-          first + time,
-          next,
-        )
+        add_slice(vectors[slices[next]..Int(slices[next]) + depth], edit sums)
         next += 1
       }
 
       while next < move.removed {
-        invariant move.added <= next <= move.removed
         invariant is_under_way(sums, layout, positions, walk, index, first + time, move.added, next)
 
         proof tiles.slice_is_in_table(layout, table, first, size, slices[next], time)
-        slice = vectors[slices[next]..Int(slices[next]) + depth]
-        spec before = sums
-        remove_slice(slice, edit sums)
-        proof slice_is_there(layout, table, first, size, slices[next], time, slice)
-        proof slice_is_removed(
-          before,
-          sums,
-          slice,
-          layout,
-          positions,
-          walk,
-          index,
-          first + time,
-          move.added,
-          next,
-        )
+        remove_slice(vectors[slices[next]..Int(slices[next]) + depth], edit sums)
         next += 1
       }
 
@@ -312,8 +275,6 @@ inline fn add_rows(sums: Sums, edit squares: Squares, terms: ProofOnly<Int>) {
     invariant own.has_at_most(terms + pair)
       and own.value() == squares.value() + rows_before(sums, 2 * pair)
 
-    prove rows_before(sums, 2 * pair + 2)
-      == rows_before(sums, 2 * pair + 1) + squares_before(sums[2 * pair + 1], lanes)
     own.add(sums[2 * pair], sums[2 * pair + 1], proof_only(terms + pair))
   }
 

@@ -239,10 +239,7 @@ proof fn same_sounds_same_energy(layout: Layout, positions: [Delays], a: Stop, b
     end - a.shift,
   ) == energy_between(layout.tracks, positions[b.position], layout.start() - b.shift, end - b.shift)
 
-  if end > layout.start() {
-    same_sounds_same_energy(layout, positions, a, b, end - 1)
-    prove heard(layout, positions, a, end - 1) == heard(layout, positions, b, end - 1)
-  }
+  if end > layout.start() { same_sounds_same_energy(layout, positions, a, b, end - 1) }
 }
 
 // A sweep of the whole of the stretches gives the energy of any stop that sounds the same.
@@ -260,87 +257,6 @@ proof fn sweep_is_energy(layout: Layout, positions: [Delays], stop: Stop, reache
     layout.start() - stop.shift,
     layout.end() - stop.shift,
   )
-}
-
-spec fn holds_slice(layout: Layout, slice: Int, first: Int, vectors: [Vector]) -> Bool {
-  vectors.size == depth and every row in 0..depth {
-    every lane in 0..lanes {
-      is_low_part(vectors[row][lane], layout.worth(slice, time_of(layout, first + row, lane)))
-    }
-  }
-}
-
-proof fn slice_is_there(
-  layout: Layout,
-  table: [Vector],
-  first: Int,
-  size: Int,
-  slice: Int,
-  time: Int,
-  vectors: [Vector],
-) {
-  require layout.is_table(table, first, size), layout.is_slice(slice), 0 <= time <= size - depth
-  require 0 <= slice <= table.size - size, vectors == table[slice + time..slice + time + depth]
-  claim holds_slice(layout, slice, first + time, vectors)
-
-  prove every row in 0..depth {
-    every lane in 0..lanes {
-      is_low_part(
-        vectors[row][lane],
-        layout.worth(slice, time_of(layout, first + time + row, lane)),
-      )
-    }
-  } by {
-    tiles.slice_is_in_table(layout, table, first, size, slice, time + row)
-  }
-}
-
-proof fn move_starts(
-  sums: Sums,
-  layout: Layout,
-  positions: [Delays],
-  walk: Walk,
-  move: Int,
-  first: Int,
-) {
-  require is_before(sums, layout, positions, walk, move, first)
-  claim is_under_way(sums, layout, positions, walk, move, first, walk.begin(move), walk.begin(move))
-}
-
-proof fn slice_is_added(
-  before: Sums,
-  after: Sums,
-  slice: [Vector],
-  layout: Layout,
-  positions: [Delays],
-  walk: Walk,
-  move: Int,
-  first: Int,
-  next: Int,
-) {
-  require 0 <= walk.begin(move) <= next < walk.slices.size
-  require is_under_way(before, layout, positions, walk, move, first, next, next)
-  require holds_slice(layout, walk.slices[next], first, slice), is_combined(before, slice, 1, after)
-  claim is_under_way(after, layout, positions, walk, move, first, next + 1, next + 1)
-}
-
-proof fn slice_is_removed(
-  before: Sums,
-  after: Sums,
-  slice: [Vector],
-  layout: Layout,
-  positions: [Delays],
-  walk: Walk,
-  move: Int,
-  first: Int,
-  added: Int,
-  next: Int,
-) {
-  require 0 <= walk.begin(move) <= added <= next < walk.slices.size
-  require is_under_way(before, layout, positions, walk, move, first, added, next)
-  require holds_slice(layout, walk.slices[next], first, slice),
-    is_combined(before, slice, -1, after)
-  claim is_under_way(after, layout, positions, walk, move, first, added, next + 1)
 }
 
 // A position's sum fits in 16 bits, so its low 16 bits are all of it.
@@ -378,13 +294,11 @@ proof fn move_ends(
     }
   } by {
     time = time_of(layout, first + row, lane)
-    prove layout.start() <= time < layout.end()
     energy.sum_fits(
       layout.tracks,
       positions[walk.stops[move].position],
       time - walk.stops[move].shift,
     )
-    prove is_low_part(sums[row][lane], heard(layout, positions, walk.stops.get(move), time))
   }
 }
 
@@ -407,9 +321,6 @@ proof fn row_is_swept(
 
   if count > 0 {
     row_is_swept(sums, layout, positions, stop, vector, count - 1)
-    time = time_of(layout, vector, count - 1) - stop.shift
-    prove energy_between(layout.tracks, positions[stop.position], time, time + 1)
-      == energy.square(sums[count - 1])
   }
 }
 
