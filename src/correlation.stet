@@ -8,6 +8,7 @@
 // twice if both are in an overlap, so the overlaps' own correlations are taken away.
 import cpu/simd512
 import ./beam { Delays, Tracks }
+import ./bounds { Bounds }
 import ./fourier { Transform, Vector, lanes }
 
 // A transform takes two windows, as its real and imaginary parts. One more takes all their
@@ -98,8 +99,8 @@ pub fn Correlations.new(
 
 type Piece { spectra: List<Vector> = [], unaligned: Int = 0 }
 
-// The true energy is within `slack()` of this.
-pub fn Correlations.energy(self, delays: Delays) -> F64 {
+// The estimate, give or take the most that it could have been rounded by.
+pub fn Correlations.energy(self, delays: Delays) -> Bounds {
   require every delay in delays { delay <= @reach }
 
   var total = 0.0, zero_lag = @reach
@@ -113,11 +114,9 @@ pub fn Correlations.energy(self, delays: Delays) -> F64 {
     total += sum
   }
 
-  F64(@unaligned) + 2.0 * total
-}
-
-pub fn Correlations.slack(self, channel_count: Size) -> F64 {
-  greatest_error * F64(channel_count) * F64(@unaligned)
+  estimate = F64(@unaligned) + 2.0 * total
+  slack = greatest_error * F64(delays.size) * F64(@unaligned)
+  Bounds { least: estimate - slack, most: estimate + slack }
 }
 
 // Spectra that were a power of two apart would compete for the same cache sets.

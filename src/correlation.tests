@@ -11,9 +11,13 @@ fn expect_close(tracks: Tracks, longest_lag: Size, positions: [Delays]) {
 
   expect correlations.unaligned
     == tracks.channels.sum(channel => channel.sum(sample => Int(sample) * Int(sample)))
+
+  // This is a millionth of the most energy that any position could have.
+  rounding = 1e-6 * F64(count * correlations.unaligned)
   for index, energy in plain_energies(tracks, positions) {
-    expect correlations.energy(positions[index])
-      .is_near(F64(energy), correlations.slack(count) / 50.0)
+    Bounds { least, most } = correlations.energy(positions[index])
+    expect ((least + most) / 2.0).is_near(F64(energy), rounding)
+    expect ((most - least) / 2.0).is_near(50.0 * rounding, rounding / 1000.0)
   }
 }
 
@@ -45,6 +49,21 @@ test "they're close at the edges of a window and of a piece, and with more piece
 test "they're close on the loudest clip" {
   channels = List.filled(2, List.filled(5000, i16(loudest(2))))
   expect_close(Tracks { channels, frames: 5000 }, 16, [[0, 0], [16, 0], [0, 5]])
+}
+
+// Rounding grows with the transform and the number of pairs, and is worst if one pitch has it all.
+test "they're close for the default row, on noise and on a tone" {
+  set_time_limit(120s)
+  expect_close_on_noise(1, 16, 1000, 421)
+
+  channels = List.filled_by(16, index => List.filled_by(1000, frame => {
+    i16(
+      (F64(loudest(16)) * (0.59 * F64(frame + 3 * index)).sin()).to_int() else panic("it's small")
+    )
+  }))
+
+  positions: List<Delays> = [List.filled(16, 0), List.filled_by(16, index => 3 * index)]
+  expect_close(Tracks { channels, frames: 1000 }, 421, positions)
 }
 
 test "the default row is always affordable, and a long one needs a long clip" {

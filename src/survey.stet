@@ -4,6 +4,7 @@
 // answer is exactly the one that the whole map would give.
 import parallel
 import ./beam { Tracks }
+import ./bounds { Bounds, shortlist }
 import ./correlation { Correlations }
 import ./geometry { Grid, Point, Row, SampleRate }
 import ./leftover { Channel, Loudness, run }
@@ -48,17 +49,22 @@ pub fn Survey.peak(edit self, grid: Grid, least_contrast: F64) -> Peak? {
     correlations.energy(@row.delays(grid.point(index), @rate))
   })
 
-  best = estimates.max() else panic("a grid has a position")
-  (slack, unaligned) = (correlations.slack(@row.count), correlations.unaligned)
+  unaligned = correlations.unaligned
   @correlations = correlations
-  if steering.contrast(best + slack, unaligned) < least_contrast { return none }
+  @peak_within(grid, estimates, unaligned, least_contrast)
+}
 
-  var contenders = List<Point>()
-  for index, estimate in estimates {
-    if estimate + slack >= best - slack { contenders.push(grid.point(index)) }
-  }
-
-  @strongest(contenders, least_contrast)
+// Measures only the positions that the estimates don't rule out.
+fn Survey.peak_within(
+  self,
+  grid: Grid,
+  estimates: [Bounds],
+  unaligned: Int,
+  least_contrast: F64,
+) -> Peak? {
+  highest = estimates.max_by(each => each.most) else panic("a grid has a position")
+  if steering.contrast(highest.most, unaligned) < least_contrast { return none }
+  @strongest(shortlist(estimates).map(index => grid.point(index)), least_contrast)
 }
 
 // In a tie, this takes the first, as a map does.
@@ -73,13 +79,11 @@ fn Survey.strongest(self, points: [Point], least_contrast: F64) -> Peak? {
 pub fn Survey.first_below(self, points: [Point], limit: F64) -> Size? {
   var doubtful = List<Size>(), surely: Size? = none
   for index, point in points {
-    if @correlations is some(correlations) {
-      excess = correlations.energy(@row.delays(point, @rate)) - limit
-      if excess > correlations.slack(@row.count) { continue }
-      if excess < -correlations.slack(@row.count) {
-        surely = index
-        break
-      }
+    if @correlations is some(correlations)
+        and correlations.energy(@row.delays(point, @rate)).is_below(limit) is some(is_below) {
+      if not is_below { continue }
+      surely = index
+      break
     }
 
     doubtful.push(index)

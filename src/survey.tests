@@ -42,3 +42,24 @@ test "it does if the row is too long to correlate" {
   recording = Meadow { singers: [], noise: 1.0 }.record(row, 48_000, 300, 1)
   expect_same_as_map(recording, row, Grid.covering(1.0, 1.0, 0.5))
 }
+
+// Real estimates are so good that they never come near their bounds.
+test "the peak is found even if every estimate is as wrong as it may be" (seed: Int, slack: u8) {
+  (row, grid) = (Row { count: 3, spacing: 0.1 }, Grid.covering(1.0, 1.0, 0.25))
+  recording = Meadow { singers: [], noise: 1.0 }.record(row, 48_000, 200, seed)
+  map = Listener.new(recording, row).map(grid, :plain)
+  best = map.energies[map.peak()]
+
+  // The peak's estimate is too low, and all of the others are too high.
+  width = F64(best) * F64(slack) / 256.0
+  estimates = map.energies.map(energy => if energy == best {
+    Bounds { least: F64(energy) - width, most: F64(energy) }
+  } else {
+    Bounds { least: F64(energy), most: F64(energy) + width }
+  })
+
+  whole = without_singers(recording, row, [])
+  survey = Survey.new(whole, row, whole.loudness())
+  expect survey.peak_within(grid, estimates, map.unaligned, map.contrast(map.peak()))
+    == Peak { position: grid.point(map.peak()), energy: best }
+}
