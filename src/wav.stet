@@ -26,6 +26,14 @@ type Format { channels: MicrophoneCount, rate: SampleRate, width: SampleWidth }
 
 pub fn decode(file: [u8]) -> Recording fails Problem {
   claim never panics
+  claim terminates
+  claim if succeeds { result.frames < 1 << 30 }
+
+  // It takes just the files that are well formed, and gives every sample that they hold.
+  claim succeeds == (contents(file) is not none)
+  claim if succeeds and contents(file) is some((format, body)) {
+    is_recording(result, format, body)
+  }
 
   if file.size < 12 or not file.starts_with("RIFF") or not file[8..].starts_with("WAVE") {
     fail :not_wav
@@ -33,6 +41,9 @@ pub fn decode(file: [u8]) -> Recording fails Problem {
 
   var format: Format? = none, at: Size = 12
   loop {
+    invariant contents_from(file, at, format) == contents(file)
+    decreases file.size + 1 - at
+
     size = file.le32(at + 4) else fail :truncated
     body = file.slice(at + 8, at + 8 + size) else fail :truncated
     if file[at..].starts_with("fmt ") { format = decode_format(body) }
@@ -42,6 +53,8 @@ pub fn decode(file: [u8]) -> Recording fails Problem {
 }
 
 fn decode_format(body: [u8]) -> Format fails Problem {
+  claim if succeeds { format_in(body) == result } else { format_in(body) is none }
+
   if body.size < 16 { fail :no_format }
   tag = body.load_le16(0)
   code = if tag == extensible { body.le16(24) else fail :no_format } else { tag }
@@ -56,19 +69,19 @@ fn decode_format(body: [u8]) -> Format fails Problem {
 }
 
 fn decode_frames(body: [u8], format: Format) -> Recording fails Problem {
+  claim succeeds == (body.size % (format.channels * format.width) == 0)
+  claim if succeeds { is_recording(result, format, body) }
+
   frame_size = format.channels * format.width
   if body.size % frame_size != 0 { fail :bad_frame_size }
 
   frames = body.size / frame_size
   channels = parallel.filled_by(format.channels, channel => {
     if format.width == 2 {
-      return decode_16_bits(body, frames, format.channels, channel)
+      decode_16_bits(body, frames, format.channels, channel)
+    } else {
+      decode_wide(body, frames, format, channel)
     }
-
-    List.filled_by(frames, frame => {
-      at = frame * frame_size + channel * format.width
-      decode_sample(body[at..at + format.width])
-    })
   })
 
   Recording { rate: format.rate, frames, channels }
@@ -76,6 +89,13 @@ fn decode_frames(body: [u8], format: Format) -> Recording fails Problem {
 
 // The usual width needs no loop over a sample's bytes.
 fn decode_16_bits(body: [u8], frames: Size, channels: MicrophoneCount, channel: Int) -> List<F32> {
+  proved require body.size == frames * channels * 2 and 0 <= channel < channels
+  claim never panics
+  claim result.size == frames
+  claim every frame, sample in result {
+    identical(sample, level(body, frame * channels + channel, 2))
+  }
+
   List.filled_by(frames, frame => {
     at = 2 * (frame * channels + channel)
     body.prefetch(at + 2048)
@@ -83,10 +103,34 @@ fn decode_16_bits(body: [u8], frames: Size, channels: MicrophoneCount, channel: 
   })
 }
 
-// Shifts the bytes into the top of a 32-bit word, so that every width has the same sign and scale.
-fn decode_sample(bytes: [u8]) -> F32 {
-  var word = u32(0)
-  for byte in bytes { word = (word >> 8) | (u32(byte) << 24) }
+fn decode_wide(body: [u8], frames: Size, format: Format, channel: Int) -> List<F32> {
+  proved require body.size == frames * format.channels * format.width and format.width > 2
+  proved require 0 <= channel < format.channels
+  claim never panics
+  claim result.size == frames
+  claim every frame, sample in result {
+    identical(sample, level(body, frame * format.channels + channel, format.width))
+  }
+
+  List.filled_by(
+    frames,
+    frame => decode_sample(body, frame * format.channels + channel, format.width),
+  )
+}
+
+// Puts the bytes at the top of a 32-bit word, so that both widths have the same sign and scale.
+inline fn decode_sample(body: [u8], index: Int, width: SampleWidth) -> F32 {
+  proved require width > 2 and 0 <= index and index * width + width <= body.size
+  claim never panics
+  claim identical(result, level(body, index, width))
+
+  at = index * width
+  word = if width == 4 {
+    body.load_le32(at)
+  } else {
+    (u32(body.load_le16(at)) << 8) + (u32(body[at + 2]) << 24)
+  }
+
   F32(i32.wrap(word)) / 2_147_483_648.0
 }
 
@@ -123,4 +167,64 @@ pub fn encode(recording: Recording) -> List<u8> {
   }
 
   file
+}
+
+// The rest is for the claims. It says what a file holds, and shares no code with the reader.
+
+// The format and the bytes of the first "data" chunk, if the file is well formed up to its end.
+spec fn contents(file: [u8]) -> (Format, [u8])? {
+  if appears_at(file, "RIFF", 0) and appears_at(file, "WAVE", 8) {
+    contents_from(file, 12, none)
+  } else {
+    none
+  }
+}
+
+spec fn contents_from(file: [u8], at: Int, format: Format?) -> (Format, [u8])? {
+  decreases file.size + 1 - at
+
+  if at < 0 or at + 8 > file.size { return none }
+  size = Int(file.load_le32(at + 4))
+  if at + 8 + size > file.size { return none }
+  (body, next) = (file[at + 8..at + 8 + size], at + 8 + size + size % 2)
+  if appears_at(file, "fmt ", at) { return contents_from(file, next, try format_in(body)) }
+  if not appears_at(file, "data", at) { return contents_from(file, next, format) }
+  known = try format
+  if size % (known.channels * known.width) == 0 { (known, body) } else { none }
+}
+
+spec fn format_in(body: [u8]) -> Format? {
+  if body.size < 16 { return none }
+  (tag, channels, rate) = (body.load_le16(0), Int(body.load_le16(2)), Int(body.load_le32(4)))
+  (frame_size, bits) = (Int(body.load_le16(12)), Int(body.load_le16(14)))
+  is_pcm = tag == 1 or tag == 0xfffe and body.size >= 26 and body.load_le16(24) == 1
+  if not is_pcm or bits is not (16 | 24 | 32) or 8 * frame_size != channels * bits { return none }
+  if not (2 <= channels <= 256 and 8000 <= rate <= 768_000) { return none }
+  Format { channels, rate, width: bits / 8 }
+}
+
+// A frame has one sample from each channel.
+spec fn is_recording(recording: Recording, format: Format, body: [u8]) -> Bool {
+  recording.rate == format.rate
+    and recording.channels.size == format.channels
+    and recording.frames * format.channels * format.width == body.size
+    and every channel, samples in recording.channels {
+      every frame, sample in samples {
+        identical(sample, level(body, frame * format.channels + channel, format.width))
+      }
+    }
+}
+
+// One of the samples, as a share of full scale. Its last byte has the sign.
+spec fn level(body: [u8], index: Int, width: Int) -> F32 {
+  at = index * width
+  if width < 2 or at < 0 or at + width > body.size { return 0.0 }
+  last = Int(body[at + width - 1])
+  top = if last < 128 { last } else { last - 256 }
+  match width {
+    2 => F32(body[at] + 256 * top) / 32_768.0
+    3 => F32(256 * (body[at] + 256 * (body[at + 1] + 256 * top))) / 2_147_483_648.0
+    else =>
+      F32(body[at] + 256 * (body[at + 1] + 256 * (body[at + 2] + 256 * top))) / 2_147_483_648.0
+  }
 }

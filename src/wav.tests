@@ -77,3 +77,41 @@ test "each refusal gives its reason" {
 test "a file holds up to 4 GB" {
   expect can_hold(16, 134_217_726) and not can_hold(16, 134_217_727)
 }
+
+// Writes the top `width` bytes of each word, and returns the file and what it should be read as.
+fn file_with(words: [i32], channels: MicrophoneCount, width: SampleWidth) -> (List<u8>, Recording) {
+  frames = words.size / channels
+  var format = hex("0100"), data = List<u8>()
+  format.put_le16(u16(channels))
+  format.put_le32(44_100)
+  format.put_le32(u32(44_100 * channels * width))
+  format.put_le16(u16(channels * width))
+  format.put_le16(u16(8 * width))
+
+  var samples = List.filled(channels, List<F32>())
+  for index, word in words[..frames * channels] {
+    data.extend(u32.wrap(word).le_bytes()[4 - width..])
+    number = Int(word) >> (8 * (4 - width))
+    samples[index % channels].push(F32(F64(number) / F64(1 << (8 * width - 1))))
+  }
+
+  (
+    riff([chunk("fmt ", format), chunk("data", data)]),
+    Recording { rate: 44_100, frames, channels: samples },
+  )
+}
+
+test "samples of every width go to the right channel and frame" (
+  words: List<i32>,
+  width: SampleWidth,
+  count: u8,
+) {
+  (file, recording) = file_with(words, 2 + count % 4, width)
+  expect decode(file) == recording
+}
+
+test "they do with many frames, and with the most channels" {
+  words = List.filled_by(1024, index => i32.wrap(index * 2_654_435_761))
+  (file, recording) = file_with(words, each(2, 3, 256), each(2, 3, 4))
+  expect decode(file) == recording
+}
