@@ -4,8 +4,9 @@ import parallel
 import ./distance { Spread }
 import ./geometry { Point, Row }
 import ./recording { Recording }
-import ./steering { Listener }
+import ./steering { EnergyMap, Listener }
 import ./subtraction { Fit }
+import ./survey { Peak }
 
 const rounds = 5
 
@@ -142,4 +143,37 @@ fn end_of_fit(listener: Listener, peak: Point, factor: F64) -> F64? {
   energies = listener.energies(points)
   end = try energies.find_where(energy => F64(energy) < 0.8 * F64(energies[0]))
   points[end].distance()
+}
+
+// Tries every quarter step around the map's peak, and around its strongest rivals near the row.
+pub fn first_peak(listener: Listener, map: EnergyMap) -> Peak {
+  grid = map.grid
+  peak = Peak { position: grid.point(map.peak()), energy: map.energies[map.peak()] }
+  rivals: List<Point> = List
+    .filled_by(grid.size(), index => index)
+    .filter(index => index / grid.columns < 25 and 2 * map.energies[index] > peak.energy)
+    .sorted_by(index => -map.energies[index])
+    .first_items(64)
+    .map(index => grid.point(index))
+
+  if not rivals.any(place => place.distance_to(peak.position) > 3.0 * grid.step) { return peak }
+
+  var best = peak
+  for place in [peak.position] + rivals {
+    var points = List<Point>()
+    for up in -2..=2 {
+      for across in -2..=2 {
+        points.push(Point {
+          x: place.x + F64(across) * grid.step / 4.0,
+          y: place.y + F64(up) * grid.step / 4.0,
+        })
+      }
+    }
+
+    for index, energy in listener.energies(points) {
+      if energy > best.energy { best = Peak { position: points[index], energy } }
+    }
+  }
+
+  if best.position.distance_to(peak.position) > 3.0 * grid.step { best } else { peak }
 }

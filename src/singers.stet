@@ -3,6 +3,7 @@
 // A singer's ghosts can be stronger than a quieter singer's true peak, so the map's local peaks
 // would be a poor list. Instead this takes the strongest peak, subtracts that sound from the
 // recording, and finds the peak of what's left. The singer's ghosts go away with it.
+import ./between { near_lines }
 import ./distance { Spread }
 import ./filter { Band }
 import ./geometry { Grid, Point, Row, SampleRate }
@@ -18,14 +19,14 @@ pub data Found { position: Point, level: F64, spread: Spread }
 // Subtracting a singer leaves a trace of it, so peaks 22 dB below the first aren't trusted.
 const faintest_level = 0.0063
 
-// Returns the singers in the order that they were found, which begins with the map's peak. `map`
-// has to be the map of `heard`, which has been filtered to `band`.
+// Returns the singers in the order that they were found, which begins with the strongest peak.
+// `map` has to be the map of `heard`, which has been filtered to `band`.
 pub fn find(heard: Recording, row: Row, band: Band, map: EnergyMap) -> List<Found> {
   if map.contrast(map.peak()) < least_contrast(band, heard.seconds(), row, 0) { return [] }
 
   whole = without_singers(heard, row, [])
   survey = Survey.new(whole, row, whole.loudness())
-  peak = Peak { position: map.grid.point(map.peak()), energy: map.energies[map.peak()] }
+  peak = between.strongest(map, survey)
   search = Search { heard, row, band, grid: map.grid, first_power: power(survey, peak) }
   var found: List<Found> = [search.describe(survey, peak)], silenced: List<Point> = [peak.position]
 
@@ -139,7 +140,7 @@ fn Found.is_trace_of(
   band: Band,
   step: F64,
 ) -> Bool {
-  is_near_row = singer.position.y <= 25.0 * step
+  is_near_row = singer.position.y <= F64(near_lines) * step
   (cycles, share) = if is_near_row { (2.0, 0.2) } else { (1.5, 0.08) }
   @cycles_from(singer, row, rate, band) < cycles and @level < share * singer.level
 }

@@ -61,20 +61,22 @@ test "over 25 steps from the row, a trace has to be fainter and closer" {
 fn plain_find(heard: Recording, map: EnergyMap) -> List<Found> {
   var found = List<Found>(), silenced = List<Point>()
   var rest = copy heard, rest_map = copy map
-  first_power = peak_power(heard, map)
+  first = plain.first_peak(Listener.new(heard, row), map)
+  first_power = plain_power(heard, first.energy)
 
   // A row can only tell apart fewer sounds than it has microphones.
   while silenced.size < row.count - 1 {
     needed = least_contrast(band, heard.seconds(), row, silenced.size)
     if rest_map.contrast(rest_map.peak()) < needed { break }
 
-    var candidate = strongest(rest, rest_map, first_power)
+    peak = if silenced.is_empty() { first } else { peak_on(rest_map) }
+    var candidate = describe(rest, peak, first_power)
     if candidate.level < faintest_level { break }
 
     strict = plain.without_singers(heard, row, silenced, :strict)
-    own_energy = peak_power(rest, rest_map) / F64(row.count)
+    own_energy = plain_power(rest, peak.energy) / F64(row.count)
     if strict.energy() - rest.energy() > own_energy / 2.0 {
-      rival = strongest(strict, Listener.new(strict, row).map(map.grid), first_power)
+      rival = describe(strict, peak_on(Listener.new(strict, row).map(map.grid)), first_power)
       is_apart = found.all(singer => rival.cycles_from(singer, row, heard.rate, band) >= 2.0)
       if is_apart and rival.is_likelier_than(candidate, heard, silenced) { candidate = rival }
     }
@@ -91,10 +93,16 @@ fn plain_find(heard: Recording, map: EnergyMap) -> List<Found> {
   found
 }
 
-fn strongest(rest: Recording, map: EnergyMap, first_power: F64) -> Found {
-  position = map.grid.point(map.peak())
-  level = peak_power(rest, map) / first_power
-  Found { position, level, spread: plain.spread(Listener.new(rest, row), position) }
+fn peak_on(map: EnergyMap) -> Peak {
+  Peak { position: map.grid.point(map.peak()), energy: map.energies[map.peak()] }
+}
+
+fn describe(rest: Recording, peak: Peak, first_power: F64) -> Found {
+  Found {
+    position: peak.position,
+    level: plain_power(rest, peak.energy) / first_power,
+    spread: plain.spread(Listener.new(rest, row), peak.position),
+  }
 }
 
 fn Found.is_likelier_than(self, other: Found, heard: Recording, known: [Point]) -> Bool {
@@ -105,9 +113,9 @@ fn Found.unexplained(self, heard: Recording, known: [Point]) -> F64 {
   plain.without_singers(heard, row, known + [@position]).energy()
 }
 
-fn peak_power(rest: Recording, map: EnergyMap) -> F64 {
+fn plain_power(rest: Recording, energy: Int) -> F64 {
   gain = steering.gain_for(peak_of(rest.channels), row)
-  F64(map.energies[map.peak()]) / (gain * gain)
+  F64(energy) / (gain * gain)
 }
 
 test "the list is the plain version's" (seed: Int, count: u8, is_noisy: Bool, in_unison: Bool) {

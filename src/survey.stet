@@ -68,7 +68,7 @@ fn Survey.peak_within(
 }
 
 // In a tie, this takes the first, as a map does.
-fn Survey.strongest(self, points: [Point], least_contrast: F64) -> Peak? {
+pub fn Survey.strongest(self, points: [Point], least_contrast: F64) -> Peak? {
   Measured { energies, unaligned } = @measure(points)
   index = steering.strongest(energies)
   if steering.contrast(F64(energies[index]), unaligned) < least_contrast { return none }

@@ -37,6 +37,12 @@ for x in -1.5 -1.07 -0.61 0.01 0.333 0.9 1.49; do
   done
 done
 
+# Each of these falls between positions, and a ghost over 10 cm away is the strongest on the map.
+for case in 1.271,0.201:806 1.482,0.215:630 1.274,0.244:1649 1.253,0.214:939 -1.475,0.206:2922; do
+  place=${case%:*}
+  expect_singers "$place" 0.1 --cricket "$place" --seconds 0.05 --noise 0.02 --seed "${case#*:}"
+done
+
 # Noise alone.
 for seconds in 0.01 0.1 1; do
   expect_singers "" 0 --random 0 --seconds $seconds
