@@ -2,7 +2,7 @@
 //
 // A peak there can be narrower than the map's step. If it falls between positions, one of its own
 // ghosts may be the strongest position on the map.
-import ./geometry { Point }
+import ./geometry { Point, Row }
 import ./steering { EnergyMap }
 import ./survey { Peak, Survey }
 
@@ -17,7 +17,7 @@ const same_peak = 3.0
 
 // Returns the map's peak, unless there's a stronger one elsewhere, between positions near the row.
 // `survey` has to be of the recording that was mapped.
-pub fn strongest(map: EnergyMap, survey: Survey) -> Peak {
+pub fn strongest(map: EnergyMap, row: Row, survey: Survey) -> Peak {
   claim every energy in map.energies { energy <= result.energy }
 
   (grid, index) = (map.grid, map.peak())
@@ -25,10 +25,15 @@ pub fn strongest(map: EnergyMap, survey: Survey) -> Peak {
   places = suspects(map).map(suspect => grid.point(suspect))
   if places.all(place => place.distance_to(peak.position) <= same_peak * grid.step) { return peak }
 
-  points = ([peak.position] + places).flat_map(place => around(place, grid.step))
-  best = survey.strongest(points, 0.0) else return peak
+  top = survey.strongest(around(peak.position, grid.step), 0.0) else return peak
+  best = survey.strongest(places.flat_map(place => around(place, grid.step)), 0.0) else return peak
+
   is_apart = best.position.distance_to(peak.position) > same_peak * grid.step
-  if is_apart and best.energy > peak.energy { best } else { peak }
+  if not is_apart or best.energy <= max(top.energy, peak.energy) { return peak }
+
+  // Off the ends of the row a peak is a long, flat ridge, so a slight gain there means nothing.
+  is_off_end = best.position.x.abs() > row.length() / 2.0
+  if is_off_end and best.energy <= top.energy + top.energy / 20 { peak } else { best }
 }
 
 // The strongest positions near the row, of those that have over half of the peak's energy.

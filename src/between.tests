@@ -1,4 +1,4 @@
-import ./geometry { Grid, Row }
+import ./geometry { Grid }
 import ./meadow { Meadow, Singer }
 import ./plain
 import ./steering { Listener }
@@ -14,7 +14,7 @@ fn peaks_for(place: Point) -> (Point, Point) {
   listener = Listener.new(recording, row)
   map = listener.map(grid)
   whole = without_singers(recording, row, [])
-  peak = strongest(map, Survey.new(whole, row, whole.loudness()))
+  peak = strongest(map, row, Survey.new(whole, row, whole.loudness()))
   expect peak == plain.first_peak(listener, map)
   (grid.point(map.peak()), peak.position)
 }

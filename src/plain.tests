@@ -158,8 +158,8 @@ pub fn first_peak(listener: Listener, map: EnergyMap) -> Peak {
 
   if not rivals.any(place => place.distance_to(peak.position) > 3.0 * grid.step) { return peak }
 
-  var best = peak
-  for place in [peak.position] + rivals {
+  var best = peak, top = peak.energy
+  for turn, place in [peak.position] + rivals {
     var points = List<Point>()
     for up in -2..=2 {
       for across in -2..=2 {
@@ -173,7 +173,11 @@ pub fn first_peak(listener: Listener, map: EnergyMap) -> Peak {
     for index, energy in listener.energies(points) {
       if energy > best.energy { best = Peak { position: points[index], energy } }
     }
+
+    if turn == 0 { top = best.energy }
   }
 
-  if best.position.distance_to(peak.position) > 3.0 * grid.step { best } else { peak }
+  is_apart = best.position.distance_to(peak.position) > 3.0 * grid.step
+  is_off_end = 2.0 * best.position.x.abs() > listener.row.length()
+  if is_apart and (not is_off_end or 20 * best.energy > 21 * top) { best } else { peak }
 }

@@ -26,7 +26,7 @@ pub fn find(heard: Recording, row: Row, band: Band, map: EnergyMap) -> List<Foun
 
   whole = without_singers(heard, row, [])
   survey = Survey.new(whole, row, whole.loudness())
-  peak = between.strongest(map, survey)
+  peak = between.strongest(map, row, survey)
   search = Search { heard, row, band, grid: map.grid, first_power: power(survey, peak) }
   var found: List<Found> = [search.describe(survey, peak)], silenced: List<Point> = [peak.position]
 
