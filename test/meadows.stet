@@ -1,48 +1,11 @@
 // Maps whole meadows with the built program, on its default row and map. Each report has to list
 // every cricket once, and nothing else.
 //
-// The clips are made here, since `simulate` has only one shape of song, and perfect microphones.
 // Run this with `stet test --thorough --scripts`, since an unoptimized build takes many minutes.
 import error
-import exec
-import io
-import math { pi, tau }
 import random
-import /src/geometry { Point, Row, speed_of_sound }
-import /src/recording { Recording, peak_of }
-import /src/wav
-
-const row = Row { count: 16, spacing: 0.2 }
-const rate = 48_000
-
-// A pulse lasts `length` seconds, and its pitch falls by the fraction `sweep`.
-data Pulse { length: F64, sweep: F64 }
-
-const usual = Pulse { length: 0.016, sweep: 0.25 }
-const pure = Pulse { length: 0.018, sweep: 0.05 }
-
-// Each cricket chirps once, with four pulses. One with a `loudness` of 1 peaks at 1 a metre away.
-data Cricket { place: Point, pitch: F64, start: F64, loudness: F64, may_be_missed: Bool = false }
-
-// The microphones' gains differ by about `unevenness`, as a fraction.
-data Scene { crickets: List<Cricket>, pulse: Pulse, unevenness: F64 = 0.0 }
-
-fn cricket(x: F64, y: F64, pitch: F64, start: F64, loudness: F64 = 1.0) -> Cricket {
-  Cricket { place: Point { x, y }, pitch, start, loudness }
-}
-
-// Two to four crickets, at least half a metre apart. Half of the scenes have uneven microphones.
-fn random_scene(seed: Int, pulse: Pulse) -> Scene {
-  var rng = random.new(seed), crickets = List<Cricket>()
-  count = rng.between(2, 4)
-  while crickets.size < count {
-    (x, y) = (4.0 * rng.float() - 2.0, 0.6 + 2.4 * rng.float())
-    next = cricket(x, y, 4300.0 + 600.0 * rng.float(), 0.08 * rng.float())
-    if crickets.all(other => other.place.distance_to(next.place) >= 0.5) { crickets.push(next) }
-  }
-
-  Scene { crickets, pulse, unevenness: if seed % 2 == 0 { 0.15 } else { 0.0 } }
-}
+import /src/geometry { speed_of_sound }
+import ./scenes { Scene, cricket, pure, random_scene, usual }
 
 // The second cricket is heard within 40 Hz and 4 ms of the first.
 fn unison_scene(seed: Int) -> Scene {
@@ -122,79 +85,18 @@ const duet = Scene {
   ],
 }
 
-fn Cricket.heard_at(self, microphone: Point, time: F64, pulse: Pulse) -> F64 {
-  distance = @place.distance_to(microphone)
-  in_chirp = time - distance / speed_of_sound - @start
-  in_pulse = in_chirp.floor_mod(0.03)
-  progress = in_pulse / pulse.length
-  if not 0.0 <= in_chirp < 0.12 or progress >= 1.0 { return 0.0 }
-  cycles = @pitch * in_pulse * (1.0 + pulse.sweep / 2.0 * (1.0 - progress))
-  @loudness / distance * (pi * progress).sin() * (tau * cycles).sin()
-}
-
-fn Scene.record(self) -> Recording {
-  var rng = random.new(1), channels = List<List<F32>>()
-  frames = rate / 5
-  for index in 0..row.count {
-    (microphone, gain) = (row.microphone(index), 1.0 + @unevenness * rng.normal())
-    channels.push(List.filled_by(frames, frame => {
-      time = F64(frame) / F64(rate)
-      sound = @crickets.sum(cricket => cricket.heard_at(microphone, time, @pulse))
-      F32(gain * sound + 0.02 * rng.normal())
-    }))
-  }
-
-  scale = 0.9 / peak_of(channels)
-  Recording {
-    rate,
-    frames,
-    channels: channels.map(channel => channel.map(sample => sample * scale)),
-  }
-}
-
-// Reads the place from a line of the report's table.
-fn listed_place(line: Str) -> Point? {
-  [number, x, y, _, _, _, _, _] = line.words().list() else return none
-  _ = try number.to_int()
-  Point { x: try x.to_float(), y: try y.to_float() }
-}
-
-// Distance gets vaguer farther out.
-fn Cricket.is_among(self, places: [Point]) -> Bool {
-  places.any(place => place.distance_to(@place) <= 0.06 * @place.distance())
-}
-
-fn Scene.is_listed_rightly(self) -> Bool {
-  io.save("clip.wav", wav.encode(@record()))
-  program = Env.get("PROGRAM") else panic("stet test sets PROGRAM")
-  report = exec.output("{program} map clip.wav")
-  (_, some(table)) = report.cut_text("\nSinger") else panic("no singer is listed")
-  listed = table.lines().filter_map(listed_place)
-
-  is_right = listed.size == @crickets.count(cricket => cricket.is_among(listed))
-    and @crickets.all(cricket => cricket.may_be_missed or cricket.is_among(listed))
-
-  if not is_right {
-    Console.print("{self} gave:\nSinger{table.cut_text("Bearings").0}")
-  }
-
-  is_right
-}
-
 fn main() {
-  var scenes = faint_scenes + [duet]
+  var all = faint_scenes + [duet]
   for seed in 1..=40 {
-    scenes.push(random_scene(seed, if seed <= 10 { usual } else { pure }))
+    all.push(random_scene(seed, if seed <= 10 { usual } else { pure }))
   }
 
-  for seed in 41..=70 { scenes.push(unison_scene(seed)) }
+  for seed in 41..=70 { all.push(unison_scene(seed)) }
 
   var wrong = 0
-  for scene in scenes {
+  for scene in all {
     if not scene.is_listed_rightly() { wrong += 1 }
   }
 
-  if wrong > 0 {
-    fail error.other("{wrong} of {scenes.size} lists were wrong")
-  }
+  if wrong > 0 { fail error.other("{wrong} of {all.size} lists were wrong") }
 }

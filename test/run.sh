@@ -36,6 +36,14 @@ ln -s meadow.wav link.csv
 expect_exit 2 "$PROGRAM" map meadow.wav --step 0.5 --csv link.csv
 cmp meadow.wav original.wav
 
+# A long row, on a map that's large enough to be walked. At 7.5 m apart, the delays are just short
+# enough for that, and at 10 m they aren't.
+for spacing in 7.5 10; do
+  expect_exit 0 "$PROGRAM" simulate --out long.wav --spacing $spacing
+  expect_exit 0 "$PROGRAM" map long.wav --spacing $spacing --width 200 --depth 100 --step 0.8
+  expect_text out '31,375 positions'
+done
+
 expect_exit 1 "$PROGRAM" map meadow.csv
 expect_text err "isn't a WAV file"
 

@@ -1,0 +1,117 @@
+// Records made-up meadows for the scripts here, and reads what the built program lists for them.
+//
+// The clips are made here, since `simulate` has only one shape of song, and perfect microphones.
+import exec
+import io
+import math { pi, tau }
+import random
+import /src/geometry { Length, Point, Row, SampleRate, speed_of_sound }
+import /src/recording { Recording, peak_of }
+import /src/wav
+
+// How a meadow is recorded and mapped. These are the program's defaults.
+pub data Rig {
+  row: Row = Row { count: 16, spacing: 0.2 },
+  rate: SampleRate = 48_000,
+  step: Length = 0.02,
+}
+
+// A pulse lasts `length` seconds, and its pitch falls by the fraction `sweep`.
+pub data Pulse { length: F64, sweep: F64 }
+
+pub const usual = Pulse { length: 0.016, sweep: 0.25 }
+pub const pure = Pulse { length: 0.018, sweep: 0.05 }
+
+// Each cricket chirps once, with four pulses. One with a `loudness` of 1 peaks at 1 a metre away.
+// It has to be listed within `vagueness` of its place, as a share of its distance.
+pub data Cricket {
+  place: Point,
+  pitch: F64,
+  start: F64,
+  loudness: F64,
+  may_be_missed: Bool = false,
+  vagueness: F64 = 0.06,
+}
+
+// The microphones' gains differ by about `unevenness`, as a fraction.
+pub data Scene { crickets: List<Cricket>, pulse: Pulse, unevenness: F64 = 0.0, rig: Rig = Rig {} }
+
+pub fn cricket(x: F64, y: F64, pitch: F64, start: F64, loudness: F64 = 1.0) -> Cricket {
+  Cricket { place: Point { x, y }, pitch, start, loudness }
+}
+
+fn Cricket.heard_at(self, microphone: Point, time: F64, pulse: Pulse) -> F64 {
+  distance = @place.distance_to(microphone)
+  in_chirp = time - distance / speed_of_sound - @start
+  in_pulse = in_chirp.floor_mod(0.03)
+  progress = in_pulse / pulse.length
+  if not 0.0 <= in_chirp < 0.12 or progress >= 1.0 { return 0.0 }
+  cycles = @pitch * in_pulse * (1.0 + pulse.sweep / 2.0 * (1.0 - progress))
+  @loudness / distance * (pi * progress).sin() * (tau * cycles).sin()
+}
+
+fn Scene.record(self) -> Recording {
+  var rng = random.new(1), channels = List<List<F32>>()
+  Rig { row, rate, .. } = @rig
+  frames = rate / 5
+  for index in 0..row.count {
+    (microphone, gain) = (row.microphone(index), 1.0 + @unevenness * rng.normal())
+    channels.push(List.filled_by(frames, frame => {
+      time = F64(frame) / F64(rate)
+      sound = @crickets.sum(cricket => cricket.heard_at(microphone, time, @pulse))
+      F32(gain * sound + 0.02 * rng.normal())
+    }))
+  }
+
+  scale = 0.9 / peak_of(channels)
+  Recording {
+    rate,
+    frames,
+    channels: channels.map(channel => channel.map(sample => sample * scale)),
+  }
+}
+
+// Reads the place from a line of the report's table.
+fn listed_place(line: Str) -> Point? {
+  [number, x, y, _, _, _, _, _] = line.words().list() else return none
+  _ = try number.to_int()
+  Point { x: try x.to_float(), y: try y.to_float() }
+}
+
+// Returns the singers that the report lists, in order.
+pub fn Scene.listed(self) -> List<Point> {
+  io.save("clip.wav", wav.encode(@record()))
+  program = Env.get("PROGRAM") else panic("stet test sets PROGRAM")
+  report = exec.output("{program} map clip.wav --spacing {@rig.row.spacing} --step {@rig.step}")
+  (_, some(table)) = report.cut_text("\nSinger") else return []
+  table.lines().filter_map(listed_place)
+}
+
+// Distance gets vaguer farther out, and with a row that's shorter than the default one.
+fn Cricket.is_among(self, places: [Point], row: Row) -> Bool {
+  share = @vagueness * max(Rig {}.row.length() / row.length(), 1.0).powi(2)
+  places.any(place => place.distance_to(@place) <= share * @place.distance())
+}
+
+// Whether every cricket is listed once, and nothing else is.
+pub fn Scene.is_listed_rightly(self) -> Bool {
+  listed = @listed()
+  is_right = listed.size == @crickets.count(cricket => cricket.is_among(listed, @rig.row))
+    and @crickets.all(cricket => cricket.may_be_missed or cricket.is_among(listed, @rig.row))
+
+  if not is_right { Console.print("{self} gave {listed}") }
+  is_right
+}
+
+// Two to four crickets, at least half a metre apart. Half of the scenes have uneven microphones.
+pub fn random_scene(seed: Int, pulse: Pulse) -> Scene {
+  var rng = random.new(seed), crickets = List<Cricket>()
+  count = rng.between(2, 4)
+  while crickets.size < count {
+    (x, y) = (4.0 * rng.float() - 2.0, 0.6 + 2.4 * rng.float())
+    next = cricket(x, y, 4300.0 + 600.0 * rng.float(), 0.08 * rng.float())
+    if crickets.all(other => other.place.distance_to(next.place) >= 0.5) { crickets.push(next) }
+  }
+
+  Scene { crickets, pulse, unevenness: if seed % 2 == 0 { 0.15 } else { 0.0 } }
+}
