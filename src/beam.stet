@@ -38,21 +38,38 @@ pub fn loudest(channel_count: Size) -> Int {
 }
 
 // The channels' own energies added up, over their first `frames` samples.
-pub simd fn Tracks.unaligned(self, frames: Size) -> Int {
-  var total = 0
-  for channel in @channels {
-    for run in channel[..frames].chunks(16 * tile) {
-      var squares = [u64(0); 16], samples = [i16(0); span]
-      whole_spans = run.size - run.size % span
-      for at in 0..whole_spans by span {
-        slice = run[at..at + span]
-        for lane in 0..span { samples[lane] = slice[lane] }
-        add_squares(samples, edit squares)
-      }
+pub fn Tracks.unaligned(self, frames: Size) -> Int {
+  require frames <= @frames
+  claim result == @channels.sum(channel => squares_before(channel, frames))
 
-      for lane in 0..16 { total += Int(squares[lane]) }
-      for sample in run[whole_spans..] { total += Int(sample) * Int(sample) }
-    }
+  @channels.sum(channel => own_energy(channel, frames))
+}
+
+simd fn own_energy(channel: [i16], frames: Size) -> Int {
+  proved require frames <= channel.size <= most_frames
+    and every sample in channel { sample >= -32_767 }
+  claim never panics
+  claim result == squares_before(channel, frames)
+
+  var squares = [u64(0); 16], samples = [i16(0); span]
+  whole_spans = frames / span
+  for index in 0..whole_spans {
+    invariant squares.sum() == squares_before(channel, index * span)
+
+    slice = channel[index * span..index * span + span]
+    for lane in 0..span { samples[lane] = slice[lane] }
+    proof energy.squares_fit(channel, index * span)
+    proof energy.squares_join(channel, index * span, samples, span)
+    add_squares(samples, edit squares)
+  }
+
+  proof energy.squares_fit(channel, whole_spans * span)
+  var total = total_of(squares)
+  for at in whole_spans * span..frames {
+    invariant total == squares_before(channel, at)
+
+    proof energy.squares_fit(channel, at + 1)
+    total += Int(channel[at]) * Int(channel[at])
   }
 
   total
@@ -243,6 +260,7 @@ inline fn Padded.energy_in_tile(self, delays: [Size], from: Size, to: Size) -> I
     invariant squares.sum() == energy_between(@tracks, delays, from, time)
 
     sums = @delayed_sums(delays, time)
+    proof energy.energy_fits(@tracks, delays, from, time)
     proof energy.energies_join(@tracks, delays, from, time, time + span)
     proof span_has_energy(@tracks, delays, time, sums, span)
     add_squares(sums, edit squares)
@@ -250,6 +268,14 @@ inline fn Padded.energy_in_tile(self, delays: [Size], from: Size, to: Size) -> I
   }
 
   proof energy.energy_fits(@tracks, delays, from, to)
+  total_of(squares)
+}
+
+inline fn total_of(squares: [u64; 16]) -> Int {
+  proved require squares.sum() < 1 << 63
+  claim never panics
+  claim result == squares.sum()
+
   var total = u64(0)
   for lane in 0..16 {
     invariant total == squares[..lane].sum()
@@ -288,34 +314,28 @@ inline fn Padded.delayed_sums(self, delays: [Size], time: Size) -> [i16; span] {
 
 // Squaring two neighbors and adding them is one instruction. Widening is slower, so it comes last.
 inline fn add_squares(sums: [i16; span], edit squares: [u64; 16]) {
-  claim if (every lane in 0..span { sums[lane] >= -32_767 }) and (old squares).sum() < 1 << 63 {
-    squares.sum() == (old squares).sum() + squares_before(sums, span)
-  }
+  proved require (every lane in 0..span { sums[lane] >= -32_767 }) and squares.sum() < 1 << 63
+  claim squares.sum() == (old squares).sum() + squares_before(sums, span)
 
-  spec fits = (every lane in 0..span { sums[lane] >= -32_767 }) and squares.sum() < 1 << 63
   var pairs = [u32(0); span / 2]
   for lane in 0..span / 2 {
-    invariant if fits {
-      every done in 0..lane {
-        pairs[done] == square(sums[2 * done]) + square(sums[2 * done + 1]) and pairs[done] < 1 << 31
-      }
+    invariant every done in 0..lane {
+      pairs[done] == square(sums[2 * done]) + square(sums[2 * done + 1]) and pairs[done] < 1 << 31
     }
 
     pairs[lane] = paired_square(sums[2 * lane], sums[2 * lane + 1])
   }
 
   for lane in 0..16 {
-    invariant if fits {
-      squares.sum()
-        == (old squares).sum()
-          + squares_before(sums, 2 * lane)
-          + squares_before(sums, 2 * lane + 32)
-          - squares_before(sums, 32)
-          + squares_before(sums, 2 * lane + 64)
-          - squares_before(sums, 64)
-          + squares_before(sums, 2 * lane + 96)
-          - squares_before(sums, 96)
-    }
+    invariant squares.sum()
+      == (old squares).sum()
+        + squares_before(sums, 2 * lane)
+        + squares_before(sums, 2 * lane + 32)
+        - squares_before(sums, 32)
+        + squares_before(sums, 2 * lane + 64)
+        - squares_before(sums, 64)
+        + squares_before(sums, 2 * lane + 96)
+        - squares_before(sums, 96)
 
     (first, second) = (pairs[lane] +% pairs[lane + 16], pairs[lane + 32] +% pairs[lane + 48])
     squares[lane] = squares[lane] +% u64(first) +% u64(second)

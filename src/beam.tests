@@ -12,6 +12,14 @@ test "channels that don't overlap add their own energies" {
   expect plain_energies(tracks, [[0, 2], [700, 0]]) == [25 + 169, 25 + 169]
 }
 
+test "the unaligned energy is the channels' own, up to a frame" {
+  var rng = random.new(1)
+  (tracks, frames) =
+    (random_tracks(edit rng, 3, 300), each(0, 1, span - 1, span, 2 * span + 1, 300))
+  expect tracks.unaligned(frames)
+    == tracks.channels.sum(channel => channel[..frames].sum(sample => Int(sample) * Int(sample)))
+}
+
 test "an empty clip has no energy" {
   expect plain_energies(Tracks { channels: [[], []], frames: 0 }, [[0, 0], [3, 0]]) == [0, 0]
 }

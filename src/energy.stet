@@ -100,3 +100,21 @@ pub spec fn squares_before(sums: [i16], lane: Int) -> Int {
 
   if 0 < lane <= sums.size { squares_before(sums, lane - 1) + square(sums[lane - 1]) } else { 0 }
 }
+
+pub proof fn squares_fit(samples: [i16], count: Int) {
+  require count >= 0, every sample in samples { sample >= -32_767 }
+  decreases count
+  claim 0 <= squares_before(samples, count) <= count * (1 << 30)
+
+  if count > 0 { squares_fit(samples, count - 1) }
+}
+
+pub proof fn squares_join(samples: [i16], start: Int, part: [i16], count: Int) {
+  require 0 <= start <= samples.size - part.size, 0 <= count <= part.size
+  require every lane, sample in part { sample == samples[start + lane] }
+  decreases count
+  claim squares_before(samples, start + count)
+    == squares_before(samples, start) + squares_before(part, count)
+
+  if count > 0 { squares_join(samples, start, part, count - 1) }
+}

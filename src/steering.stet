@@ -2,6 +2,7 @@
 import parallel
 import cpu/simd512
 import ./beam { Delays, Tracks }
+import ./energy { energy_of }
 import ./geometry { Grid, Point, Row, SampleRate }
 import ./recording { Recording, peak_of }
 
@@ -53,8 +54,20 @@ pub fn Listener.energies(self, points: [Point], method: Method = :vector) -> Lis
   claim before beam.energies(_, _) { method is :vector }
   claim before beam.plain_energies(_, _) { method is :plain }
 
+  // Either way, each point gets the energy for its own delays.
+  claim result.size == points.size
+  claim every index, point in points {
+    result[index] == energy_of(@tracks, @row.delays(point, @rate))
+  }
+
   var energies = List<Int>()
-  for part in points.chunks(delays_at_once / @row.count) {
+  while energies.size < points.size {
+    invariant energies.size <= points.size
+    invariant every index, found in energies {
+      found == energy_of(@tracks, @row.delays(points[index], @rate))
+    }
+
+    part = points[energies.size..].first_items(delays_at_once / @row.count)
     positions: List<Delays> = parallel.map(part, point => @row.delays(point, @rate))
     if not @tracks.suits(positions, beam.greatest_delay) { panic("a delay is at most a clip long") }
     energies.append(match method {
@@ -73,6 +86,9 @@ pub data EnergyMap { grid: Grid, energies: List<Int>, unaligned: Int }
 
 pub fn Listener.map(self, grid: Grid, method: Method = :vector) -> EnergyMap {
   claim before Listener.energies(_, _, used) { used == method }
+  claim every index, found in result.energies {
+    found == energy_of(@tracks, @row.delays(grid.point(index), @rate))
+  }
 
   unaligned = @tracks.unaligned(@tracks.frames)
   EnergyMap { grid, energies: @energies(grid.points(), method), unaligned }
