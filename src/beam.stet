@@ -233,7 +233,6 @@ simd fn Padded.find_energies(self, positions: [Delays], edit totals: [Int]) {
 
     to = min(from + tile, @length)
     for index, delays in positions {
-      proof energy.energies_join(@tracks, delays, 0, from, to)
       proof energy.energy_fits(@tracks, delays, 0, to)
       totals[index] += @energy_in_tile(delays, from, to)
     }
@@ -319,10 +318,6 @@ inline fn add_squares(sums: [i16; span], edit squares: [u64; 16]) {
 
   var pairs = [u32(0); span / 2]
   for lane in 0..span / 2 {
-    invariant every done in 0..lane {
-      pairs[done] == square(sums[2 * done]) + square(sums[2 * done + 1]) and pairs[done] < 1 << 31
-    }
-
     pairs[lane] = paired_square(sums[2 * lane], sums[2 * lane + 1])
   }
 

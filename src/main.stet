@@ -101,7 +101,7 @@ fn map_recording(file: cli.File, options: Mapping) {
   claim never uses files except [io.read, save_csv]
   claim before save_csv(_, spared, _) { io.read(spared) returned _ }
 
-  // All that's printed is the report, with its warnings.
+  // The report is printed, with its warnings, and `--check` isn't skipped.
   claim before io.write_stdout(text) { text.ends_with(report.caveats) }
   claim if succeeds { io.write_stdout returned _ }
   claim if succeeds and options.check { checked_map returned _ }

@@ -106,7 +106,6 @@ pub fn Walk.new(layout: Layout, positions: [Delays], stops: [Stop]) -> Walk {
       stops.get(turn - 1),
       walk.stops.get(walk.moves.size - 1),
     )
-    invariant every done in 0..turn { walk.arrives(layout, positions, done, stops[done]) }
 
     change.find(layout, positions, if turn == 0 { none } else { stops[turn - 1] }, stop)
     if turn == 0 or change.added.size + change.removed.size > 0 {

@@ -225,6 +225,7 @@ simd fn walk_tile(
         next += 1
       }
 
+      // Now the low 16 bits are the whole of each sum.
       proof move_ends(sums, layout, positions, walk, index, first + time)
       proof rows_are_swept(sums, layout, positions, walk, index, first + time, depth)
       proof sweeps_join(
