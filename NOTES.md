@@ -1,8 +1,12 @@
 # Notes
 
 ## Open questions
-- Rules 3 and 7 can still fail for nearly pure songs in unison, and for a cricket very near the row.
-  README.md gives those limits, under "What's listed". Are they acceptable?
+- Rules 3 and 7 can still fail for crickets in unison, for one very near the row, and with only eight
+  microphones or 16,000 samples a second. README.md gives those limits, under "What's listed". Are
+  they acceptable?
+- Is rule 2 about the list of singers, or the picture and the CSV too? I took it to be the list. Within
+  0.4 m of the row, the strongest position in the CSV is now and then a ghost, and the list can be
+  wrong for a nearly pure song. A default step of 1 cm would help, but has four times the positions.
 
 ## Rules that must always hold
 1. The map is the one that a plain sample-by-sample version makes, however loud the recording is.
@@ -23,6 +27,8 @@
 - Power isn't corrected for distance. A singer's level is as heard at the row, against the first's.
 - The picture and the CSV show the whole recording, ghosts included. The list of singers comes from
   subtracting each one and mapping again, so a faint singer's number may stand on a dark spot.
+- The first singer may be listed between the map's positions, at a quarter step, if it's near the row
+  and is stronger there than the map's peak. Off the ends of the row it has to be 5% stronger.
 - There are always fewer singers than microphones.
 - The report warns if `--step` is over half a wavelength, since a near singer may then be misplaced.
 - `map` refuses a clip that's shorter than sound takes to cross the row, a band that reaches half the
