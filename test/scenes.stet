@@ -33,8 +33,21 @@ pub data Cricket {
   vagueness: F64 = 0.06,
 }
 
+// A clip lasts this many seconds, and every microphone hisses at this level.
+pub const clip_length = 0.2
+const hiss = 0.02
+
+// More hiss, for `length` seconds. It's different at each of these microphones, so it has no place.
+pub data Noise { microphones: List<Size>, level: F64, start: F64 = 0.0, length: F64 = clip_length }
+
 // The microphones' gains differ by about `unevenness`, as a fraction.
-pub data Scene { crickets: List<Cricket>, pulse: Pulse, unevenness: F64 = 0.0, rig: Rig = Rig {} }
+pub data Scene {
+  crickets: List<Cricket>,
+  pulse: Pulse,
+  unevenness: F64 = 0.0,
+  rig: Rig = Rig {},
+  noises: List<Noise> = [],
+}
 
 pub fn cricket(x: F64, y: F64, pitch: F64, start: F64, loudness: F64 = 1.0) -> Cricket {
   Cricket { place: Point { x, y }, pitch, start, loudness }
@@ -50,16 +63,21 @@ fn Cricket.heard_at(self, microphone: Point, time: F64, pulse: Pulse) -> F64 {
   @loudness / distance * (pi * progress).sin() * (tau * cycles).sin()
 }
 
+fn Noise.level_at(self, microphone: Size, time: F64) -> F64 {
+  if @microphones.has(microphone) and 0.0 <= time - @start < @length { @level } else { 0.0 }
+}
+
 fn Scene.record(self) -> Recording {
   var rng = random.new(1), channels = List<List<F32>>()
   Rig { row, rate, .. } = @rig
-  frames = rate / 5
+  frames = (clip_length * F64(rate)).round().to_int() else panic("a clip is finite")
   for index in 0..row.count {
     (microphone, gain) = (row.microphone(index), 1.0 + @unevenness * rng.normal())
     channels.push(List.filled_by(frames, frame => {
       time = F64(frame) / F64(rate)
       sound = @crickets.sum(cricket => cricket.heard_at(microphone, time, @pulse))
-      F32(gain * sound + 0.02 * rng.normal())
+      level = hiss + @noises.sum(noise => noise.level_at(index, time))
+      F32(gain * sound + level * rng.normal())
     }))
   }
 
