@@ -1,19 +1,43 @@
 // Maps meadows whose noise isn't the same at every microphone. Each report has to list every
 // cricket once, and nothing else.
 import error
-import ./scenes { Noise, Scene, cricket, usual }
+import random
+import ./scenes { Noise, Scene, clip_length, cricket, random_scene, usual }
 
 fn lone_cricket(noise: Noise) -> Scene {
   Scene { crickets: [cricket(1.76, 2.72, 4600.0, 0.02)], pulse: usual, noises: [noise] }
 }
 
+// A noise that lasts this long. Over the clip, it has the energy of a steady hiss that's from 5 to
+// 500 times as loud as the usual one.
+fn any_noise(edit rng: random.Rng, microphones: List<Size>, length: F64) -> Noise {
+  level = 0.1 * 100.0.pow(rng.float()) * (clip_length / length).sqrt()
+  Noise { microphones, level, start: (clip_length - length) * rng.float(), length }
+}
+
+// Up to four crickets. One to four microphones each hiss, or are knocked at a moment of their own.
+fn faulty_scene(seed: Int) -> Scene {
+  var rng = random.stream(seed, 1), scene = random_scene(seed, usual)
+  scene.crickets.truncate(seed % 5)
+  for _ in 0..one_of(edit rng, [1, 1, 2, 4]) {
+    (microphone, length) = (rng.below(16), one_of(edit rng, [clip_length, 0.005]))
+    scene.noises.push(any_noise(edit rng, [microphone], length))
+  }
+
+  scene
+}
+
+fn one_of<T: Copy>(edit rng: random.Rng, choices: [T]) -> T { choices[rng.below(choices.size)] }
+
 fn main() {
-  all = [
+  var all: List<Scene> = [
     // The sixth microphone hisses, hisses very loudly, and is knocked.
     lone_cricket(Noise { microphones: [5], level: 1.0 }),
     lone_cricket(Noise { microphones: [5], level: 8.0 }),
     lone_cricket(Noise { microphones: [5], level: 7.0, start: 0.16, length: 0.006 }),
   ]
+
+  for seed in 1..=80 { all.push(faulty_scene(seed)) }
 
   var wrong = 0
   for scene in all {
