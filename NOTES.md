@@ -29,6 +29,10 @@
   subtracting each one and mapping again, so a faint singer's number may stand on a dark spot.
 - The first singer may be listed between the map's positions, at a quarter step, if it's near the row
   and is stronger there than the map's peak. Off the ends of the row it has to be 5% stronger.
+- A microphone is left out if the sound that no singer explains is over eight times as strong there
+  as at three quarters of the row, and as at a neighbor, and is over an eighth of all that it heard.
+  The report numbers it from the left, from 1. The picture and the CSV leave it out too, and `--check`
+  checks each map that's made on the way.
 - There are always fewer singers than microphones.
 - The report warns if `--step` is over half a wavelength, since a near singer may then be misplaced.
 - `map` refuses a clip that's shorter than sound takes to cross the row, a band that reaches half the

@@ -7,9 +7,10 @@ import ./chart
 import ./filter { Band }
 import ./geometry { Grid, Length, MicrophoneCount, Point, Row, SampleRate, speed_of_sound }
 import ./meadow { Meadow }
+import ./noisy
 import ./recording { Recording }
 import ./report { Setup }
-import ./singers
+import ./singers { Found }
 import ./steering { EnergyMap, Listener }
 import ./wav
 
@@ -108,11 +109,10 @@ fn map_recording(file: cli.File, options: Mapping) {
 
   recording = wav.decode(io.read(file.path()))
   setup = options.setup(recording)
-  heard = setup.band.apply(recording)
-  map = make_map(heard, setup, options.check)
+  var heard = setup.band.apply(recording)
+  Findings { map, found, muted } = search(edit heard, setup, options.check)
   if options.csv is some(csv) { save_csv(csv.path(), file.path(), map) }
 
-  found = singers.find(heard, setup.row, setup.band, map)
   style: chart.Style = if terminal.palette(:output) is :ansi256 | :true_color {
     :colors
   } else {
@@ -120,7 +120,25 @@ fn map_recording(file: cli.File, options: Mapping) {
   }
 
   picture = chart.draw(map, setup.row, found.map(singer => singer.position), style)
-  io.write_stdout(report.write(setup, heard, picture, found))
+  io.write_stdout(report.write(setup, heard, picture, found, muted))
+}
+
+type Findings { map: EnergyMap, found: List<Found>, muted: List<Size> }
+
+// A noisy microphone only shows once the singers are known, so this then mutes it and starts again.
+// It mutes a quarter of the row at most.
+fn search(edit heard: Recording, setup: Setup, is_checked: Bool) -> Findings {
+  var muted = List<Size>()
+  loop {
+    map = make_map(heard, setup, is_checked)
+    found = singers.find(heard, setup.row, setup.band, map)
+    places = found.map(singer => singer.position)
+    culprits = noisy.microphones(heard, setup.row, places, setup.row.count / 4 - muted.size)
+    if culprits.is_empty() { return Findings { map, found, muted: muted.sorted() } }
+
+    for index in culprits { heard.mute(index) }
+    muted.extend(culprits)
+  }
 }
 
 // The listener's copy of the clip is freed here, before any singers are fitted.

@@ -63,6 +63,24 @@ test "map finds the cricket that simulate placed, and admits its limits" with sc
   })
 }
 
+test "map leaves out a noisy microphone, and says which" with scenarios {
+  with_tool(() => {
+    expect run_command(small_clip).exit_code == 0
+    var recording = wav.decode(read_file_bytes("a.wav") else panic("it was saved"))
+    recording.mute(1)
+    write_file("a.wav", wav.encode(recording))
+    without = run_command("{small_map} --csv without.csv").stdout
+
+    var rng = random.new(1)
+    recording.channels[1] = List.filled_by(recording.frames, _ => F32(2.0 * rng.float() - 1.0))
+    write_file("a.wav", wav.encode(recording))
+    note = "Microphone 2 was left out, for a loud sound that no singer explains.\n"
+    expect run_command("{small_map} --csv a.csv").stdout
+      == without.replace(report.caveats, "{note}{report.caveats}")
+    expect read_file("a.csv") == read_file("without.csv")
+  })
+}
+
 test "map refuses options that don't suit the recording" with scenarios {
   (options, message) = each(
     ("--low 5000 --high 4000", "--low has to be below --high"),

@@ -7,9 +7,11 @@ pub data Recording { rate: SampleRate, frames: Size, channels: List<List<F32>> }
 
 pub fn Recording.seconds(self) -> F64 { F64(@frames) / F64(@rate) }
 
-pub fn Recording.energy(self) -> F64 {
-  @channels.sum(channel => channel.sum(sample => F64(sample) * F64(sample)))
-}
+pub fn Recording.energy(self) -> F64 { @channels.sum(channel => energy_in(channel)) }
+
+pub fn energy_in(samples: [F32]) -> F64 { samples.sum(sample => F64(sample) * F64(sample)) }
+
+pub fn Recording.mute(edit self, channel: Size) { @channels[channel].fill(0.0) }
 
 // Returns the largest magnitude of any sample, or 0 if there are none.
 pub fn peak_of(channels: [List<F32>]) -> F32 {

@@ -17,12 +17,23 @@ pub const caveats = """
 // What a map was made from.
 pub data Setup { row: Row, band: Band, grid: Grid }
 
-// `picture` is the map, with the singers marked on it.
-pub fn write(setup: Setup, recording: Recording, picture: Str, singers: [Found]) -> Text {
+// `picture` is the map, with the singers marked on it. `muted` has the indexes of the microphones
+// that were left out.
+pub fn write(
+  setup: Setup,
+  recording: Recording,
+  picture: Str,
+  singers: [Found],
+  muted: [Size] = [],
+) -> Text {
   claim result.ends_with(caveats)
 
   var text = heading(setup, recording)
   text.add("\n{picture}\n{singer_table(singers)}\n")
+  for index in muted {
+    text.add("Microphone {index + 1} was left out, for a loud sound that no singer explains.\n")
+  }
+
   if is_too_coarse(setup) {
     text.add("The step is over half a wavelength, so a singer near the row can fall between\n")
     text.add("positions and be misplaced. A smaller --step is more reliable.\n")

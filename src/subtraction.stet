@@ -59,6 +59,18 @@ pub fn Rest.loosen(edit self) {
   for fit in 0..@fit_count() { @fit_loosely(fit % @voices.size) }
 }
 
+// Puts a singer back into each channel that hears it over `gain` times as loud as its position
+// says.
+pub fn Rest.put_back_louder_than(edit self, gain: F64) {
+  for edit voice in @voices {
+    for edit arrival in voice.arrivals {
+      if arrival.song_share > gain * arrival.loudness {
+        (arrival.song_share, arrival.slope_share) = (0.0, 0.0)
+      }
+    }
+  }
+}
+
 // The singers take turns. Nothing leaks into a lone singer's song, so that needs only one round.
 fn Rest.fit_count(self) -> Size {
   if @voices.size == 1 { 1 } else { rounds * @voices.size }

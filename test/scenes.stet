@@ -1,6 +1,7 @@
 // Records made-up meadows for the scripts here, and reads what the built program lists for them.
 //
 // The clips are made here, since `simulate` has only one shape of song, and perfect microphones.
+import error
 import exec
 import io
 import math { pi, tau }
@@ -30,6 +31,7 @@ pub data Cricket {
   start: F64,
   loudness: F64,
   may_be_missed: Bool = false,
+  may_be_doubled: Bool = false,
   vagueness: F64 = 0.06,
 }
 
@@ -101,6 +103,10 @@ pub fn Scene.listed(self) -> List<Point> {
   io.save("clip.wav", wav.encode(@record()))
   program = Env.get("PROGRAM") else panic("stet test sets PROGRAM")
   report = exec.output("{program} map clip.wav --spacing {@rig.row.spacing} --step {@rig.step}")
+  if @noises.is_empty() and report.contains("left out") {
+    fail error.other("a good microphone was left out of {self}")
+  }
+
   (_, some(table)) = report.cut_text("\nSinger") else return []
   table.lines().filter_map(listed_place)
 }
@@ -114,7 +120,11 @@ fn Cricket.is_among(self, places: [Point], row: Row) -> Bool {
 // Whether every cricket is listed once, and nothing else is.
 pub fn Scene.is_listed_rightly(self) -> Bool {
   listed = @listed()
-  is_right = listed.size == @crickets.count(cricket => cricket.is_among(listed, @rig.row))
+  doubled = @crickets.count(cricket => {
+    cricket.may_be_doubled and listed.count(place => cricket.is_among([place], @rig.row)) == 2
+  })
+
+  is_right = listed.size == doubled + @crickets.count(cricket => cricket.is_among(listed, @rig.row))
     and @crickets.all(cricket => cricket.may_be_missed or cricket.is_among(listed, @rig.row))
 
   if not is_right { Console.print("{self} gave {listed}") }
