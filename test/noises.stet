@@ -1,8 +1,10 @@
-// Maps meadows whose noise isn't the same at every microphone. Each report has to list every
-// cricket once, and nothing else.
+// Maps meadows whose noise isn't the same at every microphone and moment. Each report has to list
+// every cricket once, and nothing else.
 import error
 import random
 import ./scenes { Noise, Scene, clip_length, cricket, random_scene, usual }
+
+fn whole_row() -> List<Size> { List.filled_by(16, index => index) }
 
 fn lone_cricket(noise: Noise) -> Scene {
   Scene { crickets: [cricket(1.76, 2.72, 4600.0, 0.02)], pulse: usual, noises: [noise] }
@@ -38,6 +40,13 @@ fn main() {
     lone_cricket(Noise { microphones: [5], level: 1.0 }),
     lone_cricket(Noise { microphones: [5], level: 8.0 }),
     lone_cricket(Noise { microphones: [5], level: 7.0, start: 0.16, length: 0.006 }),
+
+    // Nothing sings, and every microphone crackles for 5 ms.
+    Scene {
+      crickets: [],
+      pulse: usual,
+      noises: [Noise { microphones: whole_row(), level: 0.6, start: 0.1, length: 0.005 }],
+    },
   ]
 
   for seed in 1..=80 { all.push(faulty_scene(seed)) }
