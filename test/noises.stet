@@ -32,6 +32,18 @@ fn faulty_scene(seed: Int) -> Scene {
   scene
 }
 
+// Up to two crickets. From 5 to all 16 microphones crackle at once, for 1 to 100 ms. That's from 10
+// to 50 times as loud as the usual hiss, so it doesn't drown the crickets.
+fn crackling_scene(seed: Int) -> Scene {
+  var rng = random.stream(seed, 1), scene = random_scene(seed, usual), microphones = whole_row()
+  scene.crickets.truncate(seed % 3)
+  rng.shuffle(edit microphones)
+  microphones.truncate(rng.between(5, 16))
+  (level, length) = (0.2 + 0.8 * rng.float(), 0.001 * 100.0.pow(rng.float()))
+  scene.noises = [Noise { microphones, level, start: (clip_length - length) * rng.float(), length }]
+  scene
+}
+
 fn one_of<T: Copy>(edit rng: random.Rng, choices: [T]) -> T { choices[rng.below(choices.size)] }
 
 fn main() {
@@ -50,6 +62,7 @@ fn main() {
   ]
 
   for seed in 1..=80 { all.push(faulty_scene(seed)) }
+  for seed in 101..=160 { all.push(crackling_scene(seed)) }
 
   var wrong = 0
   for scene in all {
