@@ -11,8 +11,15 @@ pub data Sound { song: [F64], song_factor: F64, slope_factor: F64 }
 // Reading this much of each channel in turn keeps the songs in the processor's fastest cache.
 pub const run = 4 * hop
 
-// The largest magnitude of any sample, and the sum of their squares.
-pub data Loudness { peak: F32 = 0.0, energy: F64 = 0.0 }
+// The largest magnitude of any sample, and the sum of their squares. `bunching` squares the energy
+// that the channels have in each hop, and adds those up.
+pub data Loudness { peak: F32 = 0.0, energy: F64 = 0.0, bunching: F64 = 0.0 }
+
+// How long the sound lasts. That's the whole clip if it's steady, and little more than a burst if
+// it's nearly all in one.
+pub fn Loudness.busy_frames(self) -> F64 {
+  if @bunching == 0.0 { 0.0 } else { F64(hop) * @energy * @energy / @bunching }
+}
 
 pub fn loudness(channels: [Channel]) -> Loudness {
   piece_size = 32 * run
@@ -24,27 +31,35 @@ pub fn loudness(channels: [Channel]) -> Loudness {
   Loudness {
     peak: pieces.map(piece => piece.peak).max() else 0.0,
     energy: pieces.sum(piece => piece.energy),
+    bunching: pieces.sum(piece => piece.bunching),
   }
 }
 
 // Only the clip's last run may go past `end`, and it's silent there.
 simd fn loudness_between(channels: [Channel], start: Size, end: Size) -> Loudness {
   simd512.enable()
-  var samples = [F32(0); run], peaks = [F32(0); 16], energies = [0.0; 16]
+  var samples = [F32(0); run], peaks = [F32(0); 16], energy = 0.0, bunching = 0.0
   for first in start..end by run {
+    var energies = [0.0; run]
     for channel in channels {
       channel.read(first, edit samples)
       for at in 0..run by 16 {
         for lane in 0..16 {
           size = samples[at + lane].abs()
           peaks[lane] = if size > peaks[lane] { size } else { peaks[lane] }
-          energies[lane] = F64(size).mul_add(F64(size), energies[lane])
+          energies[at + lane] = F64(size).mul_add(F64(size), energies[at + lane])
         }
       }
     }
+
+    for at in 0..run by hop {
+      in_hop = energies[at..at + hop].sum()
+      energy += in_hop
+      bunching += in_hop * in_hop
+    }
   }
 
-  Loudness { peak: peaks.max() else panic("there are lanes"), energy: energies.sum() }
+  Loudness { peak: peaks.max() else panic("there are lanes"), energy, bunching }
 }
 
 // Fills `out` with what's left of the channel from the frame `first` on. It's silent after the

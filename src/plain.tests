@@ -1,6 +1,7 @@
 // Slow, plain versions of the steps that have been tuned, for the tests to compare them with.
 import math
 import parallel
+import ./blocks { hop }
 import ./distance { Spread }
 import ./geometry { Point, Row }
 import ./recording { Recording }
@@ -126,6 +127,15 @@ fn share_of(samples: [F64], shape: [F64]) -> F64 {
 
   energy = math.dot(shape, shape)
   if energy == 0.0 { 0.0 } else { math.dot(samples, shape) / energy }
+}
+
+pub fn busy_frames(recording: Recording) -> F64 {
+  var hops = List.filled(recording.frames.ceil_div(hop), 0.0)
+  for channel in recording.channels {
+    for frame, sample in channel { hops[frame / hop] += F64(sample) * F64(sample) }
+  }
+
+  if hops.sum() == 0.0 { 0.0 } else { F64(hop) / hops.sum(energy => (energy / hops.sum()).powi(2)) }
 }
 
 pub fn spread(listener: Listener, peak: Point) -> Spread {

@@ -22,10 +22,11 @@ const faintest_level = 0.0063
 // Returns the singers in the order that they were found, which begins with the strongest peak.
 // `map` has to be the map of `heard`, which has been filtered to `band`.
 pub fn find(heard: Recording, row: Row, band: Band, map: EnergyMap) -> List<Found> {
-  if map.contrast(map.peak()) < least_contrast(band, heard.seconds(), row, 0) { return [] }
-
   whole = without_singers(heard, row, [])
-  survey = Survey.new(whole, row, whole.loudness())
+  loudness = whole.loudness()
+  if map.contrast(map.peak()) < least_contrast(heard, band, loudness.busy_frames(), 0) { return [] }
+
+  survey = Survey.new(whole, row, loudness)
   peak = between.strongest(map, row, survey)
   search = Search { heard, row, band, grid: map.grid, first_power: power(survey, peak) }
   var found: List<Found> = [search.describe(survey, peak)], silenced: List<Point> = [peak.position]
@@ -75,7 +76,7 @@ fn Search.outlook(self, silenced: [Point]) -> Outlook {
   rest.loosen()
   loudness = rest.loudness()
   unexplained = loudness.energy
-  needed = least_contrast(@band, @heard.seconds(), @row, silenced.size)
+  needed = least_contrast(@heard, @band, loudness.busy_frames(), silenced.size)
   candidate = @strongest(rest, loudness, needed) else return Outlook { unexplained }
   if candidate.level < faintest_level { return Outlook { unexplained } }
 
@@ -122,11 +123,16 @@ fn power(survey: Survey, peak: Peak) -> F64 { F64(peak.energy) / (survey.gain * 
 // singer has to beat that by eight such deviations, and a further quarter for noise that's a little
 // alike at neighboring microphones. Each singer that's been subtracted took one microphone's worth
 // of the noise with it, which makes the rest stand out more.
-fn least_contrast(band: Band, seconds: F64, row: Row, subtracted: Size) -> F64 {
-  require subtracted < row.count
+//
+// A burst of noise lines up by chance as easily as a clip that's only `busy_frames` long. But a
+// chirp is a burst too, so that never asks for over half of the contrast that the row can add.
+fn least_contrast(heard: Recording, band: Band, busy_frames: F64, subtracted: Size) -> F64 {
+  require subtracted < heard.channels.size
 
-  deviation = 1.0 / ((band.high - band.low) * seconds).sqrt()
-  (1.25 + 8.0 * deviation) * F64(row.count) / F64(row.count - subtracted)
+  (count, bandwidth) = (F64(heard.channels.size), band.high - band.low)
+  steady = 1.25 + 8.0 / (bandwidth * heard.seconds()).sqrt()
+  burst = 1.0 + min(8.0 / (bandwidth * busy_frames / F64(heard.rate)).sqrt(), (count - 1.0) / 2.0)
+  max(steady, burst) * count / (count - F64(subtracted))
 }
 
 // If a singer's position was a little out, subtracting it leaves a much fainter peak beside it.

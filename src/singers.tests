@@ -36,6 +36,13 @@ test "noise alone has no singers" { expect find_in([], 1.0, each(1..=4)) == [] }
 
 test "silence has no singers" { expect find_in([], 0.0) == [] }
 
+test "a lone pulse in a longer clip is listed, even with two microphones" {
+  (pair, place) = (Row { count: 2, spacing: 0.1 }, Point { x: 0.0, y: 0.2 })
+  singers = [Singer { position: place, song: :chirps(4500.0, 0.09, 1.0) }]
+  heard = band.apply(Meadow { singers, noise: 0.02 }.record(pair, 48_000, 5200, 1))
+  expect find(heard, pair, band, Listener.new(heard, pair).map(grid)).size == 1
+}
+
 fn peak_at(x: F64, level: F64) -> Found {
   Found { position: Point { x, y: 1.0 }, level, spread: Spread { nearest: 0.0, farthest: none } }
 }
@@ -66,7 +73,7 @@ fn plain_find(heard: Recording, map: EnergyMap) -> List<Found> {
 
   // A row can only tell apart fewer sounds than it has microphones.
   while silenced.size < row.count - 1 {
-    needed = least_contrast(band, heard.seconds(), row, silenced.size)
+    needed = least_contrast(heard, band, plain.busy_frames(rest), silenced.size)
     if rest_map.contrast(rest_map.peak()) < needed { break }
 
     peak = if silenced.is_empty() { first } else { peak_on(rest_map) }

@@ -59,6 +59,13 @@ test "silence stays silent" {
   expect without_singers(record([]), row, [left.position]).whole() == record([])
 }
 
+test "a steady sound is busy for as long as it lasts" {
+  length = hop * each(0, 1, 7, 200)
+  samples = List.filled_by(200 * hop, frame => if frame < length { F32(0.5) } else { F32(0) })
+  recording = Recording { rate: 48_000, frames: samples.size, channels: List.filled(8, samples) }
+  expect without_singers(recording, row, []).loudness().busy_frames() == F64(length)
+}
+
 // The two add in different orders, but in 64 bits, so they differ by a 32-bit rounding at most.
 fn expect_agreement(seed: Int, frames: Size, singers: Size, spacing: F64, fit: Fit) {
   var rng = random.new(seed)
