@@ -47,6 +47,15 @@ done
 expect_exit 1 "$PROGRAM" map meadow.csv
 expect_text err "isn't a WAV file"
 
+# The recorder stopped before it could finish the header, which counts only the first millisecond,
+# or the first ten.
+for seconds in 0.001 0.01; do
+  expect_exit 0 "$PROGRAM" simulate --out start.wav --seconds $seconds
+  { head -c 44 start.wav; tail -c +45 meadow.wav; } > unfinished.wav
+  expect_exit 1 "$PROGRAM" map unfinished.wav
+  expect_text err 'longer than its header says'
+done
+
 expect_exit 1 "$PROGRAM" simulate --out missing/meadow.wav
 expect_text err 'no such file or folder'
 
