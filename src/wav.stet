@@ -189,8 +189,15 @@ spec fn contents_from(file: [u8], at: Int, format: Format?) -> (Format, [u8])? {
   (body, next) = (file[at + 8..at + 8 + size], at + 8 + size + size % 2)
   if appears_at(file, "fmt ", at) { return contents_from(file, next, try format_in(body)) }
   if not appears_at(file, "data", at) { return contents_from(file, next, format) }
+  if not is_counted(file, at + 8 + size) { return none }
   known = try format
   if size % (known.channels * known.width) == 0 { (known, body) } else { none }
+}
+
+// Whether the file ends within 64 KB of its samples' end, or of the end that its first size gives.
+spec fn is_counted(file: [u8], samples_end: Int) -> Bool {
+  file.size - samples_end <= 65_536
+    or file.size >= 8 and 0 <= file.size - (8 + Int(file.load_le32(4))) <= 65_536
 }
 
 spec fn format_in(body: [u8]) -> Format? {
