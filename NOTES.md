@@ -37,5 +37,7 @@
 - The report warns if `--step` is over half a wavelength, since a near singer may then be misplaced.
 - `map` refuses a clip that's shorter than sound takes to cross the row, a band that reaches half the
   sample rate, and a map of over 100 million positions.
+- A recording counts as damaged if it's cut short, or goes on for over 64 KB after its header says
+  that it ends. Whatever follows its samples is otherwise ignored.
 - `simulate` replaces its output file, and the same options always give the same recording.
 - The exit code is 1 if a file can't be read, decoded or written, and 2 for options that can't be met.

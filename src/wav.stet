@@ -10,6 +10,7 @@ import ./recording { Recording }
 pub table Problem | message: LogLine {
   not_wav         | "it isn't a WAV file"
   truncated       | "the file is cut short"
+  unfinished      | "the file is much longer than its header says, so it may not have been finished"
   no_format       | "the file doesn't describe its samples"
   unsupported     | "its samples have to be 16-, 24- or 32-bit integers"
   bad_channels    | "it needs from 2 to 256 channels, one for each microphone"
@@ -20,6 +21,10 @@ pub table Problem | message: LogLine {
 const header_size = 44
 const pcm = 1
 const extensible = 0xfffe  // The real format's code comes later in the chunk.
+
+// A tag or padding may follow what the header counts. More than this is taken for samples, which a
+// recorder leaves uncounted if it loses power.
+const most_uncounted = 65_536
 
 type SampleWidth = Int where 2 <= it <= 4  // in bytes
 type Format { channels: MicrophoneCount, rate: SampleRate, width: SampleWidth }
@@ -47,7 +52,14 @@ pub fn decode(file: [u8]) -> Recording fails Problem {
     size = file.le32(at + 4) else fail :truncated
     body = file.slice(at + 8, at + 8 + size) else fail :truncated
     if file[at..].starts_with("fmt ") { format = decode_format(body) }
-    if file[at..].starts_with("data") { return decode_frames(body, format else fail :no_format) }
+    if file[at..].starts_with("data") {
+      // Other chunks may follow, up to the size that the file starts with, unless that's too large.
+      (samples_end, stated_end) = (at + 8 + body.size, 8 + Int(file.load_le32(4)))
+      end = if stated_end <= file.size { max(samples_end, stated_end) } else { samples_end }
+      if file.size - end > most_uncounted { fail :unfinished }
+      return decode_frames(body, format else fail :no_format)
+    }
+
     at += 8 + body.size + body.size % 2
   }
 }

@@ -60,6 +60,20 @@ test "a file that's cut short anywhere is refused" {
   for size in 12..file.size { expect decode(file[..size]) fails :truncated }
 }
 
+test "a long chunk, a tag or padding may follow the samples, but nothing longer" {
+  chunks = [chunk("fmt ", hex(stereo)), chunk("data", hex("0040 0000"))]
+  file = riff(chunks + List.filled(each(0, 1), chunk("iXML", " ".repeat(70_000))))
+  expect decode(concat([file, " ".repeat(65_536)])).channels == [[0.5], [0.0]]
+  expect decode(concat([file, " ".repeat(65_537)])) fails :unfinished
+}
+
+test "a first size that's only a placeholder counts for nothing" {
+  file = file_of(stereo, "0040 0000")
+  start = concat(["RIFF", hex(each("00000000", "ffffffff")), file[8..]])
+  expect decode(start) == decode(file)
+  expect decode(concat([start, " ".repeat(65_537)])) fails :unfinished
+}
+
 test "each refusal gives its reason" {
   expect decode("RIFF....AVI LIST") fails :not_wav
   expect decode(riff([chunk("data", [])])) fails :no_format
