@@ -53,6 +53,11 @@ test "a report warns of a step that's over half a wavelength" {
   expect not write(setup_with(0.034), clip, "", []).contains("smaller --step")
 }
 
+test "listening lower as well doesn't silence that warning" {
+  setup = Setup { ..setup_with(0.04), band: Band { low: 1000.0, high: 7000.0 } }
+  expect write(setup, clip, "", []).contains("smaller --step")
+}
+
 test "the CSV has a line for each position" {
   var csv = List<u8>()
   map = EnergyMap { grid: Grid.covering(0.5, 0.5, 0.5), energies: [1, 9], unaligned: 4 }
