@@ -1,3 +1,4 @@
+import random
 import ./geometry { Point }
 
 const clip = Recording { rate: 48_000, frames: 0, channels: [[], []] }
@@ -56,6 +57,18 @@ test "a report warns of a step that's over half a wavelength" {
 test "listening lower as well doesn't silence that warning" {
   setup = Setup { ..setup_with(0.04), band: Band { low: 1000.0, high: 7000.0 } }
   expect write(setup, clip, "", []).contains("smaller --step")
+}
+
+test "it warns if the step is too coarse for any song in the band" (seed: Int) {
+  var rng = random.new(seed)
+  pitch = 2000.0 + 18_000.0 * rng.float()
+  band = Band {
+    low: pitch - 1.0 - (pitch - 1001.0) * rng.float(),
+    high: pitch * (1.0 + rng.float()),
+  }
+
+  step = speed_of_sound / pitch / 2.0 * (1.001 + 0.5 * rng.float())
+  expect write(Setup { ..setup_with(step), band }, clip, "", []).contains("smaller --step")
 }
 
 test "the CSV has a line for each position" {
