@@ -34,7 +34,8 @@
   The report numbers it from the left, from 1. The picture and the CSV leave it out too, and `--check`
   checks each map that's made on the way.
 - There are always fewer singers than microphones.
-- The report warns if `--step` is over half a wavelength, since a near singer may then be misplaced.
+- The report warns if `--step` is over half a wavelength at `--high`, since a near singer may then be
+  misplaced.
 - `map` refuses a clip that's shorter than sound takes to cross the row, a band that reaches half the
   sample rate, and a map of over 100 million positions.
 - A recording counts as damaged if it's cut short, or goes on for over 64 KB after its header says

@@ -86,10 +86,8 @@ fn describe(spread: Spread) -> Text {
 // Adding zero turns -0 into 0.
 fn fixed(number: F64, places: Int) -> Text { (number.round_to(places) + 0.0).to_fixed(places) }
 
-// The sharpest peaks are about half a wavelength wide.
-fn is_too_coarse(setup: Setup) -> Bool {
-  setup.grid.step > speed_of_sound / setup.band.middle() / 2.0
-}
+// The sharpest peaks are about half a wavelength wide, at the highest pitch that a song may have.
+fn is_too_coarse(setup: Setup) -> Bool { setup.grid.step > speed_of_sound / setup.band.high / 2.0 }
 
 // Writes a line for each position. The power is on the same scale as in the picture.
 pub fn write_csv<E>(map: EnergyMap, add: fn([u8]) fails E) {

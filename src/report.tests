@@ -50,8 +50,8 @@ test "a report says when nothing was found" {
 }
 
 test "a report warns of a step that's over half a wavelength" {
-  expect write(setup_with(0.035), clip, "", []).contains("smaller --step")
-  expect not write(setup_with(0.034), clip, "", []).contains("smaller --step")
+  expect write(setup_with(0.025), clip, "", []).contains("smaller --step")
+  expect not write(setup_with(0.024), clip, "", []).contains("smaller --step")
 }
 
 test "listening lower as well doesn't silence that warning" {
