@@ -1,12 +1,21 @@
 # Notes
 
 ## Open questions
-- Rules 3 and 7 can still fail for crickets in unison, for one very near the row, and with only eight
-  microphones or 16,000 samples a second. README.md gives those limits, under "What's listed". Are
-  they acceptable?
-- Is rule 2 about the list of singers, or the picture and the CSV too? I took it to be the list. Within
-  0.4 m of the row, the strongest position in the CSV is now and then a ghost, and the list can be
-  wrong for a nearly pure song. A default step of 1 cm would help, but has four times the positions.
+- Should `map` look beyond the map? Rule 3 leaves out crickets there, but a real meadow will have
+  them, and each is listed as two or more false ones inside the map (`simulate --cricket 0,8`). The
+  report only warns that this can happen. Looking there too would let it say "outside the map, on
+  this bearing".
+- Should the filter be steeper? A loud sound far outside the band, such as a voice at 500 Hz or a
+  bush-cricket at 15 kHz, can be listed as a singer. A steeper filter would change every map a little.
+- Are rows of over 32 microphones wanted? They work, but can take a minute for each second of sound.
+- Rules 3 and 7 can still fail for crickets in unison, for one very near the row, and with only
+  eight microphones or 16,000 samples a second. So they can for a cricket close to a noisy
+  microphone, and if over a quarter of the row is noisy. README.md gives those limits, under "What's
+  listed". Are they acceptable?
+- Is rule 2 about the list of singers, or the picture and the CSV too? I took it to be the list.
+  Within 0.4 m of the row, the strongest position in the CSV is now and then a ghost, and the list
+  can be wrong for a nearly pure song. A default step of 1 cm would help, but has four times the
+  positions.
 
 ## Rules that must always hold
 1. The map is the one that a plain sample-by-sample version makes, however loud the recording is.
