@@ -81,6 +81,21 @@ test "map leaves out a noisy microphone, and says which" with scenarios {
   })
 }
 
+test "microphones aren't left out because the others are unplugged" with scenarios {
+  live = each(3, 4, 6)
+  with_tool(() => {
+    expect run_command(
+      "simulate -o a.wav --seconds 0.04 --spacing 0.1 --cricket -0.6,0.3"
+    ).exit_code == 0
+    var recording = wav.decode(read_file_bytes("a.wav") else panic("it was saved"))
+    for channel in live..16 { recording.mute(channel) }
+    write_file("a.wav", wav.encode(recording))
+    result = run_command("map a.wav --spacing 0.1 --width 1.2 --depth 0.3 --step 0.1")
+    expect result.stdout.contains("     1       -0.60        0.30")
+    expect not result.stdout.contains("left out")
+  })
+}
+
 test "map refuses options that don't suit the recording" with scenarios {
   (options, message) = each(
     ("--low 5000 --high 4000", "--low has to be below --high"),

@@ -60,11 +60,14 @@ pub fn Rest.loosen(edit self) {
 }
 
 // Puts a singer back into each channel that hears it over `gain` times as loud as its position
-// says.
+// says. If some microphones are dead, all of the others hear it too loudly, so a channel also has
+// to beat the third loudest by that much.
 pub fn Rest.put_back_louder_than(edit self, gain: F64) {
   for edit voice in @voices {
+    gains = voice.arrivals.map(arrival => arrival.song_share / arrival.loudness).sorted()
+    limit = gain * max(gains.last_items(3)[0], 1.0)
     for edit arrival in voice.arrivals {
-      if arrival.song_share > gain * arrival.loudness {
+      if arrival.song_share > limit * arrival.loudness {
         (arrival.song_share, arrival.slope_share) = (0.0, 0.0)
       }
     }
