@@ -1,38 +1,29 @@
 # Notes
 
 ## Open questions
-- Should `map` look beyond the map? Rule 3 leaves out crickets there, but a real meadow will have
-  them, and each is listed as two or more false ones inside the map (`simulate --cricket 0,8`). The
-  report only warns that this can happen. Looking there too would let it say "outside the map, on
-  this bearing".
-- Should the filter be steeper? A loud sound far outside the band, such as a voice at 500 Hz or a
-  bush-cricket at 15 kHz, can be listed as a singer. A steeper filter would change every map a little.
-- Are rows of over 32 microphones wanted? They work, but can take a minute for each second of sound.
-- Rules 3 and 7 can still fail for crickets in unison, for one very near the row, and with only
-  eight microphones or 16,000 samples a second. So they can for a cricket close to a noisy
-  microphone, and if over a quarter of the row is noisy. README.md gives those limits, under "What's
-  listed". Are they acceptable?
-- Is rule 2 about the list of singers, or the picture and the CSV too? I took it to be the list.
-  Within 0.4 m of the row, the strongest position in the CSV is now and then a ghost, and the list
-  can be wrong for a nearly pure song. A default step of 1 cm would help, but has four times the
-  positions.
+None.
 
 ## Rules that must always hold
 1. The map is the one that a plain sample-by-sample version makes, however loud the recording is.
-2. A lone, clear chirp from 0.2 m to 1.5 m in front of the default row peaks within 10 cm of where it
-   was placed.
+2. A lone, clear chirp from 0.2 m to 1.5 m in front of the default row is listed within 10 cm of
+   where it was placed, unless it's a nearly pure song within 0.4 m of the row. This is about the
+   list: the picture and the CSV may peak at a ghost.
 3. With only noise, or a few clear crickets inside the map, I'm not sent to look for a cricket that
-   isn't there, or twice for the same one.
+   isn't there, or twice for the same one. README.md's limits are accepted: crickets in unison or
+   very near the row, only eight microphones, only 16,000 samples a second, and noisy microphones.
 4. Every report admits that distance gets vague far from the microphones, and that pure tones can
    leave ghost peaks.
 5. A damaged recording is refused with a reason, and never crashes the command.
 6. Making a map never harms my recording.
-7. A real, faint cricket isn't dropped from the list to keep false ones off it.
+7. A real, faint cricket isn't dropped from the list to keep false ones off it. The same limits
+   are accepted: unison, very near the row, eight microphones, 16,000 samples a second, and noisy
+   microphones.
 
 ## Other rules
 - Sound travels at 343 m/s, the meadow is flat, and each delay is rounded to a whole sample.
 - A row has 2 to 256 evenly spaced microphones. They share a 16-bit sum, so after filtering the
   samples are scaled to fit it, which leaves 12 bits each for sixteen microphones.
+- Rows of over 32 microphones stay, slow as they are, and so does the default step of 2 cm.
 - Power isn't corrected for distance. A singer's level is as heard at the row, against the first's.
 - The picture and the CSV show the whole recording, ghosts included. The list of singers comes from
   subtracting each one and mapping again, so a faint singer's number may stand on a dark spot.
