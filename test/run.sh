@@ -59,5 +59,13 @@ done
 expect_exit 1 "$PROGRAM" simulate --out missing/meadow.wav
 expect_text err 'no such file or folder'
 
+# Standard output is on a full disk.
+if [ -c /dev/full ]; then
+  for command in 'simulate --out full.wav' 'map meadow.wav' --help 'simulate --help'; do
+    expect_exit 1 sh -c '"$PROGRAM" $1 > /dev/full' sh "$command"
+    expect_text err 'the disk is full'
+  done
+fi
+
 expect_exit 0 "$PROGRAM" --help
 expect_text out usage
