@@ -203,6 +203,10 @@ fn Mapping.setup(self, recording: Recording) -> Setup {
 }
 
 fn main() -> u8 {
+  // Output is only written by calls that fail if it's lost. A lost `Console.print` would end the
+  // program as a crash does. The two in `cli` only print help.
+  claim never uses Console except [io.write_stdout, io.save_or_print, cli.read, cli.report]
+
   command = cli.read<Command>("crickets") catch e { return cli.report(e) }
   {
     match command {
