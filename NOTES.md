@@ -41,4 +41,5 @@ None.
 - A recording counts as damaged if it's cut short, or goes on for over 64 KB after its header says
   that it ends. Whatever follows its samples is otherwise ignored.
 - `simulate` replaces its output file, and the same options always give the same recording.
-- The exit code is 1 if a file can't be read, decoded or written, and 2 for options that can't be met.
+- The exit code is 1 if a file can't be read, decoded or written, or standard output can't be
+  written. It's 2 for options that can't be met.

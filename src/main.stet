@@ -75,11 +75,13 @@ fn simulate(options: Simulate) {
   scene = options.meadow()
   io.save(options.out.path(), wav.encode(scene.record(row, options.rate, count, options.seed)))
 
-  Console.print("Recorded {options.seconds} s from {row.count} microphones, {row.spacing} m apart.")
+  var text = "Recorded {options.seconds} s from {row.count} microphones, {row.spacing} m apart.\n"
   for singer in scene.singers {
     kind = if singer.song is :tone(_) { "tone" } else { "cricket" }
-    Console.print("  {kind} at {singer.position}")
+    text.add("  {kind} at {singer.position}\n")
   }
+
+  io.write_stdout(text)
 }
 
 fn Simulate.meadow(self) -> Meadow {
@@ -204,11 +206,16 @@ fn Mapping.setup(self, recording: Recording) -> Setup {
 
 fn main() -> u8 {
   // Output is only written by calls that fail if it's lost. A lost `Console.print` would end the
-  // program as a crash does. The two in `cli` only print help.
+  // program as a crash does. The two in `cli` would only print help, which is done here instead.
   claim never uses Console except [io.write_stdout, io.save_or_print, cli.read, cli.report]
 
-  command = cli.read<Command>("crickets") catch e { return cli.report(e) }
   {
+    command = cli.read<Command>("crickets", prints_help: false) catch e {
+      if e.reason is not :help { return cli.report(e) }
+      io.write_stdout(e.help.map(line => "{line}\n").join(""))
+      return 0
+    }
+
     match command {
       :simulate(options) => simulate(options)
       :map(file, options) => map_recording(file, options)
