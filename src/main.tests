@@ -81,6 +81,24 @@ test "map leaves out a noisy microphone, and says which" with scenarios {
   })
 }
 
+// Three of these eight microphones hiss. The second and the seventh are the loudest, and the fifth
+// only stands out once they're left out.
+const three_hissing: [u8] = embed "../test/hiss.wav"
+
+test "at most a quarter of the row is left out, and the report names each one" with scenarios {
+  with_tool(() => {
+    write_file("hiss.wav", three_hissing)
+    result = run_command("map hiss.wav --spacing 0.05 --width 2 --depth 0.5")
+    expect result.exit_code == 0 and result.stdout.ends_with("""
+      No singer stands out from the noise.
+
+      Microphone 2 was left out, for a loud sound that no singer explains.
+      Microphone 7 was left out, for a loud sound that no singer explains.
+      {report.caveats}
+      """)
+  })
+}
+
 test "microphones aren't left out because the others are unplugged" with scenarios {
   live = each(3, 4, 6)
   with_tool(() => {

@@ -49,6 +49,14 @@ test "a report says when nothing was found" {
   expect write(setup_with(0.02), clip, "", []).contains("No singer stands out")
 }
 
+test "a report names just the microphones that were left out" (are_muted: [Bool; 8]) {
+  muted = List.filled_by(8, index => Size(index)).filter(index => are_muted[index])
+  text = write(setup_with(0.02), clip, "", [], muted)
+  for index, is_muted in are_muted {
+    expect text.count("Microphone {index + 1} was left out") == if is_muted { 1 } else { 0 }
+  }
+}
+
 test "a report warns of a step that's over half a wavelength" {
   expect write(setup_with(0.025), clip, "", []).contains("smaller --step")
   expect not write(setup_with(0.024), clip, "", []).contains("smaller --step")
