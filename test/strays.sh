@@ -1,0 +1,123 @@
+#!/bin/sh
+# Compares whole reports with those that are expected, for sounds that don't belong in the table.
+set -eu
+
+# Maps a.wav with the given options. Up to its warnings, the report has to be standard input.
+expect_report() {
+  "$PROGRAM" map a.wav "$@" > report
+  sed '/^Distance gets vague/,$d' report > start
+  diff - start
+}
+
+# A cricket that's well beyond the map.
+"$PROGRAM" simulate -o a.wav --cricket 0,8 > /dev/null
+expect_report << 'END'
+1 s from 16 microphones, 0.2 m apart, filtered to 3000-7000 Hz
+60,200 positions, 0.02 m apart
+
+      4 |           .. ..----:.    .:. . .... .-.    .:----:.....          |
+        |            .. ..::--:.   ...  :...:  ..    :--::... .            |
+        |                ....:::.....  .  : .  .. ..::-:....               |
+        |                  . .:--::..  .    .  ..:::=::...                 |
+        |.                    .:---.. . .   .   .----:  .                 .|
+      3 |=:.                   .:-=-:.    .   .:-==-... .                :-|
+        |++-:.                 .:--=-:..    . .:--=:.                  :-=+|
+        |+++=-:.               .:-:::=:: ..  :=::---.                :-=+++|
+        |+++++=-:.             ..--.:-:-- :-.-:::--:.             .:-==++++|
+        |==++=+==-:.           .:-..::=--==--:=::.-::           ..-===++++=|
+        | :-=+=====-:..         .. :.::=-**--.::: .:.         .:-=====++-:.|
+      2 |   :-======---:.     . . .. :--*-@*.-:..  . .     .:--=======-:.  |
+        |     .::--=-=----..  .   . :::+:=+:+::....      .:-=====--::.     |
+        |        ..::--=--:-.:..   .:-.-:==:-.- :    .::---==---:...       |
+        |           ..:------=::.::.- -.-.--.- - : :.-==-----:..           |
+        |              ..::--=---:-:-.-.: --.- -:-:---=---:..              |
+      1 |                  ..-:-:=:=.- : ::.: -.=:+:-:=:.                  |
+        |                    : :.+:=:=:--==::--==-=:: .                    |
+        |                       : ::.---=+@++--.:..:                       |
+        |                    .   . :.--+=**:+:-.: .   .                    |
+        |                       . ....:.:.: :.:. . .                       |
+        |                     .                      .                     |
+      0 +----------------o-o-o--o-o-o-o-o--o-o-o-o-o--o-o-o----------------+
+        -3         -2         -1          0         1          2          3
+Metres, with o for a microphone.
+Power: 1 [ .:-=+*#%@] 2.1 times that of sound that doesn't line up
+
+No singer stands out inside the map.
+
+Something sings beyond the map, on a bearing of 0 degrees.
+END
+
+# Its sound fits the back of a larger map to within 1 dB.
+expect_report --width 16 --depth 7.6 << 'END'
+1 s from 16 microphones, 0.2 m apart, filtered to 3000-7000 Hz
+304,380 positions, 0.02 m apart
+
+        |                   :--:         @1         :--:                   |
+        |                    :==.        ##         ==-                    |
+        |                     -=-        =+.       -=-                     |
+      6 |                     .-=:      .::.      :--.                     |
+        |                      .--:     .::.     .--:                      |
+        |            ..         .::.    ....    .:::                       |
+        |            ....        ....   .  .   ....        ...             |
+      4 |             .....        ..          ..        .....             |
+        |               .....                          .....               |
+        |                 .....       ..    ..        .....                |
+        |                  .....       ..  ...      .....                  |
+      2 |                    .....      ..:.      .....                    |
+        |                       .....    .:.    ....                       |
+        |                           ..... . .....                          |
+        |                             ....:...                             |
+        |                               ....                               |
+      0 +--------------------------oooooooooooooo--------------------------+
+                    -5                    0                   5
+Metres, with o for a microphone.
+Power: 1 [ .:-=+*#%@] 4.7 times that of sound that doesn't line up
+
+Singer       x (m)       y (m)  level (dB)     bearing   distance (m)
+     1        0.00        7.58         0.0         0.0   7.07 to 9.53
+Bearings are in degrees right of straight ahead, from the middle of the row.
+Any distance in a singer's range fits its sound to within 1 dB.
+
+END
+
+# One cricket inside the map, and two beyond it.
+"$PROGRAM" simulate -o a.wav --cricket -1,2 --cricket 3.1,9 --cricket -5.03,6 --noise 0.005 > /dev/null
+expect_report << 'END'
+1 s from 16 microphones, 0.2 m apart, filtered to 3000-7000 Hz
+60,200 positions, 0.02 m apart
+
+      4 | .....    .                ...                                    |
+        |  ......  .                 ...                                   |
+        |    .......                 ...                                   |
+        |      ......                 ...                                  |
+        |        .....                 ..                                  |
+      3 |         ......               ...                                 |
+        |          ..... .             ...                                 |
+        |               .....          ..                                  |
+        |                 .:....       ..                                  |
+        |                  .::-:       ...                                 |
+        |                    :@@       ..                                  |
+      2 |                     #1-      ..                                  |
+        |              .       :-..   ..                                   |
+        |              ..        ......                                    |
+        |               ..          .:.                                    |
+        |                ...       .. .                                    |
+      1 |                 ...             .                                |
+        |                   ...                                            |
+        |                     .:.       .                                  |
+        |                        ....                                      |
+        |                         ..: ...                                  |
+        |                     ..       ..                                  |
+      0 +----------------o-o-o--o-o-o-o-o--o-o-o-o-o--o-o-o----------------+
+        -3         -2         -1          0         1          2          3
+Metres, with o for a microphone.
+Power: 1 [ .:-=+*#%@] 13.4 times that of sound that doesn't line up
+
+Singer       x (m)       y (m)  level (dB)     bearing   distance (m)
+     1       -1.00        2.00         0.0       -26.6   2.15 to 2.33
+Bearings are in degrees right of straight ahead, from the middle of the row.
+Any distance in a singer's range fits its sound to within 1 dB.
+
+Something sings beyond the map, on a bearing of -40 degrees.
+Something sings beyond the map, on a bearing of 19 degrees.
+END
