@@ -20,9 +20,10 @@ fn main() {
   // Half of them are within 0.3 m of the row, where a peak is narrowest.
   for seed in 1..=200 {
     scene = lone_scene(seed, if seed % 4 < 2 { 1.5 } else { 0.3 })
-    listed = scene.listed()
-    if listed is [place] and place.distance_to(scene.crickets[0].place) <= 0.1 { continue }
-    Console.print("{scene} gave {listed}")
+    report = scene.report()
+    is_near = report.listed is [place] and place.distance_to(scene.crickets[0].place) <= 0.1
+    if is_near and report.bearings.is_empty() { continue }
+    Console.print("{scene} gave {report}")
     wrong += 1
   }
 

@@ -15,6 +15,8 @@ pub data Rig {
   row: Row = Row { count: 16, spacing: 0.2 },
   rate: SampleRate = 48_000,
   step: Length = 0.02,
+  width: Length = 6.0,
+  depth: Length = 4.0,
 }
 
 // A pulse lasts `length` seconds, and its pitch falls by the fraction `sweep`.
@@ -22,6 +24,9 @@ pub data Pulse { length: F64, sweep: F64 }
 
 pub const usual = Pulse { length: 0.016, sweep: 0.25 }
 pub const pure = Pulse { length: 0.018, sweep: 0.05 }
+
+// What a report should give a cricket: a row of the table, or a line with its bearing.
+pub type Due = row | bearing
 
 // Each cricket chirps once, with four pulses. One with a `loudness` of 1 peaks at 1 a metre away.
 // It has to be listed within `vagueness` of its place, as a share of its distance.
@@ -33,6 +38,7 @@ pub data Cricket {
   may_be_missed: Bool = false,
   may_be_doubled: Bool = false,
   vagueness: F64 = 0.06,
+  due: Due = :row,
 }
 
 // A clip lasts this many seconds, and every microphone hisses at this level.
@@ -98,17 +104,31 @@ fn listed_place(line: Str) -> Point? {
   Point { x: try x.to_float(), y: try y.to_float() }
 }
 
-// Returns the singers that the report lists, in order.
-pub fn Scene.listed(self) -> List<Point> {
+fn given_bearing(line: Str) -> Int? {
+  rest = try line.strip_prefix("Something sings beyond the map, on a bearing of ")
+  (try rest.strip_suffix(" degrees.")).to_int()
+}
+
+// The singers that a report lists, and the bearings that it gives, in order.
+pub data Report { listed: List<Point>, bearings: List<Int> }
+
+pub fn Scene.report(self) -> Report {
   io.save("clip.wav", wav.encode(@record()))
   program = Env.get("PROGRAM") else panic("stet test sets PROGRAM")
-  report = exec.output("{program} map clip.wav --spacing {@rig.row.spacing} --step {@rig.step}")
+  Rig { row, step, width, depth, .. } = @rig
+  report = exec.output(
+    "{program} map clip.wav --spacing {row.spacing} --step {step} --width {width} --depth {depth}"
+  )
+
   if @noises.is_empty() and report.contains("left out") {
     fail error.other("a good microphone was left out of {self}")
   }
 
-  (_, some(table)) = report.cut_text("\nSinger") else return []
-  table.lines().filter_map(listed_place)
+  (_, table) = report.cut_text("\nSinger")
+  Report {
+    listed: (table else "").lines().filter_map(listed_place),
+    bearings: report.lines().filter_map(given_bearing),
+  }
 }
 
 // Distance gets vaguer farther out, and with a row that's shorter than the default one.
@@ -117,18 +137,30 @@ fn Cricket.is_among(self, places: [Point], row: Row) -> Bool {
   places.any(place => place.distance_to(@place) <= share * @place.distance())
 }
 
-// Whether every cricket is listed once, and nothing else is.
+// Whether every cricket gets its due once, and nothing else is reported.
 pub fn Scene.is_listed_rightly(self) -> Bool {
-  listed = @listed()
-  doubled = @crickets.count(cricket => {
+  report = @report()
+  is_right = @has_right_rows(report.listed) and @has_right_bearings(report.bearings)
+  if not is_right { Console.print("{self} gave {report}") }
+  is_right
+}
+
+fn Scene.has_right_rows(self, listed: [Point]) -> Bool {
+  crickets = @crickets.filter(cricket => cricket.due is :row)
+  doubled = crickets.count(cricket => {
     cricket.may_be_doubled and listed.count(place => cricket.is_among([place], @rig.row)) == 2
   })
 
-  is_right = listed.size == doubled + @crickets.count(cricket => cricket.is_among(listed, @rig.row))
-    and @crickets.all(cricket => cricket.may_be_missed or cricket.is_among(listed, @rig.row))
+  listed.size == doubled + crickets.count(cricket => cricket.is_among(listed, @rig.row))
+    and crickets.all(cricket => cricket.may_be_missed or cricket.is_among(listed, @rig.row))
+}
 
-  if not is_right { Console.print("{self} gave {listed}") }
-  is_right
+// They go from left to right, and each may be a degree off before it's rounded.
+fn Scene.has_right_bearings(self, bearings: [Int]) -> Bool {
+  crickets = @crickets.filter(cricket => cricket.due is :bearing)
+  due = crickets.map(cricket => cricket.place.bearing()).sorted()
+  bearings.size == due.size
+    and every index, bearing in bearings { F64(bearing).is_near(due[index], 1.5) }
 }
 
 // Two to four crickets, at least half a metre apart. Half of the scenes have uneven microphones.
