@@ -93,6 +93,11 @@ pub fn Grid.width(self) -> F64 { F64(@columns - 1) * @step }
 
 pub fn Grid.depth(self) -> F64 { F64(@lines) * @step }
 
+// Whether a point is within the map's back and sides.
+pub fn Grid.covers(self, point: Point) -> Bool {
+  point.x.abs() <= @width() / 2.0 and point.y <= @depth()
+}
+
 pub fn Grid.point(self, index: Size) -> Point {
   require index < @size()
 

@@ -95,7 +95,7 @@ fn Search.outlook(self, silenced: [Point]) -> Outlook {
 
 fn Search.strongest(self, rest: Rest, loudness: Loudness, needed_contrast: F64 = 0.0) -> Found? {
   var survey = Survey.new(rest, @row, loudness)
-  peak = try survey.peak(@grid, needed_contrast)
+  peak = try survey.peak(@grid.points(), needed_contrast)
   @describe(survey, peak)
 }
 

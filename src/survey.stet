@@ -6,7 +6,7 @@ import parallel
 import ./beam { Tracks }
 import ./bounds { Bounds, shortlist }
 import ./correlation { Correlations }
-import ./geometry { Grid, Point, Row, SampleRate }
+import ./geometry { Point, Row, SampleRate }
 import ./leftover { Channel, Loudness, run }
 import ./steering { Listener }
 import ./subtraction { Rest }
@@ -36,35 +36,52 @@ pub fn Survey.new(rest: Rest, row: Row, loudness: Loudness) -> Survey {
   }
 }
 
-// Returns the map's peak, unless it has less than this contrast.
-pub fn Survey.peak(edit self, grid: Grid, least_contrast: F64) -> Peak? {
+// Returns the peak of a map of these points, unless it has less than this contrast.
+pub fn Survey.peak(edit self, points: [Point], least_contrast: F64) -> Peak? {
+  @correlate()
+  correlations = @correlations else return @strongest(points, least_contrast)
+  @peak_within(points, @estimates(points), correlations.unaligned, least_contrast)
+}
+
+// Returns the indexes of the `count` strongest points, in order. Unlike the other answers, this one
+// may settle a near tie either way.
+pub fn Survey.strongest_few(edit self, points: [Point], count: Size) -> List<Size> {
+  @correlate()
+  estimates = @estimates(points)
+  var indexes = List.filled_by(points.size, index => Size(index))
+  indexes.sort_by(index => -estimates[index].most)
+  indexes.first_items(count).sorted()
+}
+
+fn Survey.correlate(edit self) {
   longest_lag = @row.longest_delay(@rate)
-  if not correlation.is_affordable(@row.count, @frames, longest_lag) {
-    return @strongest(grid.points(), least_contrast)
+  if @correlations is none and correlation.is_affordable(@row.count, @frames, longest_lag) {
+    @correlations =
+      Correlations.new(@row.count, @frames, longest_lag, (start, end) => @tracks(start, end))
   }
+}
 
-  correlations =
-    Correlations.new(@row.count, @frames, longest_lag, (start, end) => @tracks(start, end))
-  estimates = parallel.filled_by(grid.size(), index => {
-    correlations.energy(@row.delays(grid.point(index), @rate))
-  })
-
-  unaligned = correlations.unaligned
-  @correlations = correlations
-  @peak_within(grid, estimates, unaligned, least_contrast)
+// A row that's too long to correlate has its points measured.
+fn Survey.estimates(self, points: [Point]) -> List<Bounds> {
+  match @correlations {
+    some(correlations) =>
+      parallel.map(points, point => correlations.energy(@row.delays(point, @rate)))
+    none =>
+      @measure(points).energies.map(energy => Bounds { least: F64(energy), most: F64(energy) })
+  }
 }
 
 // Measures only the positions that the estimates don't rule out.
 fn Survey.peak_within(
   self,
-  grid: Grid,
+  points: [Point],
   estimates: [Bounds],
   unaligned: Int,
   least_contrast: F64,
 ) -> Peak? {
-  highest = estimates.max_by(each => each.most) else panic("a grid has a position")
+  highest = estimates.max_by(each => each.most) else panic("a map has a position")
   if steering.contrast(highest.most, unaligned) < least_contrast { return none }
-  @strongest(shortlist(estimates).map(index => grid.point(index)), least_contrast)
+  @strongest(shortlist(estimates).map(index => points[index]), least_contrast)
 }
 
 // In a tie, this takes the first, as a map does.

@@ -1,3 +1,4 @@
+import ./geometry { Grid }
 import ./meadow { Meadow, tone_at }
 import ./recording { Recording }
 import ./subtraction { without_singers }
@@ -16,10 +17,10 @@ fn expect_same_as_map(recording: Recording, row: Row, grid: Grid) {
     expect survey.first_below(grid.points(), F64(least + 1)) == map.energies.find(least)
     expect survey.first_below(grid.points(), F64(energy))
       == map.energies.find_where(other => other < energy)
-    expect survey.peak(grid, contrast) == Peak { position: grid.point(map.peak()), energy }
+    expect survey.peak(grid.points(), contrast) == Peak { position: grid.point(map.peak()), energy }
   }
 
-  expect survey.peak(grid, contrast + 1e-9) is none
+  expect survey.peak(grid.points(), contrast + 1e-9) is none
 }
 
 test "a survey answers as the whole map does" (seed: Int, frames: u16) {
@@ -60,6 +61,6 @@ test "the peak is found even if every estimate is as wrong as it may be" (seed: 
 
   whole = without_singers(recording, row, [])
   survey = Survey.new(whole, row, whole.loudness())
-  expect survey.peak_within(grid, estimates, map.unaligned, map.contrast(map.peak()))
+  expect survey.peak_within(grid.points(), estimates, map.unaligned, map.contrast(map.peak()))
     == Peak { position: grid.point(map.peak()), energy: best }
 }
