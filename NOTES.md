@@ -8,9 +8,10 @@ None.
 2. A lone, clear chirp from 0.2 m to 1.5 m in front of the default row is listed within 10 cm of
    where it was placed, unless it's a nearly pure song within 0.4 m of the row. This is about the
    list: the picture and the CSV may peak at a ghost.
-3. With only noise, or a few clear crickets inside the map, I'm not sent to look for a cricket that
-   isn't there, or twice for the same one. README.md's limits are accepted: crickets in unison or
-   very near the row, only eight microphones, only 16,000 samples a second, and noisy microphones.
+3. With only noise, or a few clear singers, wherever they are, I'm not sent to search a spot on the
+   map where nothing sings, or twice for the same singer. One whose sound fits the map to within 1 dB
+   is still listed there. README.md's limits are accepted: crickets in unison or very near the row,
+   only eight microphones, only 16,000 samples a second, and noisy microphones.
 4. Every report admits that distance gets vague far from the microphones, and that pure tones can
    leave ghost peaks.
 5. A damaged recording is refused with a reason, and never crashes the command.
@@ -24,16 +25,19 @@ None.
 - A row has 2 to 256 evenly spaced microphones. They share a 16-bit sum, so after filtering the
   samples are scaled to fit it, which leaves 12 bits each for sixteen microphones.
 - Rows of over 32 microphones stay, slow as they are, and so does the default step of 2 cm.
-- Power isn't corrected for distance. A singer's level is as heard at the row, against the first's.
+- Power isn't corrected for distance. A singer's level is as heard at the row, against that of the
+  table's first singer.
 - The picture and the CSV show the whole recording, ghosts included. The list of singers comes from
   subtracting each one and mapping again, so a faint singer's number may stand on a dark spot.
+- A singer beyond the map's back or sides gets no row and no mark, but a line with its bearing, in
+  whole degrees. Those lines go from left to right, before any about microphones.
 - The first singer may be listed between the map's positions, at a quarter step, if it's near the row
   and is stronger there than the map's peak. Off the ends of the row it has to be 5% stronger.
 - A microphone is left out if the sound that no singer explains is over eight times as strong there
   as at three quarters of the row, and as at a neighbor, and is over an eighth of all that it heard.
   The report numbers it from the left, from 1. The picture and the CSV leave it out too, and `--check`
   checks each map that's made on the way.
-- There are always fewer singers than microphones.
+- There are always fewer singers than microphones, counting those beyond the map.
 - The report warns if `--step` is over half a wavelength at `--high`, since a near singer may then be
   misplaced.
 - `map` refuses a clip that's shorter than sound takes to cross the row, a band that reaches half the

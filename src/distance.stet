@@ -7,7 +7,7 @@ import ./survey { Peak, Survey }
 pub data Spread { nearest: F64, farthest: F64? }
 
 // A distance fits if it has this share of the peak's energy, which is 1 dB down.
-const good_fit = 0.8
+pub const good_fit = 0.8
 
 // The search goes in steps of 1%, to about twenty times nearer and farther.
 const ratio = 1.01

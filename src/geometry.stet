@@ -98,6 +98,13 @@ pub fn Grid.covers(self, point: Point) -> Bool {
   point.x.abs() <= @width() / 2.0 and point.y <= @depth()
 }
 
+// Where the line from the middle of the row to a point beyond the map leaves the map.
+pub fn Grid.edge_toward(self, point: Point) -> Point {
+  to_side = if point.x.abs() > @width() / 2.0 { @width() / 2.0 / point.x.abs() } else { 1.0 }
+  share = min(to_side, @depth() / point.y)
+  Point { x: point.x * share, y: point.y * share }
+}
+
 pub fn Grid.point(self, index: Size) -> Point {
   require index < @size()
 

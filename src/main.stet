@@ -10,7 +10,7 @@ import ./meadow { Meadow }
 import ./noisy
 import ./recording { Recording }
 import ./report { Setup }
-import ./singers { Found }
+import ./singers { Singers }
 import ./steering { EnergyMap, Listener }
 import ./wav
 
@@ -121,11 +121,11 @@ fn map_recording(file: cli.File, options: Mapping) {
     :shades
   }
 
-  picture = chart.draw(map, setup.row, found.map(singer => singer.position), style)
+  picture = chart.draw(map, setup.row, found.listed.map(singer => singer.position), style)
   io.write_stdout(report.write(setup, heard, picture, found, muted))
 }
 
-type Findings { map: EnergyMap, found: List<Found>, muted: List<Size> }
+type Findings { map: EnergyMap, found: Singers, muted: List<Size> }
 
 // A noisy microphone only shows once the singers are known, so this then mutes it and starts again.
 // It mutes a quarter of the row at most.
@@ -134,8 +134,7 @@ fn search(edit heard: Recording, setup: Setup, is_checked: Bool) -> Findings {
   loop {
     map = make_map(heard, setup, is_checked)
     found = singers.find(heard, setup.row, setup.band, map)
-    places = found.map(singer => singer.position)
-    culprits = noisy.microphones(heard, setup.row, places, setup.row.count / 4 - muted.size)
+    culprits = noisy.microphones(heard, setup.row, found.places(), setup.row.count / 4 - muted.size)
     if culprits.is_empty() { return Findings { map, found, muted: muted.sorted() } }
 
     for index in culprits { heard.mute(index) }

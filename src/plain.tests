@@ -3,7 +3,8 @@ import math
 import parallel
 import ./blocks { hop }
 import ./distance { Spread }
-import ./geometry { Point, Row }
+import ./filter { Band }
+import ./geometry { Grid, Point, Row }
 import ./recording { Recording }
 import ./steering { EnergyMap, Listener }
 import ./subtraction { Fit }
@@ -190,4 +191,48 @@ pub fn first_peak(listener: Listener, map: EnergyMap) -> Peak {
   is_apart = best.position.distance_to(peak.position) > 3.0 * grid.step
   is_off_end = 2.0 * best.position.x.abs() > listener.row.length()
   if is_apart and (not is_off_end or 20 * best.energy > 21 * top) { best } else { peak }
+}
+
+// Measures every place on the ellipses that's beyond the map, and then twice looks closer at the
+// sixteen strongest. A place is how far across an ellipse it is, and how near that ellipse is.
+pub fn peak_beyond(listener: Listener, band: Band, grid: Grid) -> Peak {
+  length = listener.row.length()
+  count = (length * band.high / 343.0).ceil().to_int_clamped(4, 128)
+  var gap = 1.0 / F64(count), places = List<(F64, F64)>()
+  for ellipse in 0..count {
+    for index in 0..4 * count {
+      places.push(((F64(index) + 0.5) * gap / 2.0 - 1.0, (F64(ellipse) + 0.5) * gap))
+    }
+  }
+
+  var looks = 0
+  loop {
+    places.retain(((across, nearness)) => across.abs() < 1.0 and 1e-6 < nearness < 1.0)
+    places.retain(place => not grid.covers(on_ellipse(place, length)))
+    points = places.map(place => on_ellipse(place, length))
+    energies = listener.energies(points)
+    ranks = List.filled_by(points.size, index => index).sorted_by(index => -energies[index])
+    if looks == 2 {
+      return Peak { position: points[ranks[0]], energy: energies[ranks[0]] }
+    }
+
+    (looks, gap) = (looks + 1, gap / 4.0)
+    suspects = ranks.first_items(16).sorted().map(index => places[index])
+    places.clear()
+    for (across, nearness) in suspects {
+      for up in -2..=2 {
+        for right in -2..=2 {
+          places.push((across + F64(right) * gap / 2.0, nearness + F64(up) * gap))
+        }
+      }
+    }
+  }
+}
+
+fn on_ellipse(place: (F64, F64), length: F64) -> Point {
+  (across, nearness) = place
+  Point {
+    x: length / 4.0 * (1.0 / nearness + nearness) * across,
+    y: length / 4.0 * (1.0 / nearness - nearness) * (1.0 - across * across).sqrt(),
+  }
 }

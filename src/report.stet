@@ -3,7 +3,7 @@ import ./distance { Spread }
 import ./filter { Band }
 import ./geometry { Grid, Row, speed_of_sound }
 import ./recording { Recording }
-import ./singers { Found }
+import ./singers { Singers }
 import ./steering { EnergyMap }
 
 pub const caveats = """
@@ -23,13 +23,17 @@ pub fn write(
   setup: Setup,
   recording: Recording,
   picture: Str,
-  singers: [Found],
+  singers: Singers,
   muted: [Size] = [],
 ) -> Text {
   claim result.ends_with(caveats)
 
   var text = heading(setup, recording)
   text.add("\n{picture}\n{singer_table(singers)}\n")
+  for bearing in singers.beyond.map(place => place.bearing()).sorted() {
+    text.add("Something sings beyond the map, on a bearing of {fixed(bearing, 0)} degrees.\n")
+  }
+
   for index in muted {
     text.add("Microphone {index + 1} was left out, for a loud sound that no singer explains.\n")
   }
@@ -52,11 +56,13 @@ fn heading(setup: Setup, recording: Recording) -> Text {
     """
 }
 
-fn singer_table(singers: [Found]) -> Text {
-  if singers.is_empty() { return "No singer stands out from the noise.\n" }
+fn singer_table(singers: Singers) -> Text {
+  if singers.listed.is_empty() {
+    return "No singer stands out {if singers.beyond.is_empty() { "from the noise" } else { "inside the map" }}.\n"
+  }
 
   var text = table_line("Singer", ["x (m)", "y (m)", "level (dB)", "bearing"], "distance (m)")
-  for index, singer in singers {
+  for index, singer in singers.listed {
     (position, level) = (singer.position, 10.0 * singer.level.log10())
     cells = [
       fixed(position.x, 2),

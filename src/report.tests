@@ -1,5 +1,6 @@
 import random
 import ./geometry { Point }
+import ./singers { Found }
 
 const clip = Recording { rate: 48_000, frames: 0, channels: [[], []] }
 
@@ -12,7 +13,7 @@ fn setup_with(step: F64) -> Setup {
 }
 
 test "a report, in full" {
-  singers = [
+  listed = [
     Found {
       position: Point { x: -0.3, y: 1.56 },
       level: 1.0,
@@ -25,7 +26,7 @@ test "a report, in full" {
     },
   ]
 
-  expect write(setup_with(0.02), clip, "PICTURE\n", singers) == """
+  expect write(setup_with(0.02), clip, "PICTURE\n", Singers { listed }) == """
     0 s from 2 microphones, 0.2 m apart, filtered to 3000-7000 Hz
     60,200 positions, 0.02 m apart
 
@@ -46,25 +47,39 @@ test "a report, in full" {
 }
 
 test "a report says when nothing was found" {
-  expect write(setup_with(0.02), clip, "", []).contains("No singer stands out")
+  expect write(setup_with(0.02), clip, "", Singers {})
+    .contains("No singer stands out from the noise.")
+}
+
+test "bearings go from left to right, in whole degrees, just before the microphones" {
+  beyond = [Point { x: 3.1, y: 9.0 }, Point { x: -0.01, y: 8.0 }, Point { x: -5.03, y: 6.0 }]
+  expect write(setup_with(0.02), clip, "", Singers { beyond }, [1]).ends_with("""
+    No singer stands out inside the map.
+
+    Something sings beyond the map, on a bearing of -40 degrees.
+    Something sings beyond the map, on a bearing of 0 degrees.
+    Something sings beyond the map, on a bearing of 19 degrees.
+    Microphone 2 was left out, for a loud sound that no singer explains.
+    {caveats}
+    """)
 }
 
 test "a report names just the microphones that were left out" (are_muted: [Bool; 8]) {
   muted = List.filled_by(8, index => Size(index)).filter(index => are_muted[index])
-  text = write(setup_with(0.02), clip, "", [], muted)
+  text = write(setup_with(0.02), clip, "", Singers {}, muted)
   for index, is_muted in are_muted {
     expect text.count("Microphone {index + 1} was left out") == if is_muted { 1 } else { 0 }
   }
 }
 
 test "a report warns of a step that's over half a wavelength" {
-  expect write(setup_with(0.025), clip, "", []).contains("smaller --step")
-  expect not write(setup_with(0.024), clip, "", []).contains("smaller --step")
+  expect write(setup_with(0.025), clip, "", Singers {}).contains("smaller --step")
+  expect not write(setup_with(0.024), clip, "", Singers {}).contains("smaller --step")
 }
 
 test "listening lower as well doesn't silence that warning" {
   setup = Setup { ..setup_with(0.04), band: Band { low: 1000.0, high: 7000.0 } }
-  expect write(setup, clip, "", []).contains("smaller --step")
+  expect write(setup, clip, "", Singers {}).contains("smaller --step")
 }
 
 test "it warns if the step is too coarse for any song in the band" (seed: Int) {
@@ -76,7 +91,7 @@ test "it warns if the step is too coarse for any song in the band" (seed: Int) {
   }
 
   step = speed_of_sound / pitch / 2.0 * (1.001 + 0.5 * rng.float())
-  expect write(Setup { ..setup_with(step), band }, clip, "", []).contains("smaller --step")
+  expect write(Setup { ..setup_with(step), band }, clip, "", Singers {}).contains("smaller --step")
 }
 
 test "the CSV has a line for each position" {

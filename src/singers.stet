@@ -3,7 +3,9 @@
 // A singer's ghosts can be stronger than a quieter singer's true peak, so the map's local peaks
 // would be a poor list. Instead this takes the strongest peak, subtracts that sound from the
 // recording, and finds the peak of what's left. The singer's ghosts go away with it.
+// A singer beyond the map has ghosts on it too, so it's found and subtracted in the same way.
 import ./between { near_lines }
+import ./beyond
 import ./distance { Spread }
 import ./filter { Band }
 import ./geometry { Grid, Point, Row, SampleRate }
@@ -13,34 +15,68 @@ import ./steering { EnergyMap }
 import ./subtraction { Rest, without_singers }
 import ./survey { Peak, Survey }
 
-// `level` is the power as heard at the row, as a fraction of the first singer's.
+// `level` is the power as heard at the row, as a fraction of the first listed singer's.
 pub data Found { position: Point, level: F64, spread: Spread }
+
+// `listed` has the singers whose sound fits the map, in the order that they were found. Only the
+// bearings of those `beyond` it can be trusted.
+pub data Singers { listed: List<Found> = [], beyond: List<Point> = [] }
+
+pub fn Singers.places(self) -> List<Point> { @listed.map(singer => singer.position) + @beyond }
+
+// A peak that the search has taken. It's subtracted at `source`, which is its position unless it
+// comes from a little beyond the map.
+type Sound { kind: Kind, position: Point, source: Point, power: F64, spread: Spread }
+type Kind = on_map | beyond_map
 
 // Subtracting a singer leaves a trace of it, so peaks 22 dB below the first aren't trusted.
 const faintest_level = 0.0063
 
-// Returns the singers in the order that they were found, which begins with the strongest peak.
 // `map` has to be the map of `heard`, which has been filtered to `band`.
-pub fn find(heard: Recording, row: Row, band: Band, map: EnergyMap) -> List<Found> {
+pub fn find(heard: Recording, row: Row, band: Band, map: EnergyMap) -> Singers {
   whole = without_singers(heard, row, [])
   loudness = whole.loudness()
-  if map.contrast(map.peak()) < least_contrast(heard, band, loudness.busy_frames(), 0) { return [] }
-
-  survey = Survey.new(whole, row, loudness)
+  needed = least_contrast(heard, band, loudness.busy_frames(), 0)
+  var survey = Survey.new(whole, row, loudness)
+  var search = Search { heard, row, band, grid: map.grid }
   peak = between.strongest(map, row, survey)
-  search = Search { heard, row, band, grid: map.grid, first_power: power(survey, peak) }
-  var found: List<Found> = [search.describe(survey, peak)], silenced: List<Point> = [peak.position]
+  on_map: Peak? = if map.contrast(map.peak()) < needed { none } else { peak }
+  first = search.next_sound(edit survey, [], on_map, needed) else return Singers {}
+
+  // The limit goes by the map's own peak, so that a loud singer beyond the map doesn't hide faint
+  // ones inside it. That singer is subtracted more cleanly than its ghosts could be.
+  search.least_power = faintest_level * power(survey, peak)
+    / if first.kind is :on_map { 1.0 } else { 2.0 }
+
+  sounds = search.sounds_from(first)
+  listed = sounds.filter(sound => sound.kind is :on_map)
+  Singers {
+    listed: listed.map(sound => Found {
+      position: sound.position,
+      level: sound.power / listed[0].power,
+      spread: sound.spread,
+    }),
+    beyond: sounds
+      .filter(sound => sound.kind is :beyond_map and sound.power >= faintest_level * first.power)
+      .map(sound => sound.position),
+  }
+}
+
+type Search { heard: read Recording, row: Row, band: Band, grid: Grid, least_power: F64 = 0.0 }
+
+fn Search.sounds_from(self, first: Sound) -> List<Sound> {
+  var sounds: List<Sound> = [first], silenced: List<Point> = [first.source]
 
   // A row can only tell apart fewer sounds than it has microphones.
   var foreseen: Outlook? = none
-  while silenced.size < row.count - 1 {
-    outlook = foreseen.take() else search.outlook(silenced)
+  while silenced.size < @row.count - 1 {
+    outlook = foreseen.take() else @outlook(silenced)
     var next = outlook.candidate else break
 
     // The rival wins if it explains more of the recording along with the known singers.
-    if outlook.rival is some(rival) and search.is_challenge(rival, next, found) {
-      without_rival = search.outlook(copy silenced + [rival.position])
-      without_next = search.outlook(copy silenced + [next.position])
+    if outlook.rival is some(rival) and @is_challenge(rival, next, sounds) {
+      without_rival = @outlook(copy silenced + [rival.source])
+      without_next = @outlook(copy silenced + [next.source])
       if without_rival.unexplained < without_next.unexplained {
         (next, foreseen) = (rival, without_rival)
       } else {
@@ -48,21 +84,19 @@ pub fn find(heard: Recording, row: Row, band: Band, map: EnergyMap) -> List<Foun
       }
     }
 
-    if not found.any(singer => next.is_trace_of(singer, row, heard.rate, band, map.grid.step)) {
-      found.push(next)
+    if not sounds.any(singer => next.is_trace_of(singer, @row, @heard.rate, @band, @grid.step)) {
+      sounds.push(next)
     }
 
-    silenced.push(next.position)
+    silenced.push(next.source)
   }
 
-  found
+  sounds
 }
-
-type Search { heard: read Recording, row: Row, band: Band, grid: Grid, first_power: F64 }
 
 // The energy that's left without some singers, and its strongest peak if that stands out. `rival`
 // is the peak after a strict fit, if that's worth considering.
-type Outlook { unexplained: F64, candidate: Found? = none, rival: Found? = none }
+type Outlook { unexplained: F64, candidate: Sound? = none, rival: Sound? = none }
 
 // With this many singers, fitting them strictly again takes much longer than looking for a rival
 // that may not be needed.
@@ -71,47 +105,99 @@ const many_singers = 3
 fn Search.outlook(self, silenced: [Point]) -> Outlook {
   var rest = without_singers(@heard, @row, silenced, :strict)
   strict_loudness = rest.loudness()
-  early_rival = if silenced.size >= many_singers { @strongest(rest, strict_loudness) } else { none }
+  early_rival = if silenced.size >= many_singers {
+    @strongest(rest, silenced, strict_loudness)
+  } else {
+    none
+  }
 
   rest.loosen()
   loudness = rest.loudness()
   unexplained = loudness.energy
   needed = least_contrast(@heard, @band, loudness.busy_frames(), silenced.size)
-  candidate = @strongest(rest, loudness, needed) else return Outlook { unexplained }
-  if candidate.level < faintest_level { return Outlook { unexplained } }
+  candidate = @strongest(rest, silenced, loudness, needed) else return Outlook { unexplained }
+  if candidate.power < @least_power { return Outlook { unexplained } }
 
   // A loose fit also subtracts most of any cricket that sings in unison with a known one, and
   // what's left of it may peak at a ghost. A strict fit spares it, so that's worth a second look
   // if what it spares is over half of the candidate's own energy.
-  own_energy = candidate.level * @first_power / F64(@row.count)
+  own_energy = candidate.power / F64(@row.count)
   if strict_loudness.energy - unexplained <= own_energy / 2.0 {
     return Outlook { unexplained, candidate }
   }
 
-  rival =
-    early_rival else @strongest(without_singers(@heard, @row, silenced, :strict), strict_loudness)
+  rival = early_rival
+    else @strongest(without_singers(@heard, @row, silenced, :strict), silenced, strict_loudness)
   Outlook { unexplained, candidate, rival }
 }
 
-fn Search.strongest(self, rest: Rest, loudness: Loudness, needed_contrast: F64 = 0.0) -> Found? {
+fn Search.strongest(
+  self,
+  rest: Rest,
+  silenced: [Point],
+  loudness: Loudness,
+  needed_contrast: F64 = 0.0,
+) -> Sound? {
   var survey = Survey.new(rest, @row, loudness)
-  peak = try survey.peak(@grid.points(), needed_contrast)
-  @describe(survey, peak)
+  on_map = survey.peak(@grid.points(), needed_contrast)
+  @next_sound(edit survey, silenced, on_map, needed_contrast)
 }
 
-fn Search.describe(self, survey: Survey, peak: Peak) -> Found {
-  Found {
+// Peaks, and what they explain, can differ by this share through rounding alone.
+const toss_up = 0.05
+
+// Chooses between the map's peak, if that stands out, and the strongest place beyond the map.
+// `survey` has to be of what's left without the `silenced`.
+fn Search.next_sound(
+  self,
+  edit survey: Survey,
+  silenced: [Point],
+  on_map: Peak?,
+  needed_contrast: F64,
+) -> Sound? {
+  own_power = on_map.map(peak => power(survey, peak)) else 0.0
+  to_match = survey.contrast_of(max((1.0 - toss_up) * own_power, @least_power))
+  far = beyond.peak(edit survey, @row, @band, @grid, max(needed_contrast, to_match))
+    else return describe(survey, try on_map, :on_map)
+
+  own = on_map else return describe(survey, far, :beyond_map)
+  sound = describe(survey, own, :on_map)
+
+  // A ghost can be as strong as a singer, but a strict fit there explains less. So does one at the
+  // wrong distance off the end of the row, where only the loudness tells the two apart.
+  gain = @unexplained(silenced, own.position) - @unexplained(silenced, far.position)
+  if gain <= toss_up * own_power / F64(@row.count) { return sound }
+
+  // The map's peak may be some other singer, so the edge is tried too.
+  fit = distance.good_fit * F64(far.energy)
+  if F64(own.energy) < fit
+      and survey.first_below([@grid.edge_toward(far.position)], fit) is not none {
+    return describe(survey, far, :beyond_map)
+  }
+
+  is_same_peak = sound.cycles_from(far.position, @row, @heard.rate, @band) < 1.0
+  if is_same_peak { Sound { ..sound, source: far.position } } else { sound }
+}
+
+fn Search.unexplained(self, silenced: [Point], another: Point) -> F64 {
+  without_singers(@heard, @row, copy silenced + [another], :strict).loudness().energy
+}
+
+fn describe(survey: Survey, peak: Peak, kind: Kind) -> Sound {
+  Sound {
+    kind,
     position: peak.position,
-    level: power(survey, peak) / @first_power,
+    source: peak.position,
+    power: power(survey, peak),
     spread: distance.spread(survey, peak),
   }
 }
 
 // A strict fit can leave a loud trace, so its peak doesn't count beside a singer.
-fn Search.is_challenge(self, rival: Found, candidate: Found, singers: [Found]) -> Bool {
-  rival.level > candidate.level
+fn Search.is_challenge(self, rival: Sound, candidate: Sound, singers: [Sound]) -> Bool {
+  rival.power > candidate.power
     and rival.position != candidate.position
-    and singers.all(singer => rival.cycles_from(singer, @row, @heard.rate, @band) >= 2.0)
+    and singers.all(singer => rival.cycles_from(singer.position, @row, @heard.rate, @band) >= 2.0)
 }
 
 // Undoes the survey's gain, so that the peaks of different maps can be compared.
@@ -138,9 +224,9 @@ fn least_contrast(heard: Recording, band: Band, busy_frames: F64, subtracted: Si
 // If a singer's position was a little out, subtracting it leaves a much fainter peak beside it.
 // Near the row, where a peak can be narrower than the map's step, that trace is louder and farther
 // off.
-fn Found.is_trace_of(
+fn Sound.is_trace_of(
   self,
-  singer: Found,
+  singer: Sound,
   row: Row,
   rate: SampleRate,
   band: Band,
@@ -148,12 +234,12 @@ fn Found.is_trace_of(
 ) -> Bool {
   is_near_row = singer.position.y <= F64(near_lines) * step
   (cycles, share) = if is_near_row { (2.0, 0.2) } else { (1.5, 0.08) }
-  @cycles_from(singer, row, rate, band) < cycles and @level < share * singer.level
+  @cycles_from(singer.position, row, rate, band) < cycles and @power < share * singer.power
 }
 
-// How much the delays differ from the singer's along the row, in cycles of the band's middle pitch.
-fn Found.cycles_from(self, singer: Found, row: Row, rate: SampleRate, band: Band) -> F64 {
-  (own, others) = (row.delays(@position, rate), row.delays(singer.position, rate))
+// How much the delays differ from a place's along the row, in cycles of the band's middle pitch.
+fn Sound.cycles_from(self, place: Point, row: Row, rate: SampleRate, band: Band) -> F64 {
+  (own, others) = (row.delays(@position, rate), row.delays(place, rate))
   gaps = List.filled_by(row.count, index => own[index] - others[index]).sorted()
   F64(gaps[row.count - 1] - gaps[0]) / F64(rate) * band.middle()
 }

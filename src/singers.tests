@@ -16,7 +16,7 @@ fn cricket(index: Size, pitch: F64) -> Singer {
 
 fn find_in(singers: List<Singer>, noise: F64, seed: Int = 1) -> List<Found> {
   heard = band.apply(Meadow { singers, noise }.record(row, 48_000, 900, seed))
-  find(heard, row, band, Listener.new(heard, row).map(grid))
+  find(heard, row, band, Listener.new(heard, row).map(grid)).listed
 }
 
 test "a lone cricket is listed once, with or without noise" {
@@ -32,6 +32,18 @@ test "two crickets are listed with the louder first" {
   expect 0.2 < found[1].level < 0.6
 }
 
+test "a louder cricket beyond the map isn't listed, and levels start from one that is" {
+  (inside, far) = (
+    cricket(100, 4800.0),
+    Singer { position: Point { x: 0.34, y: 0.22 }, song: :chirps(4400.0, 0.0, 0.3) },
+  )
+  heard = band.apply(Meadow { singers: [inside, far], noise: 0.1 }.record(row, 48_000, 900, 1))
+  Singers { listed, beyond: places, .. } =
+    find(heard, row, band, Listener.new(heard, row).map(grid))
+  expect listed.map(singer => (singer.position, singer.level)) == [(inside.position, 1.0)]
+  expect places is [place] and place.distance_to(far.position) < 0.02
+}
+
 test "noise alone has no singers" { expect find_in([], 1.0, each(1..=4)) == [] }
 
 test "silence has no singers" { expect find_in([], 0.0) == [] }
@@ -40,11 +52,12 @@ test "a lone pulse in a longer clip is listed, even with two microphones" {
   (pair, place) = (Row { count: 2, spacing: 0.1 }, Point { x: 0.0, y: 0.2 })
   singers = [Singer { position: place, song: :chirps(4500.0, 0.09, 1.0) }]
   heard = band.apply(Meadow { singers, noise: 0.02 }.record(pair, 48_000, 5200, 1))
-  expect find(heard, pair, band, Listener.new(heard, pair).map(grid)).size == 1
+  expect find(heard, pair, band, Listener.new(heard, pair).map(grid)).listed.size == 1
 }
 
-fn peak_at(x: F64, level: F64) -> Found {
-  Found { position: Point { x, y: 1.0 }, level, spread: Spread { nearest: 0.0, farthest: none } }
+fn peak_at(x: F64, power: F64) -> Sound {
+  (position, spread) = (Point { x, y: 1.0 }, Spread { nearest: 0.0, farthest: none })
+  Sound { kind: :on_map, position, source: position, power, spread }
 }
 
 // Whether a peak this far to one side of a singer, which is a metre from the row, is its trace.
@@ -65,59 +78,110 @@ test "over 25 steps from the row, a trace has to be fainter and closer" {
 }
 
 // The slow way to the same list: store what each subtraction leaves, and map all of it.
-fn plain_find(heard: Recording, map: EnergyMap) -> List<Found> {
-  var found = List<Found>(), silenced = List<Point>()
-  var rest = copy heard, rest_map = copy map
+fn plain_find(heard: Recording, map: EnergyMap) -> Singers {
+  var found = List<Sound>(), silenced = List<Point>()
+  var rest = copy heard, rest_map = copy map, least_power = 0.0
   first = plain.first_peak(Listener.new(heard, row), map)
-  first_power = plain_power(heard, first.energy)
 
   // A row can only tell apart fewer sounds than it has microphones.
   while silenced.size < row.count - 1 {
     needed = least_contrast(heard, band, plain.busy_frames(rest), silenced.size)
-    if rest_map.contrast(rest_map.peak()) < needed { break }
-
     peak = if silenced.is_empty() { first } else { peak_on(rest_map) }
-    var candidate = describe(rest, peak, first_power)
-    if candidate.level < faintest_level { break }
+    on_map: Peak? = if rest_map.contrast(rest_map.peak()) < needed { none } else { peak }
+    var candidate = plain_next(heard, rest, silenced, on_map, needed, least_power) else break
+    if candidate.power < least_power { break }
 
     strict = plain.without_singers(heard, row, silenced, :strict)
-    own_energy = plain_power(rest, peak.energy) / F64(row.count)
-    if strict.energy() - rest.energy() > own_energy / 2.0 {
-      rival = describe(strict, peak_on(Listener.new(strict, row).map(map.grid)), first_power)
-      is_apart = found.all(singer => rival.cycles_from(singer, row, heard.rate, band) >= 2.0)
+    if strict.energy() - rest.energy() > candidate.power / F64(row.count) / 2.0 {
+      strict_peak = peak_on(Listener.new(strict, row).map(map.grid))
+      rival = plain_next(heard, strict, silenced, strict_peak, 0.0, least_power)
+        else panic("there's a peak")
+      is_apart =
+        found.all(singer => rival.cycles_from(singer.position, row, heard.rate, band) >= 2.0)
       if is_apart and rival.is_likelier_than(candidate, heard, silenced) { candidate = rival }
+    }
+
+    if silenced.is_empty() {
+      least_power = plain_power(heard, first.energy)
+        * if candidate.kind is :on_map { 0.0063 } else { 0.00315 }
     }
 
     if not found.any(singer => candidate.is_trace_of(singer, row, heard.rate, band, grid.step)) {
       found.push(candidate)
     }
 
-    silenced.push(candidate.position)
+    silenced.push(candidate.source)
     rest = plain.without_singers(heard, row, silenced)
     rest_map = Listener.new(rest, row).map(map.grid)
   }
 
-  found
+  var singers = Singers {}
+  for sound in found {
+    if found.first_where(other => other.kind is :on_map) is some(top) and sound.kind is :on_map {
+      singers.listed.push(Found {
+        position: sound.position,
+        level: sound.power / top.power,
+        spread: sound.spread,
+      })
+    } else if sound.power >= 0.0063 * found[0].power {
+      singers.beyond.push(sound.position)
+    }
+  }
+
+  singers
+}
+
+// A singer is beyond the map if a place there explains more, and the map has no fit within 1 dB.
+fn plain_next(
+  heard: Recording,
+  rest: Recording,
+  known: [Point],
+  on_map: Peak?,
+  needed: F64,
+  least_power: F64,
+) -> Sound? {
+  listener = Listener.new(rest, row)
+  far = plain.peak_beyond(listener, band, grid)
+  far_sound = plain_sound(rest, far, :beyond_map)
+  stands_out = far_sound.power >= least_power
+    and steering.contrast(F64(far.energy), listener.tracks.unaligned(rest.frames)) >= needed
+  own = on_map else return if stands_out { far_sound } else { none }
+  var sound = plain_sound(rest, own, :on_map)
+  if not stands_out or far_sound.power < 0.95 * sound.power { return sound }
+
+  left = [own, far].map(
+    peak => plain.without_singers(heard, row, known + [peak.position], :strict).energy()
+  )
+  if left[0] - left[1] <= 0.05 * sound.power / F64(row.count) { return sound }
+
+  best_fit = max(own.energy, listener.energies([grid.edge_toward(far.position)])[0])
+  if F64(best_fit) < 0.8 * F64(far.energy) { return far_sound }
+  if sound.cycles_from(far.position, row, heard.rate, band) < 1.0 { sound.source = far.position }
+  sound
 }
 
 fn peak_on(map: EnergyMap) -> Peak {
   Peak { position: map.grid.point(map.peak()), energy: map.energies[map.peak()] }
 }
 
-fn describe(rest: Recording, peak: Peak, first_power: F64) -> Found {
-  Found {
+fn plain_sound(rest: Recording, peak: Peak, kind: Kind) -> Sound {
+  Sound {
+    kind,
     position: peak.position,
-    level: plain_power(rest, peak.energy) / first_power,
+    source: peak.position,
+    power: plain_power(rest, peak.energy),
     spread: plain.spread(Listener.new(rest, row), peak.position),
   }
 }
 
-fn Found.is_likelier_than(self, other: Found, heard: Recording, known: [Point]) -> Bool {
-  @level > other.level and @unexplained(heard, known) < other.unexplained(heard, known)
+fn Sound.is_likelier_than(self, other: Sound, heard: Recording, known: [Point]) -> Bool {
+  @power > other.power
+    and @position != other.position
+    and @unexplained(heard, known) < other.unexplained(heard, known)
 }
 
-fn Found.unexplained(self, heard: Recording, known: [Point]) -> F64 {
-  plain.without_singers(heard, row, known + [@position]).energy()
+fn Sound.unexplained(self, heard: Recording, known: [Point]) -> F64 {
+  plain.without_singers(heard, row, known + [@source]).energy()
 }
 
 fn plain_power(rest: Recording, energy: Int) -> F64 {
@@ -125,12 +189,23 @@ fn plain_power(rest: Recording, energy: Int) -> F64 {
   F64(energy) / (gain * gain)
 }
 
-test "the list is the plain version's" (seed: Int, count: u8, is_noisy: Bool, in_unison: Bool) {
+test "the list is the plain version's" (
+  seed: Int,
+  count: u8,
+  is_noisy: Bool,
+  in_unison: Bool,
+  has_far: Bool,
+) {
   set_time_limit(120s)
   var rng = random.new(seed), singers = List<Singer>()
   for _ in 0..count % 6 {
     pitch = if in_unison { 4500.0 } else { 4300.0 + 600.0 * rng.float() }
     singers.push(cricket(rng.below(grid.size()), pitch))
+  }
+
+  if has_far {
+    position = Point { x: 2.0 * rng.float() - 1.0, y: 0.4 + 0.6 * rng.float() }
+    singers.push(Singer { position, song: :chirps(4600.0, 0.0, 0.3) })
   }
 
   noise = if is_noisy { 0.3 } else { 0.0 }

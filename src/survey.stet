@@ -17,6 +17,7 @@ pub type Survey {
   row: Row,
   rate: SampleRate,
   pub readonly gain: F64,
+  energy: F64,
   correlations: Correlations? = none,
 }
 
@@ -33,7 +34,13 @@ pub fn Survey.new(rest: Rest, row: Row, loudness: Loudness) -> Survey {
     row,
     rate: rest.recording.rate,
     gain: steering.gain_for(loudness.peak, row),
+    energy: loudness.energy,
   }
+}
+
+// The contrast of a peak with this power, which is its energy without the gain.
+pub fn Survey.contrast_of(self, power: F64) -> F64 {
+  if @energy == 0.0 { 0.0 } else { power / @energy }
 }
 
 // Returns the peak of a map of these points, unless it has less than this contrast.

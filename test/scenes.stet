@@ -48,13 +48,15 @@ const hiss = 0.02
 // More hiss, for `length` seconds. It's different at each of these microphones, so it has no place.
 pub data Noise { microphones: List<Size>, level: F64, start: F64 = 0.0, length: F64 = clip_length }
 
-// The microphones' gains differ by about `unevenness`, as a fraction.
+// The microphones' gains differ by about `unevenness`, as a fraction. `ghosts` is how many false
+// rows the scene is known to get.
 pub data Scene {
   crickets: List<Cricket>,
   pulse: Pulse,
   unevenness: F64 = 0.0,
   rig: Rig = Rig {},
   noises: List<Noise> = [],
+  ghosts: Size = 0,
 }
 
 pub fn cricket(x: F64, y: F64, pitch: F64, start: F64, loudness: F64 = 1.0) -> Cricket {
@@ -151,7 +153,7 @@ fn Scene.has_right_rows(self, listed: [Point]) -> Bool {
     cricket.may_be_doubled and listed.count(place => cricket.is_among([place], @rig.row)) == 2
   })
 
-  listed.size == doubled + crickets.count(cricket => cricket.is_among(listed, @rig.row))
+  listed.size == @ghosts + doubled + crickets.count(cricket => cricket.is_among(listed, @rig.row))
     and crickets.all(cricket => cricket.may_be_missed or cricket.is_among(listed, @rig.row))
 }
 
