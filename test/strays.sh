@@ -121,3 +121,40 @@ Any distance in a singer's range fits its sound to within 1 dB.
 Something sings beyond the map, on a bearing of -40 degrees.
 Something sings beyond the map, on a bearing of 19 degrees.
 END
+
+# All three sing above this band.
+expect_report --low 1000 --high 2500 << 'END'
+1 s from 16 microphones, 0.2 m apart, filtered to 1000-2500 Hz
+60,200 positions, 0.02 m apart
+
+      4 | .. ..                      ..                                    |
+        |  ......                    ...                                   |
+        |    .......                  ..                                   |
+        |      ......                 ...                                  |
+        |        .....                 ..                                  |
+      3 |        .......               ...                                 |
+        |          ..... .             ...                                 |
+        |               .....          ...                                 |
+        |                 .:....       ..                                  |
+        |                  .::-:       ...                                 |
+        |                    :@@       .:                                  |
+      2 |                     #@-      ..                                  |
+        |              .       --..   ..                                   |
+        |              ..        ......                                    |
+        |               ..          .:.                                    |
+        |                ..        ....                                    |
+      1 |                 ...             .                                |
+        |                   ...                                            |
+        |                     .:.       .                                  |
+        |                        ....                                      |
+        |                         ..: ...                                  |
+        |                     ..       ..                                  |
+      0 +----------------o-o-o--o-o-o-o-o--o-o-o-o-o--o-o-o----------------+
+        -3         -2         -1          0         1          2          3
+Metres, with o for a microphone.
+Power: 1 [ .:-=+*#%@] 12.2 times that of sound that doesn't line up
+
+No singer stands out from the noise.
+
+A sound outside the band was left off the list.
+END
