@@ -22,7 +22,7 @@ fn main() {
     scene = lone_scene(seed, if seed % 4 < 2 { 1.5 } else { 0.3 })
     report = scene.report()
     is_near = report.listed is [place] and place.distance_to(scene.crickets[0].place) <= 0.1
-    if is_near and report.bearings.is_empty() { continue }
+    if is_near and report.bearings.is_empty() and report.mentions == 0 { continue }
     Console.print("{scene} gave {report}")
     wrong += 1
   }

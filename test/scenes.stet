@@ -17,16 +17,21 @@ pub data Rig {
   step: Length = 0.02,
   width: Length = 6.0,
   depth: Length = 4.0,
+  low: F64 = 3000.0,
+  high: F64 = 7000.0,
 }
 
-// A pulse lasts `length` seconds, and its pitch falls by the fraction `sweep`.
-pub data Pulse { length: F64, sweep: F64 }
+// A pulse lasts `length` seconds, and its pitch falls by the fraction `sweep`. An abrupt one
+// doesn't fade in and out, and a steady one never stops.
+pub data Pulse { length: F64, sweep: F64, shape: Shape = :smooth }
+pub type Shape = smooth | abrupt | steady
 
 pub const usual = Pulse { length: 0.016, sweep: 0.25 }
 pub const pure = Pulse { length: 0.018, sweep: 0.05 }
 
-// What a report should give a cricket: a row of the table, or a line with its bearing.
-pub type Due = row | bearing
+// What a report should give a cricket: a row of the table, a line with its bearing, or only a
+// mention that a sound was outside the band.
+pub type Due = row | bearing | mention
 
 // Each cricket chirps once, with four pulses. One with a `loudness` of 1 peaks at 1 a metre away.
 // It has to be listed within `vagueness` of its place, as a share of its distance.
@@ -39,6 +44,7 @@ pub data Cricket {
   may_be_doubled: Bool = false,
   vagueness: F64 = 0.06,
   due: Due = :row,
+  own_pulse: Pulse? = none,
 }
 
 // A clip lasts this many seconds, and every microphone hisses at this level.
@@ -66,11 +72,16 @@ pub fn cricket(x: F64, y: F64, pitch: F64, start: F64, loudness: F64 = 1.0) -> C
 fn Cricket.heard_at(self, microphone: Point, time: F64, pulse: Pulse) -> F64 {
   distance = @place.distance_to(microphone)
   in_chirp = time - distance / speed_of_sound - @start
+  if pulse.shape is :steady {
+    return @loudness / distance * (tau * @pitch * in_chirp).sin()
+  }
+
   in_pulse = in_chirp.floor_mod(0.03)
   progress = in_pulse / pulse.length
   if not 0.0 <= in_chirp < 0.12 or progress >= 1.0 { return 0.0 }
   cycles = @pitch * in_pulse * (1.0 + pulse.sweep / 2.0 * (1.0 - progress))
-  @loudness / distance * (pi * progress).sin() * (tau * cycles).sin()
+  swell = if pulse.shape is :abrupt { 1.0 } else { (pi * progress).sin() }
+  @loudness / distance * swell * (tau * cycles).sin()
 }
 
 fn Noise.level_at(self, microphone: Size, time: F64) -> F64 {
@@ -85,7 +96,8 @@ fn Scene.record(self) -> Recording {
     (microphone, gain) = (row.microphone(index), 1.0 + @unevenness * rng.normal())
     channels.push(List.filled_by(frames, frame => {
       time = F64(frame) / F64(rate)
-      sound = @crickets.sum(cricket => cricket.heard_at(microphone, time, @pulse))
+      sound =
+        @crickets.sum(cricket => cricket.heard_at(microphone, time, cricket.own_pulse else @pulse))
       level = hiss + @noises.sum(noise => noise.level_at(index, time))
       F32(gain * sound + level * rng.normal())
     }))
@@ -111,15 +123,16 @@ fn given_bearing(line: Str) -> Int? {
   (try rest.strip_suffix(" degrees.")).to_int()
 }
 
-// The singers that a report lists, and the bearings that it gives, in order.
-pub data Report { listed: List<Point>, bearings: List<Int> }
+// The singers that a report lists, and the bearings that it gives, in order. `mentions` counts its
+// lines about a sound outside the band.
+pub data Report { listed: List<Point>, bearings: List<Int>, mentions: Size }
 
 pub fn Scene.report(self) -> Report {
   io.save("clip.wav", wav.encode(@record()))
   program = Env.get("PROGRAM") else panic("stet test sets PROGRAM")
-  Rig { row, step, width, depth, .. } = @rig
+  Rig { row, step, width, depth, low, high, .. } = @rig
   report = exec.output(
-    "{program} map clip.wav --spacing {row.spacing} --step {step} --width {width} --depth {depth}"
+    "{program} map clip.wav --spacing {row.spacing} --step {step} --width {width} --depth {depth} --low {low} --high {high}"
   )
 
   if @noises.is_empty() and report.contains("left out") {
@@ -130,6 +143,7 @@ pub fn Scene.report(self) -> Report {
   Report {
     listed: (table else "").lines().filter_map(listed_place),
     bearings: report.lines().filter_map(given_bearing),
+    mentions: report.count("\nA sound outside the band was left off the list.\n"),
   }
 }
 
@@ -142,7 +156,9 @@ fn Cricket.is_among(self, places: [Point], row: Row) -> Bool {
 // Whether every cricket gets its due once, and nothing else is reported.
 pub fn Scene.is_listed_rightly(self) -> Bool {
   report = @report()
-  is_right = @has_right_rows(report.listed) and @has_right_bearings(report.bearings)
+  is_right = @has_right_rows(report.listed)
+    and @has_right_bearings(report.bearings)
+    and report.mentions == if @crickets.any(cricket => cricket.due is :mention) { 1 } else { 0 }
   if not is_right { Console.print("{self} gave {report}") }
   is_right
 }
