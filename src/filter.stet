@@ -1,4 +1,5 @@
 // Keeps the band that crickets sing in, and drops the wind below it and the hiss above it.
+import arrays
 import math { pi }
 import ./geometry { SampleRate }
 import ./recording { Recording }
@@ -10,6 +11,12 @@ pub fn Band.middle(self) -> F64 { (@low + @high) / 2.0 }
 
 // Whether a recording at this rate has the whole band in it.
 pub fn Band.fits(self, rate: SampleRate) -> Bool { @high < F64(rate) / 2.0 }
+
+// The share of a steady sound's amplitude that the filter keeps.
+pub fn Band.gain_at(self, pitch: F64, rate: SampleRate) -> F64 {
+  [low, high, own] = arrays.map([@low, @high, pitch], each => (pi * each / F64(rate)).tan())
+  1.0 / (1.0 + ((own * own - low * high) / (own * (high - low))).powi(2))
+}
 
 // Every channel gets the same filter, so the delays between them don't change.
 pub fn Band.apply(self, take recording: Recording) -> Recording {

@@ -24,6 +24,11 @@ test "crickets pass, and wind and hiss don't" {
   expect gain_at(each(100.0, 20_000.0)) < 0.01
 }
 
+test "the gain that's worked out is the filter's" {
+  pitch = each(500.0, 2300.0, 4600.0, 8700.0, 15_000.0)
+  expect band.gain_at(pitch, 48_000).is_near(gain_at(pitch), 0.001)
+}
+
 test "a constant offset leaves nothing" { expect peak_of([filtered(List.filled(50, 0.25))]) == 0.0 }
 
 test "an empty clip stays empty" { expect filtered([]) == [] }

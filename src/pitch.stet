@@ -1,0 +1,154 @@
+// Tells a song in the band from a sound outside it, which the filter only makes fainter.
+import math { pi }
+import parallel
+import ./filter { Band }
+import ./fourier { Transform, Vector, lanes }
+import ./geometry { SampleRate }
+import ./recording { Recording }
+
+// These margins are shares of the pitch at the band's edges. A song may stray beyond the band by
+// `leeway`. Trimming keeps more than that, but nothing that's a quarter beyond it.
+const leeway = 0.1
+const untouched = 0.14
+const kept = 0.18
+
+fn is_near(band: Band, pitch: F64, margin: F64) -> Bool {
+  (1.0 - margin) * band.low <= pitch <= (1.0 + margin) * band.high
+}
+
+// Returns the recording without the sounds that are well outside the band.
+pub fn trim(recording: Recording, band: Band) -> Recording {
+  Recording { rate, frames, .. } = recording
+  window = Window.new(band, rate, cycles: 128.0)
+
+  // A loud sound would click where the clip cuts it off, so both ends are faded.
+  fade = hann(2 * (min(window.size(), frames) / 4))
+  channels = parallel.map(recording.channels, channel => {
+    var faded = copy channel
+    for at, share in fade[..fade.size / 2] {
+      faded[at] *= share
+      faded[frames - 1 - at] *= share
+    }
+
+    window.trim(faded, band)
+  })
+
+  Recording { rate, frames, channels }
+}
+
+// A clip is transformed in windows that overlap by half, where their shapes add up to 1.
+type Window { transform: Transform, shape: List<F32>, rate: SampleRate }
+
+// It holds at least this many cycles of the band's lowest pitch.
+fn Window.new(band: Band, rate: SampleRate, cycles: F64) -> Window {
+  var size = 2 * lanes
+  while F64(size) < cycles * F64(rate) / band.low { size *= 2 }
+  Window { transform: Transform.new(size), shape: hann(size), rate }
+}
+
+fn hann(size: Size) -> List<F32> {
+  List.filled_by(size, at => F32((pi * (F64(at) + 0.5) / F64(size)).sin().powi(2)))
+}
+
+fn Window.size(self) -> Size { @transform.size }
+
+fn Window.pitch_of(self, frequency: Size) -> F64 {
+  F64(min(frequency, @size() - frequency)) * F64(@rate) / F64(@size())
+}
+
+// A real part, and an imaginary one.
+type Complex = (F32, F32)
+
+fn Window.transformed(self, sample: fn(Size) -> Complex) -> List<Complex> {
+  var vectors = List.filled(@size() / lanes, Vector {})
+  for at, edit vector in vectors {
+    for lane in 0..lanes {
+      (vector.real[lane], vector.imaginary[lane]) = sample(at * lanes + lane)
+    }
+  }
+
+  @transform.apply(edit vectors)
+  List.filled_by(@size(), frequency => {
+    place = @transform.place_of(frequency)
+    (vectors[place / lanes].real[place % lanes], vectors[place / lanes].imaginary[place % lanes])
+  })
+}
+
+fn Window.trim(self, channel: [F32], band: Band) -> List<F32> {
+  var trimmed = List.filled(channel.size, F32(0))
+  for start in -@size() / 2..channel.size by @size() / 2 {
+    // The channel is silent outside the clip.
+    spectrum = @transformed(at => (@shape[at] * (channel.get(start + at) else 0.0), 0.0))
+
+    // Transforming a spectrum's conjugate gives its samples back.
+    samples = @transformed(frequency => {
+      (real, imaginary) = spectrum[frequency]
+      if is_near(band, @pitch_of(frequency), kept) { (real, -imaginary) } else { (0.0, 0.0) }
+    })
+
+    for at in max(start, 0)..min(start + @size(), channel.size) {
+      trimmed[at] += samples[at - start].0 / F32(@size())
+    }
+  }
+
+  trimmed
+}
+
+// How the energy of one place's sound is spread over pitches.
+pub type Spectrum { band: Band, rate: SampleRate, bins: List<Bin> }
+type Bin { pitch: F64, energy: F64 }
+
+// `read` returns so many samples from a frame on, as two halves of the row hear them from that
+// place. Only what the halves agree on counts, which leaves out the noise.
+pub fn Spectrum.new(
+  band: Band,
+  rate: SampleRate,
+  frames: Size,
+  read: pure fn(Size, Size) -> [List<F32>; 2],
+) -> Spectrum {
+  window = Window.new(band, rate, cycles: 16.0)
+  (size, hop) = (window.size(), window.size() / 2)
+  piece_size = min(32 * hop, max(frames, 1).round_up(hop))
+  pieces = parallel.filled_by(frames.ceil_div(piece_size), piece => {
+    [a, b] = read(piece * piece_size, piece_size + hop)
+    var energies = List.filled(hop, 0.0)
+    for start in 0..piece_size by hop {
+      both = window.transformed(
+        at => (window.shape[at] * a[start + at], window.shape[at] * b[start + at])
+      )
+
+      // This is in proportion to the real part of one half's spectrum times the other's conjugate.
+      for frequency in 1..hop {
+        (own, mirror) = (both[frequency], both[size - frequency])
+        energies[frequency] += F64(own.0 * mirror.1 + own.1 * mirror.0)
+      }
+    }
+
+    energies
+  })
+
+  bins = List.filled_by(hop, frequency => Bin {
+    pitch: window.pitch_of(frequency),
+    energy: max(pieces.sum(piece => piece[frequency]), 0.0),
+  })
+
+  Spectrum { band, rate, bins }
+}
+
+// Whether over this share of the energy is too far outside the band for a song.
+pub fn Spectrum.is_outside(self, share: F64) -> Bool {
+  outside = @bins.filter(bin => not is_near(@band, bin.pitch, leeway))
+  outside.sum(bin => bin.energy) > share * @bins.sum(bin => bin.energy)
+}
+
+// Undoing more of the filter than this would make hills of the window's own leaks.
+const least_gain = 0.01
+
+// Whether the sound had a peak of its own in the band, before it was filtered. What spills into the
+// band as a call starts and stops only slopes away from that call.
+pub fn Spectrum.has_peak(self) -> Bool {
+  bins = @bins.filter(bin => is_near(@band, bin.pitch, untouched))
+  heights = bins.map(bin => bin.energy / max(@band.gain_at(bin.pitch, @rate), least_gain).powi(2))
+  top = bins.find_max_by(bin => bin.energy) else return false
+  [heights[..top], heights[top + 1..]].all(side => side.any(height => height < heights[top] / 3.0))
+}
