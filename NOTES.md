@@ -9,16 +9,16 @@ None.
    where it was placed, unless it's a nearly pure song within 0.4 m of the row. This is about the
    list: the picture and the CSV may peak at a ghost.
 3. With only noise, or a few clear singers, wherever they are, I'm not sent to search a spot on the
-   map where nothing sings, or twice for the same singer. One whose sound fits the map to within 1 dB
-   is still listed there. README.md's limits are accepted: crickets in unison or very near the row,
-   only eight microphones, only 16,000 samples a second, and noisy microphones.
+   map where nothing sings in my band, or twice for the same singer. One whose sound fits the map to
+   within 1 dB is still listed there. README.md's limits are accepted: crickets in unison or very
+   near the row, only eight microphones, only 16,000 samples a second, and noisy microphones.
 4. Every report admits that distance gets vague far from the microphones, and that pure tones can
    leave ghost peaks.
 5. A damaged recording is refused with a reason, and never crashes the command.
 6. Making a map never harms my recording.
-7. A real, faint cricket isn't dropped from the list to keep false ones off it. The same limits
-   are accepted: unison, very near the row, eight microphones, 16,000 samples a second, and noisy
-   microphones.
+7. A real, faint cricket inside the map and the band isn't dropped from the list to keep false ones
+   off it. The same limits are accepted: unison, very near the row, eight microphones, 16,000 samples
+   a second, and noisy microphones.
 
 ## Other rules
 - Sound travels at 343 m/s, the meadow is flat, and each delay is rounded to a whole sample.
@@ -30,7 +30,11 @@ None.
 - The picture and the CSV show the whole recording, ghosts included. The list of singers comes from
   subtracting each one and mapping again, so a faint singer's number may stand on a dark spot.
 - A singer beyond the map's back or sides gets no row and no mark, but a line with its bearing, in
-  whole degrees. Those lines go from left to right, before any about microphones.
+  whole degrees. Those lines go from left to right.
+- A sound whose pitch stays over a quarter beyond the band gets no row, mark or bearing, even at thirty
+  times a cricket's amplitude. Nearer the band, it may or may not. If one that stands out is dropped,
+  the report says so once, after the bearings and before any line about microphones. The picture and
+  the CSV still show it.
 - The first singer may be listed between the map's positions, at a quarter step, if it's near the row
   and is stronger there than the map's peak. Off the ends of the row it has to be 5% stronger.
 - A microphone is left out if the sound that no singer explains is over eight times as strong there

@@ -8,6 +8,7 @@ import ./filter { Band }
 import ./geometry { Grid, Length, MicrophoneCount, Point, Row, SampleRate, speed_of_sound }
 import ./meadow { Meadow }
 import ./noisy
+import ./pitch
 import ./recording { Recording }
 import ./report { Setup }
 import ./singers { Singers }
@@ -133,13 +134,33 @@ fn search(edit heard: Recording, setup: Setup, is_checked: Bool) -> Findings {
   var muted = List<Size>()
   loop {
     map = make_map(heard, setup, is_checked)
-    found = singers.find(heard, setup.row, setup.band, map)
-    culprits = noisy.microphones(heard, setup.row, found.places(), setup.row.count / 4 - muted.size)
+    most = setup.row.count / 4 - muted.size
+    var found = singers.find(heard, setup.row, setup.band, map)
+    var culprits = noisy_microphones(heard, setup.row, found, most)
+
+    // The singers are sought again without any sound that's outside the band, but the map keeps it.
+    if culprits.is_empty() and not found.out_of_band.is_empty() {
+      trimmed = pitch.trim(heard, setup.band)
+      trimmed_map = make_map(trimmed, setup, is_checked)
+      again = singers.find(trimmed, setup.row, setup.band, trimmed_map, heard.energy())
+      culprits = noisy_microphones(trimmed, setup.row, again, most)
+      found = Singers { ..again, out_of_band: found.out_of_band + again.out_of_band }
+    }
+
     if culprits.is_empty() { return Findings { map, found, muted: muted.sorted() } }
 
     for index in culprits { heard.mute(index) }
     muted.extend(culprits)
   }
+}
+
+// A sound outside the band is often misplaced, and then fits some good microphones badly. So a
+// noisy one has to stand out whether or not that sound is subtracted.
+fn noisy_microphones(heard: Recording, row: Row, found: Singers, most: Size) -> List<Size> {
+  places = found.listed.map(singer => singer.position) + found.beyond
+  suspects = noisy.microphones(heard, row, copy places + found.out_of_band, most)
+  if suspects.is_empty() or found.out_of_band.is_empty() { return suspects }
+  noisy.microphones(heard, row, places, most).filter(index => suspects.has(index))
 }
 
 // The listener's copy of the clip is freed here, before any singers are fitted.

@@ -81,6 +81,42 @@ test "map leaves out a noisy microphone, and says which" with scenarios {
   })
 }
 
+// A tone at 10 kHz.
+fn whine(frame: Size) -> F32 { F32(0.9 * (1.31 * F64(frame)).sin()) }
+
+test "a loud sound outside the band is mapped, but isn't listed" with scenarios {
+  with_tool(() => {
+    expect run_command(small_clip).exit_code == 0
+    var recording = wav.decode(read_file_bytes("a.wav") else panic("it was saved"))
+    recording.channels = List.filled_by(6, index => List.filled_by(recording.frames, frame => {
+      whine(frame + 2 * index) + recording.channels[index][frame] / 20.0
+    }))
+
+    write_file("a.wav", wav.encode(recording))
+    text = run_command("{small_map} --csv a.csv").stdout
+    expect text.contains("     1        0.08        0.20         0.0")
+      and not text.contains("\n     2   ")
+    expect text.contains("dB.\n\nA sound outside the band was left off the list.\nDistance")
+
+    heard = Band { low: 3000.0, high: 7000.0 }.apply(wav.decode(wav.encode(recording)))
+    map = Listener.new(heard, Row { count: 6, spacing: 0.1 }).map(Grid.covering(0.24, 0.3, 0.02))
+    var csv = List<u8>()
+    report.write_csv(map, bytes => csv.extend(bytes))
+    expect read_file_bytes("a.csv") == csv
+  })
+}
+
+test "a microphone that whines above the band is left out, with no other line" with scenarios {
+  with_tool(() => {
+    expect run_command(small_clip).exit_code == 0
+    var recording = wav.decode(read_file_bytes("a.wav") else panic("it was saved"))
+    recording.channels = recording.channels.map(channel => channel.map(sample => sample / 5.0))
+    recording.channels[1] = List.filled_by(recording.frames, frame => whine(frame))
+    write_file("a.wav", wav.encode(recording))
+    expect run_command(small_map).stdout.contains("dB.\n\nMicrophone 2 was left out")
+  })
+}
+
 // Three of these eight microphones hiss. The second and the seventh are the loudest, and the fifth
 // only stands out once they're left out.
 const three_hissing: [u8] = embed "../test/hiss.wav"

@@ -144,11 +144,25 @@ pub fn Spectrum.is_outside(self, share: F64) -> Bool {
 // Undoing more of the filter than this would make hills of the window's own leaks.
 const least_gain = 0.01
 
-// Whether the sound had a peak of its own in the band, before it was filtered. What spills into the
-// band as a call starts and stops only slopes away from that call.
+// The bins around the band, with the energy that each had before it was filtered.
+fn Spectrum.unfiltered(self) -> List<(Bin, F64)> {
+  @bins
+    .filter(bin => is_near(@band, bin.pitch, untouched))
+    .map(bin => (bin, bin.energy / max(@band.gain_at(bin.pitch, @rate), least_gain).powi(2)))
+}
+
+// Whether the sound has a peak of its own in the band. What spills into the band as a call starts
+// and stops only slopes away from that call.
 pub fn Spectrum.has_peak(self) -> Bool {
-  bins = @bins.filter(bin => is_near(@band, bin.pitch, untouched))
-  heights = bins.map(bin => bin.energy / max(@band.gain_at(bin.pitch, @rate), least_gain).powi(2))
-  top = bins.find_max_by(bin => bin.energy) else return false
-  [heights[..top], heights[top + 1..]].all(side => side.any(height => height < heights[top] / 3.0))
+  bins = @unfiltered()
+  top = bins.find_max_by(((bin, _)) => bin.energy) else return false
+  [bins[..top], bins[top + 1..]].all(side => side.any(((_, height)) => height < bins[top].1 / 3.0))
+}
+
+// Whether the sound only falls away from below the band. So little of a very low call gets through
+// the filter that its spill may be all that's heard.
+pub fn Spectrum.is_spill_from_below(self) -> Bool {
+  heights = @unfiltered().map(((_, height)) => height)
+  [lowest, .., highest] = heights else return false
+  not @has_peak() and lowest > 4.0 * highest and heights.all(height => height < 1.5 * lowest)
 }

@@ -57,6 +57,13 @@ test "the clicks of a call that starts and stops at once have no peak" {
   expect not spectrum_of(call).has_peak()
 }
 
+test "a low call's clicks spill from below, but a song or a plain click doesn't" {
+  silence = List.filled(1500, F32(0))
+  expect spectrum_of(silence + tone(each(200.0, 450.0), 1000) + silence).is_spill_from_below()
+  expect not spectrum_of(tone(each(3000.0, 4567.0))).is_spill_from_below()
+  expect not spectrum_of(silence + [F32(1)] + silence).is_spill_from_below()
+}
+
 test "silence is neither" {
   spectrum = spectrum_of(List.filled(each(0, 100), F32(0)))
   expect not spectrum.is_outside(0.0) and not spectrum.has_peak()

@@ -34,6 +34,10 @@ pub fn write(
     text.add("Something sings beyond the map, on a bearing of {fixed(bearing, 0)} degrees.\n")
   }
 
+  if not singers.out_of_band.is_empty() {
+    text.add("A sound outside the band was left off the list.\n")
+  }
+
   for index in muted {
     text.add("Microphone {index + 1} was left out, for a loud sound that no singer explains.\n")
   }

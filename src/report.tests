@@ -51,17 +51,19 @@ test "a report says when nothing was found" {
     .contains("No singer stands out from the noise.")
 }
 
-test "bearings go from left to right, in whole degrees, just before the microphones" {
+test "bearings go from left to right, in whole degrees, before the other lines" {
   beyond = [Point { x: 3.1, y: 9.0 }, Point { x: -0.01, y: 8.0 }, Point { x: -5.03, y: 6.0 }]
-  expect write(setup_with(0.02), clip, "", Singers { beyond }, [1]).ends_with("""
-    No singer stands out inside the map.
+  expect write(setup_with(0.02), clip, "", Singers { beyond, out_of_band: beyond }, [1])
+    .ends_with("""
+      No singer stands out inside the map.
 
-    Something sings beyond the map, on a bearing of -40 degrees.
-    Something sings beyond the map, on a bearing of 0 degrees.
-    Something sings beyond the map, on a bearing of 19 degrees.
-    Microphone 2 was left out, for a loud sound that no singer explains.
-    {caveats}
-    """)
+      Something sings beyond the map, on a bearing of -40 degrees.
+      Something sings beyond the map, on a bearing of 0 degrees.
+      Something sings beyond the map, on a bearing of 19 degrees.
+      A sound outside the band was left off the list.
+      Microphone 2 was left out, for a loud sound that no singer explains.
+      {caveats}
+      """)
 }
 
 test "a report names just the microphones that were left out" (are_muted: [Bool; 8]) {

@@ -19,34 +19,53 @@ import ./survey { Peak, Survey }
 pub data Found { position: Point, level: F64, spread: Spread }
 
 // `listed` has the singers whose sound fits the map, in the order that they were found. Only the
-// bearings of those `beyond` it can be trusted.
-pub data Singers { listed: List<Found> = [], beyond: List<Point> = [] }
-
-pub fn Singers.places(self) -> List<Point> { @listed.map(singer => singer.position) + @beyond }
+// bearings of those `beyond` it can be trusted. `out_of_band` is where other sounds seem to come
+// from.
+pub data Singers {
+  listed: List<Found> = [],
+  beyond: List<Point> = [],
+  out_of_band: List<Point> = [],
+}
 
 // A peak that the search has taken. It's subtracted at `source`, which is its position unless it
 // comes from a little beyond the map.
 type Sound { kind: Kind, position: Point, source: Point, power: F64, spread: Spread }
-type Kind = on_map | beyond_map
+type Kind = on_map | beyond_map | out_of_band
 
 // Subtracting a singer leaves a trace of it, so peaks 22 dB below the first aren't trusted.
 const faintest_level = 0.0063
 
+// Trimming leaves traces too, 60 dB below what was heard.
+const faintest_after_trimming = 1e-6
+
 // `map` has to be the map of `heard`, which has been filtered to `band`.
-pub fn find(heard: Recording, row: Row, band: Band, map: EnergyMap) -> Singers {
+//
+// A sound outside the band is hard to subtract, and may drown the singers. So this stops at the
+// first one, and should be called again with the recording trimmed, and the energy that it had
+// before.
+pub fn find(
+  heard: Recording,
+  row: Row,
+  band: Band,
+  map: EnergyMap,
+  untrimmed_energy: F64? = none,
+) -> Singers {
   whole = without_singers(heard, row, [])
   loudness = whole.loudness()
   needed = least_contrast(heard, band, loudness.busy_frames(), 0)
   var survey = Survey.new(whole, row, loudness)
-  var search = Search { heard, row, band, grid: map.grid }
+  var search = Search { heard, row, band, grid: map.grid, is_trimmed: untrimmed_energy is not none }
   peak = between.strongest(map, row, survey)
   on_map: Peak? = if map.contrast(map.peak()) < needed { none } else { peak }
   first = search.next_sound(edit survey, [], on_map, needed) else return Singers {}
 
   // The limit goes by the map's own peak, so that a loud singer beyond the map doesn't hide faint
   // ones inside it. That singer is subtracted more cleanly than its ghosts could be.
-  search.least_power = faintest_level * power(survey, peak)
-    / if first.kind is :on_map { 1.0 } else { 2.0 }
+  search.least_power = max(
+    faintest_level * power(survey, peak) / if first.kind is :beyond_map { 2.0 } else { 1.0 },
+    faintest_after_trimming * (untrimmed_energy else 0.0) * F64(row.count),
+  )
+  if first.power < search.least_power { return Singers {} }
 
   sounds = search.sounds_from(first)
   listed = sounds.filter(sound => sound.kind is :on_map)
@@ -59,10 +78,18 @@ pub fn find(heard: Recording, row: Row, band: Band, map: EnergyMap) -> Singers {
     beyond: sounds
       .filter(sound => sound.kind is :beyond_map and sound.power >= faintest_level * first.power)
       .map(sound => sound.position),
+    out_of_band: sounds.filter(sound => sound.kind is :out_of_band).map(sound => sound.position),
   }
 }
 
-type Search { heard: read Recording, row: Row, band: Band, grid: Grid, least_power: F64 = 0.0 }
+type Search {
+  heard: read Recording,
+  row: Row,
+  band: Band,
+  grid: Grid,
+  is_trimmed: Bool,
+  least_power: F64 = 0.0,
+}
 
 fn Search.sounds_from(self, first: Sound) -> List<Sound> {
   var sounds: List<Sound> = [first], silenced: List<Point> = [first.source]
@@ -70,6 +97,7 @@ fn Search.sounds_from(self, first: Sound) -> List<Sound> {
   // A row can only tell apart fewer sounds than it has microphones.
   var foreseen: Outlook? = none
   while silenced.size < @row.count - 1 {
+    if not @is_trimmed and sounds.any(sound => sound.kind is :out_of_band) { break }
     outlook = foreseen.take() else @outlook(silenced)
     var next = outlook.candidate else break
 
@@ -158,10 +186,10 @@ fn Search.next_sound(
   own_power = on_map.map(peak => power(survey, peak)) else 0.0
   to_match = survey.contrast_of(max((1.0 - toss_up) * own_power, @least_power))
   far = beyond.peak(edit survey, @row, @band, @grid, max(needed_contrast, to_match))
-    else return describe(survey, try on_map, :on_map)
+    else return @describe(survey, try on_map, :on_map)
 
-  own = on_map else return describe(survey, far, :beyond_map)
-  sound = describe(survey, own, :on_map)
+  own = on_map else return @describe(survey, far, :beyond_map)
+  sound = @describe(survey, own, :on_map)
 
   // A ghost can be as strong as a singer, but a strict fit there explains less. So does one at the
   // wrong distance off the end of the row, where only the loudness tells the two apart.
@@ -172,7 +200,7 @@ fn Search.next_sound(
   fit = distance.good_fit * F64(far.energy)
   if F64(own.energy) < fit
       and survey.first_below([@grid.edge_toward(far.position)], fit) is not none {
-    return describe(survey, far, :beyond_map)
+    return @describe(survey, far, :beyond_map)
   }
 
   is_same_peak = sound.cycles_from(far.position, @row, @heard.rate, @band) < 1.0
@@ -183,9 +211,19 @@ fn Search.unexplained(self, silenced: [Point], another: Point) -> F64 {
   without_singers(@heard, @row, copy silenced + [another], :strict).loudness().energy
 }
 
-fn describe(survey: Survey, peak: Peak, kind: Kind) -> Sound {
+// `kind` is what the sound is if it's in the band. Until the recording is trimmed, a quarter of it
+// being outside is enough to call for that. Then what's left of such a sound is mostly at the edge
+// of the band, or is only its clicks.
+fn Search.describe(self, survey: Survey, peak: Peak, kind: Kind) -> Sound {
+  spectrum = survey.spectrum(peak.position, @band)
+  is_outside = if @is_trimmed {
+    spectrum.is_outside(0.75) or not spectrum.has_peak()
+  } else {
+    spectrum.is_outside(0.25) or spectrum.is_spill_from_below()
+  }
+
   Sound {
-    kind,
+    kind: if is_outside { :out_of_band } else { kind },
     position: peak.position,
     source: peak.position,
     power: power(survey, peak),

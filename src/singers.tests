@@ -77,7 +77,8 @@ test "over 25 steps from the row, a trace has to be fainter and closer" {
   expect is_trace(0.18, 0.05, step: 0.04) and not is_trace(0.18, 0.05, step: 0.02)
 }
 
-// The slow way to the same list: store what each subtraction leaves, and map all of it.
+// The slow way to the same list: store what each subtraction leaves, and map all of it. Every
+// song has to be in the band.
 fn plain_find(heard: Recording, map: EnergyMap) -> Singers {
   var found = List<Sound>(), silenced = List<Point>()
   var rest = copy heard, rest_map = copy map, least_power = 0.0

@@ -6,8 +6,10 @@ import parallel
 import ./beam { Tracks }
 import ./bounds { Bounds, shortlist }
 import ./correlation { Correlations }
+import ./filter { Band }
 import ./geometry { Point, Row, SampleRate }
 import ./leftover { Channel, Loudness, run }
+import ./pitch { Spectrum }
 import ./steering { Listener }
 import ./subtraction { Rest }
 
@@ -122,6 +124,22 @@ pub fn Survey.first_below(self, points: [Point], limit: F64) -> Size? {
   }
 
   surely
+}
+
+// Listens at a point with two halves of the row. They're interleaved unevenly, since every other
+// microphone would make ghosts of its own.
+pub fn Survey.spectrum(self, point: Point, band: Band) -> Spectrum {
+  delays = @row.delays(point, @rate)
+  longest = delays.max() else panic("a row has microphones")
+  Spectrum.new(band, @rate, @frames, (start, size) => {
+    var samples = List.filled(size, F32(0)), halves = [copy samples, copy samples]
+    for index, channel in @channels {
+      channel.read(start + longest - delays[index], edit samples)
+      for at, edit sum in halves[index.count_ones() % 2] { sum += samples[at] }
+    }
+
+    halves
+  })
 }
 
 type Measured { energies: List<Int>, unaligned: Int }

@@ -49,6 +49,17 @@ fn shared_scene(seed: Int) -> Scene {
     loudness: 30.0,
   })
 
+  // These meet a limit that README.md gives. The call is abrupt, and its clicks drown the cricket.
+  if seed is 103 | 106 { scene.crickets[0].may_be_missed = true }
+  scene
+}
+
+// The call is abrupt, and so low that little but its clicks gets through the filter.
+fn low_scene(seed: Int) -> Scene {
+  var rng = random.stream(seed, 1), scene = random_scene(seed, usual)
+  scene.crickets.truncate(seed % 3)
+  (call, pulse) = (stray(edit rng, Rig {}, 30.0, 1.0), Pulse { ..usual, shape: :abrupt })
+  scene.crickets.push(Cricket { ..call, pitch: 200.0 + 300.0 * rng.float(), own_pulse: pulse })
   scene
 }
 
@@ -74,6 +85,7 @@ const rigs = [
 fn main() {
   var all = List.filled_by(60, index => stray_scene(1 + index))
   for seed in 101..=108 { all.push(shared_scene(seed)) }
+  for seed in 151..=156 { all.push(low_scene(seed)) }
   for seed in 201..=212 { all.push(edge_scene(seed)) }
   for seed in 301..=304 { all.push(hissing_scene(seed)) }
   for seed in 401..=412 { all.push(stray_scene(seed, rigs[seed / 4 % rigs.size])) }
