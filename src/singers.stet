@@ -60,7 +60,7 @@ pub fn find(
   first = search.next_sound(edit survey, [], on_map, needed) else return Singers {}
 
   // The limit goes by the map's own peak, so that a loud singer beyond the map doesn't hide faint
-  // ones inside it. That singer is subtracted more cleanly than its ghosts could be.
+  // ones inside it. That peak is then only a ghost, so the limit is 3 dB lower.
   search.least_power = max(
     faintest_level * power(survey, peak) / if first.kind is :beyond_map { 2.0 } else { 1.0 },
     faintest_after_trimming * (untrimmed_energy else 0.0) * F64(row.count),
@@ -183,16 +183,21 @@ fn Search.next_sound(
   on_map: Peak?,
   needed_contrast: F64,
 ) -> Sound? {
+  // A toss-up goes to the map, unless its peak is close to the row. A far singer that's in line
+  // with the row has the same delays as a place by the last microphone, but can't be subtracted
+  // there.
   own_power = on_map.map(peak => power(survey, peak)) else 0.0
-  to_match = survey.contrast_of(max((1.0 - toss_up) * own_power, @least_power))
+  is_close = on_map is some(close) and close.position.distance() < 0.75 * @row.length()
+  to_beat = own_power * if is_close { 1.0 - toss_up } else { 1.0 + toss_up }
+  to_match = survey.contrast_of(max(to_beat, @least_power))
   far = beyond.peak(edit survey, @row, @band, @grid, max(needed_contrast, to_match))
     else return @describe(survey, try on_map, :on_map)
 
   own = on_map else return @describe(survey, far, :beyond_map)
   sound = @describe(survey, own, :on_map)
 
-  // A ghost can be as strong as a singer, but a strict fit there explains less. So does one at the
-  // wrong distance off the end of the row, where only the loudness tells the two apart.
+  // A ghost can be as strong as a singer, but a strict fit there explains less. So does one at a
+  // place where the song would be too loud at some microphones.
   gain = @unexplained(silenced, own.position) - @unexplained(silenced, far.position)
   if gain <= toss_up * own_power / F64(@row.count) { return sound }
 

@@ -148,7 +148,8 @@ fn plain_next(
     and steering.contrast(F64(far.energy), listener.tracks.unaligned(rest.frames)) >= needed
   own = on_map else return if stands_out { far_sound } else { none }
   var sound = plain_sound(rest, own, :on_map)
-  if not stands_out or far_sound.power < 0.95 * sound.power { return sound }
+  share = if own.position.distance() < 0.75 * row.length() { 0.95 } else { 1.05 }
+  if not stands_out or far_sound.power < share * sound.power { return sound }
 
   left = [own, far].map(
     peak => plain.without_singers(heard, row, known + [peak.position], :strict).energy()
