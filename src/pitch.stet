@@ -21,12 +21,15 @@ pub fn trim(recording: Recording, band: Band) -> Recording {
   Recording { rate, frames, .. } = recording
   window = Window.new(band, rate, cycles: 128.0)
 
-  // A loud sound would click where the clip cuts it off, so both ends are faded.
+  // A loud sound would click where the clip cuts it off, so both ends are faded. The filter rings
+  // with that click until it has settled, so the fade only begins then.
+  settled = (3.0 * F64(rate) / (band.high - band.low)).to_int_clamped(0, frames / 4)
   fade = hann(2 * (min(window.size(), frames) / 4))
   channels = parallel.map(recording.channels, channel => {
     var faded = copy channel
+    faded[..settled].fill(0.0)
     for at, share in fade[..fade.size / 2] {
-      faded[at] *= share
+      faded[settled + at] *= share
       faded[frames - 1 - at] *= share
     }
 
@@ -144,11 +147,19 @@ pub fn Spectrum.is_outside(self, share: F64) -> Bool {
 // Undoing more of the filter than this would make hills of the window's own leaks.
 const least_gain = 0.01
 
-// The bins around the band, with the energy that each had before it was filtered.
+// The clicks at a pulse's two ends make ripples in its spectrum, about this many hertz apart.
+const ripple = 60.0
+
+// The bins around the band, each with its height. That's its energy before filtering, without
+// ripples.
 fn Spectrum.unfiltered(self) -> List<(Bin, F64)> {
-  @bins
-    .filter(bin => is_near(@band, bin.pitch, untouched))
-    .map(bin => (bin, bin.energy / max(@band.gain_at(bin.pitch, @rate), least_gain).powi(2)))
+  bins = @bins.filter(bin => is_near(@band, bin.pitch, untouched))
+  energies = bins.map(bin => bin.energy / max(@band.gain_at(bin.pitch, @rate), least_gain).powi(2))
+  List.filled_by(bins.size, index => {
+    start = bins.partition_point(bin => bin.pitch < bins[index].pitch - ripple)
+    end = bins.partition_point(bin => bin.pitch <= bins[index].pitch + ripple)
+    (bins[index], energies[start..end].sum() / F64(end - start))
+  })
 }
 
 // Whether the sound has a peak of its own in the band. What spills into the band as a call starts
@@ -156,7 +167,13 @@ fn Spectrum.unfiltered(self) -> List<(Bin, F64)> {
 pub fn Spectrum.has_peak(self) -> Bool {
   bins = @unfiltered()
   top = bins.find_max_by(((bin, _)) => bin.energy) else return false
-  [bins[..top], bins[top + 1..]].all(side => side.any(((_, height)) => height < bins[top].1 / 3.0))
+
+  // A song at the band's very edge has no room for a deep valley on that side.
+  [bins[..=top].reversed(), copy bins[top..]].all(side => {
+    ((peak, peak_height), (end, end_height)) = (side[0], side[side.size - 1])
+    side.any(((_, height)) => height < peak_height / 3.0)
+      or (end.pitch.is_near(peak.pitch, peak.pitch / 4.0) and end_height < peak_height / 1.5)
+  })
 }
 
 // Whether the sound only falls away from below the band. So little of a very low call gets through

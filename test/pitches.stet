@@ -63,10 +63,11 @@ fn low_scene(seed: Int) -> Scene {
   scene
 }
 
-// One cricket sings at the very bottom of the band, or at the very top.
+// One cricket sings at the very bottom of the band, or at the very top, in short pulses.
 fn edge_scene(seed: Int) -> Scene {
   var scene = stray_scene(4 * seed + 2)
   scene.crickets[0].pitch = if seed % 2 == 0 { 3000.0 } else { 7000.0 }
+  scene.crickets[0].own_pulse = Pulse { length: 0.006, sweep: 0.1 * F64(1 + seed / 2 % 4) }
   if seed % 3 == 0 { scene.crickets.truncate(2) }
   scene
 }

@@ -158,3 +158,16 @@ No singer stands out from the noise.
 
 A sound outside the band was left off the list.
 END
+
+# Simulates with the options in $1, and maps with those in $2. All of the sound is outside that band.
+expect_only_mention() {
+  "$PROGRAM" simulate -o a.wav $1 > /dev/null
+  "$PROGRAM" map a.wav $2 | sed '1,/^Power/d; /^Distance gets vague/,$d' > start
+  printf '\n%s\n\n%s\n' 'No singer stands out from the noise.' \
+    'A sound outside the band was left off the list.' | diff - start
+}
+
+# With next to no noise, a song's faint spill stands out, and so does the filter's first ring.
+expect_only_mention '--seed 7 --seconds 0.1 --noise 0.001 --cricket -8.13,10.02 --cricket -0.81,0.51' \
+  '--low 1000 --high 2500'
+expect_only_mention '--seconds 0.05 --noise 0 --tone 1.63,2.84' '--low 7400 --high 8000'
