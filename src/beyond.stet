@@ -10,10 +10,11 @@ import ./survey { Peak, Survey }
 // horizon, and 1 on the row. The delays change about evenly with both.
 data Place { across: F64, nearness: F64 }
 
-// There's an ellipse for each wavelength in the row's length, but a row of over 6 m or so would
-// then take far longer than its map. Each has four times as many places as there are ellipses.
+// There's an ellipse for each wavelength in the row's length, but a row that's much longer than the
+// default would then take longer than its map. It relies on the closer looks instead. Each ellipse
+// has four times as many places as there are ellipses.
 const fewest_ellipses = 4
-const most_ellipses = 128
+const most_ellipses = 64
 
 // This many of the strongest places get a closer look, and then as many of those that it finds.
 const most_suspects = 16

@@ -197,7 +197,7 @@ pub fn first_peak(listener: Listener, map: EnergyMap) -> Peak {
 // sixteen strongest. A place is how far across an ellipse it is, and how near that ellipse is.
 pub fn peak_beyond(listener: Listener, band: Band, grid: Grid) -> Peak {
   length = listener.row.length()
-  count = (length * band.high / 343.0).ceil().to_int_clamped(4, 128)
+  count = (length * band.high / 343.0).ceil().to_int_clamped(4, 64)
   var gap = 1.0 / F64(count), places = List<(F64, F64)>()
   for ellipse in 0..count {
     for index in 0..4 * count {
