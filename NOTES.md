@@ -1,7 +1,11 @@
 # Notes
 
 ## Open questions
-None.
+- Should a far singer get a bearing however faint it is? I kept the list's limit of 22 dB below the
+  first singer, since traces gave false bearings below that. With three crickets inside the map, about
+  one in ten at 5 to 15 m then gets no line.
+- Are README.md's new limits to rules 3 and 7 acceptable? They're for four or more far singers, and
+  for a loud call outside the band that starts and stops with no fade.
 
 ## Rules that must always hold
 1. The map is the one that a plain sample-by-sample version makes, however loud the recording is.
@@ -42,6 +46,7 @@ None.
   The report numbers it from the left, from 1. The picture and the CSV leave it out too, and `--check`
   checks each map that's made on the way.
 - There are always fewer singers than microphones, counting those beyond the map.
+- A singer beyond the map gets no line if it's over 22 dB below the first sound that's found.
 - The report warns if `--step` is over half a wavelength at `--high`, since a near singer may then be
   misplaced.
 - `map` refuses a clip that's shorter than sound takes to cross the row, a band that reaches half the
