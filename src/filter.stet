@@ -1,5 +1,4 @@
 // Keeps the band that crickets sing in, and drops the wind below it and the hiss above it.
-import arrays
 import math { pi }
 import ./geometry { SampleRate }
 import ./recording { Recording }
@@ -14,7 +13,7 @@ pub fn Band.fits(self, rate: SampleRate) -> Bool { @high < F64(rate) / 2.0 }
 
 // The share of a steady sound's amplitude that the filter keeps.
 pub fn Band.gain_at(self, pitch: F64, rate: SampleRate) -> F64 {
-  [low, high, own] = arrays.map([@low, @high, pitch], each => (pi * each / F64(rate)).tan())
+  (low, high, own) = (warped(@low, rate), warped(@high, rate), warped(pitch, rate))
   1.0 / (1.0 + ((own * own - low * high) / (own * (high - low))).powi(2))
 }
 
@@ -62,9 +61,11 @@ simd fn Section.apply_twice(self, edit group: [List<F32>]) {
 type Section { gain: F64, feedback: (F64, F64) }
 type State { next: Vector = [0.0; lanes], later: Vector = [0.0; lanes] }
 
+// Where the bilinear transform puts a pitch.
+fn warped(pitch: F64, rate: SampleRate) -> F64 { (pi * pitch / F64(rate)).tan() }
+
 fn Section.new(band: Band, rate: SampleRate) -> Section {
-  low = (pi * band.low / F64(rate)).tan()
-  high = (pi * band.high / F64(rate)).tan()
+  (low, high) = (warped(band.low, rate), warped(band.high, rate))
   (width, center_squared) = (high - low, low * high)
   scale = 1.0 + width + center_squared
   Section {
