@@ -143,13 +143,13 @@ fn plain_next(
 ) -> Sound? {
   listener = Listener.new(rest, row)
   far = plain.peak_beyond(listener, band, grid)
-  far_sound = plain_sound(rest, far, :beyond_map)
-  stands_out = far_sound.power >= least_power
+  far_power = plain_power(rest, far.energy)
+  stands_out = far_power >= least_power
     and steering.contrast(F64(far.energy), listener.tracks.unaligned(rest.frames)) >= needed
-  own = on_map else return if stands_out { far_sound } else { none }
+  own = on_map else return if stands_out { plain_sound(rest, far, :beyond_map) } else { none }
   var sound = plain_sound(rest, own, :on_map)
   share = if own.position.distance() < 0.75 * row.length() { 0.95 } else { 1.05 }
-  if not stands_out or far_sound.power < share * sound.power { return sound }
+  if not stands_out or far_power < share * sound.power { return sound }
 
   left = [own, far].map(
     peak => plain.without_singers(heard, row, known + [peak.position], :strict).energy()
@@ -157,7 +157,7 @@ fn plain_next(
   if left[0] - left[1] <= 0.05 * sound.power / F64(row.count) { return sound }
 
   best_fit = max(own.energy, listener.energies([grid.edge_toward(far.position)])[0])
-  if F64(best_fit) < 0.8 * F64(far.energy) { return far_sound }
+  if F64(best_fit) < 0.8 * F64(far.energy) { return plain_sound(rest, far, :beyond_map) }
   if sound.cycles_from(far.position, row, heard.rate, band) < 1.0 { sound.source = far.position }
   sound
 }
