@@ -1,11 +1,10 @@
 # Notes
 
 ## Open questions
-- Should a far singer get a bearing however faint it is? I kept the list's limit of 22 dB below the
-  first singer, since traces gave false bearings below that. With three crickets inside the map, about
-  one in ten at 5 to 15 m then gets no line.
-- Are README.md's new limits to rules 3 and 7 acceptable? They're for four or more far singers, and
-  for a loud call outside the band that starts and stops with no fade.
+- In a census, is the "nearest" first sighting the nearest on the ground? I took it so, and not as the
+  nearest in bearing or in distance from the row.
+- May two bearings from one slice share a line of a census? I let them if they're within 2 degrees,
+  since the ticket only keeps the table's singers apart.
 
 ## Rules that must always hold
 1. The map is the one that a plain sample-by-sample version makes, however loud the recording is.
@@ -15,14 +14,21 @@
 3. With only noise, or a few clear singers, wherever they are, I'm not sent to search a spot on the
    map where nothing sings in my band, or twice for the same singer. One whose sound fits the map to
    within 1 dB is still listed there. README.md's limits are accepted: crickets in unison or very
-   near the row, only eight microphones, only 16,000 samples a second, and noisy microphones.
-4. Every report admits that distance gets vague far from the microphones, and that pure tones can
-   leave ghost peaks.
-5. A damaged recording is refused with a reason, and never crashes the command.
-6. Making a map never harms my recording.
+   near the row, only eight microphones, only 16,000 samples a second, noisy microphones, four or more
+   far singers, and abrupt calls outside the band.
+4. Every report, of a map or a census, admits that distance gets vague far from the microphones, and
+   that pure tones can leave ghost peaks.
+5. A damaged recording is refused with a reason, and never crashes the command, even if the damage is
+   outside the part that I asked for.
+6. Making a map or taking a census never harms my recording.
 7. A real, faint cricket inside the map and the band isn't dropped from the list to keep false ones
    off it. The same limits are accepted: unison, very near the row, eight microphones, 16,000 samples
-   a second, and noisy microphones.
+   a second, noisy microphones, four or more far singers, and abrupt calls outside the band.
+8. `map --from --to` gives exactly the report and CSV of a file that holds just that part.
+9. Every singer that `map` lists for a slice is in exactly one row of the census, with that slice's
+   time, and no two from one slice share a row. The table has nothing else.
+10. With the default row, rate, map and slice, a census needs at most 150 MB more than the file's
+    size. It takes no longer than mapping each slice separately.
 
 ## Other rules
 - Sound travels at 343 m/s, the meadow is flat, and each delay is rounded to a whole sample.
@@ -51,6 +57,16 @@
   misplaced.
 - `map` refuses a clip that's shorter than sound takes to cross the row, a band that reaches half the
   sample rate, and a map of over 100 million positions.
+- `--from` and `--to` are rounded to frames before they're judged, so a time that's under half a frame
+  outside the recording means its end. Damage is reported before a part that can't be met.
+- A census is refused if one of its slices is too short for `map`, or `--slice` rounds to no frames.
+  A `--slice` that's longer than the part gives one slice.
+- In a census, distance ranges that only touch overlap, and one that ends in "or more" has no far end.
+  Distances that agree to nine places are a tie. A singer's middle sighting goes by the distance of
+  its place from the middle of the row.
+- A census's line about a bearing keeps the first bearing that it was given. A slice's bearings are
+  taken from left to right.
+- A bout's times are when its chirps leave the cricket, and may run past the recording's end.
 - A recording counts as damaged if it's cut short, or goes on for over 64 KB after its header says
   that it ends. Whatever follows its samples is otherwise ignored.
 - `simulate` replaces its output file, and the same options always give the same recording.
