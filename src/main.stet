@@ -6,7 +6,7 @@ import terminal
 import ./chart
 import ./filter { Band }
 import ./geometry { Grid, Length, MicrophoneCount, Point, Row, SampleRate, speed_of_sound }
-import ./meadow { Meadow }
+import ./meadow { Bout, Meadow, Singer }
 import ./noisy
 import ./pitch
 import ./recording { Recording }
@@ -25,7 +25,7 @@ const default_spacing = 0.2
 
 data Simulate {
   out: cli.File,                      // the WAV file to write
-  cricket: List<Point>,               // put a cricket here
+  cricket: List<Cricket>,             // put a cricket here, or for a bout add ,FROM,TO in seconds
   tone: List<Point>,                  // put a pure tone here
   random: u8?,                        // add crickets at random (3 if nothing else is placed)
   noise: Noise = 0.1,                 // the level of the hiss, where a cricket at 1 m peaks at 1
@@ -34,6 +34,23 @@ data Simulate {
   spacing: Length = default_spacing,  // the gap between microphones
   rate: SampleRate = 48_000,          // samples a second
   seed: Int = 1,                      // another seed gives other crickets and other noise
+}
+
+data Cricket { place: Point, bout: Bout? = none }
+
+Cricket is Shown, FromText {
+  misfit = "has to be X,Y in metres, with Y above 0 and neither beyond 10000, or X,Y,FROM,TO with 0 <= FROM < TO"
+
+  fn text(self) -> Text {
+    if @bout is some(bout) { "{@place},{bout.from},{bout.to}" } else { "{@place}" }
+  }
+
+  fn read(text: Str) -> Cricket? {
+    [x, y, first, last] = text.split(',').list() else return Cricket { place: try Point.read(text) }
+    (from, to) = (try first.to_float(), try last.to_float())
+    if not (0.0 <= from < to) { return none }
+    Cricket { place: try Point.read("{x},{y}"), bout: Bout { from, to } }
+  }
 }
 
 data Mapping {
@@ -79,24 +96,27 @@ fn simulate(options: Simulate) {
   var text = "Recorded {options.seconds} s from {row.count} microphones, {row.spacing} m apart.\n"
   for singer in scene.singers {
     kind = if singer.song is :tone(_) { "tone" } else { "cricket" }
-    text.add("  {kind} at {singer.position}\n")
+    times = if singer.bout is some(bout) { " from {bout.from} to {bout.to} s" } else { "" }
+    text.add("  {kind} at {singer.position}{times}\n")
   }
 
   io.write_stdout(text)
 }
 
 fn Simulate.meadow(self) -> Meadow {
-  var rng = random.new(@seed), places = copy @cricket
+  var rng = random.new(@seed), placed = copy @cricket
   is_empty = @cricket.is_empty() and @tone.is_empty()
   for _ in 0..(@random else if is_empty { 3 } else { 0 }) {
     // These are whole centimetres, well inside the default map.
-    places.push(Point {
-      x: F64(rng.between(-200, 200)) / 100.0,
-      y: F64(rng.between(60, 300)) / 100.0,
-    })
+    place = Point { x: F64(rng.between(-200, 200)) / 100.0, y: F64(rng.between(60, 300)) / 100.0 }
+
+    placed.push(Cricket { place })
   }
 
-  crickets = places.map(place => meadow.cricket_at(place, @seconds, edit rng))
+  crickets = placed.map(cricket => {
+    Singer { ..meadow.cricket_at(cricket.place, @seconds, edit rng), bout: cricket.bout }
+  })
+
   Meadow { singers: crickets + @tone.map(meadow.tone_at), noise: @noise }
 }
 

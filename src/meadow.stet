@@ -23,7 +23,10 @@ const closest = 0.05
 // Pitches are in hertz. A cricket chirps at `start`, and then once in every `period`.
 pub type Song = chirps(pitch: F64, start: F64, period: F64) | tone(pitch: F64)
 
-pub data Singer { position: Point, song: Song }
+// A cricket with a bout only sings the chirps that begin at or after `from`, and before `to`.
+pub data Bout { from: F64, to: F64 } where 0.0 <= from < to
+
+pub data Singer { position: Point, song: Song, bout: Bout? = none }
 
 // `noise` is the level of the hiss at each microphone, where a singer a metre away peaks at 1.
 pub data Meadow { singers: List<Singer>, noise: F64 }
@@ -38,12 +41,18 @@ pub fn cricket_at(position: Point, clip_seconds: F64, edit rng: random.Rng) -> S
 
 pub fn tone_at(position: Point) -> Singer { Singer { position, song: :tone(4500.0) } }
 
-fn Song.pressure(self, time: F64) -> F64 {
+fn Song.pressure(self, time: F64, bout: Bout? = none) -> F64 {
   match self {
     :tone(pitch) => (tau * (pitch * time).floor_mod(1.0)).sin()
     :chirps(pitch, start, period) => {
       in_chirp = (time - start).floor_mod(period)
       if in_chirp >= pulses_in_chirp * pulse_period { return 0.0 }
+      if bout is some(Bout { from, to }) {
+        // Counting the chirps gives all of one's samples the very same beginning.
+        began = start + period * ((time - in_chirp - start) / period).round()
+        if not (from <= began < to) { return 0.0 }
+      }
+
       pulse(pitch, in_chirp.floor_mod(pulse_period))
     }
   }
@@ -92,7 +101,7 @@ fn Meadow.heard_at(
     for singer in @singers {
       distance = singer.position.distance_to(microphone)
       sung_at = F64(frame) / F64(rate) - distance / speed_of_sound
-      pressure += singer.song.pressure(sung_at) / max(distance, closest)
+      pressure += singer.song.pressure(sung_at, singer.bout) / max(distance, closest)
     }
 
     samples.push(F32(pressure))

@@ -23,6 +23,33 @@ test "a chirp is four pulses, and comes again after its period" {
   expect song.pressure(0.04) == 0.0 and song.pressure(0.07) == 0.0
 }
 
+test "a bout has just the chirps that begin in it, each one whole" {
+  // Chirps begin at -0.25, 0, 0.25, 0.5 and 0.75, and last for 0.106 s.
+  song = Song.chirps(4500.0, 0.0, 0.25)
+  (from, to, sung) = each(
+    (0.0, 9.0, "-cccc"),
+    (0.25, 0.75, "--cc-"),
+    (0.2501, 0.7501, "---cc"),
+    (0.05, 0.26, "--c--"),
+    (0.01, 0.24, "-----"),
+  )
+
+  for step in 0..1250 {
+    time = (F64(step) + 0.3) / 1000.0 - 0.25
+    usual = if sung[step / 250] == 'c' { song.pressure(time) } else { 0.0 }
+    expect song.pressure(time, Bout { from, to }) == usual
+  }
+}
+
+test "rounding doesn't split a chirp that begins just as one bout ends and the next starts" {
+  (song, edge) = (Song.chirps(4500.0, 0.07, 0.31), 0.07 + 0.31 * F64(each(1..8)))
+  for step in 0..1000 {
+    time = edge + F64(step) * 0.000107
+    expect song.pressure(time, Bout { from: 0.0, to: edge }) == 0.0
+    expect song.pressure(time, Bout { from: edge, to: 9.0 }) == song.pressure(time)
+  }
+}
+
 test "a tone has its pitch" {
   song = tone_at(Point { x: 0.0, y: 1.0 }).song
   expect song.pressure(1000.25 / 4500.0).is_near(1.0, 0.000001)
