@@ -6,6 +6,7 @@
 import parallel
 import ./geometry { MicrophoneCount, SampleRate }
 import ./recording { Recording }
+import ./span { Span }
 
 pub table Problem | message: LogLine {
   not_wav         | "it isn't a WAV file"
@@ -27,7 +28,12 @@ const extensible = 0xfffe  // The real format's code comes later in the chunk.
 const most_uncounted = 65_536
 
 type SampleWidth = Int where 2 <= it <= 4  // in bytes
-type Format { channels: MicrophoneCount, rate: SampleRate, width: SampleWidth }
+pub data Format { channels: MicrophoneCount, rate: SampleRate, width: SampleWidth }
+
+// A file that's well formed from end to end. Its samples take up to twice the room once they're
+// decoded, so that's left until a part of them is needed.
+pub type Wave { pub readonly format: Format, pub readonly frames: Size, body: [u8] }
+  claim @body.size == @frames * @format.channels * @format.width and @frames < 1 << 30
 
 pub fn decode(file: [u8]) -> Recording fails Problem {
   claim never panics
@@ -38,6 +44,18 @@ pub fn decode(file: [u8]) -> Recording fails Problem {
   claim succeeds == (contents(file) is not none)
   claim if succeeds and contents(file) is some((format, body)) {
     is_recording(result, format, body)
+  }
+
+  wave = open(file)
+  wave.decode(Span { start: 0, end: wave.frames })
+}
+
+pub fn open(file: [u8]) -> Wave fails Problem {
+  claim never panics
+  claim terminates
+  claim succeeds == (contents(file) is not none)
+  claim if succeeds and contents(file) is some((format, body)) {
+    result.format == format and result.body == body
   }
 
   if file.size < 12 or not file.starts_with("RIFF") or not file[8..].starts_with("WAVE") {
@@ -57,7 +75,7 @@ pub fn decode(file: [u8]) -> Recording fails Problem {
       (samples_end, stated_end) = (at + 8 + body.size, 8 + Int(file.load_le32(4)))
       end = if stated_end <= file.size { max(samples_end, stated_end) } else { samples_end }
       if file.size - end > most_uncounted { fail :unfinished }
-      return decode_frames(body, format else fail :no_format)
+      return count_frames(body, format else fail :no_format)
     }
 
     at += 8 + body.size + body.size % 2
@@ -80,14 +98,32 @@ fn decode_format(body: [u8]) -> Format fails Problem {
   Format { channels, rate, width }
 }
 
-fn decode_frames(body: [u8], format: Format) -> Recording fails Problem {
+fn count_frames(body: [u8], format: Format) -> Wave fails Problem {
+  proved require body.size < 1 << 32
   claim succeeds == (body.size % (format.channels * format.width) == 0)
-  claim if succeeds { is_recording(result, format, body) }
+  claim if succeeds { result.format == format and result.body == body }
 
   frame_size = format.channels * format.width
   if body.size % frame_size != 0 { fail :bad_frame_size }
+  Wave { format, frames: body.size / frame_size, body }
+}
 
-  frames = body.size / frame_size
+pub fn Wave.decode(self, part: Span) -> Recording {
+  require part.end <= @frames
+  claim never panics
+  claim terminates
+
+  // It's the recording of a file that holds just those frames.
+  claim is_recording(result, @format, frames_of(@body, @format, part))
+
+  frame_size = @format.channels * @format.width
+  decode_frames(@body[part.start * frame_size..part.end * frame_size], @format, part.size())
+}
+
+fn decode_frames(body: [u8], format: Format, frames: Size) -> Recording {
+  proved require body.size == frames * format.channels * format.width
+  claim is_recording(result, format, body)
+
   channels = parallel.filled_by(format.channels, channel => {
     if format.width == 2 {
       decode_16_bits(body, frames, format.channels, channel)
@@ -220,6 +256,11 @@ spec fn format_in(body: [u8]) -> Format? {
   if not is_pcm or bits is not (16 | 24 | 32) or 8 * frame_size != channels * bits { return none }
   if not (2 <= channels <= 256 and 8000 <= rate <= 768_000) { return none }
   Format { channels, rate, width: bits / 8 }
+}
+
+spec fn frames_of(body: [u8], format: Format, part: Span) -> [u8] {
+  frame_size = format.channels * format.width
+  body.slice(part.start * frame_size, part.end * frame_size) else []
 }
 
 // A frame has one sample from each channel.

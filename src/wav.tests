@@ -129,3 +129,11 @@ test "they do with many frames, and with the most channels" {
   (file, recording) = file_with(words, each(2, 3, 256), each(2, 3, 4))
   expect decode(file) == recording
 }
+
+test "a part is decoded as a file of just its frames would be" {
+  words = List.filled_by(15, index => i32.wrap(index * 2_654_435_761))
+  (width, start, size) = (each(2, 3, 4), each(0..3), each(0..4))
+  (file, _) = file_with(words, 3, width)
+  (_, part) = file_with(words[3 * start..3 * (start + size)], 3, width)
+  expect open(file).decode(Span { start, end: start + size }) == part
+}
