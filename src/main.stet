@@ -12,8 +12,9 @@ import ./pitch
 import ./recording { Recording }
 import ./report { Setup }
 import ./singers { Singers }
+import ./span { Span }
 import ./steering { EnergyMap, Listener }
-import ./wav
+import ./wav { Wave }
 
 // Maps where crickets are singing, from a row of microphones along the edge of a meadow. Lengths
 // are in metres. X runs along the row from its middle, and Y runs into the meadow.
@@ -60,6 +61,8 @@ data Mapping {
   step: Length = 0.02,                // the gap between positions
   low: Pitch = 3000.0,                // the lowest pitch to listen for, in hertz
   high: Pitch = 7000.0,               // the highest
+  from: F64?,                         // start this many seconds into the recording
+  to: F64?,                           // stop this many seconds into the recording
   check: Bool,                        // also make the map one sample at a time, and compare the two
   csv: cli.File?,                     // also save every position's power in this file
 } where low < high, "--low has to be below --high"
@@ -75,7 +78,7 @@ Simulate is cli.Cli {
   out as "-o --out FILE", cricket as "--cricket X,Y", tone as "--tone X,Y"
 }
 
-Mapping is cli.Cli
+Mapping is cli.Cli { from as "--from S", to as "--to S" }
 
 // A slip in --step could otherwise ask for more memory than any machine has.
 const max_positions = 100_000_000
@@ -130,8 +133,7 @@ fn map_recording(file: cli.File, options: Mapping) {
   claim if succeeds { io.write_stdout returned _ }
   claim if succeeds and options.check { checked_map returned _ }
 
-  recording = wav.decode(io.read(file.path()))
-  setup = options.setup(recording)
+  (setup, recording) = load_part(io.read(file.path()), options)
   var heard = setup.band.apply(recording)
   Findings { map, found, muted } = search(edit heard, setup, options.check)
   if options.csv is some(csv) { save_csv(csv.path(), file.path(), map) }
@@ -144,6 +146,13 @@ fn map_recording(file: cli.File, options: Mapping) {
 
   picture = chart.draw(map, setup.row, found.listed.map(singer => singer.position), style)
   io.write_stdout(report.write(setup, heard, picture, found, muted))
+}
+
+// This takes the file's bytes, so that they're freed before the search.
+fn load_part(take bytes: List<u8>, options: Mapping) -> (Setup, Recording) {
+  wave = wav.open(bytes)
+  part = options.part(wave)
+  (options.setup(wave, part), wave.decode(part))
 }
 
 type Findings { map: EnergyMap, found: Singers, muted: List<Size> }
@@ -224,16 +233,34 @@ fn checked_map(listener: Listener, grid: Grid) -> EnergyMap {
   map
 }
 
-// Refuses options that don't suit the recording.
-fn Mapping.setup(self, recording: Recording) -> Setup {
-  row = Row { count: recording.channels.size, spacing: @spacing }
-  band = Band { low: @low, high: @high }
-  grid = Grid.covering(@width, @depth, @step)
-  if not band.fits(recording.rate) {
-    fail Refusal { message: "--high has to be below half the sample rate of {recording.rate} Hz" }
+// Returns what's between `--from` and `--to`. With neither, it's all that there is, even if that's
+// nothing.
+fn Mapping.part(self, wave: Wave) -> Span {
+  start = if @from is some(seconds) { frame_at(seconds, wave) } else { 0 }
+  end = if @to is some(seconds) { frame_at(seconds, wave) } else { wave.frames }
+  if start >= end and (@from is not none or @to is not none) {
+    fail Refusal { message: "the part from --from to --to is empty or backwards" }
   }
 
-  if recording.seconds() < row.length() / speed_of_sound {
+  Span { start, end }
+}
+
+fn frame_at(seconds: F64, wave: Wave) -> Size {
+  span.frames_in(seconds, wave.format.rate, wave.frames)
+    else fail Refusal { message: "--from and --to have to be within the recording" }
+}
+
+// Refuses options that don't suit the recording, or this clip of it.
+fn Mapping.setup(self, wave: Wave, clip: Span) -> Setup {
+  rate = wave.format.rate
+  row = Row { count: wave.format.channels, spacing: @spacing }
+  band = Band { low: @low, high: @high }
+  grid = Grid.covering(@width, @depth, @step)
+  if not band.fits(rate) {
+    fail Refusal { message: "--high has to be below half the sample rate of {rate} Hz" }
+  }
+
+  if clip.seconds(rate) < row.length() / speed_of_sound {
     fail Refusal { message: "the clip is shorter than the time that sound takes to cross the row" }
   }
 

@@ -86,6 +86,28 @@ test "map finds the cricket that simulate placed, and admits its limits" with sc
   })
 }
 
+test "a part gives the report and the CSV of a file that holds just that part" with scenarios {
+  // A frame is 0.0000208 s.
+  (options, start, end) = each(
+    ("--from 0.005 --to 0.015", 240, 720),
+    ("--from 0.005011 --to 0.01501", 241, 720),
+    ("--from 0.00501", 240, 960),
+    ("--to 0.015011", 0, 721),
+    ("--from -0.00001 --to 0.02001", 0, 960),
+  )
+
+  with_tool(() => {
+    expect run_command(small_clip).exit_code == 0
+    result = run_command("{small_map} {options} --csv part.csv")
+
+    whole = wav.decode(read_file_bytes("a.wav") else panic("it was saved"))
+    channels = whole.channels.map(channel => copy channel[start..end])
+    write_file("a.wav", wav.encode(Recording { rate: whole.rate, frames: end - start, channels }))
+    expect result.exit_code == 0 and result == run_command("{small_map} --csv cut.csv")
+    expect read_file("part.csv") == read_file("cut.csv")
+  })
+}
+
 test "map leaves out a noisy microphone, and says which" with scenarios {
   with_tool(() => {
     expect run_command(small_clip).exit_code == 0
@@ -181,6 +203,17 @@ test "map refuses options that don't suit the recording" with scenarios {
     ("--spacing 2", "the clip is shorter than"),
     ("--step 0.001 --width 100 --depth 100", "over 100 million positions"),
     ("--step nan", "--step"),
+    ("--from 0.01 --to 0.01", "empty or backwards"),
+    ("--from 0.01 --to 0.010005", "empty or backwards"),
+    ("--from 0.015 --to 0.005", "empty or backwards"),
+    ("--from 0.02", "empty or backwards"),
+    ("--to 0", "empty or backwards"),
+    ("--from -0.000011", "within the recording"),
+    ("--to 0.020011", "within the recording"),
+    ("--from 1", "within the recording"),
+    ("--to 1e300", "within the recording"),
+    ("--to nan", "--to"),
+    ("--from 0.019", "the clip is shorter than"),
   )
 
   with_tool(() => {
@@ -191,14 +224,15 @@ test "map refuses options that don't suit the recording" with scenarios {
 }
 
 test "map refuses a missing or damaged recording" with scenarios {
+  command = each("map a.wav", "map a.wav --to 0.01", "map a.wav --to 5")
   with_tool(() => {
-    expect run_command("map a.wav")
+    expect run_command(command)
       == CommandResult { exit_code: 1, stderr: "crickets: \"a.wav\": no such file or folder\n" }
 
     expect run_command(small_clip).exit_code == 0
     whole = read_file_bytes("a.wav") else panic("it was saved")
     write_file("a.wav", whole[..whole.size - 1])
-    expect run_command("map a.wav") == CommandResult {
+    expect run_command(command) == CommandResult {
       exit_code: 1,
       stderr: "crickets: can't map the recording: the file is cut short\n",
     }
