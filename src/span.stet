@@ -12,3 +12,35 @@ pub fn Span.seconds(self, rate: SampleRate) -> F64 { F64(@size()) / F64(rate) }
 pub fn frames_in(seconds: F64, rate: SampleRate, most: Size) -> Size? {
   Size(try (seconds * F64(rate)).round().to_int(0, most))
 }
+
+// A span that's cut into slices of `size` frames. A shorter remainder joins the last slice, or is
+// the only one.
+pub data Slices { whole: Span, size: Size } where size > 0
+
+pub fn Slices.count(self) -> Size { max(@whole.size() / @size, 1) }
+
+pub fn Slices.get(self, index: Size) -> Span {
+  require index < @count()
+
+  // The slices follow each other from end to end. Only the last is of another size.
+  claim result.start == @whole.start + index * @size and result.end <= @whole.end
+  claim result.end == if index == @count() - 1 { @whole.end } else { result.start + @size }
+  claim min(@size, @whole.size()) <= result.size() < 2 * @size
+
+  start = @whole.start + index * @size
+  Span { start, end: if @whole.end - start < 2 * @size { @whole.end } else { start + @size } }
+}
+
+// Joins the spans that touch or repeat. They have to be in order.
+pub fn joined(spans: [Span]) -> List<Span> {
+  var runs = List<Span>()
+  for next in spans {
+    if runs.last() is some(last) and next.start <= last.end {
+      runs[runs.size - 1] = Span { start: last.start, end: max(last.end, next.end) }
+    } else {
+      runs.push(next)
+    }
+  }
+
+  runs
+}
