@@ -6,6 +6,11 @@ import ./survey { Peak, Survey }
 // is no `farthest` if the row can't tell the singer from a very distant one.
 pub data Spread { nearest: F64, farthest: F64? }
 
+pub fn Spread.overlaps(self, other: Spread) -> Bool {
+  @nearest <= (other.farthest else F64.infinity())
+    and other.nearest <= (@farthest else F64.infinity())
+}
+
 // A distance fits if it has this share of the peak's energy, which is 1 dB down.
 pub const good_fit = 0.8
 
