@@ -3,6 +3,7 @@ import cli
 import io
 import random
 import terminal
+import ./census { Census }
 import ./chart
 import ./filter { Band }
 import ./geometry { Grid, Length, MicrophoneCount, Point, Row, SampleRate, speed_of_sound }
@@ -12,15 +13,18 @@ import ./pitch
 import ./recording { Recording }
 import ./report { Setup }
 import ./singers { Singers }
-import ./span { Span }
+import ./span { Slices, Span }
 import ./steering { EnergyMap, Listener }
 import ./wav { Wave }
 
 // Maps where crickets are singing, from a row of microphones along the edge of a meadow. Lengths
 // are in metres. X runs along the row from its middle, and Y runs into the meadow.
 type Command =
-  | simulate(Simulate)                 // make up a recording of chirps and background noise
-  | map(recording: cli.File, Mapping)  // map a WAV file that has a channel for each microphone
+  | simulate(Simulate)  // make up a recording of chirps and background noise
+  // map a WAV file that has a channel for each microphone
+  | map(recording: cli.File, Listening, Mapping)
+  // search such a file in slices, and list who sang when
+  | census(recording: cli.File, Listening, Slicing)
 
 const default_spacing = 0.2
 
@@ -54,7 +58,7 @@ Cricket is Shown, FromText {
   }
 }
 
-data Mapping {
+data Listening {
   spacing: Length = default_spacing,  // the gap between microphones
   width: Length = 6.0,                // how far the map runs along the row
   depth: Length = 4.0,                // how far the map runs into the meadow
@@ -63,14 +67,22 @@ data Mapping {
   high: Pitch = 7000.0,               // the highest
   from: F64?,                         // start this many seconds into the recording
   to: F64?,                           // stop this many seconds into the recording
-  check: Bool,                        // also make the map one sample at a time, and compare the two
-  csv: cli.File?,                     // also save every position's power in this file
 } where low < high, "--low has to be below --high"
+
+data Mapping {
+  check: Bool,     // also make the map one sample at a time, and compare the two
+  csv: cli.File?,  // also save every position's power in this file
+}
+
+data Slicing {
+  slice: SliceSeconds = 1.0,  // how many seconds to search at a time
+}
 
 // No cricket sings this low, and wind there would pass for one.
 type Pitch = F64 where it >= 1000.0, "has to be at least 1000 Hz"
 type Noise = F64 where 0.0 <= it <= 1000.0, "has to be from 0 to 1000"
 type Seconds = F64 where it >= 0.001, "has to be at least 0.001"
+type SliceSeconds = F64 where it > 0.0, "has to be above 0"
 
 Command is cli.Cli
 
@@ -78,7 +90,9 @@ Simulate is cli.Cli {
   out as "-o --out FILE", cricket as "--cricket X,Y", tone as "--tone X,Y"
 }
 
-Mapping is cli.Cli { from as "--from S", to as "--to S" }
+Listening is cli.Cli { from as "--from S", to as "--to S" }
+Mapping is cli.Cli
+Slicing is cli.Cli { slice as "--slice S" }
 
 // A slip in --step could otherwise ask for more memory than any machine has.
 const max_positions = 100_000_000
@@ -123,7 +137,7 @@ fn Simulate.meadow(self) -> Meadow {
   Meadow { singers: crickets + @tone.map(meadow.tone_at), noise: @noise }
 }
 
-fn map_recording(file: cli.File, options: Mapping) {
+fn map_recording(file: cli.File, listening: Listening, options: Mapping) {
   // The recording is read, and nothing is saved but the table, which is compared with that file.
   claim never uses files except [io.read, save_csv]
   claim before save_csv(_, spared, _) { io.read(spared) returned _ }
@@ -133,7 +147,7 @@ fn map_recording(file: cli.File, options: Mapping) {
   claim if succeeds { io.write_stdout returned _ }
   claim if succeeds and options.check { checked_map returned _ }
 
-  (setup, recording) = load_part(io.read(file.path()), options)
+  (setup, recording) = load_part(io.read(file.path()), listening)
   var heard = setup.band.apply(recording)
   Findings { map, found, muted } = search(edit heard, setup, options.check)
   if options.csv is some(csv) { save_csv(csv.path(), file.path(), map) }
@@ -149,10 +163,42 @@ fn map_recording(file: cli.File, options: Mapping) {
 }
 
 // This takes the file's bytes, so that they're freed before the search.
-fn load_part(take bytes: List<u8>, options: Mapping) -> (Setup, Recording) {
+fn load_part(take bytes: List<u8>, options: Listening) -> (Setup, Recording) {
   wave = wav.open(bytes)
   part = options.part(wave)
-  (options.setup(wave, part), wave.decode(part))
+  (options.setup(wave, part, "the clip"), wave.decode(part))
+}
+
+fn take_census(file: cli.File, listening: Listening, options: Slicing) {
+  claim never uses files except [io.read]
+
+  // The report is printed, with its warnings.
+  claim before io.write_stdout(text) { text.ends_with(report.caveats) }
+  claim if succeeds { io.write_stdout returned _ }
+
+  bytes = io.read(file.path())
+  wave = wav.open(bytes)
+  slices = options.slices(listening.part(wave), wave.format.rate)
+
+  // No slice is shorter than the first, so what suits that one suits them all.
+  setup = listening.setup(wave, slices.get(0), "a slice")
+
+  // Only one slice is decoded at a time, so a long recording needs little more room than its file.
+  var counted = Census.new()
+  for index in 0..slices.count() {
+    slice = slices.get(index)
+    var heard = setup.band.apply(wave.decode(slice))
+    counted.add(slice, search(edit heard, setup, is_checked: false).found)
+  }
+
+  io.write_stdout(report.write_census(setup, wave.format.rate, slices, counted))
+}
+
+fn Slicing.slices(self, part: Span, rate: SampleRate) -> Slices {
+  // A slice that's longer than the part is just the part.
+  size = span.frames_in(@slice, rate, part.size()) else part.size()
+  if size == 0 { fail Refusal { message: "a slice would be empty" } }
+  Slices { whole: part, size }
 }
 
 type Findings { map: EnergyMap, found: Singers, muted: List<Size> }
@@ -235,7 +281,7 @@ fn checked_map(listener: Listener, grid: Grid) -> EnergyMap {
 
 // Returns what's between `--from` and `--to`. With neither, it's all that there is, even if that's
 // nothing.
-fn Mapping.part(self, wave: Wave) -> Span {
+fn Listening.part(self, wave: Wave) -> Span {
   start = if @from is some(seconds) { frame_at(seconds, wave) } else { 0 }
   end = if @to is some(seconds) { frame_at(seconds, wave) } else { wave.frames }
   if start >= end and (@from is not none or @to is not none) {
@@ -251,7 +297,7 @@ fn frame_at(seconds: F64, wave: Wave) -> Size {
 }
 
 // Refuses options that don't suit the recording, or this clip of it.
-fn Mapping.setup(self, wave: Wave, clip: Span) -> Setup {
+fn Listening.setup(self, wave: Wave, clip: Span, clip_name: LogLine) -> Setup {
   rate = wave.format.rate
   row = Row { count: wave.format.channels, spacing: @spacing }
   band = Band { low: @low, high: @high }
@@ -261,7 +307,9 @@ fn Mapping.setup(self, wave: Wave, clip: Span) -> Setup {
   }
 
   if clip.seconds(rate) < row.length() / speed_of_sound {
-    fail Refusal { message: "the clip is shorter than the time that sound takes to cross the row" }
+    fail Refusal {
+      message: "{clip_name} is shorter than the time that sound takes to cross the row",
+    }
   }
 
   if grid.size() > max_positions {
@@ -285,7 +333,8 @@ fn main() -> u8 {
 
     match command {
       :simulate(options) => simulate(options)
-      :map(file, options) => map_recording(file, options)
+      :map(file, listening, options) => map_recording(file, listening, options)
+      :census(file, listening, options) => take_census(file, listening, options)
     }
   } catch e {
     return match e {

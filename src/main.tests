@@ -195,12 +195,14 @@ test "microphones aren't left out because the others are unplugged" with scenari
   })
 }
 
-test "map refuses options that don't suit the recording" with scenarios {
+test "map and census refuse options that don't suit the recording" with scenarios {
+  (command, too_short) =
+    each(("map", "the clip is shorter than"), ("census", "a slice is shorter than"))
   (options, message) = each(
     ("--low 5000 --high 4000", "--low has to be below --high"),
     ("--low 20", "at least 1000 Hz"),
     ("--high 24000", "below half the sample rate of 48000 Hz"),
-    ("--spacing 2", "the clip is shorter than"),
+    ("--spacing 2", too_short),
     ("--step 0.001 --width 100 --depth 100", "over 100 million positions"),
     ("--step nan", "--step"),
     ("--from 0.01 --to 0.01", "empty or backwards"),
@@ -213,18 +215,18 @@ test "map refuses options that don't suit the recording" with scenarios {
     ("--from 1", "within the recording"),
     ("--to 1e300", "within the recording"),
     ("--to nan", "--to"),
-    ("--from 0.019", "the clip is shorter than"),
+    ("--from 0.019", too_short),
   )
 
   with_tool(() => {
     expect run_command(small_clip).exit_code == 0
-    result = run_command("map a.wav {options}")
+    result = run_command("{command} a.wav {options}")
     expect result.exit_code == 2 and result.stdout == "" and result.stderr.contains(message)
   })
 }
 
-test "map refuses a missing or damaged recording" with scenarios {
-  command = each("map a.wav", "map a.wav --to 0.01", "map a.wav --to 5")
+test "map and census refuse a missing or damaged recording" with scenarios {
+  command = "{each("map", "census")} a.wav {each("", "--to 0.01", "--to 5")}"
   with_tool(() => {
     expect run_command(command)
       == CommandResult { exit_code: 1, stderr: "crickets: \"a.wav\": no such file or folder\n" }
@@ -272,7 +274,49 @@ test "any samples at all can be mapped" (frames: List<(i8, i16, Bool)>) with sce
     write_file("a.wav", wav.encode(Recording { rate: 16_000, frames: frames.size, channels }))
 
     // Sound crosses this row within one sample, so only an empty clip is too short.
-    result = run_command("map a.wav --spacing 0.01 --step 3")
-    expect result.exit_code == if frames.is_empty() { 2 } else { 0 }
+    for command in ["map", "census --slice 0.001"] {
+      result = run_command("{command} a.wav --spacing 0.01 --step 3")
+      expect result.exit_code == if frames.is_empty() { 2 } else { 0 }
+    }
+  })
+}
+
+const small_census = "census a.wav --spacing 0.1 --width 0.24 --depth 0.3"
+
+test "a census says when the cricket sang, counting from the recording's start" with scenarios {
+  (options, slices, sang) = each(
+    ("", "1 slice", "0-0.02"),
+    ("--slice 1e300", "1 slice", "0-0.02"),
+    ("--slice 0.01", "2 slices", "0-0.02"),
+    ("--slice 0.010011", "1 slice", "0-0.02"),
+    ("--from 0.006 --to 0.017 --slice 0.005", "2 slices", "0.006-0.017"),
+    // Sound takes 0.0015 s to cross the row, and the only slice is longer than that.
+    ("--from 0.01 --to 0.0119 --slice 0.001", "1 slice", "0.01-0.012"),
+  )
+
+  with_tool(() => {
+    expect run_command(small_clip).exit_code == 0
+    result = run_command("{small_census} {options}")
+    expect result.exit_code == 0 and result.stderr == ""
+    expect result.stdout.contains("\n{slices}\n") and result.stdout.ends_with(report.caveats)
+    expect result.stdout.contains("\n     1        0.08        0.20        21.8 ")
+    expect result.stdout.contains("   {sang}\n")
+  })
+}
+
+test "a census refuses --check, and slices that are too short" with scenarios {
+  (options, message) = each(
+    ("--check", "unknown option"),
+    ("--slice 0", "above 0"),
+    ("--slice -1", "above 0"),
+    ("--slice nan", "--slice"),
+    ("--slice 0.00001", "a slice would be empty"),
+    ("--slice 0.0014", "a slice is shorter than"),
+  )
+
+  with_tool(() => {
+    expect run_command(small_clip).exit_code == 0
+    result = run_command("{small_census} {options}")
+    expect result.exit_code == 2 and result.stdout == "" and result.stderr.contains(message)
   })
 }

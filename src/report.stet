@@ -1,9 +1,11 @@
-// Puts a map and its singers into words.
+// Puts a map and its singers, or a census, into words.
+import ./census { Census }
 import ./distance { Spread }
 import ./filter { Band }
-import ./geometry { Grid, Row, speed_of_sound }
+import ./geometry { Grid, Row, SampleRate, speed_of_sound }
 import ./recording { Recording }
-import ./singers { Singers }
+import ./singers { Found, Singers }
+import ./span { Slices, Span }
 import ./steering { EnergyMap }
 
 pub const caveats = """
@@ -28,7 +30,7 @@ pub fn write(
 ) -> Text {
   claim result.ends_with(caveats)
 
-  var text = heading(setup, recording)
+  var text = heading(setup, recording.seconds())
   text.add("\n{picture}\n{singer_table(singers)}\n")
   for bearing in singers.beyond.map(place => place.bearing()).sorted() {
     text.add("Something sings beyond the map, on a bearing of {fixed(bearing, 0)} degrees.\n")
@@ -42,19 +44,34 @@ pub fn write(
     text.add("Microphone {index + 1} was left out, for a loud sound that no singer explains.\n")
   }
 
+  add_warnings(edit text, setup)
+  text
+}
+
+pub fn write_census(setup: Setup, rate: SampleRate, slices: Slices, census: Census) -> Text {
+  claim result.ends_with(caveats)
+
+  var text = heading(setup, slices.whole.seconds(rate))
+  text.add("{slices.count().with_noun("slice", "slices")}\n\n{census_table(census, rate)}\n")
+  add_warnings(edit text, setup)
+  text
+}
+
+fn add_warnings(edit text: Text, setup: Setup) {
+  claim text.ends_with(caveats)
+
   if is_too_coarse(setup) {
     text.add("The step is over half a wavelength, so a singer near the row can fall between\n")
     text.add("positions and be misplaced. A smaller --step is more reliable.\n")
   }
 
   text.add(caveats)
-  text
 }
 
-fn heading(setup: Setup, recording: Recording) -> Text {
+fn heading(setup: Setup, seconds: F64) -> Text {
   Setup { row, band, grid } = setup
   """
-    {recording.seconds().round_to(3)} s from {row.count} microphones, {row.spacing} m apart, filtered to {band.low}-{band.high} Hz
+    {seconds.round_to(3)} s from {row.count} microphones, {row.spacing} m apart, filtered to {band.low}-{band.high} Hz
     {grid.size().with_noun("position", "positions")}, {grid.step} m apart
 
     """
@@ -62,7 +79,7 @@ fn heading(setup: Setup, recording: Recording) -> Text {
 
 fn singer_table(singers: Singers) -> Text {
   if singers.listed.is_empty() {
-    return "No singer stands out {if singers.beyond.is_empty() { "from the noise" } else { "inside the map" }}.\n"
+    return empty_table(has_bearings: not singers.beyond.is_empty())
   }
 
   var text = table_line("Singer", ["x (m)", "y (m)", "level (dB)", "bearing"], "distance (m)")
@@ -77,10 +94,42 @@ fn singer_table(singers: Singers) -> Text {
     text.add(table_line("{index + 1}", cells, describe(singer.spread)))
   }
 
-  text.add("Bearings are in degrees right of straight ahead, from the middle of the row.\n")
-  text.add("Any distance in a singer's range fits its sound to within 1 dB.\n")
-  text
+  text + table_key
 }
+
+fn census_table(census: Census, rate: SampleRate) -> Text {
+  tallies = census.tallies()
+  if tallies.is_empty() { return empty_table(has_bearings: false) }
+
+  var text = census_line("Singer", ["x (m)", "y (m)", "bearing"], "distance (m)", "sang (s)")
+  for index, tally in tallies {
+    Found { position, spread, .. } = tally.middle
+    cells = [fixed(position.x, 2), fixed(position.y, 2), fixed(position.bearing(), 1)]
+    text.add(census_line("{index + 1}", cells, describe(spread), times(tally.slices, rate)))
+  }
+
+  text + table_key
+}
+
+const table_key = """
+  Bearings are in degrees right of straight ahead, from the middle of the row.
+  Any distance in a singer's range fits its sound to within 1 dB.
+
+  """
+
+fn empty_table(has_bearings: Bool) -> Text {
+  "No singer stands out {if has_bearings { "inside the map" } else { "from the noise" }}.\n"
+}
+
+fn census_line(name: Str, cells: [Text], distance: Str, sang: Str) -> Text {
+  table_line(name, cells, "{distance.pad_start(14)}   {sang}")
+}
+
+fn times(slices: [Span], rate: SampleRate) -> Text {
+  span.joined(slices).map(run => "{time_of(run.start, rate)}-{time_of(run.end, rate)}").join(", ")
+}
+
+fn time_of(frame: Size, rate: SampleRate) -> F64 { (F64(frame) / F64(rate)).round_to(3) }
 
 fn table_line(name: Str, cells: [Text], last: Str) -> Text {
   "{name.pad_start(6)}{cells.map(cell => cell.pad_start(12)).join("")}   {last}\n"

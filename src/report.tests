@@ -1,6 +1,5 @@
 import random
 import ./geometry { Point }
-import ./singers { Found }
 
 const clip = Recording { rate: 48_000, frames: 0, channels: [[], []] }
 
@@ -101,4 +100,41 @@ test "the CSV has a line for each position" {
   map = EnergyMap { grid: Grid.covering(0.5, 0.5, 0.5), energies: [1, 9], unaligned: 4 }
   write_csv(map, bytes => csv.extend(bytes))
   expect csv.utf8() == "x,y,power\n-0.2500,0.5000,0.250000\n0.2500,0.5000,2.250000\n"
+}
+
+fn found_at(x: F64, y: F64, nearest: F64, farthest: F64?) -> Found {
+  Found { position: Point { x, y }, level: 1.0, spread: Spread { nearest, farthest } }
+}
+
+// Four slices of a third of a second, from 10 s on. The last has half a slice more.
+const thirds = Slices { whole: Span { start: 480_000, end: 552_000 }, size: 16_000 }
+
+test "a census, in full" {
+  (near, far) = (found_at(-0.3, 1.56, 1.5, 1.7), found_at(-0.001, 11.0, 9.5, 12.5))
+  vague = found_at(3.0, 0.1, 2.5, none)
+  var census = Census.new()
+  census.add(thirds.get(0), Singers { listed: [near] })
+  census.add(thirds.get(1), Singers { listed: [far] })
+  census.add(thirds.get(2), Singers { listed: [far, near] })
+  census.add(thirds.get(3), Singers { listed: [vague, near] })
+  expect write_census(setup_with(0.02), 48_000, thirds, census) == """
+    1.5 s from 2 microphones, 0.2 m apart, filtered to 3000-7000 Hz
+    60,200 positions, 0.02 m apart
+    4 slices
+
+    Singer       x (m)       y (m)     bearing     distance (m)   sang (s)
+         1       -0.30        1.56       -10.9     1.50 to 1.70   10-10.333, 10.667-11.5
+         2        0.00       11.00         0.0    9.50 to 12.50   10.333-11
+         3        3.00        0.10        88.1     2.50 or more   11-11.5
+    Bearings are in degrees right of straight ahead, from the middle of the row.
+    Any distance in a singer's range fits its sound to within 1 dB.
+
+    {caveats}
+    """
+}
+
+test "an empty census is worded as a map is, and warns of a coarse step too" {
+  text = write_census(setup_with(0.025), 48_000, thirds, Census.new())
+  expect text.contains("slices\n\nNo singer stands out from the noise.\n\nThe step is over")
+  expect text.ends_with("A smaller --step is more reliable.\n{caveats}")
 }
