@@ -5,15 +5,30 @@ import ./span { Span }
 // An entry in one slice's table. `singer` is the index of its row in the census.
 pub data Sighting { slice: Span, singer: Size, found: Found }
 
-// `firsts` has each singer's first sighting, which the later ones are compared with.
-pub type Census { pub readonly sightings: List<Sighting> = [], firsts: List<Found> = [] }
+// Something beyond the map, on the bearing that it was first heard on.
+pub data FarSinger { degrees: Int, slices: List<Span> }
+
+pub type Census {
+  pub readonly sightings: List<Sighting> = [],
+  firsts: List<Found> = [],  // each singer's first sighting, which later ones are compared with
+  pub readonly beyond: List<FarSinger> = [],  // in the order that they were first heard
+  pub readonly out_of_band: List<Span> = [],  // the slices that had a sound outside the band
+  pub readonly muted: Map<Size, List<Span>> = Map(),  // the slices that left each microphone out
+}
 
 pub fn Census.new() -> Census { Census {} }
 
 // Slices have to be added in order.
-pub fn Census.add(edit self, slice: Span, singers: Singers) {
+pub fn Census.add(edit self, slice: Span, singers: Singers, muted: [Size] = []) {
+  @add_sightings(slice, singers.listed)
+  for degrees in singers.bearings() { add_bearing(edit @beyond, slice, degrees) }
+  if not singers.out_of_band.is_empty() { @out_of_band.push(slice) }
+  for index in muted { @muted.get_or_insert(index, []).push(slice) }
+}
+
+fn Census.add_sightings(edit self, slice: Span, listed: [Found]) {
   var taken = List<Size>()
-  for found in singers.listed {
+  for found in listed {
     singer = best_fit(@firsts, taken, found) else @firsts.size
     if singer == @firsts.size { @firsts.push(found) }
     taken.push(singer)
@@ -29,15 +44,25 @@ fn best_fit(firsts: [Found], taken: [Size], found: Found) -> Size? {
     .min_by(singer => to_compare(firsts[singer].position.distance_to(found.position)))
 }
 
-const most_degrees_apart = 2.0
+const most_degrees_apart = 2
 
 fn fits(first: Found, found: Found) -> Bool {
-  (first.position.bearing() - found.position.bearing()).abs() <= most_degrees_apart
+  (first.position.bearing() - found.position.bearing()).abs() <= F64(most_degrees_apart)
     and first.spread.overlaps(found.spread)
 }
 
 // Places lie on a grid, so distances are often equal but for their last bits. That has to be a tie.
 fn to_compare(distance: F64) -> F64 { distance.round_to(9) }
+
+// A bearing joins the nearest that's close enough, and then the earliest.
+fn add_bearing(edit beyond: List<FarSinger>, slice: Span, degrees: Int) {
+  if beyond.find_min_by(far => (far.degrees - degrees).abs()) is some(nearest)
+      and (beyond[nearest].degrees - degrees).abs() <= most_degrees_apart {
+    beyond[nearest].slices.push(slice)
+  } else {
+    beyond.push(FarSinger { degrees, slices: [slice] })
+  }
+}
 
 // A row of the census: a singer's middle sighting, and the slices that it was sighted in.
 pub data Tally { middle: Found, slices: List<Span> }

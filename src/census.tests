@@ -68,6 +68,31 @@ test "a row shows the middle sighting by distance and then time, or the first of
   expect middle_of([far, left, near, right]) == left
 }
 
+// Returns the bearing of each line, with the indexes of its slices.
+fn lines_of(bearings: List<List<F64>>) -> List<(Int, List<Size>)> {
+  var census = Census.new()
+  for index, heard in bearings {
+    census.add(second(index), Singers {
+      beyond: heard.map(degrees => on_bearing(degrees).position),
+    })
+  }
+
+  census.beyond.map(far => (far.degrees, far.slices.map(slice => slice.start)))
+}
+
+test "in whole degrees, a bearing within 2 of a line's own joins it" {
+  expect lines_of([[9.6], [12.4], [7.6], [12.6], [7.4]]) == [(10, [0, 1, 2]), (13, [3]), (7, [4])]
+}
+
+test "a bearing joins the nearest line, and then the earliest" {
+  expect lines_of([[10.0], [13.0], [12.0]]) == [(10, [0]), (13, [1, 2])]
+  expect lines_of([[14.0], [10.0], [12.0]]) == [(14, [0, 2]), (10, [1])]
+}
+
+test "a slice's bearings are taken from left to right" {
+  expect lines_of([[14.0, 12.0, 10.0]]) == [(10, [0, 0]), (14, [0])]
+}
+
 // The rest is a plain version, in whole steps of the map, where a tie is exact.
 data Spot { across: Int, out: Int, nearest: Int, farthest: Int? }
 

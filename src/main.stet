@@ -188,7 +188,8 @@ fn take_census(file: cli.File, listening: Listening, options: Slicing) {
   for index in 0..slices.count() {
     slice = slices.get(index)
     var heard = setup.band.apply(wave.decode(slice))
-    counted.add(slice, search(edit heard, setup, is_checked: false).found)
+    Findings { found, muted, .. } = search(edit heard, setup, is_checked: false)
+    counted.add(slice, found, muted)
   }
 
   io.write_stdout(report.write_census(setup, wave.format.rate, slices, counted))

@@ -320,3 +320,35 @@ test "a census refuses --check, and slices that are too short" with scenarios {
     expect result.exit_code == 2 and result.stdout == "" and result.stderr.contains(message)
   })
 }
+
+test "a census names the microphones that were left out, and when" with scenarios {
+  with_tool(() => {
+    write_file("hiss.wav", three_hissing)
+    expect run_command("census hiss.wav --spacing 0.05 --width 2 --depth 0.5") == CommandResult {
+      stdout: """
+        0.008 s from 8 microphones, 0.05 m apart, filtered to 3000-7000 Hz
+        2,525 positions, 0.02 m apart
+        1 slice
+
+        No singer stands out from the noise.
+
+        Microphone 2 was left out, for a loud sound that no singer explains. (0-0.008 s)
+        Microphone 7 was left out, for a loud sound that no singer explains. (0-0.008 s)
+        {report.caveats}
+        """,
+    }
+  })
+}
+
+test "a microphone that hisses in one slice is only left out of that one" with scenarios {
+  with_tool(() => {
+    expect run_command(small_clip).exit_code == 0
+    var recording = wav.decode(read_file_bytes("a.wav") else panic("it was saved"))
+    var rng = random.new(1)
+    for frame in 0..480 { recording.channels[1][frame] = F32(2.0 * rng.float() - 1.0) }
+    write_file("a.wav", wav.encode(recording))
+    expect run_command("{small_census} --slice 0.01").stdout.contains(
+      "dB.\n\nMicrophone 2 was left out, for a loud sound that no singer explains. (0-0.01 s)\nDist"
+    )
+  })
+}

@@ -32,18 +32,9 @@ pub fn write(
 
   var text = heading(setup, recording.seconds())
   text.add("\n{picture}\n{singer_table(singers)}\n")
-  for bearing in singers.beyond.map(place => place.bearing()).sorted() {
-    text.add("Something sings beyond the map, on a bearing of {fixed(bearing, 0)} degrees.\n")
-  }
-
-  if not singers.out_of_band.is_empty() {
-    text.add("A sound outside the band was left off the list.\n")
-  }
-
-  for index in muted {
-    text.add("Microphone {index + 1} was left out, for a loud sound that no singer explains.\n")
-  }
-
+  for degrees in singers.bearings() { text.add("{bearing_line(degrees)}\n") }
+  if not singers.out_of_band.is_empty() { text.add("{band_line}\n") }
+  for index in muted { text.add("{microphone_line(index)}\n") }
   add_warnings(edit text, setup)
   text
 }
@@ -53,8 +44,31 @@ pub fn write_census(setup: Setup, rate: SampleRate, slices: Slices, census: Cens
 
   var text = heading(setup, slices.whole.seconds(rate))
   text.add("{slices.count().with_noun("slice", "slices")}\n\n{census_table(census, rate)}\n")
+  for far in census.beyond.sorted_by(each => each.degrees) {
+    text.add(with_times(bearing_line(far.degrees), far.slices, rate))
+  }
+
+  if not census.out_of_band.is_empty() { text.add(with_times(band_line, census.out_of_band, rate)) }
+  for entry in census.muted.entry_list().sorted_by(each => each.key) {
+    text.add(with_times(microphone_line(entry.key), entry.value, rate))
+  }
+
   add_warnings(edit text, setup)
   text
+}
+
+fn bearing_line(degrees: Int) -> Text {
+  "Something sings beyond the map, on a bearing of {degrees} degrees."
+}
+
+const band_line = "A sound outside the band was left off the list."
+
+fn microphone_line(index: Size) -> Text {
+  "Microphone {index + 1} was left out, for a loud sound that no singer explains."
+}
+
+fn with_times(line: Str, slices: [Span], rate: SampleRate) -> Text {
+  "{line} ({times(slices, rate)} s)\n"
 }
 
 fn add_warnings(edit text: Text, setup: Setup) {
@@ -99,7 +113,9 @@ fn singer_table(singers: Singers) -> Text {
 
 fn census_table(census: Census, rate: SampleRate) -> Text {
   tallies = census.tallies()
-  if tallies.is_empty() { return empty_table(has_bearings: false) }
+  if tallies.is_empty() {
+    return empty_table(has_bearings: not census.beyond.is_empty())
+  }
 
   var text = census_line("Singer", ["x (m)", "y (m)", "bearing"], "distance (m)", "sang (s)")
   for index, tally in tallies {

@@ -138,3 +138,22 @@ test "an empty census is worded as a map is, and warns of a coarse step too" {
   expect text.contains("slices\n\nNo singer stands out from the noise.\n\nThe step is over")
   expect text.ends_with("A smaller --step is more reliable.\n{caveats}")
 }
+
+test "a census has each of a map's lines once, in a map's order, with its times" {
+  (left, right) = (Point { x: -5.03, y: 6.0 }, Point { x: 3.1, y: 9.0 })
+  beside = Point { x: 3.3, y: 9.0 }
+  var census = Census.new()
+  census.add(thirds.get(0), Singers { beyond: [right, beside] }, [10])
+  census.add(thirds.get(1), Singers { out_of_band: [left, right] }, [1, 10])
+  census.add(thirds.get(3), Singers { beyond: [beside, left], out_of_band: [left] })
+  expect write_census(setup_with(0.02), 48_000, thirds, census).ends_with("""
+    No singer stands out inside the map.
+
+    Something sings beyond the map, on a bearing of -40 degrees. (11-11.5 s)
+    Something sings beyond the map, on a bearing of 19 degrees. (10-10.333, 11-11.5 s)
+    A sound outside the band was left off the list. (10.333-10.667, 11-11.5 s)
+    Microphone 2 was left out, for a loud sound that no singer explains. (10.333-10.667 s)
+    Microphone 11 was left out, for a loud sound that no singer explains. (10-10.667 s)
+    {caveats}
+    """)
+}

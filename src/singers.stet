@@ -27,6 +27,13 @@ pub data Singers {
   out_of_band: List<Point> = [],
 }
 
+// The bearings of those beyond the map, in whole degrees, from left to right.
+pub fn Singers.bearings(self) -> List<Int> {
+  @beyond
+    .map(place => place.bearing().round_to(0).to_int() else panic("a place is finite"))
+    .sorted()
+}
+
 // A peak that the search has taken. It's subtracted at `source`, which is its position unless it
 // comes from a little beyond the map.
 type Sound { kind: Kind, position: Point, source: Point, power: F64, spread: Spread }
