@@ -76,6 +76,7 @@ data Mapping {
 
 data Slicing {
   slice: SliceSeconds = 1.0,  // how many seconds to search at a time
+  csv: cli.File?,             // also save every sighting in this file
 }
 
 // No cricket sings this low, and wind there would pass for one.
@@ -150,7 +151,7 @@ fn map_recording(file: cli.File, listening: Listening, options: Mapping) {
   (setup, recording) = load_part(io.read(file.path()), listening)
   var heard = setup.band.apply(recording)
   Findings { map, found, muted } = search(edit heard, setup, options.check)
-  if options.csv is some(csv) { save_csv(csv.path(), file.path(), map) }
+  if options.csv is some(csv) { save_csv(csv.path(), file.path(), :powers(map)) }
 
   style: chart.Style = if terminal.palette(:output) is :ansi256 | :true_color {
     :colors
@@ -170,7 +171,9 @@ fn load_part(take bytes: List<u8>, options: Listening) -> (Setup, Recording) {
 }
 
 fn take_census(file: cli.File, listening: Listening, options: Slicing) {
-  claim never uses files except [io.read]
+  // As for a map, nothing is saved but the table, which is compared with the recording.
+  claim never uses files except [io.read, save_csv]
+  claim before save_csv(_, spared, _) { io.read(spared) returned _ }
 
   // The report is printed, with its warnings.
   claim before io.write_stdout(text) { text.ends_with(report.caveats) }
@@ -178,7 +181,8 @@ fn take_census(file: cli.File, listening: Listening, options: Slicing) {
 
   bytes = io.read(file.path())
   wave = wav.open(bytes)
-  slices = options.slices(listening.part(wave), wave.format.rate)
+  rate = wave.format.rate
+  slices = options.slices(listening.part(wave), rate)
 
   // No slice is shorter than the first, so what suits that one suits them all.
   setup = listening.setup(wave, slices.get(0), "a slice")
@@ -192,7 +196,8 @@ fn take_census(file: cli.File, listening: Listening, options: Slicing) {
     counted.add(slice, found, muted)
   }
 
-  io.write_stdout(report.write_census(setup, wave.format.rate, slices, counted))
+  if options.csv is some(csv) { save_csv(csv.path(), file.path(), :sightings(counted, rate)) }
+  io.write_stdout(report.write_census(setup, rate, slices, counted))
 }
 
 fn Slicing.slices(self, part: Span, rate: SampleRate) -> Slices {
@@ -245,7 +250,9 @@ fn make_map(heard: Recording, setup: Setup, is_checked: Bool) -> EnergyMap {
   if is_checked { checked_map(listener, setup.grid) } else { listener.map(setup.grid) }
 }
 
-fn save_csv(out: Path, recording: Path, map: EnergyMap) {
+type Csv = powers(read EnergyMap) | sightings(read Census, SampleRate)
+
+fn save_csv(out: Path, recording: Path, csv: Csv) {
   // The table is never saved over the recording.
   claim before io.save_or_print(saved, _) {
     saved == out and io.is_same_file(out, recording) returned false
@@ -257,7 +264,10 @@ fn save_csv(out: Path, recording: Path, map: EnergyMap) {
     fail Refusal { message: "--csv names the recording itself" }
   }
 
-  io.save_or_print(out, add => report.write_csv(map, add))
+  io.save_or_print(out, add => match csv {
+    :powers(map) => report.write_csv(map, add)
+    :sightings(counted, rate) => report.write_census_csv(counted, rate, add)
+  })
 }
 
 // Makes the map both ways, and says how long each took.

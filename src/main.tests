@@ -352,3 +352,18 @@ test "a microphone that hisses in one slice is only left out of that one" with s
     )
   })
 }
+
+test "--csv saves a census's sightings, but never over the recording" with scenarios {
+  with_tool(() => {
+    expect run_command(small_clip).exit_code == 0
+    before = read_file_bytes("a.wav")
+    for command in [small_census, "{small_census} --to 0.01", "{small_map} --to 0.01"] {
+      expect run_command("{command} --csv ./a.wav")
+        == CommandResult { exit_code: 2, stderr: "crickets: --csv names the recording itself\n" }
+    }
+
+    expect run_command("{small_census} --slice 0.01 --csv a.csv").exit_code == 0
+    expect read_file("a.csv") == "from,to,singer,x,y\n0,0.01,1,0.08,0.20\n0.01,0.02,1,0.08,0.20\n"
+    expect read_file_bytes("a.wav") == before
+  })
+}

@@ -1,5 +1,5 @@
 // Puts a map and its singers, or a census, into words.
-import ./census { Census }
+import ./census { Census, Sighting }
 import ./distance { Spread }
 import ./filter { Band }
 import ./geometry { Grid, Row, SampleRate, speed_of_sound }
@@ -170,5 +170,14 @@ pub fn write_csv<E>(map: EnergyMap, add: fn([u8]) fails E) {
   for index in 0..map.grid.size() {
     position = map.grid.point(index)
     add("{fixed(position.x, 4)},{fixed(position.y, 4)},{fixed(map.contrast(index), 6)}\n")
+  }
+}
+
+// Writes a line for each sighting, in the order that they were taken.
+pub fn write_census_csv<E>(census: Census, rate: SampleRate, add: fn([u8]) fails E) {
+  add("from,to,singer,x,y\n")
+  for Sighting { slice, singer, found } in census.sightings {
+    (from, to) = (time_of(slice.start, rate), time_of(slice.end, rate))
+    add("{from},{to},{singer + 1},{fixed(found.position.x, 2)},{fixed(found.position.y, 2)}\n")
   }
 }

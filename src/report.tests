@@ -157,3 +157,20 @@ test "a census has each of a map's lines once, in a map's order, with its times"
     {caveats}
     """)
 }
+
+test "a census's CSV has each sighting's own place, in the order taken" {
+  var census = Census.new(), csv = List<u8>()
+  census.add(thirds.get(0), Singers { listed: [found_at(0.8, 1.2, 1.4, 1.5)] })
+  census.add(thirds.get(3), Singers {
+    listed: [found_at(-0.001, 3.0, 2.5, none), found_at(0.82, 1.22, 1.4, 1.5)],
+  })
+
+  write_census_csv(census, 48_000, bytes => csv.extend(bytes))
+  expect csv.utf8() == """
+    from,to,singer,x,y
+    10,10.333,1,0.80,1.20
+    11,11.5,2,0.00,3.00
+    11,11.5,1,0.82,1.22
+
+    """
+}

@@ -34,6 +34,7 @@ expect_text strongest '0.5000,1.0000,'
 cp meadow.wav original.wav
 ln -s meadow.wav link.csv
 expect_exit 2 "$PROGRAM" map meadow.wav --step 0.5 --csv link.csv
+expect_exit 2 "$PROGRAM" census meadow.wav --step 0.5 --csv link.csv
 cmp meadow.wav original.wav
 
 # A long row, on a map that's large enough to be walked. At 7.5 m apart, the delays are just short
@@ -54,6 +55,8 @@ for seconds in 0.001 0.01; do
   { head -c 44 start.wav; tail -c +45 meadow.wav; } > unfinished.wav
   expect_exit 1 "$PROGRAM" map unfinished.wav
   expect_text err 'longer than its header says'
+  expect_exit 1 "$PROGRAM" census unfinished.wav --to 0.001
+  expect_text err 'longer than its header says'
 done
 
 expect_exit 1 "$PROGRAM" simulate --out missing/meadow.wav
@@ -61,7 +64,7 @@ expect_text err 'no such file or folder'
 
 # Standard output is on a full disk.
 if [ -c /dev/full ]; then
-  for command in 'simulate --out full.wav' 'map meadow.wav' --help 'simulate --help'; do
+  for command in 'simulate --out full.wav' 'map meadow.wav' 'census meadow.wav' --help 'simulate --help'; do
     expect_exit 1 sh -c '"$PROGRAM" $1 > /dev/full' sh "$command"
     expect_text err 'the disk is full'
   done
