@@ -1,0 +1,34 @@
+#!/bin/sh
+# Takes a census of twelve crickets that take turns, and compares it with a map of each slice.
+set -eu
+
+set --
+turn=0
+for place in -2,1.5 1.2,0.9 0.3,2.6 -0.8,1.1 2.1,2.2 -1.4,2.9 0.1,0.7 1.5,3.2 -0.3,1.9 2.4,1.1 \
+    -2.3,2.6 0.9,1.7; do
+  set -- "$@" --cricket "$place,$turn.2,$((turn + 2)).6"
+  turn=$((turn + 1))
+done
+
+"$PROGRAM" simulate --out clip.wav --seconds 14.5 "$@" > /dev/null
+"$PROGRAM" census clip.wav --csv census.csv > report
+
+# The sightings are just what map lists, in the same order.
+for from in $(seq 0 13); do
+  to=$((from + 1))
+  [ $to -lt 14 ] || to=14.5
+  "$PROGRAM" map clip.wav --from "$from" --to $to > map
+  sed -n '/^Singer/,/^Bearings/p' map | sed '1d;$d' | awk -v slice="$from,$to" '{ print slice "," $2 "," $3 }'
+done > listed
+sed 1d census.csv | cut -d, -f1,2,4,5 | diff listed -
+
+# No two from one slice share a row, and each row has the times of its own sightings.
+sed 1d census.csv | cut -d, -f1,3 | sort | uniq -d | diff /dev/null -
+sed 1d census.csv | awk -F, '
+  !($3 in end) { times[$3] = $1; count++ }
+  ($3 in end) && end[$3] != $1 { times[$3] = times[$3] "-" end[$3] ", " $1 }
+  { end[$3] = $2 }
+  END { for (singer = 1; singer <= count; singer++) print singer, times[singer] "-" end[singer] }' > sang
+sed -n '/^Singer/,/^Bearings/p' report | sed '1d;$d' | sed -E 's/^ *([0-9]+) .*   /\1 /' | diff sang -
+
+[ "$(wc -l < sang)" -eq 12 ]
