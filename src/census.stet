@@ -14,30 +14,55 @@ pub type Census {
   pub readonly beyond: List<FarSinger> = [],  // in the order that they were first heard
   pub readonly out_of_band: List<Span> = [],  // the slices that had a sound outside the band
   pub readonly muted: Map<Size, List<Span>> = Map(),  // the slices that left each microphone out
+  pub readonly end: Size = 0,  // where the latest slice ended
 }
+  // Each sighting has a row, and each row has a sighting.
+  claim every sighting in @sightings { sighting.singer < @firsts.size }
+  claim every singer in 0..@firsts.size {
+    any sighting in @sightings { sighting.singer == singer }
+  }
+
+  // A singer's sightings are in order, and no two are from one slice.
+  claim every sighting in @sightings { sighting.slice.start < sighting.slice.end <= @end }
+  claim every later, sighting in @sightings {
+    every earlier in 0..later {
+      if @sightings[earlier].singer == sighting.singer {
+        @sightings[earlier].slice.end <= sighting.slice.start
+      }
+    }
+  }
 
 pub fn Census.new() -> Census { Census {} }
 
-// Slices have to be added in order.
 pub fn Census.add(edit self, slice: Span, singers: Singers, muted: [Size] = []) {
-  @add_sightings(slice, singers.listed)
-  for degrees in singers.bearings() { add_bearing(edit @beyond, slice, degrees) }
-  if not singers.out_of_band.is_empty() { @out_of_band.push(slice) }
-  for index in muted { @muted.get_or_insert(index, []).push(slice) }
-}
+  require @end <= slice.start < slice.end
 
-fn Census.add_sightings(edit self, slice: Span, listed: [Found]) {
+  // Each entry in the table becomes one sighting, with this slice's time, and nothing else does.
+  spec known = (old @sightings).size
+  claim @sightings.size == known + singers.listed.size
+  claim identical(@sightings[..known], (old @sightings)[..])
+  claim every index, found in singers.listed {
+    @sightings[known + index].slice == slice and identical(@sightings[known + index].found, found)
+  }
+
+  @end = slice.end
   var taken = List<Size>()
-  for found in listed {
+  for found in singers.listed {
     singer = best_fit(@firsts, taken, found) else @firsts.size
     if singer == @firsts.size { @firsts.push(found) }
     taken.push(singer)
     @sightings.push(Sighting { slice, singer, found })
   }
+
+  for degrees in singers.bearings() { add_bearing(edit @beyond, slice, degrees) }
+  if not singers.out_of_band.is_empty() { @out_of_band.push(slice) }
+  for index in muted { @muted.get_or_insert(index, []).push(slice) }
 }
 
 // Of the singers that fit and aren't `taken`, returns the nearest, and then the earliest.
 fn best_fit(firsts: [Found], taken: [Size], found: Found) -> Size? {
+  claim if result is some(singer) { singer < firsts.size and not taken.has(singer) }
+
   List
     .filled_by(firsts.size, singer => Size(singer))
     .filter(singer => not taken.has(singer) and fits(firsts[singer], found))
@@ -68,6 +93,23 @@ fn add_bearing(edit beyond: List<FarSinger>, slice: Span, degrees: Int) {
 pub data Tally { middle: Found, slices: List<Span> }
 
 pub fn Census.tallies(self) -> List<Tally> {
+  // Each sighting's slice is in its singer's row, and a row shows only that singer's sightings.
+  claim every sighting in @sightings {
+    sighting.singer < result.size and result[sighting.singer].slices.has(sighting.slice)
+  }
+
+  claim every singer, tally in result {
+    every slice in tally.slices {
+      any sighting in @sightings { sighting.singer == singer and sighting.slice == slice }
+    }
+  }
+
+  claim every singer, tally in result {
+    any sighting in @sightings {
+      sighting.singer == singer and identical(sighting.found, tally.middle)
+    }
+  }
+
   List.filled_by(@firsts.size, singer => {
     own = @sightings.filter(sighting => sighting.singer == singer)
 

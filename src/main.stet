@@ -127,7 +127,6 @@ fn Simulate.meadow(self) -> Meadow {
   for _ in 0..(@random else if is_empty { 3 } else { 0 }) {
     // These are whole centimetres, well inside the default map.
     place = Point { x: F64(rng.between(-200, 200)) / 100.0, y: F64(rng.between(60, 300)) / 100.0 }
-
     placed.push(Cricket { place })
   }
 
