@@ -31,10 +31,19 @@ pub fn Slices.get(self, index: Size) -> Span {
   Span { start, end: if @whole.end - start < 2 * @size { @whole.end } else { start + @size } }
 }
 
-// Joins the spans that touch or repeat. They have to be in order.
+// Joins the spans that touch or repeat.
 pub fn joined(spans: [Span]) -> List<Span> {
+  require every index in 1..spans.size { spans[index - 1].start <= spans[index].start }
+
+  // No time is lost or made up, and there's a gap between each run and the next.
+  claim every frame: Int { covers(result, frame) == covers(spans, frame) }
+  claim every index in 1..result.size { result[index - 1].end < result[index].start }
+
   var runs = List<Span>()
-  for next in spans {
+  for at, next in spans {
+    invariant every frame: Int { covers(runs, frame) == covers(spans[..at], frame) }
+    invariant runs.is_empty() or at > 0 and runs[runs.size - 1].start <= spans[at - 1].start
+
     if runs.last() is some(last) and next.start <= last.end {
       runs[runs.size - 1] = Span { start: last.start, end: max(last.end, next.end) }
     } else {
@@ -43,4 +52,8 @@ pub fn joined(spans: [Span]) -> List<Span> {
   }
 
   runs
+}
+
+spec fn covers(spans: [Span], frame: Int) -> Bool {
+  any span in spans { span.start <= frame < span.end }
 }
