@@ -41,6 +41,7 @@ pub fn joined(spans: [Span]) -> List<Span> {
 
   var runs = List<Span>()
   for at, next in spans {
+    // The runs cover the spans so far, and only the last run can reach the next span.
     invariant every frame: Int { covers(runs, frame) == covers(spans[..at], frame) }
     invariant runs.is_empty() or at > 0 and runs[runs.size - 1].start <= spans[at - 1].start
 
