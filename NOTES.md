@@ -1,10 +1,9 @@
 # Notes
 
 ## Open questions
-- In a census, is the "nearest" first sighting the nearest on the ground? I took it so, and not as the
-  nearest in bearing or in distance from the row.
-- May two bearings from one slice share a line of a census? I let them if they're within 2 degrees,
-  since the ticket only keeps the table's singers apart.
+- What if a clip's name is that of the recording, as in a census of `clips/singer-1.wav` with
+  `--clips clips`? A clip replaces an older file without asking, but rule 6 comes first. So I refuse
+  that census, and save nothing. I do the same if `--csv` names one of the clips.
 
 ## Rules that must always hold
 1. The map is the one that a plain sample-by-sample version makes, however loud the recording is.
@@ -29,6 +28,8 @@
    time, and no two from one slice share a row. The table has nothing else.
 10. With the default row, rate, map and slice, a census needs at most 150 MB more than the file's
     size. It takes no longer than mapping each slice separately.
+11. Mapping a singer's clip, with the census's spacing, map and band, lists a singer with the place,
+    bearing and distance range of its row.
 
 ## Other rules
 - Sound travels at 343 m/s, the meadow is flat, and each delay is rounded to a whole sample.
@@ -63,9 +64,14 @@
   A `--slice` that's longer than the part gives one slice.
 - In a census, distance ranges that only touch overlap, and one that ends in "or more" has no far end.
   Distances that agree to nine places are a tie. A singer's middle sighting goes by the distance of
-  its place from the middle of the row.
+  its place from the middle of the row. The "nearest" first sighting is the nearest on the ground.
 - A census's line about a bearing keeps the first bearing that it was given. A slice's bearings are
-  taken from left to right.
+  taken from left to right, and two of them may share a line.
+- A census is refused, with exit code 2, if one of its clips would replace the recording or the CSV.
+  It then saves neither clips nor a CSV.
+- The folder for clips is made first, so the CSV may go in it. The CSV is saved next, and then the
+  clips in the table's order. If one can't be written, what was saved before it stays.
+- A clip has a plain header, and none of the recording's tags.
 - A bout's times are when its chirps leave the cricket, and may run past the recording's end.
 - A recording counts as damaged if it's cut short, or goes on for over 64 KB after its header says
   that it ends. Whatever follows its samples is otherwise ignored.
