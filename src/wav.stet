@@ -116,8 +116,14 @@ pub fn Wave.decode(self, part: Span) -> Recording {
   // It's the recording of a file that holds just those frames.
   claim is_recording(result, @format, frames_of(@body, @format, part))
 
+  decode_frames(@bytes_of(part), @format, part.size())
+}
+
+fn Wave.bytes_of(self, part: Span) -> [u8] {
+  require part.end <= @frames
+
   frame_size = @format.channels * @format.width
-  decode_frames(@body[part.start * frame_size..part.end * frame_size], @format, part.size())
+  @body[part.start * frame_size..part.end * frame_size]
 }
 
 fn decode_frames(body: [u8], format: Format, frames: Size) -> Recording {
@@ -191,21 +197,8 @@ pub fn can_hold(channels: MicrophoneCount, frames: Size) -> Bool {
 pub fn encode(recording: Recording) -> List<u8> {
   require can_hold(recording.channels.size, recording.frames)
 
-  frame_size = 2 * recording.channels.size
-  data_size = frame_size * recording.frames
-  var file = copy "RIFF".bytes
-  file.put_le32(u32(header_size - 8 + data_size))
-  file.extend("WAVEfmt ")
-  file.put_le32(16)
-  file.put_le16(pcm)
-  file.put_le16(u16(recording.channels.size))
-  file.put_le32(u32(recording.rate))
-  file.put_le32(u32(recording.rate * frame_size))
-  file.put_le16(u16(frame_size))
-  file.put_le16(16)
-  file.extend("data")
-  file.put_le32(u32(data_size))
-
+  format = Format { channels: recording.channels.size, rate: recording.rate, width: 2 }
+  var file = header(format, u32(2 * format.channels * recording.frames))
   for frame in 0..recording.frames {
     for channel in recording.channels {
       // A sample of exactly 1 is a step above the largest 16-bit number.
@@ -214,6 +207,43 @@ pub fn encode(recording: Recording) -> List<u8> {
     }
   }
 
+  file
+}
+
+// Writes a file of just these frames. Their bytes are copied, since decoding rounds 32-bit samples.
+pub fn Wave.cut(self, part: Span) -> List<u8> {
+  require part.end <= @frames
+
+  // The file is well formed, and holds that part exactly as it was recorded.
+  claim contents(result) is some((format, body))
+    and format == @format
+    and body == frames_of(@body, @format, part)
+
+  samples = @bytes_of(part)
+  var file = header(@format, u32(samples.size))
+  file.extend(samples)
+  if samples.size % 2 == 1 { file.push(0) }
+  file
+}
+
+// Writes all that comes before the samples, which take `data_size` bytes.
+fn header(format: Format, data_size: u32) -> List<u8> {
+  frame_size = format.channels * format.width
+  rest_size = header_size - 8 + Int(data_size) + Int(data_size) % 2
+  var file = copy "RIFF".bytes
+
+  // Samples can be a few bytes too many for this size to count. It's then the usual placeholder.
+  file.put_le32(u32.of(rest_size) else u32.max_value())
+  file.extend("WAVEfmt ")
+  file.put_le32(16)
+  file.put_le16(pcm)
+  file.put_le16(u16(format.channels))
+  file.put_le32(u32(format.rate))
+  file.put_le32(u32(format.rate * frame_size))
+  file.put_le16(u16(frame_size))
+  file.put_le16(u16(8 * format.width))
+  file.extend("data")
+  file.put_le32(data_size)
   file
 }
 

@@ -137,3 +137,25 @@ test "a part is decoded as a file of just its frames would be" {
   (_, part) = file_with(words[3 * start..3 * (start + size)], 3, width)
   expect open(file).decode(Span { start, end: start + size }) == part
 }
+
+test "a part is cut out as a file of just its frames, to the last bit and the padding" {
+  words = List.filled_by(15, index => i32.wrap(index * 2_654_435_761))
+  (width, start, size) = (each(2, 3, 4), each(0..3), each(0..4))
+  (file, _) = file_with(words, 3, width)
+  (part, _) = file_with(words[3 * start..3 * (start + size)], 3, width)
+  expect open(file).cut(Span { start, end: start + size }) == part
+}
+
+test "a part of a field recorder's file gets a plain header, and no tags" {
+  format = "feff 0200 401f0000 80bb0000 0600 1800 1600 1800 00000000"
+    + "0100 0000 0000 1000 8000 00aa00389b71"
+  samples = chunk("data", hex("010203 040506 0708f9 0a0b0c"))
+  file = riff([chunk("bext", "odd"), chunk("fmt ", hex(format)), samples, chunk("iXML", "tag")])
+  expect open(file).cut(Span { start: 1, end: 2 })
+    == file_of("0100 0200 401f0000 80bb0000 0600 1800", "0708f9 0a0b0c")
+}
+
+test "a header for the most samples that a file can have doesn't wrap" {
+  start = header(Format { channels: 2, rate: 8000, width: 2 }, 0xffff_fffc)
+  expect start.le32(4) == 0xffff_ffff and start.le32(40) == 0xffff_fffc
+}
