@@ -90,7 +90,7 @@ fn add_bearing(edit beyond: List<FarSinger>, slice: Span, degrees: Int) {
 }
 
 // A row of the census: a singer's middle sighting, and the slices that it was sighted in.
-pub data Tally { middle: Found, slices: List<Span> }
+pub data Tally { middle: Sighting, slices: List<Span> }
 
 pub fn Census.tallies(self) -> List<Tally> {
   // Each sighting's slice is in its singer's row, and a row shows only that singer's sightings.
@@ -106,7 +106,7 @@ pub fn Census.tallies(self) -> List<Tally> {
 
   claim every singer, tally in result {
     any sighting in @sightings {
-      sighting.singer == singer and identical(sighting.found, tally.middle)
+      sighting.singer == singer and identical(sighting, tally.middle)
     }
   }
 
@@ -115,6 +115,6 @@ pub fn Census.tallies(self) -> List<Tally> {
 
     // The sort is stable, so ties stay in order of time.
     by_distance = own.sorted_by(sighting => to_compare(sighting.found.position.distance()))
-    Tally { middle: by_distance[(own.size - 1) / 2].found, slices: own.map(each => each.slice) }
+    Tally { middle: by_distance[(own.size - 1) / 2], slices: own.map(each => each.slice) }
   })
 }

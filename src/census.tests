@@ -57,7 +57,7 @@ test "the nearest on the ground wins, and then the earliest" {
 fn middle_of(sightings: List<Found>) -> Found {
   [only] = census_of(sightings.map(found => List.filled(1, found))).tallies()
     else panic("there's one singer")
-  only.middle
+  only.middle.found
 }
 
 test "a row shows the middle sighting by distance and then time, or the first of two" {
@@ -143,10 +143,13 @@ fn crowded_spot(edit rng: random.Rng) -> Spot {
 test "a census of a crowd is the plain version's" (seed: Int) {
   var rng = random.new(seed)
   tables = List.filled_by(12, _ => List.filled_by(rng.below(5), _ => crowded_spot(edit rng)))
-  expected = plain_census(tables).map(row => {
+  rows = plain_census(tables)
+  expected = List.filled_by(rows.size, singer => {
+    row = rows[singer]
     sorted = row.sorted_by(((slice, spot)) => (spot.squared_gap(0, 0), slice))
+    (index, middle) = sorted[row.size.ceil_div(2) - 1]
     Tally {
-      middle: sorted[row.size.ceil_div(2) - 1].1.found(),
+      middle: Sighting { slice: second(index), singer, found: middle.found() },
       slices: row.map(((slice, _)) => second(slice)),
     }
   })

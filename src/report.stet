@@ -119,7 +119,7 @@ fn census_table(census: Census, rate: SampleRate) -> Text {
 
   var text = census_line("Singer", ["x (m)", "y (m)", "bearing"], "distance (m)", "sang (s)")
   for index, tally in tallies {
-    Found { position, spread, .. } = tally.middle
+    Found { position, spread, .. } = tally.middle.found
     cells = [fixed(position.x, 2), fixed(position.y, 2), fixed(position.bearing(), 1)]
     text.add(census_line("{index + 1}", cells, describe(spread), times(tally.slices, rate)))
   }
