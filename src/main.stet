@@ -3,7 +3,7 @@ import cli
 import io
 import random
 import terminal
-import ./census { Census }
+import ./census { Census, Tally }
 import ./chart
 import ./filter { Band }
 import ./geometry { Grid, Length, MicrophoneCount, Point, Row, SampleRate, speed_of_sound }
@@ -77,6 +77,7 @@ data Mapping {
 data Slicing {
   slice: SliceSeconds = 1.0,  // how many seconds to search at a time
   csv: cli.File?,             // also save every sighting in this file
+  clips: cli.File?,           // also save a clip of each singer in this folder
 }
 
 // No cricket sings this low, and wind there would pass for one.
@@ -93,7 +94,7 @@ Simulate is cli.Cli {
 
 Listening is cli.Cli { from as "--from S", to as "--to S" }
 Mapping is cli.Cli
-Slicing is cli.Cli { slice as "--slice S" }
+Slicing is cli.Cli { slice as "--slice S", clips as "--clips FOLDER" }
 
 // A slip in --step could otherwise ask for more memory than any machine has.
 const max_positions = 100_000_000
@@ -170,9 +171,11 @@ fn load_part(take bytes: List<u8>, options: Listening) -> (Setup, Recording) {
 }
 
 fn take_census(file: cli.File, listening: Listening, options: Slicing) {
-  // As for a map, nothing is saved but the table, which is compared with the recording.
-  claim never uses files except [io.read, save_csv]
+  // Nothing is saved but the table and the clips, which are compared with the recording.
+  claim never uses files except [io.read, save_csv, check_clips, io.make_folders, save_clips]
   claim before save_csv(_, spared, _) { io.read(spared) returned _ }
+  claim before save_clips(_, spared, _, _) { io.read(spared) returned _ }
+  claim if options.clips is none { io.make_folders never called and save_clips never called }
 
   // The report is printed, with its warnings.
   claim before io.write_stdout(text) { text.ends_with(report.caveats) }
@@ -195,7 +198,17 @@ fn take_census(file: cli.File, listening: Listening, options: Slicing) {
     counted.add(slice, found, muted)
   }
 
+  tallies = if options.clips is none { List<Tally>() } else { counted.tallies() }
+  if options.clips is some(folder) and not tallies.is_empty() {
+    check_clips(folder.path(), file.path(), tallies.size)
+  }
+
   if options.csv is some(csv) { save_csv(csv.path(), file.path(), :sightings(counted, rate)) }
+  if options.clips is some(folder) and not tallies.is_empty() {
+    io.make_folders(folder.path())
+    save_clips(folder.path(), file.path(), wave, tallies)
+  }
+
   io.write_stdout(report.write_census(setup, rate, slices, counted))
 }
 
@@ -267,6 +280,33 @@ fn save_csv(out: Path, recording: Path, csv: Csv) {
     :powers(map) => report.write_csv(map, add)
     :sightings(counted, rate) => report.write_census_csv(counted, rate, add)
   })
+}
+
+fn clip_path(folder: Path, row: Size) -> Path { "{folder}/singer-{row + 1}.wav" }
+
+// Refuses a census whose clips would harm the recording.
+fn check_clips(folder: Path, recording: Path, rows: Size) {
+  claim never uses files except [io.is_same_file]
+
+  for row in 0..rows { spare_recording(clip_path(folder, row), recording) }
+}
+
+fn spare_recording(clip: Path, recording: Path) {
+  if io.is_same_file(clip, recording) {
+    fail Refusal { message: "a clip would replace the recording itself" }
+  }
+}
+
+fn save_clips(folder: Path, recording: Path, wave: Wave, tallies: [Tally]) {
+  // No clip is saved over the recording.
+  claim before io.save(saved, _, _) { io.is_same_file(saved, recording) returned false }
+  claim never uses files except [io.is_same_file, io.save]
+
+  for row, tally in tallies {
+    clip = clip_path(folder, row)
+    spare_recording(clip, recording)
+    io.save(clip, wave.cut(tally.middle.slice))
+  }
 }
 
 // Makes the map both ways, and says how long each took.

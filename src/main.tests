@@ -367,3 +367,92 @@ test "--csv saves a census's sightings, but never over the recording" with scena
     expect read_file_bytes("a.wav") == before
   })
 }
+
+// Two crickets sing at once, so both rows have the same slice.
+const duet = "simulate -o a.wav --seconds 0.04 --microphones 8 --spacing 0.1 --cricket 0.2,0.3 --cricket -0.2,0.3"
+
+const duet_map = "--spacing 0.1 --width 0.6 --depth 0.4"
+const duet_census = "census a.wav {duet_map}"
+
+fn has_file(path: Str) -> Bool { read_file_bytes(path) is not none }
+
+test "each row gets a clip, and the report and the CSV stay the same" with scenarios {
+  with_tool(() => {
+    expect run_command(duet).exit_code == 0
+    result = run_command("{duet_census} --csv with.csv --clips june/clips")
+    expect result.exit_code == 0 and result == run_command("{duet_census} --csv without.csv")
+    expect read_file("with.csv") == read_file("without.csv")
+
+    expect read_file_bytes("june/clips/singer-1.wav") == read_file_bytes("a.wav")
+    expect read_file_bytes("june/clips/singer-2.wav") == read_file_bytes("a.wav")
+    expect not has_file("june/clips/singer-3.wav")
+  })
+}
+
+test "a clip replaces a file of its name, and other files stay" with scenarios {
+  with_tool(() => {
+    expect run_command(small_clip).exit_code == 0
+    for name in ["singer-1.wav", "singer-2.wav", "notes.txt"] { write_file("clips/{name}", "old") }
+    expect run_command("{small_census} --from 0.005 --to 0.015 --clips clips").exit_code == 0
+
+    whole = wav.decode(read_file_bytes("a.wav") else panic("it was saved"))
+    channels = whole.channels.map(channel => copy channel[240..720])
+    expect read_file_bytes("clips/singer-1.wav")
+      == wav.encode(Recording { rate: whole.rate, frames: 480, channels })
+    expect read_file("clips/singer-2.wav") == "old" and read_file("clips/notes.txt") == "old"
+  })
+}
+
+test "an empty table makes nothing, whatever lines follow it" with scenarios {
+  with_tool(() => {
+    write_file("hiss.wav", three_hissing)
+    census = "census hiss.wav --spacing 0.05 --width 2 --depth 0.5"
+    expect run_command("{census} --clips hiss.wav/clips") == run_command(census)
+  })
+}
+
+test "if the folder or a clip can't be written, there's a reason and no report" with scenarios {
+  (obstacle, message) = each(
+    ("clips", "\"clips\": it isn't a folder"),
+    ("clips/singer-2.wav/notes.txt", "\"clips/singer-2.wav\": it's a folder"),
+  )
+
+  with_tool(() => {
+    expect run_command(duet).exit_code == 0
+    write_file(obstacle, "old")
+    expect run_command("{duet_census} --clips clips")
+      == CommandResult { exit_code: 1, stderr: "crickets: {message}\n" }
+    expect read_file(obstacle) == "old"
+  })
+}
+
+test "a census that would save a clip over its recording saves nothing" with scenarios {
+  with_tool(() => {
+    expect run_command(duet).exit_code == 0
+    before = read_file_bytes("a.wav") else panic("it was saved")
+    write_file("clips/singer-2.wav", before)
+    expect run_command("census clips/singer-2.wav {duet_map} --to 0.02 --csv a.csv --clips ./clips")
+      == CommandResult {
+        exit_code: 2,
+        stderr: "crickets: a clip would replace the recording itself\n",
+      }
+
+    expect read_file_bytes("clips/singer-2.wav") == before
+    expect not has_file("clips/singer-1.wav") and not has_file("a.csv")
+
+    // No row has this number.
+    write_file("clips/singer-3.wav", before)
+    expect run_command("census clips/singer-3.wav {duet_map} --to 0.02 --clips clips").exit_code
+      == 0
+    expect read_file_bytes("clips/singer-3.wav") == before
+  })
+}
+
+test "a command that's refused saves no clips" with scenarios {
+  command = each(small_map, "{small_census} --csv a.wav", "{small_census} --slice 0.0014")
+  with_tool(() => {
+    expect run_command(small_clip).exit_code == 0
+    result = run_command("{command} --clips clips")
+    expect result.exit_code == 2 and result.stdout == "" and not has_file("clips/singer-1.wav")
+  })
+}
