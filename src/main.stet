@@ -172,9 +172,9 @@ fn load_part(take bytes: List<u8>, options: Listening) -> (Setup, Recording) {
 
 fn take_census(file: cli.File, listening: Listening, options: Slicing) {
   // Nothing is saved but the table and the clips, which are compared with the recording.
-  claim never uses files except [io.read, save_csv, check_clips, io.make_folders, save_clips]
+  claim never uses files except [io.read, check_clips, io.make_folders, save_csv, save_clips]
   claim before save_csv(_, spared, _) { io.read(spared) returned _ }
-  claim before save_clips(_, spared, _, _) { io.read(spared) returned _ }
+  claim before save_clips(_, spared, _, _, _) { io.read(spared) returned _ }
   claim if options.clips is none { io.make_folders never called and save_clips never called }
 
   // The report is printed, with its warnings.
@@ -198,15 +198,17 @@ fn take_census(file: cli.File, listening: Listening, options: Slicing) {
     counted.add(slice, found, muted)
   }
 
+  // The folder is made first, since the CSV may go in it.
+  csv = options.csv?.path()
   tallies = if options.clips is none { List<Tally>() } else { counted.tallies() }
   if options.clips is some(folder) and not tallies.is_empty() {
-    check_clips(folder.path(), file.path(), tallies.size)
+    check_clips(folder.path(), file.path(), csv, tallies.size)
+    io.make_folders(folder.path())
   }
 
-  if options.csv is some(csv) { save_csv(csv.path(), file.path(), :sightings(counted, rate)) }
+  if csv is some(out) { save_csv(out, file.path(), :sightings(counted, rate)) }
   if options.clips is some(folder) and not tallies.is_empty() {
-    io.make_folders(folder.path())
-    save_clips(folder.path(), file.path(), wave, tallies)
+    save_clips(folder.path(), file.path(), csv, wave, tallies)
   }
 
   io.write_stdout(report.write_census(setup, rate, slices, counted))
@@ -262,6 +264,10 @@ fn make_map(heard: Recording, setup: Setup, is_checked: Bool) -> EnergyMap {
   if is_checked { checked_map(listener, setup.grid) } else { listener.map(setup.grid) }
 }
 
+fn spare_recording(out: Path, recording: Path, subject: LogLine) {
+  if io.is_same_file(out, recording) { fail Refusal { message: "{subject} the recording itself" } }
+}
+
 type Csv = powers(read EnergyMap) | sightings(read Census, SampleRate)
 
 fn save_csv(out: Path, recording: Path, csv: Csv) {
@@ -272,10 +278,7 @@ fn save_csv(out: Path, recording: Path, csv: Csv) {
 
   claim never uses files except [io.is_same_file, io.save_or_print]
 
-  if io.is_same_file(out, recording) {
-    fail Refusal { message: "--csv names the recording itself" }
-  }
-
+  spare_recording(out, recording, "--csv names")
   io.save_or_print(out, add => match csv {
     :powers(map) => report.write_csv(map, add)
     :sightings(counted, rate) => report.write_census_csv(counted, rate, add)
@@ -284,28 +287,36 @@ fn save_csv(out: Path, recording: Path, csv: Csv) {
 
 fn clip_path(folder: Path, row: Size) -> Path { "{folder}/singer-{row + 1}.wav" }
 
-// Refuses a census whose clips would harm the recording.
-fn check_clips(folder: Path, recording: Path, rows: Size) {
-  claim never uses files except [io.is_same_file]
+// Refuses a census if any two of its recording, its CSV and its clips would be one file.
+fn check_clips(folder: Path, recording: Path, csv: Path?, rows: Size) {
+  claim never uses files except [io.is_same_file, io.is_within]
+  claim if succeeds {
+    every row in 0..rows {
+      io.is_same_file(clip_path(folder, row), recording) returned false
+    }
+  }
 
-  for row in 0..rows { spare_recording(clip_path(folder, row), recording) }
-}
+  if csv is some(out) { spare_recording(out, recording, "--csv names") }
+  for row in 0..rows {
+    clip = clip_path(folder, row)
+    spare_recording(clip, recording, "a clip would replace")
 
-fn spare_recording(clip: Path, recording: Path) {
-  if io.is_same_file(clip, recording) {
-    fail Refusal { message: "a clip would replace the recording itself" }
+    // Unlike `is_same_file`, this can compare files that don't exist yet.
+    if csv is some(out) and io.is_within(out, clip) {
+      fail Refusal { message: "--csv names one of the clips" }
+    }
   }
 }
 
-fn save_clips(folder: Path, recording: Path, wave: Wave, tallies: [Tally]) {
+fn save_clips(folder: Path, recording: Path, csv: Path?, wave: Wave, tallies: [Tally]) {
   // No clip is saved over the recording.
   claim before io.save(saved, _, _) { io.is_same_file(saved, recording) returned false }
-  claim never uses files except [io.is_same_file, io.save]
+  claim never uses files except [io.is_same_file, io.is_within, io.save]
 
+  // A link that led nowhere may lead somewhere, now that the folder and the CSV are there.
+  check_clips(folder, recording, csv, tallies.size)
   for row, tally in tallies {
-    clip = clip_path(folder, row)
-    spare_recording(clip, recording)
-    io.save(clip, wave.cut(tally.middle.slice))
+    io.save(clip_path(folder, row), wave.cut(tally.middle.slice))
   }
 }
 

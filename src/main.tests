@@ -456,3 +456,32 @@ test "a command that's refused saves no clips" with scenarios {
     expect result.exit_code == 2 and result.stdout == "" and not has_file("clips/singer-1.wav")
   })
 }
+
+test "the CSV may go in the new folder" with scenarios {
+  with_tool(() => {
+    expect run_command(small_clip).exit_code == 0
+    expect run_command("{small_census} --clips june --csv june/a.csv").exit_code == 0
+    expect read_file("june/a.csv") == "from,to,singer,x,y\n0,0.02,1,0.08,0.20\n"
+    expect has_file("june/singer-1.wav")
+  })
+}
+
+test "the CSV may not have a clip's name, whether or not that's there yet" with scenarios {
+  is_there = each(false, true)
+  with_tool(() => {
+    expect run_command(duet).exit_code == 0
+    if is_there { write_file("clips/singer-2.wav", "old") }
+    before = read_file("clips/singer-2.wav")
+    expect run_command("{duet_census} --clips clips --csv ./clips/singer-2.wav")
+      == CommandResult { exit_code: 2, stderr: "crickets: --csv names one of the clips\n" }
+    expect read_file("clips/singer-2.wav") == before and not has_file("clips/singer-1.wav")
+  })
+}
+
+test "if the CSV can't be written, no clip is" with scenarios {
+  with_tool(() => {
+    expect run_command(small_clip).exit_code == 0
+    result = run_command("{small_census} --clips clips --csv missing/a.csv")
+    expect result.exit_code == 1 and result.stdout == "" and not has_file("clips/singer-1.wav")
+  })
+}

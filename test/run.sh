@@ -35,7 +35,24 @@ cp meadow.wav original.wav
 ln -s meadow.wav link.csv
 expect_exit 2 "$PROGRAM" map meadow.wav --step 0.5 --csv link.csv
 expect_exit 2 "$PROGRAM" census meadow.wav --step 0.5 --csv link.csv
+mkdir linked
+ln meadow.wav linked/singer-1.wav
+expect_exit 2 "$PROGRAM" census meadow.wav --step 0.1 --clips linked
+ln -sf ../meadow.wav linked/singer-1.wav
+expect_exit 1 "$PROGRAM" census meadow.wav --step 0.1 --clips linked
 cmp meadow.wav original.wav
+
+# A clip doesn't replace a CSV that a link has led to its name.
+ln -s new/singer-1.wav ahead.csv
+expect_exit 2 "$PROGRAM" census meadow.wav --step 0.1 --clips new --csv ahead.csv
+expect_text ahead.csv 'from,to,singer'
+
+# A census that's refused makes no folder, and nor does one with an empty table.
+expect_exit 2 "$PROGRAM" census meadow.wav --step 0.1 --clips unmade/clips --csv link.csv
+expect_exit 0 "$PROGRAM" simulate --out far.wav --cricket -5,6
+expect_exit 0 "$PROGRAM" census far.wav --clips unmade/clips
+expect_text out 'beyond the map, on a bearing'
+[ ! -e unmade ]
 
 # A long row, on a map that's large enough to be walked. At 7.5 m apart, the delays are just short
 # enough for that, and at 10 m they aren't.
