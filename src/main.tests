@@ -485,3 +485,39 @@ test "if the CSV can't be written, no clip is" with scenarios {
     expect result.exit_code == 1 and result.stdout == "" and not has_file("clips/singer-1.wav")
   })
 }
+
+// Makes a 16-bit file's samples wider, with random low bytes that a float can't hold.
+fn widened(file: [u8], width: Int) -> List<u8> {
+  var rng = random.new(1), samples = List<u8>()
+  for sample in file[44..].chunks(2) {
+    for _ in 2..width { samples.push(u8(rng.below(256))) }
+    samples.extend(sample)
+  }
+
+  (channels, rate) = (Int(file.load_le16(22)), Int(file.load_le32(24)))
+  concat([
+    "RIFF",
+    u32(36 + samples.size).le_bytes(),
+    file[8..28],
+    u32(rate * channels * width).le_bytes(),
+    u16(channels * width).le_bytes(),
+    u16(8 * width).le_bytes(),
+    "data",
+    u32(samples.size).le_bytes(),
+    samples,
+  ])
+}
+
+test "a clip keeps the recording's rate and bits, and a microphone that's left out" with scenarios {
+  width = each(2, 3, 4)
+  with_tool(() => {
+    expect run_command("{small_clip} --rate 44100").exit_code == 0
+    var recording = wav.decode(read_file_bytes("a.wav") else panic("it was saved"))
+    var rng = random.new(1)
+    recording.channels[1] = List.filled_by(recording.frames, _ => F32(2.0 * rng.float() - 1.0))
+    file = widened(wav.encode(recording), width)
+    write_file("a.wav", file)
+    expect run_command("{small_census} --clips clips").stdout.contains("Microphone 2 was left out")
+    expect read_file_bytes("clips/singer-1.wav") == file
+  })
+}

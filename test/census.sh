@@ -32,3 +32,13 @@ sed 1d census.csv | awk -F, '
 sed -n '/^Singer/,/^Bearings/p' report | sed '1d;$d' | sed -E 's/^ *([0-9]+) .*   /\1 /' | diff sang -
 
 [ "$(wc -l < sang)" -eq 12 ]
+
+# Clips change neither the report nor the CSV, and each one's map lists the singer of its row.
+"$PROGRAM" census clip.wav --csv again.csv --clips clips | diff report -
+cmp census.csv again.csv
+[ "$(ls -A clips | wc -l)" -eq 12 ]
+sed -n '/^Singer/,/^Bearings/p' report | sed '1d;$d' | while read -r singer x y bearing near to far _; do
+  "$PROGRAM" map "clips/singer-$singer.wav" > map
+  awk '{ print $2, $3, $5, $6, $7, $8 }' map | grep -qxF -- "$x $y $bearing $near $to $far" ||
+    { echo "singer $singer isn't in the map of its clip: $(cat map)"; exit 1; }
+done
