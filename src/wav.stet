@@ -223,11 +223,17 @@ pub fn Wave.cut(self, part: Span) -> List<u8> {
   var file = header(@format, u32(samples.size))
   file.extend(samples)
   if samples.size % 2 == 1 { file.push(0) }
+  prove is_header(file, @format, samples.size)
+  prove file[44..44 + samples.size] == samples
+  prove samples.size % (@format.channels * @format.width) == 0
+  proof reads_back(file, @format, samples.size)
   file
 }
 
 // Writes all that comes before the samples, which take `data_size` bytes.
 fn header(format: Format, data_size: u32) -> List<u8> {
+  claim result.size == 44 and is_header(result, format, data_size)
+
   frame_size = format.channels * format.width
   rest_size = header_size - 8 + Int(data_size) + Int(data_size) % 2
   var file = copy "RIFF".bytes
@@ -286,6 +292,27 @@ spec fn format_in(body: [u8]) -> Format? {
   if not is_pcm or bits is not (16 | 24 | 32) or 8 * frame_size != channels * bits { return none }
   if not (2 <= channels <= 256 and 8000 <= rate <= 768_000) { return none }
   Format { channels, rate, width: bits / 8 }
+}
+
+// Whether the file starts with a "fmt " chunk for this format, and then a "data" chunk of this
+// size.
+spec fn is_header(file: [u8], format: Format, data_size: Int) -> Bool {
+  file.size >= 44
+    and appears_at(file, "RIFF", 0)
+    and appears_at(file, "WAVE", 8)
+    and appears_at(file, "fmt ", 12)
+    and file.load_le32(16) == 16
+    and format_in(file[20..36]) == format
+    and appears_at(file, "data", 36)
+    and file.load_le32(40) == data_size
+}
+
+proof fn reads_back(file: [u8], format: Format, size: Int) {
+  require is_header(file, format, size) and 44 + size <= file.size <= 45 + size
+  require size % (format.channels * format.width) == 0
+  claim contents(file) is some((found, body)) and found == format and body == file[44..44 + size]
+
+  prove contents_from(file, 12, none) == contents_from(file, 36, format)
 }
 
 spec fn frames_of(body: [u8], format: Format, part: Span) -> [u8] {
