@@ -223,9 +223,6 @@ pub fn Wave.cut(self, part: Span) -> List<u8> {
   var file = header(@format, u32(samples.size))
   file.extend(samples)
   if samples.size % 2 == 1 { file.push(0) }
-  prove is_header(file, @format, samples.size)
-  prove file[44..44 + samples.size] == samples
-  prove samples.size % (@format.channels * @format.width) == 0
   proof reads_back(file, @format, samples.size)
   file
 }
@@ -311,8 +308,6 @@ proof fn reads_back(file: [u8], format: Format, size: Int) {
   require is_header(file, format, size) and 44 + size <= file.size <= 45 + size
   require size % (format.channels * format.width) == 0
   claim contents(file) is some((found, body)) and found == format and body == file[44..44 + size]
-
-  prove contents_from(file, 12, none) == contents_from(file, 36, format)
 }
 
 spec fn frames_of(body: [u8], format: Format, part: Span) -> [u8] {
