@@ -68,7 +68,8 @@
 - A census's line about a bearing keeps the first bearing that it was given. A slice's bearings are
   taken from left to right, and two of them may share a line.
 - A census is refused, with exit code 2, if one of its clips would replace the recording or the CSV.
-  It then saves neither clips nor a CSV.
+  It then saves neither clips nor a CSV, unless the CSV's name is a link to a clip that isn't there
+  yet. That only shows once the CSV is saved.
 - The folder for clips is made first, so the CSV may go in it. The CSV is saved next, and then the
   clips in the table's order. If one can't be written, what was saved before it stays.
 - A clip has a plain header, and none of the recording's tags.
