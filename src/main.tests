@@ -241,6 +241,18 @@ test "map and census refuse a missing or damaged recording" with scenarios {
   })
 }
 
+test "a header that counts too few samples is refused, though its total is right" with scenarios {
+  command = each("map", "census", "census --to 0.01")
+  with_tool(() => {
+    channels = List.filled(12, List.filled(3008, F32(0x5050) / 32_768.0))
+    whole = wav.encode(Recording { rate: 16_384, frames: 3008, channels })
+    write_file("short.wav", concat([whole[..40], u32(256 * 24).le_bytes(), whole[44..]]))
+    result = run_command("{command} short.wav --spacing 0.05 --step 1")
+    expect result.exit_code == 1 and result.stdout == ""
+    expect result.stderr.contains("header is wrong")
+  })
+}
+
 test "--check compares the two maps, and leaves the report as it was" with scenarios {
   with_tool(() => {
     expect run_command(small_clip).exit_code == 0
