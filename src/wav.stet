@@ -271,6 +271,7 @@ spec fn contents_from(file: [u8], at: Int, format: Format?) -> (Format, [u8])? {
   if appears_at(file, "fmt ", at) { return contents_from(file, next, try format_in(body)) }
   if not appears_at(file, "data", at) { return contents_from(file, next, format) }
   if not is_counted(file, at + 8 + size) { return none }
+  if size % 2 + after_tags(file, next) > 65_536 { return none }
   known = try format
   if size % (known.channels * known.width) == 0 { (known, body) } else { none }
 }
@@ -279,6 +280,22 @@ spec fn contents_from(file: [u8], at: Int, format: Format?) -> (Format, [u8])? {
 spec fn is_counted(file: [u8], samples_end: Int) -> Bool {
   file.size - samples_end <= 65_536
     or file.size >= 8 and 0 <= file.size - (8 + Int(file.load_le32(4))) <= 65_536
+}
+
+// How many bytes are left once the tags from `at` on are passed. That's -1 if the file ends without
+// a chunk's padding.
+spec fn after_tags(file: [u8], at: Int) -> Int {
+  decreases file.size + 1 - at
+
+  if at < 0 or at + 8 > file.size { return file.size - at }
+  size = Int(file.load_le32(at + 4))
+  is_named = not appears_at(file, "data", at)
+    and every index in at..at + 4 { 32 <= file[index] <= 126 }
+  if is_named and at + 8 + size <= file.size {
+    after_tags(file, at + 8 + size + size % 2)
+  } else {
+    file.size - at
+  }
 }
 
 spec fn format_in(body: [u8]) -> Format? {
