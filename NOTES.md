@@ -75,7 +75,10 @@
 - A clip has a plain header, and none of the recording's tags.
 - A bout's times are when its chirps leave the cricket, and may run past the recording's end.
 - A recording counts as damaged if it's cut short, or goes on for over 64 KB after its header says
-  that it ends. Whatever follows its samples is otherwise ignored.
+  that it ends. It's also damaged if over 64 KB follows its counted samples, besides whole tags. A tag
+  is a chunk that fits in the file, with a name of four printable ASCII characters other than `data`,
+  and nothing is one after the first thing that isn't. A tag's byte of padding is part of it, and that
+  of the samples counts toward the 64 KB. Whatever follows the samples is otherwise ignored.
 - `simulate` replaces its output file, and the same options always give the same recording.
 - The exit code is 1 if a file can't be read, decoded or written, or standard output can't be
   written. It's 2 for options that can't be met.

@@ -12,6 +12,7 @@ pub table Problem | message: LogLine {
   not_wav         | "it isn't a WAV file"
   truncated       | "the file is cut short"
   unfinished      | "the file is much longer than its header says, so it may not have been finished"
+  miscounted      | "its header is wrong, since much of the file is neither counted samples nor tags"
   no_format       | "the file doesn't describe its samples"
   unsupported     | "its samples have to be 16-, 24- or 32-bit integers"
   bad_channels    | "it needs from 2 to 256 channels, one for each microphone"
@@ -75,11 +76,35 @@ pub fn open(file: [u8]) -> Wave fails Problem {
       (samples_end, stated_end) = (at + 8 + body.size, 8 + Int(file.load_le32(4)))
       end = if stated_end <= file.size { max(samples_end, stated_end) } else { samples_end }
       if file.size - end > most_uncounted { fail :unfinished }
+
+      // That size may be right though the samples' own is too small.
+      padding = body.size % 2
+      if padding + untagged(file, samples_end + padding) > most_uncounted { fail :miscounted }
       return count_frames(body, format else fail :no_format)
     }
 
     at += 8 + body.size + body.size % 2
   }
+}
+
+// Returns how many bytes are left after the run of tags that begins at `start`. A tag is a whole
+// chunk with a printable name, other than more samples.
+fn untagged(file: [u8], start: Size) -> Int {
+  claim never panics
+  claim terminates
+  claim result == after_tags(file, start)
+
+  var at = start
+  while file.le32(at + 4) is some(size) and at + 8 + size <= file.size {
+    invariant after_tags(file, at) == after_tags(file, start)
+    decreases file.size + 1 - at
+
+    name = file[at..at + 4]
+    if name.starts_with("data") or not name.all(byte => byte is ' '..='~') { break }
+    at += 8 + Int(size) + size % 2
+  }
+
+  file.size - at
 }
 
 fn decode_format(body: [u8]) -> Format fails Problem {

@@ -67,6 +67,41 @@ test "a long chunk, a tag or padding may follow the samples, but nothing longer"
   expect decode(concat([file, " ".repeat(65_537)])) fails :unfinished
 }
 
+// The file's first size counts all of these.
+fn followed_by(chunks: List<List<u8>>) -> List<u8> {
+  riff([chunk("fmt ", hex(stereo)), chunk("data", hex("0040 0000"))] + chunks)
+}
+
+fn filler(size: Size) -> List<u8> { List.filled(size, u8(0xaa)) }
+
+test "only 64 KB may follow the counted samples, besides tags" {
+  tags = List.filled(each(0, 1, 2), chunk(each("LIST", "id3 ", "~ ~ "), filler(70_001)))
+  expect decode(followed_by(tags + [filler(65_536)])).channels == [[0.5], [0.0]]
+  expect decode(followed_by(tags + [filler(65_537)])) fails :miscounted
+}
+
+test "a tag is whole, has a printable name, isn't samples, and follows only tags" {
+  tag = chunk("LIST", filler(70_000))
+  after = each(
+    copy tag[..tag.size - 2],
+    chunk("data", filler(70_000)),
+    chunk("LIS\u{7f}", filler(70_000)),
+    chunk("\u{1f}IST", filler(70_000)),
+    chunk("data", []) + tag,
+    filler(2) + tag,
+    List.filled(70_000, u8(0)),
+  )
+
+  expect decode(followed_by([after])) fails :miscounted
+}
+
+test "a tag may follow the padding of an odd number of bytes, and may lack its own" {
+  format = hex("0100 0300 401f0000 40190100 0900 1800")
+  file = riff([chunk("fmt ", format), chunk("data", filler(9)), chunk("iXML", filler(70_001))])
+  body = file[8..file.size - each(0, 1)]
+  expect decode(concat(["RIFF", u32(body.size).le_bytes(), body])).frames == 1
+}
+
 test "a first size that's only a placeholder counts for nothing" {
   file = file_of(stereo, "0040 0000")
   start = concat(["RIFF", hex(each("00000000", "ffffffff")), file[8..]])
