@@ -195,6 +195,44 @@ test "microphones aren't left out because the others are unplugged" with scenari
   })
 }
 
+// Of these twelve microphones, the fourth and the last are dead, and the first dies halfway.
+const three_dead: [u8] = embed "../test/dead.wav"
+const dead_map = "dead.wav --spacing 0.05 --width 2 --depth 0.5"
+
+test "map names the microphones that heard almost nothing" with scenarios {
+  with_tool(() => {
+    write_file("dead.wav", three_dead)
+    result = run_command("map {dead_map} --to 0.015625")
+    expect result.exit_code == 0 and result.stdout.ends_with("""
+      No singer stands out from the noise.
+
+      Microphone 4 heard almost nothing.
+      Microphone 12 heard almost nothing.
+      {report.caveats}
+      """)
+  })
+}
+
+test "a census names them once, with their times" with scenarios {
+  with_tool(() => {
+    write_file("dead.wav", three_dead)
+    expect run_command("census {dead_map} --slice 0.015625") == CommandResult {
+      stdout: """
+        0.031 s from 12 microphones, 0.05 m apart, filtered to 3000-7000 Hz
+        2,525 positions, 0.02 m apart
+        2 slices
+
+        No singer stands out from the noise.
+
+        Microphone 1 heard almost nothing. (0.016-0.031 s)
+        Microphone 4 heard almost nothing. (0-0.031 s)
+        Microphone 12 heard almost nothing. (0-0.031 s)
+        {report.caveats}
+        """,
+    }
+  })
+}
+
 test "map and census refuse options that don't suit the recording" with scenarios {
   (command, too_short) =
     each(("map", "the clip is shorter than"), ("census", "a slice is shorter than"))
