@@ -233,6 +233,52 @@ test "a census names them once, with their times" with scenarios {
   })
 }
 
+// A weak microphone is 26 dB down, and a loose one 40 dB.
+table Wiring | gain: F64 {
+  good       | 1.0
+  weak       | 0.05
+  loose      | 0.01
+  unplugged  | 0.0
+}
+
+// Each microphone has a hiss of its own, and an offset that the filter removes.
+fn hiss_through(wirings: [Wiring]) -> Recording {
+  var rng = random.new(1)
+  channels =
+    wirings.map(wiring => List.filled_by(320, _ => F32(0.3 + 0.1 * wiring.gain * rng.normal())))
+  Recording { rate: 16_000, frames: 320, channels }
+}
+
+const tiny_map = "a.wav --spacing 0.03 --step 3"
+
+fn numbers_in(text: Str, ending: Str) -> List<Int> {
+  text.lines()
+    .filter_map(line => (try line.strip_prefix("Microphone ")).cut_text(ending).0.to_int())
+}
+
+test "a microphone is named just if three that aren't left out are over 1,000 times as strong" (
+  first: [Wiring; 3],
+  more: List<Wiring>,
+  is_census: Bool,
+) with scenarios {
+  recording = hiss_through(copy first[..] + more.first_items(11))
+  with_tool(() => {
+    write_file("a.wav", wav.encode(recording))
+    text = run_command("{if is_census { "census" } else { "map" }} {tiny_map}").stdout
+
+    heard = Band { low: 3000.0, high: 7000.0 }.apply(wav.decode(wav.encode(recording)))
+    left_out = numbers_in(text, " was left out")
+    kept = List
+      .filled_by(heard.channels.size, index => index + 1)
+      .filter(number => not left_out.has(number))
+    energies = heard.channels.map(channel => channel.sum(sample => F64(sample).powi(2)))
+    third = kept.map(number => energies[number - 1]).sorted().last_items(3)[0]
+    expect text.ends_with(report.caveats)
+    expect numbers_in(text, " heard almost nothing.")
+      == kept.filter(number => third > 1000.0 * energies[number - 1])
+  })
+}
+
 test "map and census refuse options that don't suit the recording" with scenarios {
   (command, too_short) =
     each(("map", "the clip is shorter than"), ("census", "a slice is shorter than"))
