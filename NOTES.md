@@ -52,6 +52,8 @@
   as at three quarters of the row, and as at a neighbor, and is over an eighth of all that it heard.
   The report numbers it from the left, from 1. The picture and the CSV leave it out too, and `--check`
   checks each map that's made on the way.
+- A microphone is silent if three others each have over 1,000 times its energy, after filtering. Those
+  that are left out count on neither side. A silent one stays in the map.
 - There are always fewer singers than microphones, counting those beyond the map.
 - A singer beyond the map gets no line if it's over 22 dB below the first sound that's found.
 - The report warns if `--step` is over half a wavelength at `--high`, since a near singer may then be

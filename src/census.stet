@@ -1,4 +1,5 @@
 // Works out who sang when, from the singers that were found in each slice of a recording.
+import ./faults { Faults }
 import ./singers { Found, Singers }
 import ./span { Span }
 
@@ -14,6 +15,7 @@ pub type Census {
   pub readonly beyond: List<FarSinger> = [],  // in the order that they were first heard
   pub readonly out_of_band: List<Span> = [],  // the slices that had a sound outside the band
   pub readonly muted: Map<Size, List<Span>> = Map(),  // the slices that left each microphone out
+  pub readonly silent: Map<Size, List<Span>> = Map(),  // the slices that each was silent in
   pub readonly end: Size = 0,  // where the latest slice ended
 }
   // Each sighting has a row, and each row has a sighting.
@@ -34,7 +36,7 @@ pub type Census {
 
 pub fn Census.new() -> Census { Census {} }
 
-pub fn Census.add(edit self, slice: Span, singers: Singers, muted: [Size] = []) {
+pub fn Census.add(edit self, slice: Span, singers: Singers, faults: Faults = Faults {}) {
   require @end <= slice.start < slice.end
 
   // Each entry in the table becomes one sighting, with this slice's time, and nothing else does.
@@ -56,7 +58,8 @@ pub fn Census.add(edit self, slice: Span, singers: Singers, muted: [Size] = []) 
 
   for degrees in singers.bearings() { add_bearing(edit @beyond, slice, degrees) }
   if not singers.out_of_band.is_empty() { @out_of_band.push(slice) }
-  for index in muted { @muted.get_or_insert(index, []).push(slice) }
+  for index in faults.muted { @muted.get_or_insert(index, []).push(slice) }
+  for index in faults.silent { @silent.get_or_insert(index, []).push(slice) }
 }
 
 // Of the singers that fit and aren't `taken`, returns the nearest, and then the earliest.

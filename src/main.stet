@@ -5,6 +5,7 @@ import random
 import terminal
 import ./census { Census, Tally }
 import ./chart
+import ./faults { Faults }
 import ./filter { Band }
 import ./geometry { Grid, Length, MicrophoneCount, Point, Row, SampleRate, speed_of_sound }
 import ./meadow { Bout, Meadow, Singer }
@@ -150,7 +151,7 @@ fn map_recording(file: cli.File, listening: Listening, options: Mapping) {
 
   (setup, recording) = load_part(io.read(file.path()), listening)
   var heard = setup.band.apply(recording)
-  Findings { map, found, muted } = search(edit heard, setup, options.check)
+  Findings { map, found, faults } = search(edit heard, setup, options.check)
   if options.csv is some(csv) { save_csv(csv.path(), file.path(), :powers(map)) }
 
   style: chart.Style = if terminal.palette(:output) is :ansi256 | :true_color {
@@ -160,7 +161,7 @@ fn map_recording(file: cli.File, listening: Listening, options: Mapping) {
   }
 
   picture = chart.draw(map, setup.row, found.listed.map(singer => singer.position), style)
-  io.write_stdout(report.write(setup, heard, picture, found, muted))
+  io.write_stdout(report.write(setup, heard, picture, found, faults))
 }
 
 // This takes the file's bytes, so that they're freed before the search.
@@ -194,8 +195,8 @@ fn take_census(file: cli.File, listening: Listening, options: Slicing) {
   for index in 0..slices.count() {
     slice = slices.get(index)
     var heard = setup.band.apply(wave.decode(slice))
-    Findings { found, muted, .. } = search(edit heard, setup, is_checked: false)
-    counted.add(slice, found, muted)
+    Findings { found, faults, .. } = search(edit heard, setup, is_checked: false)
+    counted.add(slice, found, faults)
   }
 
   // The folder is made first, since the CSV may go in it.
@@ -221,7 +222,7 @@ fn Slicing.slices(self, part: Span, rate: SampleRate) -> Slices {
   Slices { whole: part, size }
 }
 
-type Findings { map: EnergyMap, found: Singers, muted: List<Size> }
+type Findings { map: EnergyMap, found: Singers, faults: Faults }
 
 // A noisy microphone only shows once the singers are known, so this then mutes it and starts again.
 // It mutes a quarter of the row at most.
@@ -242,7 +243,9 @@ fn search(edit heard: Recording, setup: Setup, is_checked: Bool) -> Findings {
       found = Singers { ..again, out_of_band: found.out_of_band + again.out_of_band }
     }
 
-    if culprits.is_empty() { return Findings { map, found, muted: muted.sorted() } }
+    if culprits.is_empty() {
+      return Findings { map, found, faults: Faults.new(heard, muted) }
+    }
 
     for index in culprits { heard.mute(index) }
     muted.extend(culprits)

@@ -121,7 +121,8 @@ test "map leaves out a noisy microphone, and says which" with scenarios {
     write_file("a.wav", wav.encode(recording))
     note = "Microphone 2 was left out, for a loud sound that no singer explains.\n"
     expect run_command("{small_map} --csv a.csv").stdout
-      == without.replace(report.caveats, "{note}{report.caveats}")
+      == without.replace("Microphone 2 heard almost nothing.\n", note)
+    expect without.contains("Microphone 2 heard almost nothing.\n")
     expect read_file("a.csv") == read_file("without.csv")
   })
 }

@@ -1,6 +1,7 @@
 // Puts a map and its singers, or a census, into words.
 import ./census { Census, Sighting }
 import ./distance { Spread }
+import ./faults { Faults }
 import ./filter { Band }
 import ./geometry { Grid, Row, SampleRate, speed_of_sound }
 import ./recording { Recording }
@@ -19,14 +20,13 @@ pub const caveats = """
 // What a map was made from.
 pub data Setup { row: Row, band: Band, grid: Grid }
 
-// `picture` is the map, with the singers marked on it. `muted` has the indexes of the microphones
-// that were left out.
+// `picture` is the map, with the singers marked on it.
 pub fn write(
   setup: Setup,
   recording: Recording,
   picture: Str,
   singers: Singers,
-  muted: [Size] = [],
+  faults: Faults = Faults {},
 ) -> Text {
   claim result.ends_with(caveats)
 
@@ -34,7 +34,8 @@ pub fn write(
   text.add("\n{picture}\n{singer_table(singers)}\n")
   for degrees in singers.bearings() { text.add("{bearing_line(degrees)}\n") }
   if not singers.out_of_band.is_empty() { text.add("{band_line}\n") }
-  for index in muted { text.add("{microphone_line(index)}\n") }
+  for index in faults.muted { text.add("{muted_line(index)}\n") }
+  for index in faults.silent { text.add("{silent_line(index)}\n") }
   add_warnings(edit text, setup)
   text
 }
@@ -50,7 +51,11 @@ pub fn write_census(setup: Setup, rate: SampleRate, slices: Slices, census: Cens
 
   if not census.out_of_band.is_empty() { text.add(with_times(band_line, census.out_of_band, rate)) }
   for entry in census.muted.entry_list().sorted_by(each => each.key) {
-    text.add(with_times(microphone_line(entry.key), entry.value, rate))
+    text.add(with_times(muted_line(entry.key), entry.value, rate))
+  }
+
+  for entry in census.silent.entry_list().sorted_by(each => each.key) {
+    text.add(with_times(silent_line(entry.key), entry.value, rate))
   }
 
   add_warnings(edit text, setup)
@@ -63,9 +68,11 @@ fn bearing_line(degrees: Int) -> Text {
 
 const band_line = "A sound outside the band was left off the list."
 
-fn microphone_line(index: Size) -> Text {
+fn muted_line(index: Size) -> Text {
   "Microphone {index + 1} was left out, for a loud sound that no singer explains."
 }
+
+fn silent_line(index: Size) -> Text { "Microphone {index + 1} heard almost nothing." }
 
 fn with_times(line: Str, slices: [Span], rate: SampleRate) -> Text {
   "{line} ({times(slices, rate)} s)\n"

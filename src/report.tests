@@ -52,7 +52,8 @@ test "a report says when nothing was found" {
 
 test "bearings go from left to right, in whole degrees, before the other lines" {
   beyond = [Point { x: 3.1, y: 9.0 }, Point { x: -0.01, y: 8.0 }, Point { x: -5.03, y: 6.0 }]
-  expect write(setup_with(0.02), clip, "", Singers { beyond, out_of_band: beyond }, [1])
+  faults = Faults { muted: [1], silent: [0] }
+  expect write(setup_with(0.02), clip, "", Singers { beyond, out_of_band: beyond }, faults)
     .ends_with("""
       No singer stands out inside the map.
 
@@ -61,13 +62,14 @@ test "bearings go from left to right, in whole degrees, before the other lines" 
       Something sings beyond the map, on a bearing of 19 degrees.
       A sound outside the band was left off the list.
       Microphone 2 was left out, for a loud sound that no singer explains.
+      Microphone 1 heard almost nothing.
       {caveats}
       """)
 }
 
 test "a report names just the microphones that were left out" (are_muted: [Bool; 8]) {
   muted = List.filled_by(8, index => Size(index)).filter(index => are_muted[index])
-  text = write(setup_with(0.02), clip, "", Singers {}, muted)
+  text = write(setup_with(0.02), clip, "", Singers {}, Faults { muted })
   for index, is_muted in are_muted {
     expect text.count("Microphone {index + 1} was left out") == if is_muted { 1 } else { 0 }
   }
@@ -143,8 +145,16 @@ test "a census has each of a map's lines once, in a map's order, with its times"
   (left, right) = (Point { x: -5.03, y: 6.0 }, Point { x: 3.1, y: 9.0 })
   beside = Point { x: 3.3, y: 9.0 }
   var census = Census.new()
-  census.add(thirds.get(0), Singers { beyond: [right, beside] }, [10])
-  census.add(thirds.get(1), Singers { out_of_band: [left, right] }, [1, 10])
+  census.add(
+    thirds.get(0),
+    Singers { beyond: [right, beside] },
+    Faults { muted: [10], silent: [4] },
+  )
+  census.add(
+    thirds.get(1),
+    Singers { out_of_band: [left, right] },
+    Faults { muted: [1, 10], silent: [0, 4] },
+  )
   census.add(thirds.get(3), Singers { beyond: [beside, left], out_of_band: [left] })
   expect write_census(setup_with(0.02), 48_000, thirds, census).ends_with("""
     No singer stands out inside the map.
@@ -154,6 +164,8 @@ test "a census has each of a map's lines once, in a map's order, with its times"
     A sound outside the band was left off the list. (10.333-10.667, 11-11.5 s)
     Microphone 2 was left out, for a loud sound that no singer explains. (10.333-10.667 s)
     Microphone 11 was left out, for a loud sound that no singer explains. (10-10.667 s)
+    Microphone 1 heard almost nothing. (10.333-10.667 s)
+    Microphone 5 heard almost nothing. (10-10.667 s)
     {caveats}
     """)
 }
