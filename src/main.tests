@@ -72,6 +72,8 @@ test "simulate refuses what it can't record, and writes nothing" with scenarios 
 const small_clip =
   "simulate -o a.wav --seconds 0.02 --microphones 6 --spacing 0.1 --cricket 0.08,0.2"
 
+const few = "With under ten working microphones, singers are often missed or misplaced."
+
 const small_map = "map a.wav --spacing 0.1 --width 0.24 --depth 0.3"
 
 test "map finds the cricket that simulate placed, and admits its limits" with scenarios {
@@ -163,6 +165,23 @@ test "a microphone that whines above the band is left out, with no other line" w
   })
 }
 
+test "map and census refuse a recording of two channels, and save nothing" with scenarios {
+  command = "{each("map", "census --clips clips")} stereo.wav --csv a.csv {each("", "--to 5")}"
+  with_tool(() => {
+    expect run_command("simulate -o stereo.wav --microphones 2 --cricket 0.5,1.2")
+      == CommandResult {
+        stdout: "Recorded 1 s from 2 microphones, 0.2 m apart.\n  cricket at 0.5,1.2\n",
+      }
+
+    expect run_command("{command} --step 0.5") == CommandResult {
+      exit_code: 1,
+      stderr: "crickets: can't map the recording: it has too few microphones, and needs at least 3\n",
+    }
+
+    expect not has_file("a.csv") and not has_file("clips/singer-1.wav")
+  })
+}
+
 // Three of these eight microphones hiss. The second and the seventh are the loudest, and the fifth
 // only stands out once they're left out.
 const three_hissing: [u8] = embed "../test/hiss.wav"
@@ -176,6 +195,7 @@ test "at most a quarter of the row is left out, and the report names each one" w
 
       Microphone 2 was left out, for a loud sound that no singer explains.
       Microphone 7 was left out, for a loud sound that no singer explains.
+      {few}
       {report.caveats}
       """)
   })
@@ -228,6 +248,7 @@ test "a census names them once, with their times" with scenarios {
         Microphone 1 heard almost nothing. (0.016-0.031 s)
         Microphone 4 heard almost nothing. (0-0.031 s)
         Microphone 12 heard almost nothing. (0-0.031 s)
+        {few}
         {report.caveats}
         """,
     }
@@ -431,6 +452,7 @@ test "a census names the microphones that were left out, and when" with scenario
 
         Microphone 2 was left out, for a loud sound that no singer explains. (0-0.008 s)
         Microphone 7 was left out, for a loud sound that no singer explains. (0-0.008 s)
+        {few}
         {report.caveats}
         """,
     }
