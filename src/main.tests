@@ -301,6 +301,29 @@ test "a microphone is named just if three that aren't left out are over 1,000 ti
   })
 }
 
+test "any row is refused, or warned of once, just if too few microphones work" (
+  count: u8,
+  faults: List<(u8, Wiring)>,
+  is_census: Bool,
+  is_coarse: Bool,
+) with scenarios {
+  var wirings = List.filled(2 + count % 13, Wiring.good)
+  for (index, wiring) in faults.first_items(5) { wirings[index % wirings.size] = wiring }
+  with_tool(() => {
+    write_file("a.wav", wav.encode(hiss_through(wirings)))
+    command = if is_census { "census" } else { "map" }
+    step = if is_coarse { 0.1 } else { 0.02 }
+    result = run_command("{command} a.wav --spacing 0.03 --width 0.1 --depth 0.1 --step {step}")
+    expect result.exit_code == if wirings.size == 2 { 1 } else { 0 }
+
+    working = wirings.size - result.stdout.count("\nMicrophone ")
+    is_short = wirings.size > 2 and working < 10
+    expect result.stdout.count(few) == if is_short { 1 } else { 0 }
+    expect result.stdout.contains("\n{few}\n{if is_coarse { "The step" } else { "Distance" }}")
+      == is_short
+  })
+}
+
 test "map and census refuse options that don't suit the recording" with scenarios {
   (command, too_short) =
     each(("map", "the clip is shorter than"), ("census", "a slice is shorter than"))
