@@ -33,8 +33,13 @@
 
 ## Other rules
 - Sound travels at 343 m/s, the meadow is flat, and each delay is rounded to a whole sample.
-- A row has 2 to 256 evenly spaced microphones. They share a 16-bit sum, so after filtering the
-  samples are scaled to fit it, which leaves 12 bits each for sixteen microphones.
+- A row has 3 to 256 evenly spaced microphones, though `simulate` may make one of 2. They share
+  a 16-bit sum, so after filtering the samples are scaled to fit it, which leaves 12 bits each for
+  sixteen microphones.
+- A recording of two channels is refused with exit code 1, after any damage and before a part or a band
+  that doesn't suit it.
+- A microphone is working unless it's silent or left out. If under ten are, in a map or in any one
+  slice, the first warning says so.
 - Rows of over 32 microphones stay, slow as they are, and so does the default step of 2 cm.
 - Power isn't corrected for distance. A singer's level is as heard at the row, against that of the
   table's first singer.

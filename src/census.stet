@@ -16,6 +16,7 @@ pub type Census {
   pub readonly out_of_band: List<Span> = [],  // the slices that had a sound outside the band
   pub readonly muted: Map<Size, List<Span>> = Map(),  // the slices that left each microphone out
   pub readonly silent: Map<Size, List<Span>> = Map(),  // the slices that each was silent in
+  pub readonly most_faults: Size = 0,  // the most microphones that failed in any one slice
   pub readonly end: Size = 0,  // where the latest slice ended
 }
   // Each sighting has a row, and each row has a sighting.
@@ -60,6 +61,7 @@ pub fn Census.add(edit self, slice: Span, singers: Singers, faults: Faults = Fau
   if not singers.out_of_band.is_empty() { @out_of_band.push(slice) }
   for index in faults.muted { @muted.get_or_insert(index, []).push(slice) }
   for index in faults.silent { @silent.get_or_insert(index, []).push(slice) }
+  @most_faults = max(@most_faults, faults.count())
 }
 
 // Of the singers that fit and aren't `taken`, returns the nearest, and then the earliest.

@@ -11,6 +11,8 @@ pub fn Faults.new(heard: Recording, muted: [Size]) -> Faults {
   Faults { muted: muted.sorted(), silent: silent_in(heard).filter(index => not muted.has(index)) }
 }
 
+pub fn Faults.count(self) -> Size { @muted.size + @silent.size }
+
 // Returns the channels that have under a thousandth of the energy of three others.
 pub fn silent_in(heard: Recording) -> List<Size> {
   energies = parallel.map(heard.channels, channel => energy_in(channel))

@@ -144,7 +144,7 @@ test "a loud sound outside the band is mapped, but isn't listed" with scenarios 
     text = run_command("{small_map} --csv a.csv").stdout
     expect text.contains("     1        0.08        0.20         0.0")
       and not text.contains("\n     2   ")
-    expect text.contains("dB.\n\nA sound outside the band was left off the list.\nDistance")
+    expect text.contains("dB.\n\nA sound outside the band was left off the list.\n{few}\nDistance")
 
     heard = Band { low: 3000.0, high: 7000.0 }.apply(wav.decode(wav.encode(recording)))
     map = Listener.new(heard, Row { count: 6, spacing: 0.1 }).map(Grid.covering(0.24, 0.3, 0.02))
@@ -490,7 +490,7 @@ test "a microphone that hisses in one slice is only left out of that one" with s
     for frame in 0..480 { recording.channels[1][frame] = F32(2.0 * rng.float() - 1.0) }
     write_file("a.wav", wav.encode(recording))
     expect run_command("{small_census} --slice 0.01").stdout.contains(
-      "dB.\n\nMicrophone 2 was left out, for a loud sound that no singer explains. (0-0.01 s)\nDist"
+      "dB.\n\nMicrophone 2 was left out, for a loud sound that no singer explains. (0-0.01 s)\n{few}\nDist"
     )
   })
 }

@@ -36,7 +36,7 @@ pub fn write(
   if not singers.out_of_band.is_empty() { text.add("{band_line}\n") }
   for index in faults.muted { text.add("{muted_line(index)}\n") }
   for index in faults.silent { text.add("{silent_line(index)}\n") }
-  add_warnings(edit text, setup)
+  add_warnings(edit text, setup, faults.count())
   text
 }
 
@@ -58,7 +58,7 @@ pub fn write_census(setup: Setup, rate: SampleRate, slices: Slices, census: Cens
     text.add(with_times(silent_line(entry.key), entry.value, rate))
   }
 
-  add_warnings(edit text, setup)
+  add_warnings(edit text, setup, census.most_faults)
   text
 }
 
@@ -78,8 +78,12 @@ fn with_times(line: Str, slices: [Span], rate: SampleRate) -> Text {
   "{line} ({times(slices, rate)} s)\n"
 }
 
-fn add_warnings(edit text: Text, setup: Setup) {
+fn add_warnings(edit text: Text, setup: Setup, fault_count: Size) {
   claim text.ends_with(caveats)
+
+  if setup.row.count - fault_count < 10 {
+    text.add("With under ten working microphones, singers are often missed or misplaced.\n")
+  }
 
   if is_too_coarse(setup) {
     text.add("The step is over half a wavelength, so a singer near the row can fall between\n")

@@ -5,7 +5,7 @@ const clip = Recording { rate: 48_000, frames: 0, channels: [[], []] }
 
 fn setup_with(step: F64) -> Setup {
   Setup {
-    row: Row { count: 2, spacing: 0.2 },
+    row: Row { count: 16, spacing: 0.2 },
     band: Band { low: 3000.0, high: 7000.0 },
     grid: Grid.covering(6.0, 4.0, step),
   }
@@ -26,7 +26,7 @@ test "a report, in full" {
   ]
 
   expect write(setup_with(0.02), clip, "PICTURE\n", Singers { listed }) == """
-    0 s from 2 microphones, 0.2 m apart, filtered to 3000-7000 Hz
+    0 s from 16 microphones, 0.2 m apart, filtered to 3000-7000 Hz
     60,200 positions, 0.02 m apart
 
     PICTURE
@@ -120,7 +120,7 @@ test "a census, in full" {
   census.add(thirds.get(2), Singers { listed: [far, near] })
   census.add(thirds.get(3), Singers { listed: [vague, near] })
   expect write_census(setup_with(0.02), 48_000, thirds, census) == """
-    1.5 s from 2 microphones, 0.2 m apart, filtered to 3000-7000 Hz
+    1.5 s from 16 microphones, 0.2 m apart, filtered to 3000-7000 Hz
     60,200 positions, 0.02 m apart
     4 slices
 
@@ -168,6 +168,18 @@ test "a census has each of a map's lines once, in a map's order, with its times"
     Microphone 5 heard almost nothing. (10-10.667 s)
     {caveats}
     """)
+}
+
+test "a census warns of few microphones if too many fail in the same slice" {
+  (second, is_warned) = each(
+    (Faults { muted: [7], silent: [8, 9, 10, 11, 12] }, false),
+    (Faults { muted: [7], silent: [0, 8, 9, 10, 11, 12] }, true),
+  )
+  var census = Census.new()
+  census.add(thirds.get(0), Singers {}, Faults { silent: [1, 2, 3, 4, 5, 6] })
+  census.add(thirds.get(1), Singers {}, second)
+  census.add(thirds.get(2), Singers {})
+  expect write_census(setup_with(0.02), 48_000, thirds, census).contains("under ten") == is_warned
 }
 
 test "a census's CSV has each sighting's own place, in the order taken" {

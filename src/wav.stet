@@ -15,7 +15,8 @@ pub table Problem | message: LogLine {
   miscounted      | "its header is wrong, since much of the file is neither counted samples nor tags"
   no_format       | "the file doesn't describe its samples"
   unsupported     | "its samples have to be 16-, 24- or 32-bit integers"
-  bad_channels    | "it needs from 2 to 256 channels, one for each microphone"
+  bad_channels    | "it needs from 3 to 256 channels, one for each microphone"
+  too_few         | "it has too few microphones, and needs at least 3"
   bad_rate        | "its sample rate has to be from 8000 to 768000"
   bad_frame_size  | "its frames don't match its channels"
 }

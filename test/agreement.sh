@@ -23,8 +23,8 @@ expect_agreement "--tone 0,9000 --noise 0 --seconds 0.1" "--width 0.001 --depth 
 expect_agreement "--tone 0,9000 --noise 0 --seconds 0.3 --spacing 0.02" "--spacing 0.02 --step 0.1"
 
 # More positions than are handled at once.
-expect_agreement "--microphones 2 --seconds 0.001" "--step 0.006"
+expect_agreement "--microphones 3 --seconds 0.002" "--step 0.006"
 
 # The fewest and the most microphones.
-expect_agreement "--microphones 2 --seconds 0.013" "--step 0.04"
+expect_agreement "--microphones 3 --seconds 0.013" "--step 0.04"
 expect_agreement "--microphones 256 --spacing 0.02 --seconds 0.05" "--spacing 0.02 --step 0.3"

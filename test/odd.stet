@@ -18,7 +18,7 @@ fn one_of<T: Copy>(edit rng: random.Rng, choices: [T]) -> T { choices[rng.below(
 type Sound = noise | square_wave | click | one_bit | tone | one_channel | moving_click | silence
 
 fn odd_recording(edit rng: random.Rng) -> Recording {
-  count = one_of(edit rng, [2, 2, 3, 4, 5, 8, 16, 17, 33])
+  count = one_of(edit rng, [3, 3, 3, 4, 5, 8, 16, 17, 33])
   rate = one_of(edit rng, [8000, 16_000, 44_100, 48_000, 192_000, 768_000])
   frames = any_size(edit rng, 3.0, 300_000.0 / F64(count)).to_int_clamped(3, 150_000)
   (sound, moment, lag) = (one_of(edit rng, Sound.all), rng.below(frames), rng.below(5))
