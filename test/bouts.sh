@@ -127,3 +127,21 @@ Bearings are in degrees right of straight ahead, from the middle of the row.
 Any distance in a singer's range fits its sound to within 1 dB.
 
 END
+
+# The second slice holds only the last few milliseconds of a chirp.
+expect_output simulate -o one.wav --seconds 2 --seed 64 --noise 0.03 --cricket 0.8,1.2,0,1 << 'END'
+Recorded 2 s from 16 microphones, 0.2 m apart.
+  cricket at 0.8,1.2 from 0 to 1 s
+END
+
+expect_report census one.wav << 'END'
+2 s from 16 microphones, 0.2 m apart, filtered to 3000-7000 Hz
+60,200 positions, 0.02 m apart
+2 slices
+
+Singer       x (m)       y (m)     bearing     distance (m)   sang (s)
+     1        0.80        1.20        33.7     1.40 to 1.49   0-1
+Bearings are in degrees right of straight ahead, from the middle of the row.
+Any distance in a singer's range fits its sound to within 1 dB.
+
+END
