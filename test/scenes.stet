@@ -33,7 +33,7 @@ pub const pure = Pulse { length: 0.018, sweep: 0.05 }
 // mention that a sound was outside the band.
 pub type Due = row | bearing | mention
 
-// Each cricket chirps once, with four pulses. One with a `loudness` of 1 peaks at 1 a metre away.
+// Each cricket chirps once, with a few pulses. One with a `loudness` of 1 peaks at 1 a metre away.
 // It has to be listed within `vagueness` of its place, as a share of its distance.
 pub data Cricket {
   place: Point,
@@ -45,17 +45,18 @@ pub data Cricket {
   vagueness: F64 = 0.06,
   due: Due = :row,
   own_pulse: Pulse? = none,
+  pulses: Size = 4,
 }
 
-// A clip lasts this many seconds, and every microphone hisses at this level.
+// A clip lasts this many seconds, and a chirp's pulses begin this many apart.
 pub const clip_length = 0.2
-const hiss = 0.02
+pub const pulse_period = 0.03
 
 // More hiss, for `length` seconds. It's different at each of these microphones, so it has no place.
 pub data Noise { microphones: List<Size>, level: F64, start: F64 = 0.0, length: F64 = clip_length }
 
 // The microphones' gains differ by about `unevenness`, as a fraction. `ghosts` is how many false
-// rows the scene is known to get.
+// rows the scene is known to get. Every microphone hisses at the level `hiss`.
 pub data Scene {
   crickets: List<Cricket>,
   pulse: Pulse,
@@ -63,6 +64,7 @@ pub data Scene {
   rig: Rig = Rig {},
   noises: List<Noise> = [],
   ghosts: Size = 0,
+  hiss: F64 = 0.02,
 }
 
 pub fn cricket(x: F64, y: F64, pitch: F64, start: F64, loudness: F64 = 1.0) -> Cricket {
@@ -76,9 +78,9 @@ fn Cricket.heard_at(self, microphone: Point, time: F64, pulse: Pulse) -> F64 {
     return @loudness / distance * (tau * @pitch * in_chirp).sin()
   }
 
-  in_pulse = in_chirp.floor_mod(0.03)
+  in_pulse = in_chirp.floor_mod(pulse_period)
   progress = in_pulse / pulse.length
-  if not 0.0 <= in_chirp < 0.12 or progress >= 1.0 { return 0.0 }
+  if not 0.0 <= in_chirp < F64(@pulses) * pulse_period or progress >= 1.0 { return 0.0 }
   cycles = @pitch * in_pulse * (1.0 + pulse.sweep / 2.0 * (1.0 - progress))
   swell = if pulse.shape is :abrupt { 1.0 } else { (pi * progress).sin() }
   @loudness / distance * swell * (tau * cycles).sin()
@@ -98,7 +100,7 @@ fn Scene.record(self) -> Recording {
       time = F64(frame) / F64(rate)
       sound =
         @crickets.sum(cricket => cricket.heard_at(microphone, time, cricket.own_pulse else @pulse))
-      level = hiss + @noises.sum(noise => noise.level_at(index, time))
+      level = @hiss + @noises.sum(noise => noise.level_at(index, time))
       F32(gain * sound + level * rng.normal())
     }))
   }
@@ -175,7 +177,11 @@ fn Scene.has_right_rows(self, listed: [Point]) -> Bool {
 
 // They go from left to right, and each may be a degree off before it's rounded.
 fn Scene.has_right_bearings(self, bearings: [Int]) -> Bool {
-  crickets = @crickets.filter(cricket => cricket.due is :bearing)
+  crickets = @crickets.filter(cricket => {
+    is_given = bearings.any(bearing => F64(bearing).is_near(cricket.place.bearing(), 1.5))
+    cricket.due is :bearing and (is_given or not cricket.may_be_missed)
+  })
+
   due = crickets.map(cricket => cricket.place.bearing()).sorted()
   bearings.size == due.size
     and every index, bearing in bearings { F64(bearing).is_near(due[index], 1.5) }
