@@ -10,11 +10,11 @@
 2. A lone, clear chirp from 0.2 m to 1.5 m in front of the default row is listed within 10 cm of
    where it was placed, unless it's a nearly pure song within 0.4 m of the row. This is about the
    list: the picture and the CSV may peak at a ghost.
-3. With only noise, or a few clear singers, wherever they are, I'm not sent to search a spot on the
-   map where nothing sings in my band, or twice for the same singer. One whose sound fits the map to
-   within 1 dB is still listed there. README.md's limits are accepted: crickets in unison or very
-   near the row, only eight microphones, only 16,000 samples a second, noisy microphones, four or more
-   far singers, and abrupt calls outside the band.
+3. With only noise, or a few clear singers, wherever they are and wherever the recording is cut, I'm
+   not sent to search a spot on the map where nothing sings in my band, or twice for the same singer.
+   One whose sound fits the map to within 1 dB is still listed there. README.md's limits are accepted:
+   crickets in unison or very near the row, only eight microphones, only 16,000 samples a second,
+   noisy microphones, four or more far singers, and abrupt calls outside the band.
 4. Every report, of a map or a census, admits that distance gets vague far from the microphones, and
    that pure tones can leave ghost peaks.
 5. A damaged recording is refused with a reason, and never crashes the command, even if the damage is
@@ -51,6 +51,9 @@
   times a cricket's amplitude. Nearer the band, it may or may not. If one that stands out is dropped,
   the report says so once, after the bearings and before any line about microphones. The picture and
   the CSV still show it.
+- A chirp that's cut by either end of a slice, part or file is listed in its true place, or ignored
+  without a word if too little is left. It gives no false row or bearing, and gets no good microphone
+  left out. The picture and the CSV still show it.
 - The first singer may be listed between the map's positions, at a quarter step, if it's near the row
   and is stronger there than the map's peak. Off the ends of the row it has to be 5% stronger.
 - A microphone is left out if the sound that no singer explains is over eight times as strong there

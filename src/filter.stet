@@ -17,6 +17,11 @@ pub fn Band.gain_at(self, pitch: F64, rate: SampleRate) -> F64 {
   1.0 / (1.0 + ((own * own - low * high) / (own * (high - low))).powi(2))
 }
 
+// How many frames the filter rings for after a click, but at most a quarter of a clip's.
+pub fn Band.settling(self, rate: SampleRate, frames: Size) -> Size {
+  (3.0 * F64(rate) / (@high - @low)).to_int_clamped(0, frames / 4)
+}
+
 // Every channel gets the same filter, so the delays between them don't change.
 pub fn Band.apply(self, take recording: Recording) -> Recording {
   require @fits(recording.rate)

@@ -63,6 +63,12 @@ pub fn Row.delays(self, source: Point, rate: SampleRate) -> List<Size> {
   distances.map(distance => to_samples((farthest - distance) / speed_of_sound, rate))
 }
 
+// How loud a sound from `source` is at each microphone. No distance counts as less than half the
+// spacing, so that nothing rests on one microphone alone.
+pub fn Row.loudnesses(self, source: Point) -> List<F64> {
+  List.filled_by(@count, index => 1.0 / max(@microphone(index).distance_to(source), @spacing / 2.0))
+}
+
 // No position has a longer delay. One more sample allows for rounding.
 pub fn Row.longest_delay(self, rate: SampleRate) -> Size {
   to_samples(@length() / speed_of_sound, rate) + 1

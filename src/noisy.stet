@@ -2,8 +2,10 @@
 //
 // Such a noise can drown the singers. It can also pass for one, since subtracting a singer copies a
 // little of each channel into all the others, where it then lines up.
+import ./ends { Ends }
+import ./faults
 import ./geometry { Point, Row }
-import ./leftover
+import ./leftover { Channel }
 import ./recording { Recording, energy_in }
 import ./subtraction { without_singers }
 
@@ -16,14 +18,51 @@ const misfit = 0.125
 
 // Returns the indexes of at most `most` microphones that are far noisier than the rest, in order.
 // Noise is what the `singers` don't explain, and some of those may be false.
-pub fn microphones(heard: Recording, row: Row, singers: [Point], most: Size) -> List<Size> {
+pub fn microphones(
+  heard: Recording,
+  row: Row,
+  singers: [Point],
+  ends: Ends,
+  most: Size,
+) -> List<Size> {
   require most < row.count
 
   var rest = without_singers(heard, row, singers)
   rest.put_back_louder_than(greatest_gain)
-  noises = rest.channels().map(channel => leftover.loudness([channel]).energy)
-  standing_out(noises, most)
-    .filter(index => noises[index] > misfit * energy_in(heard.channels[index]))
+  channels = rest.channels()
+  noises = channels.map(channel => leftover.loudness([channel]).energy)
+  standing_out(noises, most).filter(index => {
+    noises[index] > misfit * energy_in(heard.channels[index])
+      and (reaches_middle(channels[index], noises[index], ends)
+        or is_knock(heard, index, noises[index], ends))
+  })
+}
+
+// A chirp that's cut by the clip's end is heard by only some microphones, and is hard to subtract.
+// But it leaves the middle of the clip far quieter than the whole.
+fn reaches_middle(channel: Channel, noise: F64, ends: Ends) -> Bool {
+  var samples = List.filled(ends.middle.size(), F32(0))
+  channel.read(ends.middle.start, edit samples)
+  2.0 * energy_in(samples) * F64(ends.frames) > noise * F64(samples.size)
+}
+
+// Whether a microphone's noise is a sound at an end of the clip that its neighbors lack. They would
+// have heard a chirp too, but for the part that was still on its way between them, or was faded.
+fn is_knock(heard: Recording, index: Size, noise: F64, ends: Ends) -> Bool {
+  silent = faults.silent_in(heard)
+  neighbors = [index - 1, index + 1].filter(
+    other => 0 <= other < heard.channels.size and not silent.has(other)
+  )
+  on_its_way = ends.crossing.ceil_div(heard.channels.size - 1) + ends.brink
+  unsure = on_its_way + ends.faded
+  ends.both().any(end => {
+    (start, stop) = (max(end.start, unsure), min(end.end, ends.frames - unsure))
+    if start >= stop { return false }
+    own = energy_in(heard.channels[index][start..stop])
+    own > misfit * noise and neighbors.any(other => {
+      own > noisiest * energy_in(heard.channels[other][start - on_its_way..stop + on_its_way])
+    })
+  })
 }
 
 // In the default row, a noise starts to pass for a singer at about three times this.

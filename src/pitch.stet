@@ -16,15 +16,22 @@ fn is_near(band: Band, pitch: F64, margin: F64) -> Bool {
   (1.0 - margin) * band.low <= pitch <= (1.0 + margin) * band.high
 }
 
+const trimming_cycles = 128.0
+
+// How many frames `trim` fades at each end.
+pub fn fade_size(recording: Recording, band: Band) -> Size {
+  min(window_size(band, recording.rate, trimming_cycles), recording.frames) / 4
+}
+
 // Returns the recording without the sounds that are well outside the band.
 pub fn trim(recording: Recording, band: Band) -> Recording {
   Recording { rate, frames, .. } = recording
-  window = Window.new(band, rate, cycles: 128.0)
+  window = Window.new(band, rate, trimming_cycles)
 
   // A loud sound would click where the clip cuts it off, so both ends are faded. The filter rings
   // with that click until it has settled, so the fade only begins then.
-  settled = (3.0 * F64(rate) / (band.high - band.low)).to_int_clamped(0, frames / 4)
-  fade = hann(2 * (min(window.size(), frames) / 4))
+  settled = band.settling(rate, frames)
+  fade = hann(2 * fade_size(recording, band))
   channels = parallel.map(recording.channels, channel => {
     var faded = copy channel
     faded[..settled].fill(0.0)
@@ -42,10 +49,15 @@ pub fn trim(recording: Recording, band: Band) -> Recording {
 // A clip is transformed in windows that overlap by half, where their shapes add up to 1.
 type Window { transform: Transform, shape: List<F32>, rate: SampleRate }
 
-// It holds at least this many cycles of the band's lowest pitch.
-fn Window.new(band: Band, rate: SampleRate, cycles: F64) -> Window {
+// A window holds at least this many cycles of the band's lowest pitch.
+fn window_size(band: Band, rate: SampleRate, cycles: F64) -> Size {
   var size = 2 * lanes
   while F64(size) < cycles * F64(rate) / band.low { size *= 2 }
+  size
+}
+
+fn Window.new(band: Band, rate: SampleRate, cycles: F64) -> Window {
+  size = window_size(band, rate, cycles)
   Window { transform: Transform.new(size), shape: hann(size), rate }
 }
 

@@ -6,6 +6,7 @@ import ./distance { Spread }
 import ./filter { Band }
 import ./geometry { Grid, Point, Row }
 import ./recording { Recording }
+import ./span { Span }
 import ./steering { EnergyMap, Listener }
 import ./subtraction { Fit }
 import ./survey { Peak }
@@ -154,6 +155,55 @@ fn end_of_fit(listener: Listener, peak: Point, factor: F64) -> F64? {
   energies = listener.energies(points)
   end = try energies.find_where(energy => F64(energy) < 0.8 * F64(energies[0]))
   points[end].distance()
+}
+
+// Each sample of these frames times the other channels' at the same moment of the song, added up
+// for each channel. Only frames of `among` count as the others.
+fn agreements(rest: Recording, delays: [Size], frames: Span, among: Span) -> List<F64> {
+  List.filled_by(rest.channels.size, own => {
+    var total = 0.0
+    for other, channel in rest.channels {
+      for frame in frames.start..frames.end {
+        at = frame + delays[own] - delays[other]
+        if other != own and among.start <= at < among.end {
+          total += F64(rest.channels[own][frame]) * F64(channel[at])
+        }
+      }
+    }
+
+    total
+  })
+}
+
+// A sound is cut short if it's mostly at the clip's ends, and is either brief and right at one, or
+// unevenly heard. No microphone may be silent.
+pub fn without_cut(rest: Recording, row: Row, band: Band, place: Point) -> Span? {
+  (frames, delays, crossing) =
+    (rest.frames, row.delays(place, rest.rate), row.longest_delay(rest.rate))
+  settled = band.settling(rest.rate, frames)
+  (reach, brink) = (min(crossing + settled, frames / 2), settled / 2)
+  clip = Span { start: 0, end: frames }
+  (head, tail) = (Span { start: 0, end: reach }, Span { start: frames - reach, end: frames })
+  (early, late) =
+    (agreements(rest, delays, head, head).sum(), agreements(rest, delays, tail, tail).sum())
+  own = agreements(rest, delays, clip, clip)
+  if early + late <= own.sum() / 2.0 { return none }
+
+  first = 2.0 * agreements(rest, delays, Span { start: 0, end: brink }, clip).sum()
+  last = agreements(rest, delays, Span { start: frames - brink, end: frames }, clip).sum()
+  is_brief = max(first, last) / F64(brink) > own.sum() / (1.1 * F64(crossing))
+
+  levels = loudnesses(row, place)
+  gains =
+    List.filled_by(row.count, index => own[index] / levels[index] / (levels.sum() - levels[index]))
+  is_even =
+    gains.sum() > 0.0 and gains.sum().powi(2) >= 0.85 * F64(row.count) * math.dot(gains, gains)
+  if is_even and not is_brief { return none }
+  if early >= late {
+    Span { start: reach / 2 + 1, end: frames }
+  } else {
+    Span { start: 0, end: frames - reach / 2 - 1 }
+  }
 }
 
 // Tries every quarter step around the map's peak, and around its strongest rivals near the row.

@@ -1,5 +1,6 @@
 import parallel
 import ./geometry { SampleRate }
+import ./span { Span }
 
 // What each microphone heard, from the left of the row to the right. Samples run from -1 to 1.
 pub data Recording { rate: SampleRate, frames: Size, channels: List<List<F32>> }
@@ -10,6 +11,11 @@ pub fn Recording.seconds(self) -> F64 { F64(@frames) / F64(@rate) }
 pub fn Recording.energy(self) -> F64 { @channels.sum(channel => energy_in(channel)) }
 
 pub fn energy_in(samples: [F32]) -> F64 { samples.sum(sample => F64(sample) * F64(sample)) }
+
+pub fn Recording.part(self, part: Span) -> Recording {
+  channels = @channels.map(channel => copy channel[part.start..part.end])
+  Recording { rate: @rate, frames: part.size(), channels }
+}
 
 pub fn Recording.mute(edit self, channel: Size) { @channels[channel].fill(0.0) }
 

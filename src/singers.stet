@@ -7,10 +7,12 @@
 import ./between { near_lines }
 import ./beyond
 import ./distance { Spread }
+import ./ends { Ends }
 import ./filter { Band }
 import ./geometry { Grid, Point, Row, SampleRate }
 import ./leftover { Loudness }
 import ./recording { Recording }
+import ./span { Span }
 import ./steering { EnergyMap }
 import ./subtraction { Rest, without_singers }
 import ./survey { Peak, Survey }
@@ -20,11 +22,12 @@ pub data Found { position: Point, level: F64, spread: Spread }
 
 // `listed` has the singers whose sound fits the map, in the order that they were found. Only the
 // bearings of those `beyond` it can be trusted. `out_of_band` is where other sounds seem to come
-// from.
+// from, and `shortened` is the part that was searched last, if an end with a cut chirp was dropped.
 pub data Singers {
   listed: List<Found> = [],
   beyond: List<Point> = [],
   out_of_band: List<Point> = [],
+  shortened: Span? = none,
 }
 
 // The bearings of those beyond the map, in whole degrees, from left to right.
@@ -37,7 +40,7 @@ pub fn Singers.bearings(self) -> List<Int> {
 // A peak that the search has taken. It's subtracted at `source`, which is its position unless it
 // comes from a little beyond the map.
 type Sound { kind: Kind, position: Point, source: Point, power: F64, spread: Spread }
-type Kind = on_map | beyond_map | out_of_band
+type Kind = on_map | beyond_map | out_of_band | cut(rest: Span)
 
 // Subtracting a singer leaves a trace of it, so peaks 22 dB below the first aren't trusted.
 const faintest_level = 0.0063
@@ -74,7 +77,7 @@ pub fn find(
   )
   if first.power < search.least_power { return Singers {} }
 
-  sounds = search.sounds_from(first)
+  (sounds, shortened) = search.sounds_from(first)
   listed = sounds.filter(sound => sound.kind is :on_map)
   Singers {
     listed: listed.map(sound => Found {
@@ -86,6 +89,7 @@ pub fn find(
       .filter(sound => sound.kind is :beyond_map and sound.power >= faintest_level * first.power)
       .map(sound => sound.position),
     out_of_band: sounds.filter(sound => sound.kind is :out_of_band).map(sound => sound.position),
+    shortened,
   }
 }
 
@@ -98,9 +102,29 @@ type Search {
   least_power: F64 = 0.0,
 }
 
-fn Search.sounds_from(self, first: Sound) -> List<Sound> {
-  var sounds: List<Sound> = [first], silenced: List<Point> = [first.source]
+// Subtracting a cut chirp at a ghost would leave more ghosts, all through the clip. So the search
+// drops that end instead, and goes on with the sounds that it has. Returns those, and the part of
+// the clip that's left if it isn't whole.
+fn Search.sounds_from(self, first: Sound) -> (List<Sound>, Span?) {
+  var sounds = List<Sound>(), silenced = List<Point>()
+  var part = if first.kind is :cut(rest) {
+    rest
+  } else {
+    (sounds, silenced) = ([first], [first.source])
+    @add_sounds(edit sounds, edit silenced) else return (sounds, none)
+  }
 
+  while part.size() >= @row.longest_delay(@heard.rate) {
+    shorter = @heard.part(part)
+    rest = Search { ..self, heard: shorter }.add_sounds(edit sounds, edit silenced) else break
+    part = Span { start: part.start + rest.start, end: part.start + rest.end }
+  }
+
+  (sounds, part)
+}
+
+// If this stops at a cut chirp, it returns the part of the clip to go on with.
+fn Search.add_sounds(self, edit sounds: List<Sound>, edit silenced: List<Point>) -> Span? {
   // A row can only tell apart fewer sounds than it has microphones.
   var foreseen: Outlook? = none
   while silenced.size < @row.count - 1 {
@@ -120,13 +144,14 @@ fn Search.sounds_from(self, first: Sound) -> List<Sound> {
     }
 
     if not sounds.any(singer => next.is_trace_of(singer, @row, @heard.rate, @band, @grid.step)) {
+      if next.kind is :cut(rest) { return rest }
       sounds.push(next)
     }
 
     silenced.push(next.source)
   }
 
-  sounds
+  none
 }
 
 // The energy that's left without some singers, and its strongest peak if that stands out. `rival`
@@ -223,24 +248,34 @@ fn Search.unexplained(self, silenced: [Point], another: Point) -> F64 {
   without_singers(@heard, @row, copy silenced + [another], :strict).loudness().energy
 }
 
-// `kind` is what the sound is if it's in the band. Until the recording is trimmed, a quarter of it
-// being outside is enough to call for that. Then what's left of such a sound is mostly at the edge
-// of the band, or is only its clicks.
+// `kind` is what the sound is if it's in the band, and isn't cut short.
 fn Search.describe(self, survey: Survey, peak: Peak, kind: Kind) -> Sound {
-  spectrum = survey.spectrum(peak.position, @band)
-  is_outside = if @is_trimmed {
-    spectrum.is_outside(0.75) or not spectrum.has_peak()
-  } else {
-    spectrum.is_outside(0.25) or spectrum.is_spill_from_below()
-  }
-
   Sound {
-    kind: if is_outside { :out_of_band } else { kind },
+    kind: @reason_to_drop(survey, peak) else kind,
     position: peak.position,
     source: peak.position,
     power: power(survey, peak),
     spread: distance.spread(survey, peak),
   }
+}
+
+fn Search.reason_to_drop(self, survey: Survey, peak: Peak) -> Kind? {
+  spectrum = survey.spectrum(peak.position, @band)
+  if spectrum.is_outside(0.75) { return :out_of_band }
+
+  // A cut spreads a song's pitch, so it's judged before the finer signs of another band.
+  clip_ends = Ends.new(@heard, @row, @band, @is_trimmed)
+  if clip_ends.without_cut(@heard, @row, survey, peak) is some(rest) { return :cut(rest) }
+
+  // Until the recording is trimmed, a quarter of a sound being outside is enough to call for that.
+  // Then what's left of such a sound is mostly at the edge of the band, or is only its clicks.
+  is_outside = if @is_trimmed {
+    not spectrum.has_peak()
+  } else {
+    spectrum.is_outside(0.25) or spectrum.is_spill_from_below()
+  }
+
+  if is_outside { :out_of_band } else { none }
 }
 
 // A strict fit can leave a loud trace, so its peak doesn't count beside a singer.

@@ -79,15 +79,17 @@ test "over 25 steps from the row, a trace has to be fainter and closer" {
 
 // The slow way to the same list: store what each subtraction leaves, and map all of it. Every
 // song has to be in the band.
-fn plain_find(heard: Recording, map: EnergyMap) -> Singers {
+fn plain_find(whole: Recording, map: EnergyMap) -> Singers {
+  var heard = copy whole, shortened: Span? = none
   var found = List<Sound>(), silenced = List<Point>()
-  var rest = copy heard, rest_map = copy map, least_power = 0.0
+  var rest = copy heard, rest_map = copy map, least_power = 0.0, strongest = 0.0
   first = plain.first_peak(Listener.new(heard, row), map)
 
   // A row can only tell apart fewer sounds than it has microphones.
   while silenced.size < row.count - 1 {
     needed = least_contrast(heard, band, plain.busy_frames(rest), silenced.size)
-    peak = if silenced.is_empty() { first } else { peak_on(rest_map) }
+    is_first = silenced.is_empty() and shortened is none
+    peak = if is_first { first } else { peak_on(rest_map) }
     on_map: Peak? = if rest_map.contrast(rest_map.peak()) < needed { none } else { peak }
     var candidate = plain_next(heard, rest, silenced, on_map, needed, least_power) else break
     if candidate.power < least_power { break }
@@ -102,21 +104,28 @@ fn plain_find(heard: Recording, map: EnergyMap) -> Singers {
       if is_apart and rival.is_likelier_than(candidate, heard, silenced) { candidate = rival }
     }
 
-    if silenced.is_empty() {
+    if is_first {
+      strongest = candidate.power
       least_power = plain_power(heard, first.energy)
-        * if candidate.kind is :on_map { 0.0063 } else { 0.00315 }
+        * if candidate.kind is :beyond_map { 0.00315 } else { 0.0063 }
     }
 
-    if not found.any(singer => candidate.is_trace_of(singer, row, heard.rate, band, grid.step)) {
-      found.push(candidate)
+    is_trace = found.any(singer => candidate.is_trace_of(singer, row, heard.rate, band, grid.step))
+    if candidate.kind is :cut(left) and not is_trace {
+      start = (shortened?.start else 0) + left.start
+      shortened = Span { start, end: start + left.size() }
+      heard = heard.part(left)
+      if heard.frames < row.longest_delay(heard.rate) { break }
+    } else {
+      if not is_trace { found.push(candidate) }
+      silenced.push(candidate.source)
     }
 
-    silenced.push(candidate.source)
     rest = plain.without_singers(heard, row, silenced)
     rest_map = Listener.new(rest, row).map(map.grid)
   }
 
-  var singers = Singers {}
+  var singers = Singers { shortened }
   for sound in found {
     if found.first_where(other => other.kind is :on_map) is some(top) and sound.kind is :on_map {
       singers.listed.push(Found {
@@ -124,7 +133,7 @@ fn plain_find(heard: Recording, map: EnergyMap) -> Singers {
         level: sound.power / top.power,
         spread: sound.spread,
       })
-    } else if sound.power >= 0.0063 * found[0].power {
+    } else if sound.power >= 0.0063 * strongest {
       singers.beyond.push(sound.position)
     }
   }
@@ -168,7 +177,7 @@ fn peak_on(map: EnergyMap) -> Peak {
 
 fn plain_sound(rest: Recording, peak: Peak, kind: Kind) -> Sound {
   Sound {
-    kind,
+    kind: plain.without_cut(rest, row, band, peak.position).map(left => Kind.cut(left)) else kind,
     position: peak.position,
     source: peak.position,
     power: plain_power(rest, peak.energy),
@@ -197,6 +206,7 @@ test "the list is the plain version's" (
   is_noisy: Bool,
   in_unison: Bool,
   has_far: Bool,
+  has_cut: Bool,
 ) {
   set_time_limit(120s)
   var rng = random.new(seed), singers = List<Singer>()
@@ -208,6 +218,12 @@ test "the list is the plain version's" (
   if has_far {
     position = Point { x: 2.0 * rng.float() - 1.0, y: 0.4 + 0.6 * rng.float() }
     singers.push(Singer { position, song: :chirps(4600.0, 0.0, 0.3) })
+  }
+
+  if has_cut {
+    // It begins just before the clip ends.
+    song: meadow.Song = :chirps(4700.0, 0.0095 + 0.002 * rng.float(), 0.3)
+    singers.push(Singer { position: grid.point(rng.below(grid.size())), song })
   }
 
   noise = if is_noisy { 0.3 } else { 0.0 }

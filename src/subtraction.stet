@@ -79,14 +79,11 @@ fn Rest.fit_count(self) -> Size {
   if @voices.size == 1 { 1 } else { rounds * @voices.size }
 }
 
-// No distance counts as less than half the spacing, so that a song's estimate never rests on one
-// microphone alone.
 fn Voice.new(row: Row, position: Point, rate: SampleRate) -> Voice {
-  delays = row.delays(position, rate)
+  (delays, loudnesses) = (row.delays(position, rate), row.loudnesses(position))
   Voice {
     arrivals: List.filled_by(row.count, index => {
-      loudness = 1.0 / max(row.microphone(index).distance_to(position), row.spacing / 2.0)
-      Arrival { delay: delays[index], loudness, song_share: loudness }
+      Arrival { delay: delays[index], loudness: loudnesses[index], song_share: loudnesses[index] }
     }),
   }
 }

@@ -10,6 +10,7 @@ import ./filter { Band }
 import ./geometry { Point, Row, SampleRate }
 import ./leftover { Channel, Loudness, run }
 import ./pitch { Spectrum }
+import ./span { Span }
 import ./steering { Listener }
 import ./subtraction { Rest }
 
@@ -140,6 +141,42 @@ pub fn Survey.spectrum(self, point: Point, band: Band) -> Spectrum {
 
     halves
   })
+}
+
+// How much more energy a peak has than sound that doesn't line up.
+pub fn Survey.lined_up(self, peak: Peak) -> F64 { F64(peak.energy) - @energy * @gain * @gain }
+
+// The same at a point, for just this part of the clip.
+pub fn Survey.lined_up_in(self, part: Span, point: Point) -> F64 {
+  tracks = @tracks(part.start, part.end)
+  unaligned = tracks.unaligned(part.size())
+  F64(@listen_to(tracks).energies([point])[0] - unaligned)
+}
+
+// Each sample times the other channels' sum, once they're lined up for a point. That's added up for
+// each channel, and for each frame of the clip.
+pub data Agreement { by_channel: List<F64>, by_frame: List<F64> }
+
+pub fn Survey.agreement(self, point: Point) -> Agreement {
+  delays = @row.delays(point, @rate)
+  var samples = List.filled(@frames, F32(0))
+  var sums = List.filled(@frames + @row.longest_delay(@rate), 0.0)
+  for index, channel in @channels {
+    channel.read(0, edit samples)
+    for frame, sample in samples { sums[frame + delays[index]] += F64(sample) }
+  }
+
+  var by_channel = List.filled(@row.count, 0.0), by_frame = List.filled(@frames, 0.0)
+  for index, channel in @channels {
+    channel.read(0, edit samples)
+    for frame, sample in samples {
+      product = F64(sample) * (sums[frame + delays[index]] - F64(sample))
+      by_channel[index] += product
+      by_frame[frame] += product
+    }
+  }
+
+  Agreement { by_channel, by_frame }
 }
 
 type Measured { energies: List<Int>, unaligned: Int }

@@ -71,7 +71,11 @@ fn trimmed_scene(seed: Int) -> Scene {
     own_pulse: Pulse { ..usual, shape: :steady },
   }
 
-  Scene { crickets: [cut_cricket(edit rng, Rig {}.row, most), tone], pulse: usual, hiss: 0.001 }
+  Scene {
+    crickets: [cut_cricket(edit rng, Rig {}.row, most), tone],
+    pulse: usual,
+    hiss: hisses[seed % 3],
+  }
 }
 
 // The chirp is one short pulse, which is whole, but within 2 ms of an end.

@@ -1,0 +1,77 @@
+// Judges a sound that's heard mostly at the ends of a clip.
+//
+// The clip's end cuts a chirp at another point in each channel, but at the same moment in all of
+// them. If little is left, the cuts line up better than the song does, and the peak is a ghost.
+import arrays
+import ./faults
+import ./filter { Band }
+import ./geometry { Row }
+import ./pitch
+import ./recording { Recording }
+import ./span { Span }
+import ./survey { Agreement, Peak, Survey }
+
+// Every microphone has heard a sound that's in the `middle` of a clip. The `brink` is the number of
+// frames at each end that show whether a sound is cut there, and sound takes `crossing` frames to
+// cross the row. Trimming has `faded` so many at each end.
+pub data Ends { frames: Size, middle: Span, brink: Size, crossing: Size, faded: Size }
+
+pub fn Ends.new(heard: Recording, row: Row, band: Band, is_trimmed: Bool) -> Ends {
+  Recording { rate, frames, .. } = heard
+  (crossing, settled) = (row.longest_delay(rate), band.settling(rate, frames))
+  faded = if is_trimmed { pitch.fade_size(heard, band) } else { 0 }
+  reach = min(crossing + settled + faded, frames / 2)
+  Ends {
+    frames,
+    middle: Span { start: reach, end: frames - reach },
+    brink: settled / 2,
+    crossing,
+    faded,
+  }
+}
+
+// What comes before the middle, and what comes after it.
+pub fn Ends.both(self) -> [Span; 2] {
+  [Span { start: 0, end: @middle.start }, Span { start: @middle.end, end: @frames }]
+}
+
+// The filter starts from silence, so it passes about this share of the energy in the first brink.
+const rising = 0.5
+
+// What's left of a sound has to last this many times as long as sound takes to cross the row.
+const shortest = 1.1
+
+// It also has to be heard as evenly as if by this share of the microphones.
+const least_evenness = 0.85
+
+// If too little is left of a peak's sound to trust its place, returns the clip less a little of
+// that end. `survey` has to be of `heard`, or of what's left of it.
+pub fn Ends.without_cut(self, heard: Recording, row: Row, survey: Survey, peak: Peak) -> Span? {
+  [early, late] = arrays.map(@both(), end => survey.lined_up_in(end, peak.position))
+  if 2.0 * (early + late) <= survey.lined_up(peak) { return none }
+
+  Agreement { by_channel, by_frame } = survey.agreement(peak.position)
+  at_cut = max(by_frame.first_items(@brink).sum() / rising, by_frame.last_items(@brink).sum())
+  is_brief = at_cut * shortest * F64(@crossing) > by_frame.sum() * F64(@brink)
+  even = evenness(by_channel, row.loudnesses(peak.position), faults.silent_in(heard))
+  if not is_brief and even >= least_evenness { return none }
+
+  // A small step spares a whole chirp that comes a little farther in.
+  step = @middle.start / 2 + 1
+  if early >= late {
+    Span { start: step, end: @frames }
+  } else {
+    Span { start: 0, end: @frames - step }
+  }
+}
+
+// This is 1 if each microphone agrees with the others as much as its loudness says, and a half if
+// only half of them do. Those that are silent don't count.
+fn evenness(agreements: [F64], loudnesses: [F64], silent: [Size]) -> F64 {
+  live =
+    List.filled_by(agreements.size, index => Size(index)).filter(index => not silent.has(index))
+  total = live.sum(index => loudnesses[index])
+  gains = live.map(index => agreements[index] / (loudnesses[index] * (total - loudnesses[index])))
+  if gains.sum() <= 0.0 { return 0.0 }
+  gains.sum().powi(2) / (F64(live.size) * gains.sum(gain => gain * gain))
+}
