@@ -22,8 +22,16 @@ pub data Rig {
 }
 
 // A pulse lasts `length` seconds, and its pitch falls by the fraction `sweep`. An abrupt one
-// doesn't fade in and out, and a steady one never stops.
-pub data Pulse { length: F64, sweep: F64, shape: Shape = :smooth }
+// doesn't fade in and out, and a steady one never stops. A broad one has no sweep, but spreads its
+// energy evenly over `breadth` hertz around its pitch, as a buzz or a tick.
+pub data Pulse {
+  length: F64,
+  sweep: F64,
+  shape: Shape = :smooth,
+  breadth: F64 = 0.0,
+  is_tick: Bool = false,
+}
+
 pub type Shape = smooth | abrupt | steady
 
 pub const usual = Pulse { length: 0.016, sweep: 0.25 }
@@ -74,6 +82,10 @@ pub fn cricket(x: F64, y: F64, pitch: F64, start: F64, loudness: F64 = 1.0) -> C
 fn Cricket.heard_at(self, microphone: Point, time: F64, pulse: Pulse) -> F64 {
   distance = @place.distance_to(microphone)
   in_chirp = time - distance / speed_of_sound - @start
+  if pulse.shape is :steady and pulse.breadth > 0.0 {
+    return @loudness / distance * pulse.broad(@pitch, in_chirp)
+  }
+
   if pulse.shape is :steady {
     return @loudness / distance * (tau * @pitch * in_chirp).sin()
   }
@@ -83,7 +95,22 @@ fn Cricket.heard_at(self, microphone: Point, time: F64, pulse: Pulse) -> F64 {
   if not 0.0 <= in_chirp < F64(@pulses) * pulse_period or progress >= 1.0 { return 0.0 }
   cycles = @pitch * in_pulse * (1.0 + pulse.sweep / 2.0 * (1.0 - progress))
   swell = if pulse.shape is :abrupt { 1.0 } else { (pi * progress).sin() }
-  @loudness / distance * swell * (tau * cycles).sin()
+  wave = if pulse.breadth > 0.0 { pulse.broad(@pitch, in_pulse) } else { (tau * cycles).sin() }
+  @loudness / distance * swell * wave
+}
+
+// Many tones, which together have the energy of one. A tick's all peak halfway through the pulse.
+fn Pulse.broad(self, pitch: F64, time: F64) -> F64 {
+  var total = 0.0
+  for index in 0..64 {
+    scatter = (0.618_034 * F64(index * index)).floor_mod(1.0)
+    own = pitch + @breadth * ((F64(index) + if @is_tick { 0.5 } else { scatter }) / 64.0 - 0.5)
+    total += (
+      tau * (own * (time - @length / 2.0) + if @is_tick { 0.0 } else { 7.0 * scatter })
+    ).cos()
+  }
+
+  total / 8.0
 }
 
 fn Noise.level_at(self, microphone: Size, time: F64) -> F64 {
