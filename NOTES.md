@@ -47,6 +47,7 @@
   subtracting each one and mapping again, so a faint singer's number may stand on a dark spot.
 - A singer beyond the map's back or sides gets no row and no mark, but a line with its bearing, in
   whole degrees. Those lines go from left to right.
+- A song with at least half of its energy in the band counts as in the band, whatever else sings.
 - A sound whose pitch stays over a quarter beyond the band gets no row, mark or bearing, even at thirty
   times a cricket's amplitude. Nearer the band, it may or may not. If one that stands out is dropped,
   the report says so once, after the bearings and before any line about microphones. The picture and

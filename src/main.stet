@@ -248,7 +248,7 @@ fn search(edit heard: Recording, setup: Setup, is_checked: Bool) -> Findings {
     if culprits.is_empty() and not found.out_of_band.is_empty() {
       trimmed = pitch.trim(heard, setup.band)
       trimmed_map = make_map(trimmed, setup, is_checked)
-      again = singers.find(trimmed, setup.row, setup.band, trimmed_map, heard.energy())
+      again = singers.find(trimmed, setup.row, setup.band, trimmed_map, heard)
       culprits = noisy_microphones(trimmed, setup, again, most, is_trimmed: true)
       found = Singers { ..again, out_of_band: found.out_of_band + again.out_of_band }
     }

@@ -111,7 +111,9 @@ fn Window.trim(self, channel: [F32], band: Band) -> List<F32> {
 
 // How the energy of one place's sound is spread over pitches.
 pub type Spectrum { band: Band, rate: SampleRate, bins: List<Bin> }
-type Bin { pitch: F64, energy: F64 }
+
+// `energy` is what lines up at the place, and `strength` includes sound from elsewhere.
+type Bin { pitch: F64, energy: F64, strength: F64 }
 
 // `read` returns so many samples from a frame on, as two halves of the row hear them from that
 // place. Only what the halves agree on counts, which leaves out the noise.
@@ -126,25 +128,33 @@ pub fn Spectrum.new(
   piece_size = min(32 * hop, max(frames, 1).round_up(hop))
   pieces = parallel.filled_by(frames.ceil_div(piece_size), piece => {
     [a, b] = read(piece * piece_size, piece_size + hop)
-    var energies = List.filled(hop, 0.0)
+    var products = List.filled(hop, (0.0, 0.0))
     for start in 0..piece_size by hop {
       both = window.transformed(
         at => (window.shape[at] * a[start + at], window.shape[at] * b[start + at])
       )
 
-      // This is in proportion to the real part of one half's spectrum times the other's conjugate.
+      // This is in proportion to one half's spectrum times the other's conjugate.
       for frequency in 1..hop {
         (own, mirror) = (both[frequency], both[size - frequency])
-        energies[frequency] += F64(own.0 * mirror.1 + own.1 * mirror.0)
+        edit product = products[frequency]
+        product.0 += F64(own.0 * mirror.1 + own.1 * mirror.0)
+        product.1 += F64(own.0 * own.0 + own.1 * own.1 - mirror.0 * mirror.0 - mirror.1 * mirror.1)
+          / 2.0
       }
     }
 
-    energies
+    products
   })
 
-  bins = List.filled_by(hop, frequency => Bin {
-    pitch: window.pitch_of(frequency),
-    energy: max(pieces.sum(piece => piece[frequency]), 0.0),
+  bins = List.filled_by(hop, frequency => {
+    real = pieces.sum(piece => piece[frequency].0)
+    imaginary = pieces.sum(piece => piece[frequency].1)
+    Bin {
+      pitch: window.pitch_of(frequency),
+      energy: max(real, 0.0),
+      strength: real.hypot(imaginary),
+    }
   })
 
   Spectrum { band, rate, bins }
@@ -159,6 +169,17 @@ pub fn Spectrum.is_outside(self, share: F64) -> Bool {
 // Undoing more of the filter than this would make hills of the window's own leaks.
 const least_gain = 0.01
 
+// The share of the energy at this pitch that the filter keeps, if its gain is at least `least`.
+fn Spectrum.passed(self, pitch: F64, least: F64) -> F64 {
+  max(@band.gain_at(pitch, @rate), least).powi(2)
+}
+
+// Whether about half of the sound was close enough to the band, before it was filtered.
+pub fn Spectrum.is_half_inside(self) -> Bool {
+  bins = @bins.map(bin => Bin { ..bin, energy: bin.energy / @passed(bin.pitch, least_gain) })
+  not Spectrum { band: @band, rate: @rate, bins }.is_outside(0.55)
+}
+
 // The clicks at a pulse's two ends make ripples in its spectrum, about this many hertz apart.
 const ripple = 60.0
 
@@ -166,7 +187,7 @@ const ripple = 60.0
 // ripples.
 fn Spectrum.unfiltered(self) -> List<(Bin, F64)> {
   bins = @bins.filter(bin => is_near(@band, bin.pitch, untouched))
-  energies = bins.map(bin => bin.energy / max(@band.gain_at(bin.pitch, @rate), least_gain).powi(2))
+  energies = bins.map(bin => bin.energy / @passed(bin.pitch, least_gain))
   List.filled_by(bins.size, index => {
     start = bins.partition_point(bin => bin.pitch < bins[index].pitch - ripple)
     end = bins.partition_point(bin => bin.pitch <= bins[index].pitch + ripple)
@@ -194,4 +215,48 @@ pub fn Spectrum.is_spill_from_below(self) -> Bool {
   heights = @unfiltered().map(((_, height)) => height)
   [lowest, .., highest] = heights else return false
   not @has_peak() and lowest > 4.0 * highest and heights.all(height => height < 1.5 * lowest)
+}
+
+// The filter keeps so little of a very low or high call that this much of it has to be undone.
+const least_gain_at_call = 1e-4
+
+// Whether some call outside the band could have spilled half of this sound. `whole` has to be the
+// spectrum of all that's heard at the same place, with nothing trimmed or subtracted.
+pub fn Spectrum.may_be_spill(self, whole: Spectrum) -> Bool {
+  gains = @bins.map(bin => @passed(bin.pitch, least_gain))
+  own = smoothed(@bins.map(bin => bin.energy / @passed(bin.pitch, least_gain)))
+  heard = smoothed(whole.bins.map(bin => bin.strength / @passed(bin.pitch, least_gain_at_call)))
+  indexes = List.filled_by(@bins.size, index => index)
+  near = indexes.filter(index => is_near(@band, @bins[index].pitch, untouched))
+  energy = near.sum(index => own[index] * gains[index])
+  indexes.any(call => {
+    if is_near(@band, @bins[call].pitch, untouched) { return false }
+    spill = most_spill(heard, call)
+    2.0 * near.sum(index => min(own[index], spill[index]) * gains[index]) >= energy
+  })
+}
+
+// Returns the most that a call in this bin could spill into each one, given the heights that are
+// heard. Spill falls away from its call at least as the inverse square of the gap, so it can't be
+// behind a valley, and it can't be as flat as a broad song.
+fn most_spill(heard: [F64], call: Size) -> List<F64> {
+  var spill = List.filled(heard.size, 0.0)
+  for (direction, count) in [(1, heard.size - call), (-1, call + 1)] {
+    var scale = F64.infinity()
+    for gap in 0..count {
+      // The window spreads the call itself over two bins to either side.
+      (at, square) = (call + direction * gap, F64(max(gap, 2)).powi(2))
+      scale = min(scale, heard[at] * square)
+      spill[at] = scale / square
+    }
+  }
+
+  spill
+}
+
+fn smoothed(heights: [F64]) -> List<F64> {
+  List.filled_by(heights.size, index => {
+    near = heights[max(index - 1, 0)..min(index + 2, heights.size)]
+    near.sum() / F64(near.size)
+  })
 }

@@ -64,6 +64,31 @@ test "a low call's clicks spill from below, but a song or a plain click doesn't"
   expect not spectrum_of(silence + [F32(1)] + silence).is_spill_from_below()
 }
 
+// A tick that's spread evenly from `low` to `high`, and then silence.
+fn tick(low: F64, high: F64) -> List<F32> {
+  List.filled_by(4000, frame => {
+    time = (F64(frame) - 2000.5) / 48_000.0
+    F32(((tau * high * time).sin() - (tau * low * time).sin()) / (tau * (high - low) * time))
+  })
+}
+
+test "a call's clicks may be spill, but a broad song can't, even beside a steady call" {
+  (silence, pitch) = (List.filled(1500, F32(0)), each(500.0, 2000.0, 10_000.0, 15_000.0))
+  clicks = spectrum_of(silence + tone(pitch, 1000) + silence)
+  expect clicks.may_be_spill(clicks)
+
+  (song, call) = (tick(each(2500.0, 3000.0), each(7000.0, 8500.0)), tone(pitch))
+  both = List.filled_by(song.size, frame => song[frame] + call[frame] / 5.0)
+  expect not spectrum_of(song).may_be_spill(spectrum_of(both))
+}
+
+test "half of a song is inside by what was sung, and not by what the filter keeps" {
+  (inside, outside) = (tone(7000.0), tone(7900.0))
+  (level, is_inside) = each((F32(1), true), (F32(1.5), false))
+  spectrum = spectrum_of(List.filled_by(4000, frame => inside[frame] + level * outside[frame]))
+  expect spectrum.is_outside(0.25) and spectrum.is_half_inside() == is_inside
+}
+
 test "silence is neither" {
   spectrum = spectrum_of(List.filled(each(0, 100), F32(0)))
   expect not spectrum.is_outside(0.0) and not spectrum.has_peak()

@@ -11,6 +11,7 @@ import ./ends { Ends }
 import ./filter { Band }
 import ./geometry { Grid, Point, Row, SampleRate }
 import ./leftover { Loudness }
+import ./pitch { Spectrum }
 import ./recording { Recording }
 import ./span { Span }
 import ./steering { EnergyMap }
@@ -51,20 +52,27 @@ const faintest_after_trimming = 1e-6
 // `map` has to be the map of `heard`, which has been filtered to `band`.
 //
 // A sound outside the band is hard to subtract, and may drown the singers. So this stops at the
-// first one, and should be called again with the recording trimmed, and the energy that it had
-// before.
+// first one, and should be called again with the recording trimmed, and as it was before.
 pub fn find(
   heard: Recording,
   row: Row,
   band: Band,
   map: EnergyMap,
-  untrimmed_energy: F64? = none,
+  untrimmed: read Recording? = none,
 ) -> Singers {
   whole = without_singers(heard, row, [])
   loudness = whole.loudness()
   needed = least_contrast(heard, band, loudness.busy_frames(), 0)
   var survey = Survey.new(whole, row, loudness)
-  var search = Search { heard, row, band, grid: map.grid, is_trimmed: untrimmed_energy is not none }
+  var search = Search {
+    heard,
+    row,
+    band,
+    grid: map.grid,
+    is_trimmed: untrimmed is not none,
+    untrimmed: untrimmed else heard,
+  }
+
   peak = between.strongest(map, row, survey)
   on_map: Peak? = if map.contrast(map.peak()) < needed { none } else { peak }
   first = search.next_sound(edit survey, [], on_map, needed) else return Singers {}
@@ -73,7 +81,7 @@ pub fn find(
   // ones inside it. That peak is then only a ghost, so the limit is 3 dB lower.
   search.least_power = max(
     faintest_level * power(survey, peak) / if first.kind is :beyond_map { 2.0 } else { 1.0 },
-    faintest_after_trimming * (untrimmed_energy else 0.0) * F64(row.count),
+    faintest_after_trimming * (untrimmed?.energy() else 0.0) * F64(row.count),
   )
   if first.power < search.least_power { return Singers {} }
 
@@ -99,6 +107,7 @@ type Search {
   band: Band,
   grid: Grid,
   is_trimmed: Bool,
+  untrimmed: read Recording,
   least_power: F64 = 0.0,
 }
 
@@ -269,13 +278,21 @@ fn Search.reason_to_drop(self, survey: Survey, peak: Peak) -> Kind? {
 
   // Until the recording is trimmed, a quarter of a sound being outside is enough to call for that.
   // Then what's left of such a sound is mostly at the edge of the band, or is only its clicks.
-  is_outside = if @is_trimmed {
-    not spectrum.has_peak()
-  } else {
-    spectrum.is_outside(0.25) or spectrum.is_spill_from_below()
+  if not @is_trimmed and spectrum.is_outside(0.25) and not spectrum.is_half_inside() {
+    return :out_of_band
   }
 
-  if is_outside { :out_of_band } else { none }
+  looks_spilled = if @is_trimmed { not spectrum.has_peak() } else { spectrum.is_spill_from_below() }
+  if looks_spilled and spectrum.may_be_spill(@whole_spectrum(peak.position)) {
+    :out_of_band
+  } else {
+    none
+  }
+}
+
+fn Search.whole_spectrum(self, place: Point) -> Spectrum {
+  whole = without_singers(@untrimmed, @row, [])
+  Survey.new(whole, @row, whole.loudness()).spectrum(place, @band)
 }
 
 // A strict fit can leave a loud trace, so its peak doesn't count beside a singer.
