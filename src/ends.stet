@@ -2,7 +2,6 @@
 //
 // The clip's end cuts a chirp at another point in each channel, but at the same moment in all of
 // them. If little is left, the cuts line up better than the song does, and the peak is a ghost.
-import arrays
 import ./faults
 import ./filter { Band }
 import ./geometry { Row }
@@ -47,7 +46,8 @@ const least_evenness = 0.85
 // If too little is left of a peak's sound to trust its place, returns the clip less a little of
 // that end. `survey` has to be of `heard`, or of what's left of it.
 pub fn Ends.without_cut(self, heard: Recording, row: Row, survey: Survey, peak: Peak) -> Span? {
-  [early, late] = arrays.map(@both(), end => survey.lined_up_in(end, peak.position))
+  [head, tail] = @both()
+  (early, late) = (survey.lined_up_in(head, peak.position), survey.lined_up_in(tail, peak.position))
   if 2.0 * (early + late) <= survey.lined_up(peak) { return none }
 
   Agreement { by_channel, by_frame } = survey.agreement(peak.position)

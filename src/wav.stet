@@ -97,6 +97,7 @@ fn untagged(file: [u8], start: Size) -> Int {
 
   var at = start
   while file.le32(at + 4) is some(size) and at + 8 + size <= file.size {
+    // Passing a tag leaves the answer as it was.
     invariant after_tags(file, at) == after_tags(file, start)
     decreases file.size + 1 - at
 
