@@ -1,9 +1,13 @@
 # Notes
 
 ## Open questions
-- What if a clip's name is that of the recording, as in a census of `clips/singer-1.wav` with
-  `--clips clips`? A clip replaces an older file without asking, but rule 6 comes first. So I refuse
-  that census, and save nothing. I do the same if `--csv` names one of the clips.
+- In a clip with next to no noise, a good microphone has under a thousandth of the others' energy if
+  the only sound is a cut chirp that it misses. Should it still be named as silent? I follow the rule as
+  it's given, so it is.
+- Two cases can't be told reliably from a false singer, and rule 3 comes first. One is a brief tick at
+  a clip's very end, beside a louder sound that's cut or outside the band. The other is a broad song
+  beside a far louder call outside the band that's abrupt, or at the same spot. Either may be dropped,
+  as README.md says. Are these accepted as limits of rule 7?
 
 ## Rules that must always hold
 1. The map is the one that a plain sample-by-sample version makes, however loud the recording is.
@@ -30,6 +34,7 @@
     size. It takes no longer than mapping each slice separately.
 11. Mapping a singer's clip, with the census's spacing, map and band, lists a singer with the place,
     bearing and distance range of its row.
+12. An undamaged recording is read, however large its tags are.
 
 ## Other rules
 - Sound travels at 343 m/s, the meadow is flat, and each delay is rounded to a whole sample.
