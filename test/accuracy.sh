@@ -1,6 +1,7 @@
 #!/bin/sh
 # Places crickets, and checks where the built program finds them with its default row and map.
 set -eu
+. "$(dirname "$0")/helpers.sh"
 
 # Simulates with the options after the first two. The report has to list just the places in $1, in
 # any order, each within $2 metres.
@@ -10,10 +11,8 @@ expect_singers() {
   shift 2
   "$PROGRAM" simulate --out clip.wav "$@" > /dev/null
   "$PROGRAM" map clip.wav > report
-  awk -v places="$places" -v tolerance="$tolerance" '
-    /^Singer/ { in_table = 1; next }
-    /^Bearings/ { in_table = 0 }
-    in_table { found++; x[found] = $2; y[found] = $3 }
+  table_rows report | awk -v places="$places" -v tolerance="$tolerance" '
+    { found++; x[found] = $2; y[found] = $3 }
     END {
       count = split(places, place, " ")
       if (found + 0 != count) exit 1
@@ -25,7 +24,7 @@ expect_singers() {
         }
         if (!is_found) exit 1
       }
-    }' report || { echo "expected singers at '$places' from: $*"; cat report; exit 1; }
+    }' || fail "expected singers at '$places' from: $*: $(cat report)"
 }
 
 # A lone, clear chirp, all over the ground in front of the row. Most of these are between positions.
@@ -65,5 +64,5 @@ for place in 0.3,3.9 -2.5,3.3 2.8,0.35 -2.2,0.25 0.5,4.2; do
   awk -v place="$place" '
     BEGIN { split(place, at, ","); distance = sqrt(at[1] ^ 2 + at[2] ^ 2) }
     /^Singer/ { getline; is_within = $6 <= distance && ($7 == "or" || distance <= $8) }
-    END { exit !is_within }' report || { echo "the range misses $place"; cat report; exit 1; }
+    END { exit !is_within }' report || fail "the range misses $place: $(cat report)"
 done

@@ -1,20 +1,21 @@
 #!/bin/sh
 # Compares the vector map with the plain one at full size, on the processor's real instructions.
 set -eu
+. "$(dirname "$0")/helpers.sh"
 
 # Simulates with the options in $1, and maps with those in $2.
 expect_agreement() {
   "$PROGRAM" simulate --out clip.wav $1 > /dev/null
-  "$PROGRAM" map clip.wav --check $2 > report 2> log || { cat log; exit 1; }
-  grep -F 'The maps agree exactly' log
+  expect_exit 0 "$PROGRAM" map clip.wav --check $2
+  expect_text err 'The maps agree exactly'
 }
 
 # The spec's size: a second from sixteen microphones, and several thousand positions.
 expect_agreement "--seed 4" "--step 0.08"
-grep -qF '3,800 positions' report
+expect_text out '3,800 positions'
 
 # The plain map takes over a hundred times as long. If the times are alike, one method made both.
-awk '{ exit !($12 > 4 * $7) }' log || { echo "the plain map was as quick as the vector one"; exit 1; }
+awk '{ exit !($12 > 4 * $7) }' err || fail "the plain map was as quick as the vector one"
 
 # A distant tone is equally loud in every channel, so the 16-bit sum is as full as it gets.
 expect_agreement "--tone 0,9000 --noise 0 --seconds 0.1" "--width 0.001 --depth 9000 --step 100"

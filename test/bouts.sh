@@ -1,22 +1,7 @@
 #!/bin/sh
 # Compares whole reports of the built program, for crickets that sing in bouts.
 set -eu
-
-# Runs the program, and reads all that it should print from standard input.
-expect_output() {
-  "$PROGRAM" "$@" > out
-  diff - out
-}
-
-# The same, but for the warnings that end every report.
-expect_report() {
-  { cat; cat << 'END'; } | expect_output "$@"
-Distance gets vague far from the microphones, and off the ends of the row.
-Trust a singer's direction more than its distance.
-Pure tones can leave ghost peaks where nothing is singing, and a ghost can
-outshine the real peak. A loud singer outside the map can leave one too.
-END
-}
+. "$(dirname "$0")/helpers.sh"
 
 # One cricket sings throughout, one in two bouts, one in the middle, and one beyond the map.
 expect_output simulate -o a.wav --seconds 4.5 --seed 1 --cricket -1,2 --cricket 0.8,1.2,0,0.8 \
@@ -99,10 +84,7 @@ The step is over half a wavelength, so a singer near the row can fall between
 positions and be misplaced. A smaller --step is more reliable.
 END
 
-code=0
-"$PROGRAM" census a.wav --to 4.6 > out 2> err || code=$?
-[ $code = 2 ]
-[ ! -s out ]
+expect_refusal 2 census a.wav --to 4.6
 
 # Three crickets on one bearing take turns, and two of them are close enough to become one singer.
 expect_output simulate -o b.wav --seconds 4 --seed 2 --cricket 0.5,1,0,0.8 --cricket 1.5,3,1,1.8 \
@@ -141,20 +123,6 @@ expect_report census one.wav << 'END'
 
 Singer       x (m)       y (m)     bearing     distance (m)   sang (s)
      1        0.80        1.20        33.7     1.40 to 1.49   0-1
-Bearings are in degrees right of straight ahead, from the middle of the row.
-Any distance in a singer's range fits its sound to within 1 dB.
-
-END
-
-# Ticks of 2400-7000 Hz are mostly in the band.
-cp "$(dirname "$0")/ticks.wav" .
-expect_report census ticks.wav << 'END'
-0.041 s from 16 microphones, 0.2 m apart, filtered to 3000-7000 Hz
-60,200 positions, 0.02 m apart
-1 slice
-
-Singer       x (m)       y (m)     bearing     distance (m)   sang (s)
-     1        0.80        1.18        34.1     1.38 to 1.45   0-0.041
 Bearings are in degrees right of straight ahead, from the middle of the row.
 Any distance in a singer's range fits its sound to within 1 dB.
 

@@ -1,6 +1,7 @@
 #!/bin/sh
 # Takes a census of twelve crickets that take turns, and compares it with a map of each slice.
 set -eu
+. "$(dirname "$0")/helpers.sh"
 
 set --
 turn=0
@@ -18,7 +19,7 @@ for from in $(seq 0 13); do
   to=$((from + 1))
   [ $to -lt 14 ] || to=14.5
   "$PROGRAM" map clip.wav --from "$from" --to $to > map
-  sed -n '/^Singer/,/^Bearings/p' map | sed '1d;$d' | awk -v slice="$from,$to" '{ print slice "," $2 "," $3 }'
+  table_rows map | awk -v slice="$from,$to" '{ print slice "," $2 "," $3 }'
 done > listed
 sed 1d census.csv | cut -d, -f1,2,4,5 | diff listed -
 
@@ -29,7 +30,7 @@ sed 1d census.csv | awk -F, '
   ($3 in end) && end[$3] != $1 { times[$3] = times[$3] "-" end[$3] ", " $1 }
   { end[$3] = $2 }
   END { for (singer = 1; singer <= count; singer++) print singer, times[singer] "-" end[singer] }' > sang
-sed -n '/^Singer/,/^Bearings/p' report | sed '1d;$d' | sed -E 's/^ *([0-9]+) .*   /\1 /' | diff sang -
+table_rows report | sed -E 's/^ *([0-9]+) .*   /\1 /' | diff sang -
 
 [ "$(wc -l < sang)" -eq 12 ]
 
@@ -37,8 +38,8 @@ sed -n '/^Singer/,/^Bearings/p' report | sed '1d;$d' | sed -E 's/^ *([0-9]+) .* 
 "$PROGRAM" census clip.wav --csv again.csv --clips clips | diff report -
 cmp census.csv again.csv
 [ "$(ls -A clips | wc -l)" -eq 12 ]
-sed -n '/^Singer/,/^Bearings/p' report | sed '1d;$d' | while read -r singer x y bearing near to far _; do
+table_rows report | while read -r singer x y bearing near to far _; do
   "$PROGRAM" map "clips/singer-$singer.wav" > map
   awk '{ print $2, $3, $5, $6, $7, $8 }' map | grep -qxF -- "$x $y $bearing $near $to $far" ||
-    { echo "singer $singer isn't in the map of its clip: $(cat map)"; exit 1; }
+    fail "singer $singer isn't in the map of its clip: $(cat map)"
 done

@@ -1,22 +1,7 @@
 #!/bin/sh
 # Saves clips of a census with the built program, and compares whole reports of their maps.
 set -eu
-
-# Runs the program, and reads all that it should print from standard input.
-expect_output() {
-  "$PROGRAM" "$@" > out
-  diff - out
-}
-
-# The same, but for the warnings that end every report.
-expect_report() {
-  { cat; cat << 'END'; } | expect_output "$@"
-Distance gets vague far from the microphones, and off the ends of the row.
-Trust a singer's direction more than its distance.
-Pure tones can leave ghost peaks where nothing is singing, and a ghost can
-outshine the real peak. A loud singer outside the map can leave one too.
-END
-}
+. "$(dirname "$0")/helpers.sh"
 
 # The first singer's middle sighting is its last, and the third's is in the long last slice.
 expect_output simulate -o c.wav --seconds 4.5 --seed 6 --cricket 0.98,1.48,0,0.8 \
@@ -183,14 +168,6 @@ Bearings are in degrees right of straight ahead, from the middle of the row.
 Any distance in a singer's range fits its sound to within 1 dB.
 
 END
-
-expect_refusal() {
-  expected_code=$1
-  shift
-  code=0
-  "$PROGRAM" "$@" > out 2> err || code=$?
-  [ $code -eq "$expected_code" ] && [ ! -s out ] && [ -s err ]
-}
 
 echo 'Warm and still.' > notes.txt
 expect_refusal 1 census c.wav --clips notes.txt

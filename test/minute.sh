@@ -2,10 +2,11 @@
 # Maps a minute of six crickets. The list is the one that the program gave before it was tuned, when
 # it mapped every position again after each subtraction.
 set -eu
+. "$(dirname "$0")/helpers.sh"
 
 "$PROGRAM" simulate --out clip.wav --seconds 60 --random 6 --seed 2 > /dev/null
 "$PROGRAM" map clip.wav > report
-sed -n '/^Singer/,/^Bearings/p' report | sed '1d;$d' > listed
+table_rows report > listed
 diff - listed << 'END'
      1        0.58        1.10         0.0        27.8   1.22 to 1.29
      2        0.74        1.14        -1.3        33.0   1.32 to 1.41

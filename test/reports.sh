@@ -1,6 +1,7 @@
 #!/bin/sh
 # Compares the built program's list of singers with the one that's expected, line by line.
 set -eu
+. "$(dirname "$0")/helpers.sh"
 
 # Simulates with the given options, and reads the expected lines from standard input. The first has
 # to match exactly, and the others to within 5 cm and 1 dB.
@@ -8,7 +9,7 @@ expect_list() {
   cat > expected
   "$PROGRAM" simulate --out clip.wav "$@" > /dev/null
   "$PROGRAM" map clip.wav > report
-  sed -n '/^Singer/,/^Bearings/p' report | sed '1d;$d' > listed
+  table_rows report > listed
   awk '
     FILENAME == "expected" { count++; line[count] = $0; x[count] = $2; y[count] = $3; level[count] = $4; next }
     { found++ }

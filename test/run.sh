@@ -1,22 +1,7 @@
 #!/bin/sh
 # Tests the output and exit codes of the built program, $PROGRAM. It runs in an empty folder.
 set -eu
-
-# Runs a command, saves what it prints in the files out and err, and checks its exit code.
-expect_exit() {
-  expected_code=$1
-  shift
-  code=0
-  "$@" > out 2> err || code=$?
-  if [ "$code" != "$expected_code" ]; then
-    echo "$*: expected exit code $expected_code, but got $code: $(cat err)"
-    exit 1
-  fi
-}
-
-expect_text() {
-  grep -qF -- "$2" "$1" || { echo "expected '$2' in $1, but got: $(cat "$1")"; exit 1; }
-}
+. "$(dirname "$0")/helpers.sh"
 
 expect_exit 0 "$PROGRAM" simulate --out meadow.wav --cricket 0.5,1
 expect_text out 'cricket at 0.5,1'
@@ -33,22 +18,22 @@ expect_text strongest '0.5000,1.0000,'
 # A link to the recording is still the recording.
 cp meadow.wav original.wav
 ln -s meadow.wav link.csv
-expect_exit 2 "$PROGRAM" map meadow.wav --step 0.5 --csv link.csv
-expect_exit 2 "$PROGRAM" census meadow.wav --step 0.5 --csv link.csv
+expect_refusal 2 map meadow.wav --step 0.5 --csv link.csv
+expect_refusal 2 census meadow.wav --step 0.5 --csv link.csv
 mkdir linked
 ln meadow.wav linked/singer-1.wav
-expect_exit 2 "$PROGRAM" census meadow.wav --step 0.1 --clips linked
+expect_refusal 2 census meadow.wav --step 0.1 --clips linked
 ln -sf ../meadow.wav linked/singer-1.wav
-expect_exit 1 "$PROGRAM" census meadow.wav --step 0.1 --clips linked
+expect_refusal 1 census meadow.wav --step 0.1 --clips linked
 cmp meadow.wav original.wav
 
 # A clip doesn't replace a CSV that a link has led to its name.
 ln -s new/singer-1.wav ahead.csv
-expect_exit 2 "$PROGRAM" census meadow.wav --step 0.1 --clips new --csv ahead.csv
+expect_refusal 2 census meadow.wav --step 0.1 --clips new --csv ahead.csv
 expect_text ahead.csv 'from,to,singer'
 
 # A census that's refused makes no folder, and nor does one with an empty table.
-expect_exit 2 "$PROGRAM" census meadow.wav --step 0.1 --clips unmade/clips --csv link.csv
+expect_refusal 2 census meadow.wav --step 0.1 --clips unmade/clips --csv link.csv
 expect_exit 0 "$PROGRAM" simulate --out far.wav --cricket -5,6
 expect_exit 0 "$PROGRAM" census far.wav --clips unmade/clips
 expect_text out 'beyond the map, on a bearing'
@@ -62,7 +47,7 @@ for spacing in 7.5 10; do
   expect_text out '31,375 positions'
 done
 
-expect_exit 1 "$PROGRAM" map meadow.csv
+expect_refusal 1 map meadow.csv
 expect_text err "isn't a WAV file"
 
 # The recorder stopped before it could finish the header, which counts only the first millisecond,
@@ -70,13 +55,13 @@ expect_text err "isn't a WAV file"
 for seconds in 0.001 0.01; do
   expect_exit 0 "$PROGRAM" simulate --out start.wav --seconds $seconds
   { head -c 44 start.wav; tail -c +45 meadow.wav; } > unfinished.wav
-  expect_exit 1 "$PROGRAM" map unfinished.wav
+  expect_refusal 1 map unfinished.wav
   expect_text err 'longer than its header says'
-  expect_exit 1 "$PROGRAM" census unfinished.wav --to 0.001
+  expect_refusal 1 census unfinished.wav --to 0.001
   expect_text err 'longer than its header says'
 done
 
-expect_exit 1 "$PROGRAM" simulate --out missing/meadow.wav
+expect_refusal 1 simulate --out missing/meadow.wav
 expect_text err 'no such file or folder'
 
 # Standard output is on a full disk.

@@ -1,17 +1,11 @@
 #!/bin/sh
 # Compares whole reports with those that are expected, for sounds that don't belong in the table.
 set -eu
-
-# Maps a.wav with the given options. Up to its warnings, the report has to be standard input.
-expect_report() {
-  "$PROGRAM" map a.wav "$@" > report
-  sed '/^Distance gets vague/,$d' report > start
-  diff - start
-}
+. "$(dirname "$0")/helpers.sh"
 
 # A cricket that's well beyond the map.
 "$PROGRAM" simulate -o a.wav --cricket 0,8 > /dev/null
-expect_report << 'END'
+expect_report map a.wav << 'END'
 1 s from 16 microphones, 0.2 m apart, filtered to 3000-7000 Hz
 60,200 positions, 0.02 m apart
 
@@ -48,7 +42,7 @@ Something sings beyond the map, on a bearing of 0 degrees.
 END
 
 # Its sound fits the back of a larger map to within 1 dB.
-expect_report --width 16 --depth 7.6 << 'END'
+expect_report map a.wav --width 16 --depth 7.6 << 'END'
 1 s from 16 microphones, 0.2 m apart, filtered to 3000-7000 Hz
 304,380 positions, 0.02 m apart
 
@@ -82,7 +76,7 @@ END
 
 # One cricket inside the map, and two beyond it.
 "$PROGRAM" simulate -o a.wav --cricket -1,2 --cricket 3.1,9 --cricket -5.03,6 --noise 0.005 > /dev/null
-expect_report << 'END'
+expect_report map a.wav << 'END'
 1 s from 16 microphones, 0.2 m apart, filtered to 3000-7000 Hz
 60,200 positions, 0.02 m apart
 
@@ -123,7 +117,7 @@ Something sings beyond the map, on a bearing of 19 degrees.
 END
 
 # All three sing above this band.
-expect_report --low 1000 --high 2500 << 'END'
+expect_report map a.wav --low 1000 --high 2500 << 'END'
 1 s from 16 microphones, 0.2 m apart, filtered to 1000-2500 Hz
 60,200 positions, 0.02 m apart
 
