@@ -182,6 +182,19 @@ test "map and census refuse a recording of two channels, and save nothing" with 
   })
 }
 
+test "too few channels are refused before a part or a band that doesn't suit them" with scenarios {
+  (command, channels, message) = each(
+    ("map a.wav", 1, "it needs from 3 to 256 channels, one for each microphone"),
+    ("census a.wav --to 5 --high 9000", 2, "it has too few microphones, and needs at least 3"),
+  )
+
+  with_tool(() => {
+    write_file("a.wav", wav_file(channels, 8192 * channels, 2, "AB".repeat(128 * channels)))
+    expect run_command(command)
+      == CommandResult { exit_code: 1, stderr: "crickets: can't map the recording: {message}\n" }
+  })
+}
+
 // Three of these eight microphones hiss. The second and the seventh are the loudest, and the fifth
 // only stands out once they're left out.
 const three_hissing: [u8] = embed "../test/hiss.wav"
@@ -636,11 +649,19 @@ fn widened(file: [u8], width: Int) -> List<u8> {
     samples.extend(sample)
   }
 
-  (channels, rate) = (Int(file.load_le16(22)), Int(file.load_le32(24)))
+  wav_file(file.load_le16(22), file.load_le32(24), width, samples)
+}
+
+// Unlike `wav.encode`, this writes any number of channels, and samples of any width in bytes.
+fn wav_file(channels: Int, rate: Int, width: Int, samples: [u8]) -> List<u8> {
   concat([
     "RIFF",
     u32(36 + samples.size).le_bytes(),
-    file[8..28],
+    "WAVEfmt ",
+    u32(16).le_bytes(),
+    u16(1).le_bytes(),
+    u16(channels).le_bytes(),
+    u32(rate).le_bytes(),
     u32(rate * channels * width).le_bytes(),
     u16(channels * width).le_bytes(),
     u16(8 * width).le_bytes(),
