@@ -1,6 +1,5 @@
 // Maps meadows with crickets beyond the map. Each of those has to get one bearing and no row, and
 // each cricket inside the map has to keep its row.
-import error
 import random
 import /src/geometry { Point, Row, speed_of_sound }
 import ./scenes { Cricket, Rig, Scene, cricket, random_scene, usual }
@@ -100,10 +99,5 @@ fn main() {
     all.push(Scene { ..mixed_scene(seed, 2, 1, rigs[seed % rigs.size]), ghosts })
   }
 
-  var wrong = 0
-  for scene in all {
-    if not scene.is_listed_rightly() { wrong += 1 }
-  }
-
-  if wrong > 0 { fail error.other("{wrong} of {all.size} reports were wrong") }
+  scenes.expect_all(all)
 }

@@ -1,6 +1,5 @@
 // Maps meadows with a broad song that has at least half of its energy in the band. It has to be
 // listed, whatever else sings, and only a sound that's really outside the band may be mentioned.
-import error
 import random
 import /src/geometry { Point }
 import ./scenes { Cricket, Pulse, Rig, Scene, cricket, random_scene, usual }
@@ -90,6 +89,5 @@ fn main() {
     }))
   }
 
-  wrong = all.count(scene => not scene.is_listed_rightly())
-  if wrong > 0 { fail error.other("{wrong} of {all.size} reports were wrong") }
+  scenes.expect_all(all)
 }

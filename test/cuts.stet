@@ -1,6 +1,5 @@
 // Maps meadows in which an end of the clip cuts a chirp. That cricket may be ignored if little is
 // left. But nothing false may be reported, and each whole chirp has to be listed.
-import error
 import random
 import /src/geometry { Point, Row, speed_of_sound }
 import ./scenes {
@@ -116,13 +115,5 @@ fn main() {
   for seed in 501..=530 { all.push(brief_scene(seed)) }
   for seed in 601..=610 { all.push(knocked_scene(seed)) }
 
-  // A report that leaves out a good microphone counts as wrong too.
-  wrong = all.count(
-    scene => not (scene.is_listed_rightly() catch e {
-      Console.print("{e}")
-      false
-    })
-  )
-
-  if wrong > 0 { fail error.other("{wrong} of {all.size} reports were wrong") }
+  scenes.expect_all(all)
 }

@@ -2,7 +2,6 @@
 // every cricket once, and nothing else.
 //
 // Run this with `stet test --thorough --scripts`, since an unoptimized build takes many minutes.
-import error
 import random
 import /src/geometry { speed_of_sound }
 import ./scenes { Scene, cricket, pure, random_scene, usual }
@@ -93,10 +92,5 @@ fn main() {
 
   for seed in 41..=70 { all.push(unison_scene(seed)) }
 
-  var wrong = 0
-  for scene in all {
-    if not scene.is_listed_rightly() { wrong += 1 }
-  }
-
-  if wrong > 0 { fail error.other("{wrong} of {all.size} lists were wrong") }
+  scenes.expect_all(all)
 }

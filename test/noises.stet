@@ -1,8 +1,7 @@
 // Maps meadows whose noise isn't the same at every microphone and moment. Each report has to list
 // every cricket once, and nothing else.
-import error
 import random
-import ./scenes { Noise, Scene, clip_length, cricket, random_scene, usual }
+import ./scenes { Noise, Scene, clip_length, cricket, one_of, random_scene, usual }
 
 fn whole_row() -> List<Size> { List.filled_by(16, index => index) }
 
@@ -44,8 +43,6 @@ fn crackling_scene(seed: Int) -> Scene {
   scene
 }
 
-fn one_of<T: Copy>(edit rng: random.Rng, choices: [T]) -> T { choices[rng.below(choices.size)] }
-
 fn main() {
   var all: List<Scene> = [
     // The sixth microphone hisses, hisses very loudly, and is knocked.
@@ -64,10 +61,5 @@ fn main() {
   for seed in 1..=80 { all.push(faulty_scene(seed)) }
   for seed in 101..=160 { all.push(crackling_scene(seed)) }
 
-  var wrong = 0
-  for scene in all {
-    if not scene.is_listed_rightly() { wrong += 1 }
-  }
-
-  if wrong > 0 { fail error.other("{wrong} of {all.size} lists were wrong") }
+  scenes.expect_all(all)
 }

@@ -7,13 +7,12 @@ import random
 import /src/geometry { speed_of_sound }
 import /src/recording { Recording }
 import /src/wav
+import ./scenes { one_of }
 
 // Every order of magnitude is as likely as any other.
 fn any_size(edit rng: random.Rng, least: F64, most: F64) -> F64 {
   least * (most / least).pow(rng.float())
 }
-
-fn one_of<T: Copy>(edit rng: random.Rng, choices: [T]) -> T { choices[rng.below(choices.size)] }
 
 type Sound = noise | square_wave | click | one_bit | tone | one_channel | moving_click | silence
 

@@ -1,6 +1,5 @@
 // Maps meadows with loud sounds outside the band. Those have to get one mention between them, and
 // no row or bearing, and each cricket in the band has to keep its row.
-import error
 import random
 import ./scenes { Cricket, Noise, Pulse, Rig, Scene, Shape, cricket, random_scene, usual }
 
@@ -91,10 +90,5 @@ fn main() {
   for seed in 301..=304 { all.push(hissing_scene(seed)) }
   for seed in 401..=412 { all.push(stray_scene(seed, rigs[seed / 4 % rigs.size])) }
 
-  var wrong = 0
-  for scene in all {
-    if not scene.is_listed_rightly() { wrong += 1 }
-  }
-
-  if wrong > 0 { fail error.other("{wrong} of {all.size} reports were wrong") }
+  scenes.expect_all(all)
 }

@@ -1,6 +1,5 @@
 // Maps drawn meadows with other rows, rates and steps than the default, and with crickets near the
 // row. Each report has to list every cricket once, and nothing else.
-import error
 import random
 import /src/geometry { Row }
 import ./scenes { Rig, Scene, random_scene, usual }
@@ -58,10 +57,5 @@ fn main() {
   later.crickets[3].start += 0.008
   all.append([unison, later])
 
-  var wrong = 0
-  for scene in all {
-    if not scene.is_listed_rightly() { wrong += 1 }
-  }
-
-  if wrong > 0 { fail error.other("{wrong} of {all.size} lists were wrong") }
+  scenes.expect_all(all)
 }

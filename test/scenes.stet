@@ -153,10 +153,10 @@ fn given_bearing(line: Str) -> Int? {
 }
 
 // The singers that a report lists, and the bearings that it gives, in order. `mentions` counts its
-// lines about a sound outside the band.
-pub data Report { listed: List<Point>, bearings: List<Int>, mentions: Size }
+// lines about a sound outside the band, and `left_out` the microphones that it left out.
+pub data Report { listed: List<Point>, bearings: List<Int>, mentions: Size, left_out: Size }
 
-pub fn Scene.report(self) -> Report {
+fn Scene.report(self) -> Report {
   io.save("clip.wav", wav.encode(@record()))
   program = Env.get("PROGRAM") else panic("stet test sets PROGRAM")
   Rig { row, step, width, depth, low, high, .. } = @rig
@@ -164,15 +164,12 @@ pub fn Scene.report(self) -> Report {
     "{program} map clip.wav --spacing {row.spacing} --step {step} --width {width} --depth {depth} --low {low} --high {high}"
   )
 
-  if @noises.is_empty() and report.contains("left out") {
-    fail error.other("a good microphone was left out of {self}")
-  }
-
   (_, table) = report.cut_text("\nSinger")
   Report {
     listed: (table else "").lines().filter_map(listed_place),
     bearings: report.lines().filter_map(given_bearing),
     mentions: report.count("\nA sound outside the band was left off the list.\n"),
+    left_out: report.count("left out"),
   }
 }
 
@@ -182,14 +179,28 @@ fn Cricket.is_among(self, places: [Point], row: Row) -> Bool {
   places.any(place => place.distance_to(@place) <= share * @place.distance())
 }
 
-// Whether every cricket gets its due once, and nothing else is reported.
-pub fn Scene.is_listed_rightly(self) -> Bool {
-  report = @report()
-  is_right = @has_right_rows(report.listed)
-    and @has_right_bearings(report.bearings)
-    and report.mentions == if @crickets.any(cricket => cricket.due is :mention) { 1 } else { 0 }
-  if not is_right { Console.print("{self} gave {report}") }
-  is_right
+// Maps every scene. Each cricket has to get its due once, and nothing else may be reported.
+pub fn expect_all(all: [Scene]) {
+  expect_all_by(all, (scene, report) => {
+    scene.has_right_rows(report.listed)
+      and scene.has_right_bearings(report.bearings)
+      and report.mentions == if scene.crickets.any(each => each.due is :mention) { 1 } else { 0 }
+  })
+}
+
+// Maps every scene, prints each report that's wrong, and then fails if any was. Whatever `is_right`
+// says, a report is wrong if it leaves out a microphone though none is noisy.
+pub fn expect_all_by(all: [Scene], is_right: fn(Scene, Report) -> Bool) {
+  var wrong = 0
+  for scene in all {
+    report = scene.report()
+    if not is_right(scene, report) or report.left_out > 0 and scene.noises.is_empty() {
+      Console.print("{scene} gave {report}")
+      wrong += 1
+    }
+  }
+
+  if wrong > 0 { fail error.other("{wrong} of {all.size} reports were wrong") }
 }
 
 fn Scene.has_right_rows(self, listed: [Point]) -> Bool {
@@ -213,6 +224,8 @@ fn Scene.has_right_bearings(self, bearings: [Int]) -> Bool {
   bearings.size == due.size
     and every index, bearing in bearings { F64(bearing).is_near(due[index], 1.5) }
 }
+
+pub fn one_of<T: Copy>(edit rng: random.Rng, choices: [T]) -> T { choices[rng.below(choices.size)] }
 
 // Two to four crickets, at least half a metre apart. Half of the scenes have uneven microphones.
 pub fn random_scene(seed: Int, pulse: Pulse) -> Scene {
