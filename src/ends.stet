@@ -3,8 +3,7 @@
 // The clip's end cuts a chirp at another point in each channel, but at the same moment in all of
 // them. If little is left, the cuts line up better than the song does, and the peak is a ghost.
 import ./faults
-import ./filter { Band }
-import ./geometry { Row }
+import ./pass { Pass }
 import ./pitch
 import ./recording { Recording }
 import ./span { Span }
@@ -15,10 +14,10 @@ import ./survey { Agreement, Peak, Survey }
 // cross the row. Trimming has `faded` so many at each end.
 pub data Ends { frames: Size, middle: Span, brink: Size, crossing: Size, faded: Size }
 
-pub fn Ends.new(heard: Recording, row: Row, band: Band, is_trimmed: Bool) -> Ends {
-  Recording { rate, frames, .. } = heard
-  (crossing, settled) = (row.longest_delay(rate), band.settling(rate, frames))
-  faded = if is_trimmed { pitch.fade_size(heard, band) } else { 0 }
+pub fn Ends.new(pass: Pass) -> Ends {
+  Recording { rate, frames, .. } = pass.heard
+  (crossing, settled) = (pass.row.longest_delay(rate), pass.band.settling(rate, frames))
+  faded = if pass.is_trimmed { pitch.fade_size(pass.heard, pass.band) } else { 0 }
   reach = min(crossing + settled + faded, frames / 2)
   Ends {
     frames,
@@ -44,8 +43,8 @@ const shortest = 1.1
 const least_evenness = 0.85
 
 // If too little is left of a peak's sound to trust its place, returns the clip less a little of
-// that end. `survey` has to be of `heard`, or of what's left of it.
-pub fn Ends.without_cut(self, heard: Recording, row: Row, survey: Survey, peak: Peak) -> Span? {
+// that end. `survey` has to be of what the pass hears, or of what's left of it.
+pub fn Ends.without_cut(self, pass: Pass, survey: Survey, peak: Peak) -> Span? {
   [head, tail] = @both()
   (early, late) = (survey.lined_up_in(head, peak.position), survey.lined_up_in(tail, peak.position))
   if 2.0 * (early + late) <= survey.lined_up(peak) { return none }
@@ -53,7 +52,7 @@ pub fn Ends.without_cut(self, heard: Recording, row: Row, survey: Survey, peak: 
   Agreement { by_channel, by_frame } = survey.agreement(peak.position)
   at_cut = max(by_frame.first_items(@brink).sum() / rising, by_frame.last_items(@brink).sum())
   is_brief = at_cut * shortest * F64(@crossing) > by_frame.sum() * F64(@brink)
-  even = evenness(by_channel, row.loudnesses(peak.position), faults.silent_in(heard))
+  even = evenness(by_channel, pass.row.loudnesses(peak.position), faults.silent_in(pass.heard))
   if not is_brief and even >= least_evenness { return none }
 
   // A small step spares a whole chirp that comes a little farther in.

@@ -5,12 +5,12 @@ import random
 import terminal
 import ./census { Census, Tally }
 import ./chart
-import ./ends { Ends }
 import ./faults { Faults }
 import ./filter { Band }
 import ./geometry { Grid, Length, MicrophoneCount, Point, Row, SampleRate, speed_of_sound }
 import ./meadow { Bout, Meadow, Singer }
 import ./noisy
+import ./pass { Pass }
 import ./pitch
 import ./recording { Recording }
 import ./report { Setup }
@@ -241,15 +241,16 @@ fn search(edit heard: Recording, setup: Setup, is_checked: Bool) -> Findings {
   loop {
     map = make_map(heard, setup, is_checked)
     most = setup.row.count / 4 - muted.size
-    var found = singers.find(heard, setup.row, setup.band, map)
-    var culprits = noisy_microphones(heard, setup, found, most, is_trimmed: false)
+    pass = Pass.new(heard, setup.row, setup.band)
+    var found = singers.find(pass, map)
+    var culprits = noisy.to_mute(pass, found, most)
 
     // The singers are sought again without any sound that's outside the band, but the map keeps it.
     if culprits.is_empty() and not found.out_of_band.is_empty() {
       trimmed = pitch.trim(heard, setup.band)
-      trimmed_map = make_map(trimmed, setup, is_checked)
-      again = singers.find(trimmed, setup.row, setup.band, trimmed_map, heard)
-      culprits = noisy_microphones(trimmed, setup, again, most, is_trimmed: true)
+      trimmed_pass = pass.on_trimmed(trimmed)
+      again = singers.find(trimmed_pass, make_map(trimmed, setup, is_checked))
+      culprits = noisy.to_mute(trimmed_pass, again, most)
       found = Singers { ..again, out_of_band: found.out_of_band + again.out_of_band }
     }
 
@@ -260,40 +261,6 @@ fn search(edit heard: Recording, setup: Setup, is_checked: Bool) -> Findings {
     for index in culprits { heard.mute(index) }
     muted.extend(culprits)
   }
-}
-
-// A cut chirp isn't subtracted, and may hide a noisy microphone. So this also tries without it.
-fn noisy_microphones(
-  heard: Recording,
-  setup: Setup,
-  found: Singers,
-  most: Size,
-  is_trimmed: Bool,
-) -> List<Size> {
-  culprits = noisy_in(heard, setup, found, most, is_trimmed)
-  part = found.shortened else return culprits
-  if not culprits.is_empty() { return culprits }
-
-  // With no noise at all, what's left may be only the filter's last ringing.
-  rest = heard.part(part)
-  if rest.energy() < 1e-3 * heard.energy() { return [] }
-  noisy_in(rest, setup, found, most, is_trimmed)
-}
-
-// A sound outside the band is often misplaced, and then fits some good microphones badly. So a
-// noisy one has to stand out whether or not that sound is subtracted.
-fn noisy_in(
-  heard: Recording,
-  setup: Setup,
-  found: Singers,
-  most: Size,
-  is_trimmed: Bool,
-) -> List<Size> {
-  (row, clip_ends) = (setup.row, Ends.new(heard, setup.row, setup.band, is_trimmed))
-  places = found.listed.map(singer => singer.position) + found.beyond
-  suspects = noisy.microphones(heard, row, copy places + found.out_of_band, clip_ends, most)
-  if suspects.is_empty() or found.out_of_band.is_empty() { return suspects }
-  noisy.microphones(heard, row, places, clip_ends, most).filter(index => suspects.has(index))
 }
 
 // The listener's copy of the clip is freed here, before any singers are fitted.

@@ -4,9 +4,11 @@
 // little of each channel into all the others, where it then lines up.
 import ./ends { Ends }
 import ./faults
-import ./geometry { Point, Row }
+import ./geometry { Point }
 import ./leftover { Channel }
+import ./pass { Pass }
 import ./recording { Recording, energy_in }
+import ./singers { Singers }
 import ./subtraction { without_singers }
 
 // A false singer explains the noise that it came of, by being far louder in that channel than its
@@ -17,24 +19,43 @@ const greatest_gain = 1.75
 const misfit = 0.125
 
 // Returns the indexes of at most `most` microphones that are far noisier than the rest, in order.
-// Noise is what the `singers` don't explain, and some of those may be false.
-pub fn microphones(
-  heard: Recording,
-  row: Row,
-  singers: [Point],
-  ends: Ends,
-  most: Size,
-) -> List<Size> {
-  require most < row.count
+// `found` has to be what this pass found.
+pub fn to_mute(pass: Pass, found: Singers, most: Size) -> List<Size> {
+  culprits = noisy_in_both_fits(pass, found, most)
+  if not culprits.is_empty() { return culprits }
 
+  // A cut chirp isn't subtracted, and may hide a noisy microphone. So this also tries without it.
+  part = found.shortened else return []
+  shorter = pass.heard.part(part)
+
+  // With no noise at all, what's left may be only the filter's last ringing.
+  if shorter.energy() < 1e-3 * pass.heard.energy() { return [] }
+  noisy_in_both_fits(pass.on_part(shorter), found, most)
+}
+
+// A sound outside the band is often misplaced, and then fits some good microphones badly. So a
+// noisy one has to stand out both in a fit that subtracts that sound, and in one that doesn't.
+fn noisy_in_both_fits(pass: Pass, found: Singers, most: Size) -> List<Size> {
+  in_band = found.listed.map(singer => singer.position) + found.beyond
+  suspects = noisy_in_one_fit(pass, copy in_band + found.out_of_band, most)
+  if suspects.is_empty() or found.out_of_band.is_empty() { return suspects }
+  noisy_in_one_fit(pass, in_band, most).filter(index => suspects.has(index))
+}
+
+// Noise is what these `singers` don't explain, and some of them may be false.
+fn noisy_in_one_fit(pass: Pass, singers: [Point], most: Size) -> List<Size> {
+  require most < pass.row.count
+
+  Pass { heard, row, .. } = pass
+  clip_ends = Ends.new(pass)
   var rest = without_singers(heard, row, singers)
   rest.put_back_louder_than(greatest_gain)
   channels = rest.channels()
   noises = channels.map(channel => leftover.loudness([channel]).energy)
   standing_out(noises, most).filter(index => {
     noises[index] > misfit * energy_in(heard.channels[index])
-      and (reaches_middle(channels[index], noises[index], ends)
-        or is_knock(heard, index, noises[index], ends))
+      and (reaches_middle(channels[index], noises[index], clip_ends)
+        or is_knock(heard, index, noises[index], clip_ends))
   })
 }
 

@@ -9,8 +9,9 @@ import ./beyond
 import ./distance { Spread }
 import ./ends { Ends }
 import ./filter { Band }
-import ./geometry { Grid, Point, Row, SampleRate }
+import ./geometry { Grid, Point }
 import ./leftover { Loudness }
+import ./pass { Pass }
 import ./pitch { Spectrum }
 import ./recording { Recording }
 import ./span { Span }
@@ -46,46 +47,36 @@ type Kind = on_map | beyond_map | out_of_band | cut(rest: Span)
 // Subtracting a singer leaves a trace of it, so peaks 22 dB below the first aren't trusted.
 const faintest_level = 0.0063
 
-// Trimming leaves traces too, 60 dB below what was heard.
-const faintest_after_trimming = 1e-6
+// Trimming leaves traces too, 60 dB below what was heard. This is their power.
+fn trimming_floor(pass: Pass) -> F64 {
+  if pass.is_trimmed { 1e-6 * pass.original.energy() * F64(pass.row.count) } else { 0.0 }
+}
 
-// `map` has to be the map of `heard`, which has been filtered to `band`.
+// `map` has to be the map of what the pass hears.
 //
-// A sound outside the band is hard to subtract, and may drown the singers. So this stops at the
-// first one, and should be called again with the recording trimmed, and as it was before.
-pub fn find(
-  heard: Recording,
-  row: Row,
-  band: Band,
-  map: EnergyMap,
-  untrimmed: read Recording? = none,
-) -> Singers {
+// A sound outside the band is hard to subtract, and may drown the singers. So unless the pass is
+// trimmed, this stops at the first one.
+pub fn find(pass: Pass, map: EnergyMap) -> Singers {
+  Pass { heard, row, band, .. } = pass
   whole = without_singers(heard, row, [])
   loudness = whole.loudness()
   needed = least_contrast(heard, band, loudness.busy_frames(), 0)
   var survey = Survey.new(whole, row, loudness)
-  var search = Search {
-    heard,
-    row,
-    band,
-    grid: map.grid,
-    is_trimmed: untrimmed is not none,
-    untrimmed: untrimmed else heard,
-  }
+  var picker = Picker { pass, grid: map.grid }
 
   peak = between.strongest(map, row, survey)
   on_map: Peak? = if map.contrast(map.peak()) < needed { none } else { peak }
-  first = search.next_sound(edit survey, [], on_map, needed) else return Singers {}
+  first = picker.next_sound(edit survey, [], on_map, needed) else return Singers {}
 
   // The limit goes by the map's own peak, so that a loud singer beyond the map doesn't hide faint
   // ones inside it. That peak is then only a ghost, so the limit is 3 dB lower.
-  search.least_power = max(
+  picker.least_power = max(
     faintest_level * power(survey, peak) / if first.kind is :beyond_map { 2.0 } else { 1.0 },
-    faintest_after_trimming * (untrimmed?.energy() else 0.0) * F64(row.count),
+    trimming_floor(pass),
   )
-  if first.power < search.least_power { return Singers {} }
+  if first.power < picker.least_power { return Singers {} }
 
-  (sounds, shortened) = search.sounds_from(first)
+  (sounds, shortened) = picker.sounds_from(first)
   listed = sounds.filter(sound => sound.kind is :on_map)
   Singers {
     listed: listed.map(sound => Found {
@@ -101,20 +92,13 @@ pub fn find(
   }
 }
 
-type Search {
-  heard: read Recording,
-  row: Row,
-  band: Band,
-  grid: Grid,
-  is_trimmed: Bool,
-  untrimmed: read Recording,
-  least_power: F64 = 0.0,
-}
+// Takes one pass's peaks in turn, as long as they have `least_power`.
+type Picker { pass: Pass, grid: Grid, least_power: F64 = 0.0 }
 
 // Subtracting a cut chirp at a ghost would leave more ghosts, all through the clip. So the search
 // drops that end instead, and goes on with the sounds that it has. Returns those, and the part of
 // the clip that's left if it isn't whole.
-fn Search.sounds_from(self, first: Sound) -> (List<Sound>, Span?) {
+fn Picker.sounds_from(self, first: Sound) -> (List<Sound>, Span?) {
   var sounds = List<Sound>(), silenced = List<Point>()
   var part = if first.kind is :cut(rest) {
     rest
@@ -123,9 +107,10 @@ fn Search.sounds_from(self, first: Sound) -> (List<Sound>, Span?) {
     @add_sounds(edit sounds, edit silenced) else return (sounds, none)
   }
 
-  while part.size() >= @row.longest_delay(@heard.rate) {
-    shorter = @heard.part(part)
-    rest = Search { ..self, heard: shorter }.add_sounds(edit sounds, edit silenced) else break
+  while part.size() >= @pass.row.longest_delay(@pass.heard.rate) {
+    shorter = @pass.heard.part(part)
+    rest = Picker { ..self, pass: @pass.on_part(shorter) }.add_sounds(edit sounds, edit silenced)
+      else break
     part = Span { start: part.start + rest.start, end: part.start + rest.end }
   }
 
@@ -133,11 +118,11 @@ fn Search.sounds_from(self, first: Sound) -> (List<Sound>, Span?) {
 }
 
 // If this stops at a cut chirp, it returns the part of the clip to go on with.
-fn Search.add_sounds(self, edit sounds: List<Sound>, edit silenced: List<Point>) -> Span? {
+fn Picker.add_sounds(self, edit sounds: List<Sound>, edit silenced: List<Point>) -> Span? {
   // A row can only tell apart fewer sounds than it has microphones.
   var foreseen: Outlook? = none
-  while silenced.size < @row.count - 1 {
-    if not @is_trimmed and sounds.any(sound => sound.kind is :out_of_band) { break }
+  while silenced.size < @pass.row.count - 1 {
+    if not @pass.is_trimmed and sounds.any(sound => sound.kind is :out_of_band) { break }
     outlook = foreseen.take() else @outlook(silenced)
     var next = outlook.candidate else break
 
@@ -152,7 +137,7 @@ fn Search.add_sounds(self, edit sounds: List<Sound>, edit silenced: List<Point>)
       }
     }
 
-    if not sounds.any(singer => next.is_trace_of(singer, @row, @heard.rate, @band, @grid.step)) {
+    if not sounds.any(singer => next.is_trace_of(singer, @pass, @grid.step)) {
       if next.kind is :cut(rest) { return rest }
       sounds.push(next)
     }
@@ -171,8 +156,8 @@ type Outlook { unexplained: F64, candidate: Sound? = none, rival: Sound? = none 
 // that may not be needed.
 const many_singers = 3
 
-fn Search.outlook(self, silenced: [Point]) -> Outlook {
-  var rest = without_singers(@heard, @row, silenced, :strict)
+fn Picker.outlook(self, silenced: [Point]) -> Outlook {
+  var rest = without_singers(@pass.heard, @pass.row, silenced, :strict)
   strict_loudness = rest.loudness()
   early_rival = if silenced.size >= many_singers {
     @strongest(rest, silenced, strict_loudness)
@@ -183,31 +168,34 @@ fn Search.outlook(self, silenced: [Point]) -> Outlook {
   rest.loosen()
   loudness = rest.loudness()
   unexplained = loudness.energy
-  needed = least_contrast(@heard, @band, loudness.busy_frames(), silenced.size)
+  needed = least_contrast(@pass.heard, @pass.band, loudness.busy_frames(), silenced.size)
   candidate = @strongest(rest, silenced, loudness, needed) else return Outlook { unexplained }
   if candidate.power < @least_power { return Outlook { unexplained } }
 
   // A loose fit also subtracts most of any cricket that sings in unison with a known one, and
   // what's left of it may peak at a ghost. A strict fit spares it, so that's worth a second look
   // if what it spares is over half of the candidate's own energy.
-  own_energy = candidate.power / F64(@row.count)
+  own_energy = candidate.power / F64(@pass.row.count)
   if strict_loudness.energy - unexplained <= own_energy / 2.0 {
     return Outlook { unexplained, candidate }
   }
 
-  rival = early_rival
-    else @strongest(without_singers(@heard, @row, silenced, :strict), silenced, strict_loudness)
+  rival = early_rival else @strongest(
+    without_singers(@pass.heard, @pass.row, silenced, :strict),
+    silenced,
+    strict_loudness,
+  )
   Outlook { unexplained, candidate, rival }
 }
 
-fn Search.strongest(
+fn Picker.strongest(
   self,
   rest: Rest,
   silenced: [Point],
   loudness: Loudness,
   needed_contrast: F64 = 0.0,
 ) -> Sound? {
-  var survey = Survey.new(rest, @row, loudness)
+  var survey = Survey.new(rest, @pass.row, loudness)
   on_map = survey.peak(@grid.points(), needed_contrast)
   @next_sound(edit survey, silenced, on_map, needed_contrast)
 }
@@ -217,7 +205,7 @@ const toss_up = 0.05
 
 // Chooses between the map's peak, if that stands out, and the strongest place beyond the map.
 // `survey` has to be of what's left without the `silenced`.
-fn Search.next_sound(
+fn Picker.next_sound(
   self,
   edit survey: Survey,
   silenced: [Point],
@@ -228,10 +216,10 @@ fn Search.next_sound(
   // with the row has the same delays as a place by the last microphone, but can't be subtracted
   // there.
   own_power = on_map.map(peak => power(survey, peak)) else 0.0
-  is_close = on_map is some(close) and close.position.distance() < 0.75 * @row.length()
+  is_close = on_map is some(close) and close.position.distance() < 0.75 * @pass.row.length()
   to_beat = own_power * if is_close { 1.0 - toss_up } else { 1.0 + toss_up }
   to_match = survey.contrast_of(max(to_beat, @least_power))
-  far = beyond.peak(edit survey, @row, @band, @grid, max(needed_contrast, to_match))
+  far = beyond.peak(edit survey, @pass.row, @pass.band, @grid, max(needed_contrast, to_match))
     else return @describe(survey, try on_map, :on_map)
 
   own = on_map else return @describe(survey, far, :beyond_map)
@@ -240,7 +228,7 @@ fn Search.next_sound(
   // A ghost can be as strong as a singer, but a strict fit there explains less. So does one at a
   // place where the song would be too loud at some microphones.
   gain = @unexplained(silenced, own.position) - @unexplained(silenced, far.position)
-  if gain <= toss_up * own_power / F64(@row.count) { return sound }
+  if gain <= toss_up * own_power / F64(@pass.row.count) { return sound }
 
   // The map's peak may be some other singer, so the edge is tried too.
   fit = distance.good_fit * F64(far.energy)
@@ -249,16 +237,16 @@ fn Search.next_sound(
     return @describe(survey, far, :beyond_map)
   }
 
-  is_same_peak = sound.cycles_from(far.position, @row, @heard.rate, @band) < 1.0
+  is_same_peak = sound.cycles_from(far.position, @pass) < 1.0
   if is_same_peak { Sound { ..sound, source: far.position } } else { sound }
 }
 
-fn Search.unexplained(self, silenced: [Point], another: Point) -> F64 {
-  without_singers(@heard, @row, copy silenced + [another], :strict).loudness().energy
+fn Picker.unexplained(self, silenced: [Point], another: Point) -> F64 {
+  without_singers(@pass.heard, @pass.row, copy silenced + [another], :strict).loudness().energy
 }
 
 // `kind` is what the sound is if it's in the band, and isn't cut short.
-fn Search.describe(self, survey: Survey, peak: Peak, kind: Kind) -> Sound {
+fn Picker.describe(self, survey: Survey, peak: Peak, kind: Kind) -> Sound {
   Sound {
     kind: @reason_to_drop(survey, peak) else kind,
     position: peak.position,
@@ -268,21 +256,26 @@ fn Search.describe(self, survey: Survey, peak: Peak, kind: Kind) -> Sound {
   }
 }
 
-fn Search.reason_to_drop(self, survey: Survey, peak: Peak) -> Kind? {
-  spectrum = survey.spectrum(peak.position, @band)
+fn Picker.reason_to_drop(self, survey: Survey, peak: Peak) -> Kind? {
+  spectrum = survey.spectrum(peak.position, @pass.band)
   if spectrum.is_outside(0.75) { return :out_of_band }
 
   // A cut spreads a song's pitch, so it's judged before the finer signs of another band.
-  clip_ends = Ends.new(@heard, @row, @band, @is_trimmed)
-  if clip_ends.without_cut(@heard, @row, survey, peak) is some(rest) { return :cut(rest) }
+  clip_ends = Ends.new(@pass)
+  if clip_ends.without_cut(@pass, survey, peak) is some(rest) { return :cut(rest) }
 
   // Until the recording is trimmed, a quarter of a sound being outside is enough to call for that.
   // Then what's left of such a sound is mostly at the edge of the band, or is only its clicks.
-  if not @is_trimmed and spectrum.is_outside(0.25) and not spectrum.is_half_inside() {
+  if not @pass.is_trimmed and spectrum.is_outside(0.25) and not spectrum.is_half_inside() {
     return :out_of_band
   }
 
-  looks_spilled = if @is_trimmed { not spectrum.has_peak() } else { spectrum.is_spill_from_below() }
+  looks_spilled = if @pass.is_trimmed {
+    not spectrum.has_peak()
+  } else {
+    spectrum.is_spill_from_below()
+  }
+
   if looks_spilled and spectrum.may_be_spill(@whole_spectrum(peak.position)) {
     :out_of_band
   } else {
@@ -290,16 +283,16 @@ fn Search.reason_to_drop(self, survey: Survey, peak: Peak) -> Kind? {
   }
 }
 
-fn Search.whole_spectrum(self, place: Point) -> Spectrum {
-  whole = without_singers(@untrimmed, @row, [])
-  Survey.new(whole, @row, whole.loudness()).spectrum(place, @band)
+fn Picker.whole_spectrum(self, place: Point) -> Spectrum {
+  whole = without_singers(@pass.original, @pass.row, [])
+  Survey.new(whole, @pass.row, whole.loudness()).spectrum(place, @pass.band)
 }
 
 // A strict fit can leave a loud trace, so its peak doesn't count beside a singer.
-fn Search.is_challenge(self, rival: Sound, candidate: Sound, singers: [Sound]) -> Bool {
+fn Picker.is_challenge(self, rival: Sound, candidate: Sound, singers: [Sound]) -> Bool {
   rival.power > candidate.power
     and rival.position != candidate.position
-    and singers.all(singer => rival.cycles_from(singer.position, @row, @heard.rate, @band) >= 2.0)
+    and singers.all(singer => rival.cycles_from(singer.position, @pass) >= 2.0)
 }
 
 // Undoes the survey's gain, so that the peaks of different maps can be compared.
@@ -326,22 +319,16 @@ fn least_contrast(heard: Recording, band: Band, busy_frames: F64, subtracted: Si
 // If a singer's position was a little out, subtracting it leaves a much fainter peak beside it.
 // Near the row, where a peak can be narrower than the map's step, that trace is louder and farther
 // off.
-fn Sound.is_trace_of(
-  self,
-  singer: Sound,
-  row: Row,
-  rate: SampleRate,
-  band: Band,
-  step: F64,
-) -> Bool {
+fn Sound.is_trace_of(self, singer: Sound, pass: Pass, step: F64) -> Bool {
   is_near_row = singer.position.y <= F64(near_lines) * step
   (cycles, share) = if is_near_row { (2.0, 0.2) } else { (1.5, 0.08) }
-  @cycles_from(singer.position, row, rate, band) < cycles and @power < share * singer.power
+  @cycles_from(singer.position, pass) < cycles and @power < share * singer.power
 }
 
 // How much the delays differ from a place's along the row, in cycles of the band's middle pitch.
-fn Sound.cycles_from(self, place: Point, row: Row, rate: SampleRate, band: Band) -> F64 {
+fn Sound.cycles_from(self, place: Point, pass: Pass) -> F64 {
+  (row, rate) = (pass.row, pass.heard.rate)
   (own, others) = (row.delays(@position, rate), row.delays(place, rate))
   gaps = List.filled_by(row.count, index => own[index] - others[index]).sorted()
-  F64(gaps[row.count - 1] - gaps[0]) / F64(rate) * band.middle()
+  F64(gaps[row.count - 1] - gaps[0]) / F64(rate) * pass.band.middle()
 }

@@ -1,6 +1,7 @@
 // The row and the map are small here, to keep the tests quick. test/accuracy.sh tries the real
 // ones.
 import random
+import ./geometry { Row }
 import ./meadow { Meadow, Singer }
 import ./plain
 import ./recording { peak_of }
@@ -16,7 +17,7 @@ fn cricket(index: Size, pitch: F64) -> Singer {
 
 fn find_in(singers: List<Singer>, noise: F64, seed: Int = 1) -> List<Found> {
   heard = band.apply(Meadow { singers, noise }.record(row, 48_000, 900, seed))
-  find(heard, row, band, Listener.new(heard, row).map(grid)).listed
+  find(Pass.new(heard, row, band), Listener.new(heard, row).map(grid)).listed
 }
 
 test "a lone cricket is listed once, with or without noise" {
@@ -39,7 +40,7 @@ test "a louder cricket beyond the map isn't listed, and levels start from one th
   )
   heard = band.apply(Meadow { singers: [inside, far], noise: 0.1 }.record(row, 48_000, 900, 1))
   Singers { listed, beyond: places, .. } =
-    find(heard, row, band, Listener.new(heard, row).map(grid))
+    find(Pass.new(heard, row, band), Listener.new(heard, row).map(grid))
   expect listed.map(singer => (singer.position, singer.level)) == [(inside.position, 1.0)]
   expect places is [place] and place.distance_to(far.position) < 0.02
 }
@@ -52,7 +53,7 @@ test "a lone pulse in a longer clip is listed, even with two microphones" {
   (pair, place) = (Row { count: 2, spacing: 0.1 }, Point { x: 0.0, y: 0.2 })
   singers = [Singer { position: place, song: :chirps(4500.0, 0.09, 1.0) }]
   heard = band.apply(Meadow { singers, noise: 0.02 }.record(pair, 48_000, 5200, 1))
-  expect find(heard, pair, band, Listener.new(heard, pair).map(grid)).listed.size == 1
+  expect find(Pass.new(heard, pair, band), Listener.new(heard, pair).map(grid)).listed.size == 1
 }
 
 fn peak_at(x: F64, power: F64) -> Sound {
@@ -62,7 +63,8 @@ fn peak_at(x: F64, power: F64) -> Sound {
 
 // Whether a peak this far to one side of a singer, which is a metre from the row, is its trace.
 fn is_trace(x: F64, level: F64, step: F64) -> Bool {
-  peak_at(x, level).is_trace_of(peak_at(0.0, 1.0), row, 48_000, band, step)
+  empty = Recording { rate: 48_000, frames: 0, channels: List.filled(row.count, List<F32>()) }
+  peak_at(x, level).is_trace_of(peak_at(0.0, 1.0), Pass.new(empty, row, band), step)
 }
 
 test "only a much fainter peak beside a singer is taken for its trace" {
@@ -100,7 +102,7 @@ fn plain_find(whole: Recording, map: EnergyMap) -> Singers {
       rival = plain_next(heard, strict, silenced, strict_peak, 0.0, least_power)
         else panic("there's a peak")
       is_apart =
-        found.all(singer => rival.cycles_from(singer.position, row, heard.rate, band) >= 2.0)
+        found.all(singer => rival.cycles_from(singer.position, Pass.new(heard, row, band)) >= 2.0)
       if is_apart and rival.is_likelier_than(candidate, heard, silenced) { candidate = rival }
     }
 
@@ -110,7 +112,8 @@ fn plain_find(whole: Recording, map: EnergyMap) -> Singers {
         * if candidate.kind is :beyond_map { 0.00315 } else { 0.0063 }
     }
 
-    is_trace = found.any(singer => candidate.is_trace_of(singer, row, heard.rate, band, grid.step))
+    is_trace =
+      found.any(singer => candidate.is_trace_of(singer, Pass.new(heard, row, band), grid.step))
     if candidate.kind is :cut(left) and not is_trace {
       start = (shortened?.start else 0) + left.start
       shortened = Span { start, end: start + left.size() }
@@ -167,7 +170,10 @@ fn plain_next(
 
   best_fit = max(own.energy, listener.energies([grid.edge_toward(far.position)])[0])
   if F64(best_fit) < 0.8 * F64(far.energy) { return plain_sound(rest, far, :beyond_map) }
-  if sound.cycles_from(far.position, row, heard.rate, band) < 1.0 { sound.source = far.position }
+  if sound.cycles_from(far.position, Pass.new(heard, row, band)) < 1.0 {
+    sound.source = far.position
+  }
+
   sound
 }
 
@@ -229,5 +235,5 @@ test "the list is the plain version's" (
   noise = if is_noisy { 0.3 } else { 0.0 }
   heard = band.apply(Meadow { singers, noise }.record(row, 48_000, 600, seed))
   map = Listener.new(heard, row).map(grid)
-  expect find(heard, row, band, map) == plain_find(heard, map)
+  expect find(Pass.new(heard, row, band), map) == plain_find(heard, map)
 }
