@@ -5,16 +5,12 @@ import random
 import terminal
 import ./census { Census, Tally }
 import ./chart
-import ./faults { Faults }
 import ./filter { Band }
 import ./geometry { Grid, Length, MicrophoneCount, Point, Row, SampleRate, speed_of_sound }
 import ./meadow { Bout, Meadow, Singer }
-import ./noisy
-import ./pass { Pass }
-import ./pitch
 import ./recording { Recording }
-import ./report { Setup }
-import ./singers { Singers }
+import ./report
+import ./search { Findings, Setup }
 import ./span { Slices, Span }
 import ./steering { EnergyMap, Listener }
 import ./wav { Wave }
@@ -151,8 +147,11 @@ fn map_recording(file: cli.File, listening: Listening, options: Mapping) {
   claim if succeeds and options.check { checked_map returned _ }
 
   (setup, recording) = load_part(io.read(file.path()), listening)
-  var heard = setup.band.apply(recording)
-  Findings { map, found, faults } = search(edit heard, setup, options.check)
+  seconds = recording.seconds()
+  Findings { map, found, faults } = search.run(recording, setup, heard => {
+    if options.check { checked_map(heard, setup) } else { setup.map(heard) }
+  })
+
   if options.csv is some(csv) { save_csv(csv.path(), file.path(), :powers(map)) }
 
   style: chart.Style = if terminal.palette(:output) is :ansi256 | :true_color {
@@ -162,7 +161,7 @@ fn map_recording(file: cli.File, listening: Listening, options: Mapping) {
   }
 
   picture = chart.draw(map, setup.row, found.listed.map(singer => singer.position), style)
-  io.write_stdout(report.write(setup, heard, picture, found, faults))
+  io.write_stdout(report.write(setup, seconds, picture, found, faults))
 }
 
 // Two microphones can't place a singer.
@@ -204,8 +203,8 @@ fn take_census(file: cli.File, listening: Listening, options: Slicing) {
   var counted = Census.new()
   for index in 0..slices.count() {
     slice = slices.get(index)
-    var heard = setup.band.apply(wave.decode(slice))
-    Findings { found, faults, .. } = search(edit heard, setup, is_checked: false)
+    Findings { found, faults, .. } =
+      search.run(wave.decode(slice), setup, heard => setup.map(heard))
     counted.add(slice, found, faults)
   }
 
@@ -230,43 +229,6 @@ fn Slicing.slices(self, part: Span, rate: SampleRate) -> Slices {
   size = span.frames_in(@slice, rate, part.size()) else part.size()
   if size == 0 { fail Refusal { message: "a slice would be empty" } }
   Slices { whole: part, size }
-}
-
-type Findings { map: EnergyMap, found: Singers, faults: Faults }
-
-// A noisy microphone only shows once the singers are known, so this then mutes it and starts again.
-// It mutes a quarter of the row at most.
-fn search(edit heard: Recording, setup: Setup, is_checked: Bool) -> Findings {
-  var muted = List<Size>()
-  loop {
-    map = make_map(heard, setup, is_checked)
-    most = setup.row.count / 4 - muted.size
-    pass = Pass.new(heard, setup.row, setup.band)
-    var found = singers.find(pass, map)
-    var culprits = noisy.to_mute(pass, found, most)
-
-    // The singers are sought again without any sound that's outside the band, but the map keeps it.
-    if culprits.is_empty() and not found.out_of_band.is_empty() {
-      trimmed = pitch.trim(heard, setup.band)
-      trimmed_pass = pass.on_trimmed(trimmed)
-      again = singers.find(trimmed_pass, make_map(trimmed, setup, is_checked))
-      culprits = noisy.to_mute(trimmed_pass, again, most)
-      found = Singers { ..again, out_of_band: found.out_of_band + again.out_of_band }
-    }
-
-    if culprits.is_empty() {
-      return Findings { map, found, faults: Faults.new(heard, muted) }
-    }
-
-    for index in culprits { heard.mute(index) }
-    muted.extend(culprits)
-  }
-}
-
-// The listener's copy of the clip is freed here, before any singers are fitted.
-fn make_map(heard: Recording, setup: Setup, is_checked: Bool) -> EnergyMap {
-  listener = Listener.new(heard, setup.row)
-  if is_checked { checked_map(listener, setup.grid) } else { listener.map(setup.grid) }
 }
 
 fn spare_recording(out: Path, recording: Path, subject: LogLine) {
@@ -326,7 +288,7 @@ fn save_clips(folder: Path, recording: Path, csv: Path?, wave: Wave, tallies: [T
 }
 
 // Makes the map both ways, and says how long each took.
-fn checked_map(listener: Listener, grid: Grid) -> EnergyMap {
+fn checked_map(heard: Recording, setup: Setup) -> EnergyMap {
   // It only says that the maps agree once it has made both, and they do.
   claim before Log.line(_) {
     any Listener.map(_, _, first) returned vector {
@@ -335,6 +297,7 @@ fn checked_map(listener: Listener, grid: Grid) -> EnergyMap {
     }
   }
 
+  (listener, grid) = (Listener.new(heard, setup.row), setup.grid)
   started = Clock.monotonic()
   map = listener.map(grid, :vector)
   switched = Clock.monotonic()

@@ -2,9 +2,8 @@
 import ./census { Census, Sighting }
 import ./distance { Spread }
 import ./faults { Faults }
-import ./filter { Band }
-import ./geometry { Grid, Row, SampleRate, speed_of_sound }
-import ./recording { Recording }
+import ./geometry { SampleRate, speed_of_sound }
+import ./search { Setup }
 import ./singers { Found, Singers }
 import ./span { Slices, Span }
 import ./steering { EnergyMap }
@@ -17,20 +16,17 @@ pub const caveats = """
 
   """
 
-// What a map was made from.
-pub data Setup { row: Row, band: Band, grid: Grid }
-
-// `picture` is the map, with the singers marked on it.
+// `seconds` is the clip's length, and `picture` is its map, with the singers marked on it.
 pub fn write(
   setup: Setup,
-  recording: Recording,
+  seconds: F64,
   picture: Str,
   singers: Singers,
   faults: Faults = Faults {},
 ) -> Text {
   claim result.ends_with(caveats)
 
-  var text = heading(setup, recording.seconds())
+  var text = heading(setup, seconds)
   text.add("\n{picture}\n{singer_table(singers)}\n")
   for degrees in singers.bearings() { text.add("{bearing_line(degrees)}\n") }
   if not singers.out_of_band.is_empty() { text.add("{band_line}\n") }

@@ -1,7 +1,6 @@
 import random
-import ./geometry { Point }
-
-const clip = Recording { rate: 48_000, frames: 0, channels: [[], []] }
+import ./filter { Band }
+import ./geometry { Grid, Point, Row }
 
 fn setup_with(step: F64) -> Setup {
   Setup {
@@ -25,7 +24,7 @@ test "a report, in full" {
     },
   ]
 
-  expect write(setup_with(0.02), clip, "PICTURE\n", Singers { listed }) == """
+  expect write(setup_with(0.02), 0.0, "PICTURE\n", Singers { listed }) == """
     0 s from 16 microphones, 0.2 m apart, filtered to 3000-7000 Hz
     60,200 positions, 0.02 m apart
 
@@ -46,14 +45,14 @@ test "a report, in full" {
 }
 
 test "a report says when nothing was found" {
-  expect write(setup_with(0.02), clip, "", Singers {})
+  expect write(setup_with(0.02), 0.0, "", Singers {})
     .contains("No singer stands out from the noise.")
 }
 
 test "bearings go from left to right, in whole degrees, before the other lines" {
   beyond = [Point { x: 3.1, y: 9.0 }, Point { x: -0.01, y: 8.0 }, Point { x: -5.03, y: 6.0 }]
   faults = Faults { muted: [1], silent: [0] }
-  expect write(setup_with(0.02), clip, "", Singers { beyond, out_of_band: beyond }, faults)
+  expect write(setup_with(0.02), 0.0, "", Singers { beyond, out_of_band: beyond }, faults)
     .ends_with("""
       No singer stands out inside the map.
 
@@ -69,20 +68,20 @@ test "bearings go from left to right, in whole degrees, before the other lines" 
 
 test "a report names just the microphones that were left out" (are_muted: [Bool; 8]) {
   muted = List.filled_by(8, index => Size(index)).filter(index => are_muted[index])
-  text = write(setup_with(0.02), clip, "", Singers {}, Faults { muted })
+  text = write(setup_with(0.02), 0.0, "", Singers {}, Faults { muted })
   for index, is_muted in are_muted {
     expect text.count("Microphone {index + 1} was left out") == if is_muted { 1 } else { 0 }
   }
 }
 
 test "a report warns of a step that's over half a wavelength" {
-  expect write(setup_with(0.025), clip, "", Singers {}).contains("smaller --step")
-  expect not write(setup_with(0.024), clip, "", Singers {}).contains("smaller --step")
+  expect write(setup_with(0.025), 0.0, "", Singers {}).contains("smaller --step")
+  expect not write(setup_with(0.024), 0.0, "", Singers {}).contains("smaller --step")
 }
 
 test "listening lower as well doesn't silence that warning" {
   setup = Setup { ..setup_with(0.04), band: Band { low: 1000.0, high: 7000.0 } }
-  expect write(setup, clip, "", Singers {}).contains("smaller --step")
+  expect write(setup, 0.0, "", Singers {}).contains("smaller --step")
 }
 
 test "it warns if the step is too coarse for any song in the band" (seed: Int) {
@@ -94,7 +93,7 @@ test "it warns if the step is too coarse for any song in the band" (seed: Int) {
   }
 
   step = speed_of_sound / pitch / 2.0 * (1.001 + 0.5 * rng.float())
-  expect write(Setup { ..setup_with(step), band }, clip, "", Singers {}).contains("smaller --step")
+  expect write(Setup { ..setup_with(step), band }, 0.0, "", Singers {}).contains("smaller --step")
 }
 
 test "the CSV has a line for each position" {
