@@ -9,6 +9,8 @@ import ./recording { Recording }
 import ./span { Span }
 import ./survey { Agreement, Peak, Survey }
 
+pub type End = head | tail
+
 // Every microphone has heard a sound that's in the `middle` of a clip. The `brink` is the number of
 // frames at each end that show whether a sound is cut there, and sound takes `crossing` frames to
 // cross the row. Trimming has `faded` so many at each end.
@@ -33,6 +35,16 @@ pub fn Ends.both(self) -> [Span; 2] {
   [Span { start: 0, end: @middle.start }, Span { start: @middle.end, end: @frames }]
 }
 
+// Returns the clip less a little of this end. A small step spares a whole chirp that comes a little
+// farther in.
+pub fn Ends.without(self, end: End) -> Span {
+  step = @middle.start / 2 + 1
+  match end {
+    :head => Span { start: step, end: @frames }
+    :tail => Span { start: 0, end: @frames - step }
+  }
+}
+
 // The filter starts from silence, so it passes about this share of the energy in the first brink.
 const rising = 0.5
 
@@ -42,26 +54,21 @@ const shortest = 1.1
 // It also has to be heard as evenly as if by this share of the microphones.
 const least_evenness = 0.85
 
-// If too little is left of a peak's sound to trust its place, returns the clip less a little of
-// that end. `survey` has to be of what the pass hears, or of what's left of it.
-pub fn Ends.without_cut(self, pass: Pass, survey: Survey, peak: Peak) -> Span? {
-  [head, tail] = @both()
+// If too little is left of a peak's sound to trust its place, returns the end that cuts it.
+// `survey` has to be of what the pass hears, or of what's left of it.
+pub fn cut_end(pass: Pass, survey: Survey, peak: Peak) -> End? {
+  ends = Ends.new(pass)
+  [head, tail] = ends.both()
   (early, late) = (survey.lined_up_in(head, peak.position), survey.lined_up_in(tail, peak.position))
   if 2.0 * (early + late) <= survey.lined_up(peak) { return none }
 
   Agreement { by_channel, by_frame } = survey.agreement(peak.position)
-  at_cut = max(by_frame.first_items(@brink).sum() / rising, by_frame.last_items(@brink).sum())
-  is_brief = at_cut * shortest * F64(@crossing) > by_frame.sum() * F64(@brink)
+  at_cut =
+    max(by_frame.first_items(ends.brink).sum() / rising, by_frame.last_items(ends.brink).sum())
+  is_brief = at_cut * shortest * F64(ends.crossing) > by_frame.sum() * F64(ends.brink)
   even = evenness(by_channel, pass.row.loudnesses(peak.position), faults.silent_in(pass.heard))
   if not is_brief and even >= least_evenness { return none }
-
-  // A small step spares a whole chirp that comes a little farther in.
-  step = @middle.start / 2 + 1
-  if early >= late {
-    Span { start: step, end: @frames }
-  } else {
-    Span { start: 0, end: @frames - step }
-  }
+  if early >= late { :head } else { :tail }
 }
 
 // This is 1 if each microphone agrees with the others as much as its loudness says, and a half if

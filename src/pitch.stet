@@ -160,8 +160,27 @@ pub fn Spectrum.new(
   Spectrum { band, rate, bins }
 }
 
+// These shares of a sound's energy say how much of it has to be outside the band. The first two are
+// of what the filter keeps, and the last is of what was sung. That's a little over half, so that a
+// song with half of its energy in the band is safe.
+const plainly_outside = 0.75
+const partly_outside = 0.25
+const half_outside = 0.55
+
+pub fn Spectrum.is_plainly_outside(self) -> Bool { @is_outside(plainly_outside) }
+
+pub fn Spectrum.is_partly_outside(self) -> Bool {
+  @is_outside(partly_outside) and not @is_half_inside()
+}
+
+// Whether about half of the sound was close enough to the band, before it was filtered.
+fn Spectrum.is_half_inside(self) -> Bool {
+  bins = @bins.map(bin => Bin { ..bin, energy: bin.energy / @passed(bin.pitch, least_gain) })
+  not Spectrum { band: @band, rate: @rate, bins }.is_outside(half_outside)
+}
+
 // Whether over this share of the energy is too far outside the band for a song.
-pub fn Spectrum.is_outside(self, share: F64) -> Bool {
+fn Spectrum.is_outside(self, share: F64) -> Bool {
   outside = @bins.filter(bin => not is_near(@band, bin.pitch, leeway))
   outside.sum(bin => bin.energy) > share * @bins.sum(bin => bin.energy)
 }
@@ -172,12 +191,6 @@ const least_gain = 0.01
 // The share of the energy at this pitch that the filter keeps, if its gain is at least `least`.
 fn Spectrum.passed(self, pitch: F64, least: F64) -> F64 {
   max(@band.gain_at(pitch, @rate), least).powi(2)
-}
-
-// Whether about half of the sound was close enough to the band, before it was filtered.
-pub fn Spectrum.is_half_inside(self) -> Bool {
-  bins = @bins.map(bin => Bin { ..bin, energy: bin.energy / @passed(bin.pitch, least_gain) })
-  not Spectrum { band: @band, rate: @rate, bins }.is_outside(0.55)
 }
 
 // The clicks at a pulse's two ends make ripples in its spectrum, about this many hertz apart.

@@ -3,6 +3,7 @@ import math
 import parallel
 import ./blocks { hop }
 import ./distance { Spread }
+import ./ends { End }
 import ./filter { Band }
 import ./geometry { Grid, Point, Row }
 import ./recording { Recording }
@@ -175,13 +176,16 @@ fn agreements(rest: Recording, delays: [Size], frames: Span, among: Span) -> Lis
   })
 }
 
+fn end_size(clip: Recording, row: Row, band: Band) -> Size {
+  min(row.longest_delay(clip.rate) + band.settling(clip.rate, clip.frames), clip.frames / 2)
+}
+
 // A sound is cut short if it's mostly at the clip's ends, and is either brief and right at one, or
 // unevenly heard. No microphone may be silent.
-pub fn without_cut(rest: Recording, row: Row, band: Band, place: Point) -> Span? {
+pub fn cut_end(rest: Recording, row: Row, band: Band, place: Point) -> End? {
   (frames, delays, crossing) =
     (rest.frames, row.delays(place, rest.rate), row.longest_delay(rest.rate))
-  settled = band.settling(rest.rate, frames)
-  (reach, brink) = (min(crossing + settled, frames / 2), settled / 2)
+  (reach, brink) = (end_size(rest, row, band), band.settling(rest.rate, frames) / 2)
   clip = Span { start: 0, end: frames }
   (head, tail) = (Span { start: 0, end: reach }, Span { start: frames - reach, end: frames })
   (early, late) =
@@ -199,10 +203,15 @@ pub fn without_cut(rest: Recording, row: Row, band: Band, place: Point) -> Span?
   is_even =
     gains.sum() > 0.0 and gains.sum().powi(2) >= 0.85 * F64(row.count) * math.dot(gains, gains)
   if is_even and not is_brief { return none }
-  if early >= late {
-    Span { start: reach / 2 + 1, end: frames }
+  if early >= late { :head } else { :tail }
+}
+
+pub fn without_end(clip: Recording, row: Row, band: Band, end: End) -> Span {
+  reach = end_size(clip, row, band)
+  if end is :head {
+    Span { start: reach / 2 + 1, end: clip.frames }
   } else {
-    Span { start: 0, end: frames - reach / 2 - 1 }
+    Span { start: 0, end: clip.frames - reach / 2 - 1 }
   }
 }
 

@@ -7,12 +7,12 @@
 import ./between { near_lines }
 import ./beyond
 import ./distance { Spread }
-import ./ends { Ends }
+import ./ends { End, Ends }
 import ./filter { Band }
 import ./geometry { Grid, Point }
+import ./kind { Kind }
 import ./leftover { Loudness }
 import ./pass { Pass }
-import ./pitch { Spectrum }
 import ./recording { Recording }
 import ./span { Span }
 import ./steering { EnergyMap }
@@ -42,7 +42,6 @@ pub fn Singers.bearings(self) -> List<Int> {
 // A peak that the search has taken. It's subtracted at `source`, which is its position unless it
 // comes from a little beyond the map.
 type Sound { kind: Kind, position: Point, source: Point, power: F64, spread: Spread }
-type Kind = on_map | beyond_map | out_of_band | cut(rest: Span)
 
 // Subtracting a singer leaves a trace of it, so peaks 22 dB below the first aren't trusted.
 const faintest_level = 0.0063
@@ -100,25 +99,35 @@ type Picker { pass: Pass, grid: Grid, least_power: F64 = 0.0 }
 // the clip that's left if it isn't whole.
 fn Picker.sounds_from(self, first: Sound) -> (List<Sound>, Span?) {
   var sounds = List<Sound>(), silenced = List<Point>()
-  var part = if first.kind is :cut(rest) {
-    rest
+  var stop = if first.kind is :cut_at(end) {
+    @stop_at(end)
   } else {
     (sounds, silenced) = ([first], [first.source])
-    @add_sounds(edit sounds, edit silenced) else return (sounds, none)
+    @add_sounds(edit sounds, edit silenced)
   }
 
-  while part.size() >= @pass.row.longest_delay(@pass.heard.rate) {
+  var shortened: Span? = none
+  while stop is :at_cut(next_part) {
+    offset = shortened?.start else 0
+    part = Span { start: offset + next_part.start, end: offset + next_part.end }
+    shortened = part
+    if part.size() < @pass.row.longest_delay(@pass.heard.rate) { break }
+
     shorter = @pass.heard.part(part)
-    rest = Picker { ..self, pass: @pass.on_part(shorter) }.add_sounds(edit sounds, edit silenced)
-      else break
-    part = Span { start: part.start + rest.start, end: part.start + rest.end }
+    stop = Picker { ..self, pass: @pass.on_part(shorter) }.add_sounds(edit sounds, edit silenced)
   }
 
-  (sounds, part)
+  (sounds, shortened)
 }
 
-// If this stops at a cut chirp, it returns the part of the clip to go on with.
-fn Picker.add_sounds(self, edit sounds: List<Sound>, edit silenced: List<Point>) -> Span? {
+// Why a picker has stopped. After a cut chirp, `next_part` of what it heard is still to be
+// searched.
+type Stop = finished | at_cut(next_part: Span)
+
+fn Picker.stop_at(self, end: End) -> Stop { :at_cut(Ends.new(@pass).without(end)) }
+
+// Adds the peaks that stand out to `silenced`, and those that aren't traces to `sounds`.
+fn Picker.add_sounds(self, edit sounds: List<Sound>, edit silenced: List<Point>) -> Stop {
   // A row can only tell apart fewer sounds than it has microphones.
   var foreseen: Outlook? = none
   while silenced.size < @pass.row.count - 1 {
@@ -138,14 +147,14 @@ fn Picker.add_sounds(self, edit sounds: List<Sound>, edit silenced: List<Point>)
     }
 
     if not sounds.any(singer => next.is_trace_of(singer, @pass, @grid.step)) {
-      if next.kind is :cut(rest) { return rest }
+      if next.kind is :cut_at(end) { return @stop_at(end) }
       sounds.push(next)
     }
 
     silenced.push(next.source)
   }
 
-  none
+  :finished
 }
 
 // The energy that's left without some singers, and its strongest peak if that stands out. `rival`
@@ -245,47 +254,15 @@ fn Picker.unexplained(self, silenced: [Point], another: Point) -> F64 {
   without_singers(@pass.heard, @pass.row, copy silenced + [another], :strict).loudness().energy
 }
 
-// `kind` is what the sound is if it's in the band, and isn't cut short.
-fn Picker.describe(self, survey: Survey, peak: Peak, kind: Kind) -> Sound {
+// `singer` is what the sound is if it's in the band, and isn't cut short.
+fn Picker.describe(self, survey: Survey, peak: Peak, singer: Kind) -> Sound {
   Sound {
-    kind: @reason_to_drop(survey, peak) else kind,
+    kind: Kind.of_peak(@pass, survey, peak, singer),
     position: peak.position,
     source: peak.position,
     power: power(survey, peak),
     spread: distance.spread(survey, peak),
   }
-}
-
-fn Picker.reason_to_drop(self, survey: Survey, peak: Peak) -> Kind? {
-  spectrum = survey.spectrum(peak.position, @pass.band)
-  if spectrum.is_outside(0.75) { return :out_of_band }
-
-  // A cut spreads a song's pitch, so it's judged before the finer signs of another band.
-  clip_ends = Ends.new(@pass)
-  if clip_ends.without_cut(@pass, survey, peak) is some(rest) { return :cut(rest) }
-
-  // Until the recording is trimmed, a quarter of a sound being outside is enough to call for that.
-  // Then what's left of such a sound is mostly at the edge of the band, or is only its clicks.
-  if not @pass.is_trimmed and spectrum.is_outside(0.25) and not spectrum.is_half_inside() {
-    return :out_of_band
-  }
-
-  looks_spilled = if @pass.is_trimmed {
-    not spectrum.has_peak()
-  } else {
-    spectrum.is_spill_from_below()
-  }
-
-  if looks_spilled and spectrum.may_be_spill(@whole_spectrum(peak.position)) {
-    :out_of_band
-  } else {
-    none
-  }
-}
-
-fn Picker.whole_spectrum(self, place: Point) -> Spectrum {
-  whole = without_singers(@pass.original, @pass.row, [])
-  Survey.new(whole, @pass.row, whole.loudness()).spectrum(place, @pass.band)
 }
 
 // A strict fit can leave a loud trace, so its peak doesn't count beside a singer.

@@ -114,7 +114,8 @@ fn plain_find(whole: Recording, map: EnergyMap) -> Singers {
 
     is_trace =
       found.any(singer => candidate.is_trace_of(singer, Pass.new(heard, row, band), grid.step))
-    if candidate.kind is :cut(left) and not is_trace {
+    if candidate.kind is :cut_at(end) and not is_trace {
+      left = plain.without_end(heard, row, band, end)
       start = (shortened?.start else 0) + left.start
       shortened = Span { start, end: start + left.size() }
       heard = heard.part(left)
@@ -181,9 +182,9 @@ fn peak_on(map: EnergyMap) -> Peak {
   Peak { position: map.grid.point(map.peak()), energy: map.energies[map.peak()] }
 }
 
-fn plain_sound(rest: Recording, peak: Peak, kind: Kind) -> Sound {
+fn plain_sound(rest: Recording, peak: Peak, singer: Kind) -> Sound {
   Sound {
-    kind: plain.without_cut(rest, row, band, peak.position).map(left => Kind.cut(left)) else kind,
+    kind: plain.cut_end(rest, row, band, peak.position).map(end => Kind.cut_at(end)) else singer,
     position: peak.position,
     source: peak.position,
     power: plain_power(rest, peak.energy),
