@@ -3,10 +3,11 @@ import parallel
 import cpu/simd512
 import ./blocks { Block, block, hop, only, silence, spoiled }
 
-// What a microphone heard, and the sounds that cancel the singers in it. Each sound's song starts a
-// block before the channel does.
-pub data Channel { samples: [F32], sounds: List<Sound> }
-pub data Sound { song: [F64], song_factor: F64, slope_factor: F64 }
+// What a microphone heard, and what has to be added to it to cancel each singer.
+pub data Channel { samples: [F32], cancellations: List<Cancellation> }
+
+// A multiple of a singer's song, and one of its slope. The song starts a block before the channel.
+pub data Cancellation { song: [F64], song_factor: F64, slope_factor: F64 }
 
 // Reading this much of each channel in turn keeps the songs in the processor's fastest cache.
 pub const run = 4 * hop
@@ -83,7 +84,7 @@ pub simd fn Channel.read(self, first: Size, edit out: [F32]) {
 
 // The block at `frame` has to be inside the clip.
 pub inline fn Channel.left(self, frame: Int, ahead: Size, edit out: Block) {
-  @with_sounds(block_at(@samples, frame, ahead), frame, edit out)
+  @with_cancellations(block_at(@samples, frame, ahead), frame, edit out)
 }
 
 // This block can be anywhere, and is silent outside the clip.
@@ -95,7 +96,7 @@ pub simd fn Channel.left_near_edge(self, frame: Int) -> Block {
   var heard = [F32(0); block]
   heard[start..end].copy_from(@samples[frame + start..frame + end])
   var left = silence()
-  @with_sounds(heard, frame, edit left)
+  @with_cancellations(heard, frame, edit left)
   only(left, start, end)
 }
 
@@ -104,17 +105,17 @@ pub fn within_clip(frame: Int, frames: Size) -> (Int, Int) {
   ((-frame).clamp(0, block), (frames - frame).clamp(0, block))
 }
 
-// The slope of a sum is the sum of the slopes, so one serves for all of the sounds.
-inline fn Channel.with_sounds(self, heard: [F32], frame: Int, edit out: Block) {
+// The slope of a sum is the sum of the slopes, so one serves for all of the cancellations.
+inline fn Channel.with_cancellations(self, heard: [F32], frame: Int, edit out: Block) {
   var left = blocks.load_narrow(heard), sloping = silence()
-  for sound in @sounds {
+  for cancellation in @cancellations {
     blocks.add_twice(
-      sound.song,
+      cancellation.song,
       block + frame,
       edit left,
-      sound.song_factor,
+      cancellation.song_factor,
       edit sloping,
-      sound.slope_factor,
+      cancellation.slope_factor,
     )
   }
 

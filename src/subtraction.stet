@@ -6,7 +6,7 @@ import parallel
 import cpu/simd512
 import ./blocks { Block, Vector, add_products, add_scaled, block, hop, only, silence, spoiled }
 import ./geometry { Point, Row, SampleRate }
-import ./leftover { Channel, Loudness, Sound, within_clip }
+import ./leftover { Channel, Loudness, Cancellation, within_clip }
 import ./recording { Recording }
 
 // How a singer's song is fitted to each channel.
@@ -220,8 +220,12 @@ simd fn Voice.estimate_strictly(
     for index, channel in channels {
       arrival = @arrivals[index]
       (frame, weight) = (time - arrival.delay, arrival.loudness * scale)
-      for sound in channel.sounds {
-        add_scaled(edit song, blocks.load(sound.song, block + frame), weight * sound.song_factor)
+      for cancellation in channel.cancellations {
+        add_scaled(
+          edit song,
+          blocks.load(cancellation.song, block + frame),
+          weight * cancellation.song_factor,
+        )
       }
     }
 
@@ -300,13 +304,13 @@ fn Voice.song_fronts(self, channels: [Channel]) -> List<([F64], Int)> {
   from channels
 
   var fronts = List<([F64], Int)>()
-  for other in 0..channels[0].sounds.size {
+  for other in 0..channels[0].cancellations.size {
     remaining = List.filled_by(
       channels.size,
-      index => channels[index].sounds[other].song.size + @arrivals[index].delay,
+      index => channels[index].cancellations[other].song.size + @arrivals[index].delay,
     )
     leader = remaining.find_min_by(size => size) else panic("a row has microphones")
-    fronts.push((channels[leader].sounds[other].song, 3 * block - @arrivals[leader].delay))
+    fronts.push((channels[leader].cancellations[other].song, 3 * block - @arrivals[leader].delay))
   }
 
   fronts
@@ -338,18 +342,18 @@ simd fn Voice.song_near_edge(self, channels: [Channel], time: Int, edit lefts: [
 pub fn Rest.channels(self) -> List<Channel> {
   var channels = List<Channel>()
   for index, samples in @recording.channels {
-    var sounds = List<Sound>()
+    var cancellations = List<Cancellation>()
     for voice in @voices {
       if voice.song.is_empty() { continue }
       Arrival { delay, song_share, slope_share, .. } = voice.arrivals[index]
-      sounds.push(Sound {
+      cancellations.push(Cancellation {
         song: voice.song[delay..],
         song_factor: -song_share,
         slope_factor: -slope_share,
       })
     }
 
-    channels.push(Channel { samples, sounds })
+    channels.push(Channel { samples, cancellations })
   }
 
   channels

@@ -1,7 +1,12 @@
-// Answers questions about the map of what's left of a recording, without making that map.
+// Answers questions about what's left of a recording, without making its map.
 //
-// Estimates rule out most positions. Those that they can't are measured by delay and sum, so each
-// answer is exactly the one that the whole map would give.
+// Most of them are about that map, such as where its peak is. Estimates rule out most positions.
+// Those that they can't are measured by delay and sum, so each answer is exactly the one that the
+// whole map would give.
+//
+// The others describe the sound that lines up at one place, so that its kind can be judged.
+// `spectrum` says which pitches it has. `lined_up`, `lined_up_in` and `agreement` say how much of
+// it there is, when it's heard, and by which microphones.
 import parallel
 import ./beam { Tracks }
 import ./bounds { Bounds, shortlist }
