@@ -1,7 +1,74 @@
-// These tests run the real main on a simulated machine. The clips are short, to keep them quick.
+// What the tests in commands/ share. Those run the real main on a simulated machine, mostly on a
+// recording called a.wav. The clips are short, to keep them quick.
 import server/scenarios { CommandResult, read_file, read_file_bytes, run_command, write_file }
 
-fn with_tool(scene: fn()) { scenarios.run(main, autostart: false, scene) }
+pub fn with_tool(scene: fn()) { scenarios.run(main, autostart: false, scene) }
+
+pub const small_clip =
+  "simulate -o a.wav --seconds 0.02 --microphones 6 --spacing 0.1 --cricket 0.08,0.2"
+
+pub const small_map = "map a.wav --spacing 0.1 --width 0.24 --depth 0.3"
+pub const small_census = "census a.wav --spacing 0.1 --width 0.24 --depth 0.3"
+pub const default_band = Band { low: 3000.0, high: 7000.0 }
+pub const few = "With under ten working microphones, singers are often missed or misplaced."
+
+// Three of these eight microphones hiss. The second and the seventh are the loudest, and the fifth
+// only stands out once they're left out.
+pub const three_hissing: [u8] = embed "../test/hiss.wav"
+
+pub fn has_file(path: Str) -> Bool { read_file_bytes(path) is not none }
+
+pub fn saved_bytes() -> List<u8> { read_file_bytes("a.wav") else panic("it was saved") }
+
+pub fn saved_recording() -> Recording { wav.decode(saved_bytes()) }
+
+pub fn save_recording(recording: Recording) { write_file("a.wav", wav.encode(recording)) }
+
+// A file of just these frames of a.wav. It's made without the code that the commands cut parts
+// with.
+pub fn saved_part(start: Size, end: Size) -> List<u8> {
+  whole = saved_recording()
+  channels = whole.channels.map(channel => copy channel[start..end])
+  wav.encode(Recording { rate: whole.rate, frames: end - start, channels })
+}
+
+pub fn edit_recording(change: fn(edit Recording)) {
+  var recording = saved_recording()
+  change(edit recording)
+  save_recording(recording)
+}
+
+// It hisses at full volume, until this frame or the end of a.wav.
+pub fn make_second_microphone_hiss(until: Size? = none) {
+  var rng = random.new(1)
+  edit_recording((edit recording) => {
+    for frame in 0..(until else recording.frames) {
+      recording.channels[1][frame] = F32(2.0 * rng.float() - 1.0)
+    }
+  })
+}
+
+// A tone at 10 kHz.
+pub fn whine(frame: Size) -> F32 { F32(0.9 * (1.31 * F64(frame)).sin()) }
+
+// Unlike `wav.encode`, this writes any number of channels, and samples of any width in bytes.
+pub fn wav_file(channels: Int, rate: Int, width: Int, samples: [u8]) -> List<u8> {
+  concat([
+    "RIFF",
+    u32(36 + samples.size).le_bytes(),
+    "WAVEfmt ",
+    u32(16).le_bytes(),
+    u16(1).le_bytes(),
+    u16(channels).le_bytes(),
+    u32(rate).le_bytes(),
+    u32(rate * channels * width).le_bytes(),
+    u16(channels * width).le_bytes(),
+    u16(8 * width).le_bytes(),
+    "data",
+    u32(samples.size).le_bytes(),
+    samples,
+  ])
+}
 
 test "simulate writes a recording, and says what's in it" with scenarios {
   with_tool(() => {
@@ -15,7 +82,7 @@ test "simulate writes a recording, and says what's in it" with scenarios {
         """,
     }
 
-    recording = wav.decode(read_file_bytes("a.wav") else panic("it was saved"))
+    recording = saved_recording()
     expect (recording.channels.size, recording.rate, recording.frames) == (16, 48_000, 480)
   })
 }
@@ -69,13 +136,6 @@ test "simulate refuses what it can't record, and writes nothing" with scenarios 
   })
 }
 
-const small_clip =
-  "simulate -o a.wav --seconds 0.02 --microphones 6 --spacing 0.1 --cricket 0.08,0.2"
-
-const few = "With under ten working microphones, singers are often missed or misplaced."
-
-const small_map = "map a.wav --spacing 0.1 --width 0.24 --depth 0.3"
-
 test "map finds the cricket that simulate placed, and admits its limits" with scenarios {
   with_tool(() => {
     expect run_command(small_clip).exit_code == 0
@@ -102,9 +162,7 @@ test "a part gives the report and the CSV of a file that holds just that part" w
     expect run_command(small_clip).exit_code == 0
     result = run_command("{small_map} {options} --csv part.csv")
 
-    whole = wav.decode(read_file_bytes("a.wav") else panic("it was saved"))
-    channels = whole.channels.map(channel => copy channel[start..end])
-    write_file("a.wav", wav.encode(Recording { rate: whole.rate, frames: end - start, channels }))
+    write_file("a.wav", saved_part(start, end))
     expect result.exit_code == 0 and result == run_command("{small_map} --csv cut.csv")
     expect read_file("part.csv") == read_file("cut.csv")
   })
@@ -113,14 +171,10 @@ test "a part gives the report and the CSV of a file that holds just that part" w
 test "map leaves out a noisy microphone, and says which" with scenarios {
   with_tool(() => {
     expect run_command(small_clip).exit_code == 0
-    var recording = wav.decode(read_file_bytes("a.wav") else panic("it was saved"))
-    recording.mute(1)
-    write_file("a.wav", wav.encode(recording))
+    edit_recording((edit recording) => recording.mute(1))
     without = run_command("{small_map} --csv without.csv").stdout
 
-    var rng = random.new(1)
-    recording.channels[1] = List.filled_by(recording.frames, _ => F32(2.0 * rng.float() - 1.0))
-    write_file("a.wav", wav.encode(recording))
+    make_second_microphone_hiss()
     note = "Microphone 2 was left out, for a loud sound that no singer explains.\n"
     expect run_command("{small_map} --csv a.csv").stdout
       == without.replace("Microphone 2 heard almost nothing.\n", note)
@@ -129,24 +183,21 @@ test "map leaves out a noisy microphone, and says which" with scenarios {
   })
 }
 
-// A tone at 10 kHz.
-fn whine(frame: Size) -> F32 { F32(0.9 * (1.31 * F64(frame)).sin()) }
-
 test "a loud sound outside the band is mapped, but isn't listed" with scenarios {
   with_tool(() => {
     expect run_command(small_clip).exit_code == 0
-    var recording = wav.decode(read_file_bytes("a.wav") else panic("it was saved"))
-    recording.channels = List.filled_by(6, index => List.filled_by(recording.frames, frame => {
-      whine(frame + 2 * index) + recording.channels[index][frame] / 20.0
-    }))
+    edit_recording((edit recording) => {
+      recording.channels = List.filled_by(6, index => List.filled_by(recording.frames, frame => {
+        whine(frame + 2 * index) + recording.channels[index][frame] / 20.0
+      }))
+    })
 
-    write_file("a.wav", wav.encode(recording))
     text = run_command("{small_map} --csv a.csv").stdout
     expect text.contains("     1        0.08        0.20         0.0")
       and not text.contains("\n     2   ")
     expect text.contains("dB.\n\nA sound outside the band was left off the list.\n{few}\nDistance")
 
-    heard = Band { low: 3000.0, high: 7000.0 }.apply(wav.decode(wav.encode(recording)))
+    heard = default_band.apply(saved_recording())
     map = Listener.new(heard, Row { count: 6, spacing: 0.1 }).map(Grid.covering(0.24, 0.3, 0.02))
     var csv = List<u8>()
     report.write_csv(map, bytes => csv.extend(bytes))
@@ -157,10 +208,11 @@ test "a loud sound outside the band is mapped, but isn't listed" with scenarios 
 test "a microphone that whines above the band is left out, with no other line" with scenarios {
   with_tool(() => {
     expect run_command(small_clip).exit_code == 0
-    var recording = wav.decode(read_file_bytes("a.wav") else panic("it was saved"))
-    recording.channels = recording.channels.map(channel => channel.map(sample => sample / 5.0))
-    recording.channels[1] = List.filled_by(recording.frames, frame => whine(frame))
-    write_file("a.wav", wav.encode(recording))
+    edit_recording((edit recording) => {
+      recording.channels = recording.channels.map(channel => channel.map(sample => sample / 5.0))
+      recording.channels[1] = List.filled_by(recording.frames, frame => whine(frame))
+    })
+
     expect run_command(small_map).stdout.contains("dB.\n\nMicrophone 2 was left out")
   })
 }
@@ -195,10 +247,6 @@ test "too few channels are refused before a part or a band that doesn't suit the
   })
 }
 
-// Three of these eight microphones hiss. The second and the seventh are the loudest, and the fifth
-// only stands out once they're left out.
-const three_hissing: [u8] = embed "../test/hiss.wav"
-
 test "at most a quarter of the row is left out, and the report names each one" with scenarios {
   with_tool(() => {
     write_file("hiss.wav", three_hissing)
@@ -220,9 +268,10 @@ test "microphones aren't left out because the others are unplugged" with scenari
     expect run_command(
       "simulate -o a.wav --seconds 0.04 --spacing 0.1 --cricket -0.6,0.3"
     ).exit_code == 0
-    var recording = wav.decode(read_file_bytes("a.wav") else panic("it was saved"))
-    for channel in live..16 { recording.mute(channel) }
-    write_file("a.wav", wav.encode(recording))
+    edit_recording((edit recording) => {
+      for channel in live..16 { recording.mute(channel) }
+    })
+
     result = run_command("map a.wav --spacing 0.1 --width 1.2 --depth 0.3 --step 0.1")
     expect result.stdout.contains("     1       -0.60        0.30")
     expect not result.stdout.contains("left out")
@@ -298,10 +347,10 @@ test "a microphone is named just if three that aren't left out are over 1,000 ti
 ) with scenarios {
   recording = hiss_through(copy first[..] + more.first_items(11))
   with_tool(() => {
-    write_file("a.wav", wav.encode(recording))
+    save_recording(recording)
     text = run_command("{if is_census { "census" } else { "map" }} {tiny_map}").stdout
 
-    heard = Band { low: 3000.0, high: 7000.0 }.apply(wav.decode(wav.encode(recording)))
+    heard = default_band.apply(saved_recording())
     left_out = numbers_in(text, " was left out")
     kept = List
       .filled_by(heard.channels.size, index => index + 1)
@@ -323,7 +372,7 @@ test "any row is refused, or warned of once, just if too few microphones work" (
   var wirings = List.filled(2 + count % 13, Wiring.good)
   for (index, wiring) in faults.first_items(5) { wirings[index % wirings.size] = wiring }
   with_tool(() => {
-    write_file("a.wav", wav.encode(hiss_through(wirings)))
+    save_recording(hiss_through(wirings))
     command = if is_census { "census" } else { "map" }
     step = if is_coarse { 0.1 } else { 0.02 }
     result = run_command("{command} a.wav --spacing 0.03 --width 0.1 --depth 0.1 --step {step}")
@@ -374,7 +423,7 @@ test "map and census refuse a missing or damaged recording" with scenarios {
       == CommandResult { exit_code: 1, stderr: "crickets: \"a.wav\": no such file or folder\n" }
 
     expect run_command(small_clip).exit_code == 0
-    whole = read_file_bytes("a.wav") else panic("it was saved")
+    whole = saved_bytes()
     write_file("a.wav", whole[..whole.size - 1])
     expect run_command(command) == CommandResult {
       exit_code: 1,
@@ -425,7 +474,7 @@ test "any samples at all can be mapped" (frames: List<(i8, i16, Bool)>) with sce
   ]
 
   with_tool(() => {
-    write_file("a.wav", wav.encode(Recording { rate: 16_000, frames: frames.size, channels }))
+    save_recording(Recording { rate: 16_000, frames: frames.size, channels })
 
     // Sound crosses this row within one sample, so only an empty clip is too short.
     for command in ["map", "census --slice 0.001"] {
@@ -434,8 +483,6 @@ test "any samples at all can be mapped" (frames: List<(i8, i16, Bool)>) with sce
     }
   })
 }
-
-const small_census = "census a.wav --spacing 0.1 --width 0.24 --depth 0.3"
 
 test "a census says when the cricket sang, counting from the recording's start" with scenarios {
   (options, slices, sang) = each(
@@ -498,10 +545,7 @@ test "a census names the microphones that were left out, and when" with scenario
 test "a microphone that hisses in one slice is only left out of that one" with scenarios {
   with_tool(() => {
     expect run_command(small_clip).exit_code == 0
-    var recording = wav.decode(read_file_bytes("a.wav") else panic("it was saved"))
-    var rng = random.new(1)
-    for frame in 0..480 { recording.channels[1][frame] = F32(2.0 * rng.float() - 1.0) }
-    write_file("a.wav", wav.encode(recording))
+    make_second_microphone_hiss(until: 480)
     expect run_command("{small_census} --slice 0.01").stdout.contains(
       "dB.\n\nMicrophone 2 was left out, for a loud sound that no singer explains. (0-0.01 s)\n{few}\nDist"
     )
@@ -529,8 +573,6 @@ const duet = "simulate -o a.wav --seconds 0.04 --microphones 8 --spacing 0.1 --c
 const duet_map = "--spacing 0.1 --width 0.6 --depth 0.4"
 const duet_census = "census a.wav {duet_map}"
 
-fn has_file(path: Str) -> Bool { read_file_bytes(path) is not none }
-
 test "each row gets a clip, and the report and the CSV stay the same" with scenarios {
   with_tool(() => {
     expect run_command(duet).exit_code == 0
@@ -550,10 +592,7 @@ test "a clip replaces a file of its name, and other files stay" with scenarios {
     for name in ["singer-1.wav", "singer-2.wav", "notes.txt"] { write_file("clips/{name}", "old") }
     expect run_command("{small_census} --from 0.005 --to 0.015 --clips clips").exit_code == 0
 
-    whole = wav.decode(read_file_bytes("a.wav") else panic("it was saved"))
-    channels = whole.channels.map(channel => copy channel[240..720])
-    expect read_file_bytes("clips/singer-1.wav")
-      == wav.encode(Recording { rate: whole.rate, frames: 480, channels })
+    expect read_file_bytes("clips/singer-1.wav") == saved_part(240, 720)
     expect read_file("clips/singer-2.wav") == "old" and read_file("clips/notes.txt") == "old"
   })
 }
@@ -584,7 +623,7 @@ test "if the folder or a clip can't be written, there's a reason and no report" 
 test "a census that would save a clip over its recording saves nothing" with scenarios {
   with_tool(() => {
     expect run_command(duet).exit_code == 0
-    before = read_file_bytes("a.wav") else panic("it was saved")
+    before = saved_bytes()
     write_file("clips/singer-2.wav", before)
     expect run_command("census clips/singer-2.wav {duet_map} --to 0.02 --csv a.csv --clips ./clips")
       == CommandResult {
@@ -652,33 +691,12 @@ fn widened(file: [u8], width: Int) -> List<u8> {
   wav_file(file.load_le16(22), file.load_le32(24), width, samples)
 }
 
-// Unlike `wav.encode`, this writes any number of channels, and samples of any width in bytes.
-fn wav_file(channels: Int, rate: Int, width: Int, samples: [u8]) -> List<u8> {
-  concat([
-    "RIFF",
-    u32(36 + samples.size).le_bytes(),
-    "WAVEfmt ",
-    u32(16).le_bytes(),
-    u16(1).le_bytes(),
-    u16(channels).le_bytes(),
-    u32(rate).le_bytes(),
-    u32(rate * channels * width).le_bytes(),
-    u16(channels * width).le_bytes(),
-    u16(8 * width).le_bytes(),
-    "data",
-    u32(samples.size).le_bytes(),
-    samples,
-  ])
-}
-
 test "a clip keeps the recording's rate and bits, and a microphone that's left out" with scenarios {
   width = each(2, 3, 4)
   with_tool(() => {
     expect run_command("{small_clip} --rate 44100").exit_code == 0
-    var recording = wav.decode(read_file_bytes("a.wav") else panic("it was saved"))
-    var rng = random.new(1)
-    recording.channels[1] = List.filled_by(recording.frames, _ => F32(2.0 * rng.float() - 1.0))
-    file = widened(wav.encode(recording), width)
+    make_second_microphone_hiss()
+    file = widened(saved_bytes(), width)
     write_file("a.wav", file)
     expect run_command("{small_census} --clips clips").stdout.contains("Microphone 2 was left out")
     expect read_file_bytes("clips/singer-1.wav") == file
