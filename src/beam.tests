@@ -34,14 +34,22 @@ fn random_tracks(edit rng: random.Rng, channel_count: Size, frames: Size) -> Tra
   Tracks { channels, frames }
 }
 
-fn expect_agreement(seed: Int, channel_count: Size, frames: Size, count: Size, longest: Size) {
+// Compares a fast version with the plain one, on drawn samples and `count` drawn positions.
+pub fn expect_agreement(
+  fast: fn(Tracks, [Delays]) -> List<Int>,
+  seed: Int,
+  channel_count: Size,
+  frames: Size,
+  count: Size,
+  longest: Size,
+) {
   var rng = random.new(seed), positions = List<Delays>()
   tracks = random_tracks(edit rng, channel_count, frames)
   for _ in 0..count {
     positions.push(List.filled_by(channel_count, _ => rng.between(0, longest)))
   }
 
-  expect energies(tracks, positions) == plain_energies(tracks, positions)
+  expect fast(tracks, positions) == plain_energies(tracks, positions)
 }
 
 test "the vector version agrees with the plain one" (
@@ -51,16 +59,16 @@ test "the vector version agrees with the plain one" (
   count: u8,
   longest: u8,
 ) {
-  expect_agreement(seed, 1 + channels % 20, frames % 1200, count % 4, longest)
+  expect_agreement(energies, seed, 1 + channels % 20, frames % 1200, count % 4, longest)
 }
 
 test "they agree at the edges of a span and of a tile" {
   frames = each(0, 1, span - 1, span, span + 1, tile - 1, tile, tile + 1, 2 * tile + 1)
-  expect_agreement(1, 3, frames, 2, each(0, 1, span, 2100))
+  expect_agreement(energies, 1, 3, frames, 2, each(0, 1, span, 2100))
 }
 
 test "they agree at the edges of a batch" {
-  expect_agreement(2, 2, 20, each(0, batch - 1, batch, batch + 1, 2 * batch + 1), 9)
+  expect_agreement(energies, 2, 2, 20, each(0, batch - 1, batch, batch + 1, 2 * batch + 1), 9)
 }
 
 test "the loudest clip doesn't wrap" {
@@ -79,5 +87,5 @@ test "they agree on either side of the shortest clip that's walked" {
   frames = each(8191, 8192)
   tracks = Tracks { channels: [List.filled(frames, i16(0))], frames }
   expect walk.is_worthwhile(tracks, 240, 5) == (frames == 8192)
-  expect_agreement(3, 2, frames, 240, 5)
+  expect_agreement(energies, 3, 2, frames, 240, 5)
 }

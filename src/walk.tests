@@ -1,20 +1,4 @@
-import random
-import ./beam { loudest, plain_energies }
-
-fn expect_agreement(seed: Int, channel_count: Size, frames: Size, count: Size, longest: Size) {
-  var rng = random.new(seed), channels = List<List<i16>>(), positions = List<Delays>()
-  limit = loudest(channel_count)
-  for _ in 0..channel_count {
-    channels.push(List.filled_by(frames, _ => i16(rng.between(-limit, limit))))
-  }
-
-  for _ in 0..count {
-    positions.push(List.filled_by(channel_count, _ => rng.between(0, longest)))
-  }
-
-  tracks = Tracks { channels, frames }
-  expect energies(tracks, positions) == plain_energies(tracks, positions)
-}
+import ./beam { expect_agreement, loudest }
 
 test "a walk agrees with the plain version" (
   seed: Int,
@@ -23,15 +7,17 @@ test "a walk agrees with the plain version" (
   count: u8,
   longest: u8,
 ) {
-  expect_agreement(seed, 1 + channels % 6, frames % 1200, count % 12, longest % 9)
+  expect_agreement(energies, seed, 1 + channels % 6, frames % 1200, count % 12, longest % 9)
 }
 
 test "they agree at the edges of a tile, and if a delay is longer than a stretch" {
   whole = lanes * depth
-  expect_agreement(1, 3, each(0, 1, whole - 3, whole, whole + 1), 6, each(0, 3, 300))
+  expect_agreement(energies, 1, 3, each(0, 1, whole - 3, whole, whole + 1), 6, each(0, 3, 300))
 }
 
-test "they agree on more positions than one route takes" { expect_agreement(2, 3, 20, 520, 12) }
+test "they agree on more positions than one route takes" {
+  expect_agreement(energies, 2, 3, 20, 520, 12)
+}
 
 test "the loudest clip doesn't wrap" {
   channel_count = each(1, 2, 16)
