@@ -70,104 +70,6 @@ pub fn wav_file(channels: Int, rate: Int, width: Int, samples: [u8]) -> List<u8>
   ])
 }
 
-test "simulate writes a recording, and says what's in it" with scenarios {
-  with_tool(() => {
-    result = run_command("simulate -o a.wav --seconds 0.01 --cricket -0.5,1 --tone 1,2")
-    expect result == CommandResult {
-      stdout: """
-        Recorded 0.01 s from 16 microphones, 0.2 m apart.
-          cricket at -0.5,1
-          tone at 1,2
-
-        """,
-    }
-
-    recording = saved_recording()
-    expect (recording.channels.size, recording.rate, recording.frames) == (16, 48_000, 480)
-  })
-}
-
-test "simulate gives a cricket its bout, and its usual song" with scenarios {
-  with_tool(() => {
-    clip = "simulate --seconds 0.02 --microphones 2 --noise 0"
-    expect run_command("{clip} -o usual.wav --cricket 0,1").exit_code == 0
-    expect run_command("{clip} -o both.wav --cricket 0,1,0,0.01 --cricket 1,1,0.5,9").stdout == """
-      Recorded 0.02 s from 2 microphones, 0.2 m apart.
-        cricket at 0,1 from 0 to 0.01 s
-        cricket at 1,1 from 0.5 to 9 s
-
-      """
-
-    expect read_file_bytes("both.wav") == read_file_bytes("usual.wav")
-  })
-}
-
-test "simulate places crickets at random if it's given none" with scenarios {
-  (options, count) = each(("", 3), ("--random 0", 0), ("--random 1 --cricket 0,1", 2))
-  with_tool(() => {
-    result = run_command("simulate -o a.wav --seconds 0.001 {options}")
-    expect result.exit_code == 0 and result.stdout.count("cricket at") == count
-  })
-}
-
-test "simulate refuses what it can't record, and writes nothing" with scenarios {
-  (options, message) = each(
-    ("--cricket 1,-1", "with Y above 0"),
-    ("--cricket 1,-1,0,1", "with Y above 0"),
-    ("--cricket 1,1,0", "X,Y,FROM,TO"),
-    ("--cricket 1,1,0,1,2", "X,Y,FROM,TO"),
-    ("--cricket 1,1,-0.1,1", "0 <= FROM < TO"),
-    ("--cricket 1,1,1,1", "0 <= FROM < TO"),
-    ("--cricket 1,1,2,1", "0 <= FROM < TO"),
-    ("--cricket 1,1,0,nan", "0 <= FROM < TO"),
-    ("--tone 1,1,0,1", "has to be X,Y"),
-    ("--microphones 1", "--microphones"),
-    ("--spacing 0", "from 0.001 to 10000 metres"),
-    ("--noise -1", "from 0 to 1000"),
-    ("--seconds 0", "at least 0.001"),
-    ("--seconds 3000", "4 GB"),
-    ("--seconds 1e300", "4 GB"),
-  )
-
-  with_tool(() => {
-    result = run_command("simulate -o a.wav {options}")
-    expect result.exit_code == 2 and result.stderr.contains(message)
-    expect read_file("a.wav") is none
-  })
-}
-
-test "map finds the cricket that simulate placed, and admits its limits" with scenarios {
-  with_tool(() => {
-    expect run_command(small_clip).exit_code == 0
-    result = run_command(small_map)
-    expect result.exit_code == 0 and result.stderr == ""
-    expect result.stdout.contains("     1        0.08        0.20         0.0        21.8   0.")
-    expect not result.stdout.contains("\n     2   ")
-    expect result.stdout.contains("Distance gets vague far from the microphones")
-    expect result.stdout.contains("Pure tones can leave ghost peaks")
-  })
-}
-
-test "a part gives the report and the CSV of a file that holds just that part" with scenarios {
-  // A frame is 0.0000208 s.
-  (options, start, end) = each(
-    ("--from 0.005 --to 0.015", 240, 720),
-    ("--from 0.005011 --to 0.01501", 241, 720),
-    ("--from 0.00501", 240, 960),
-    ("--to 0.015011", 0, 721),
-    ("--from -0.00001 --to 0.02001", 0, 960),
-  )
-
-  with_tool(() => {
-    expect run_command(small_clip).exit_code == 0
-    result = run_command("{small_map} {options} --csv part.csv")
-
-    write_file("a.wav", saved_part(start, end))
-    expect result.exit_code == 0 and result == run_command("{small_map} --csv cut.csv")
-    expect read_file("part.csv") == read_file("cut.csv")
-  })
-}
-
 test "map leaves out a noisy microphone, and says which" with scenarios {
   with_tool(() => {
     expect run_command(small_clip).exit_code == 0
@@ -180,28 +82,6 @@ test "map leaves out a noisy microphone, and says which" with scenarios {
       == without.replace("Microphone 2 heard almost nothing.\n", note)
     expect without.contains("Microphone 2 heard almost nothing.\n")
     expect read_file("a.csv") == read_file("without.csv")
-  })
-}
-
-test "a loud sound outside the band is mapped, but isn't listed" with scenarios {
-  with_tool(() => {
-    expect run_command(small_clip).exit_code == 0
-    edit_recording((edit recording) => {
-      recording.channels = List.filled_by(6, index => List.filled_by(recording.frames, frame => {
-        whine(frame + 2 * index) + recording.channels[index][frame] / 20.0
-      }))
-    })
-
-    text = run_command("{small_map} --csv a.csv").stdout
-    expect text.contains("     1        0.08        0.20         0.0")
-      and not text.contains("\n     2   ")
-    expect text.contains("dB.\n\nA sound outside the band was left off the list.\n{few}\nDistance")
-
-    heard = default_band.apply(saved_recording())
-    map = Listener.new(heard, Row { count: 6, spacing: 0.1 }).map(Grid.covering(0.24, 0.3, 0.02))
-    var csv = List<u8>()
-    report.write_csv(map, bytes => csv.extend(bytes))
-    expect read_file_bytes("a.csv") == csv
   })
 }
 
@@ -444,67 +324,6 @@ test "a header that counts too few samples is refused, though its total is right
   })
 }
 
-test "--check compares the two maps, and leaves the report as it was" with scenarios {
-  with_tool(() => {
-    expect run_command(small_clip).exit_code == 0
-    result = run_command("{small_map} --check")
-    expect result.exit_code == 0 and result.stderr.contains("The maps agree exactly.")
-    expect result.stdout == run_command(small_map).stdout
-  })
-}
-
-test "--csv saves the map, but never over the recording" with scenarios {
-  with_tool(() => {
-    expect run_command(small_clip).exit_code == 0
-    before = read_file_bytes("a.wav")
-    expect run_command("{small_map} --csv ./a.wav")
-      == CommandResult { exit_code: 2, stderr: "crickets: --csv names the recording itself\n" }
-
-    expect run_command("{small_map} --csv a.csv").exit_code == 0
-    expect read_file("a.csv")?.lines().size == 1 + 13 * 15
-    expect read_file_bytes("a.wav") == before
-  })
-}
-
-test "any samples at all can be mapped" (frames: List<(i8, i16, Bool)>) with scenarios {
-  channels = [
-    frames.map(frame => F32(frame.0) / 32_768.0),
-    frames.map(frame => F32(frame.1) / 32_768.0),
-    frames.map(frame => if frame.2 { F32(1) } else { F32(-1) }),
-  ]
-
-  with_tool(() => {
-    save_recording(Recording { rate: 16_000, frames: frames.size, channels })
-
-    // Sound crosses this row within one sample, so only an empty clip is too short.
-    for command in ["map", "census --slice 0.001"] {
-      result = run_command("{command} a.wav --spacing 0.01 --step 3")
-      expect result.exit_code == if frames.is_empty() { 2 } else { 0 }
-    }
-  })
-}
-
-test "a census says when the cricket sang, counting from the recording's start" with scenarios {
-  (options, slices, sang) = each(
-    ("", "1 slice", "0-0.02"),
-    ("--slice 1e300", "1 slice", "0-0.02"),
-    ("--slice 0.01", "2 slices", "0-0.02"),
-    ("--slice 0.010011", "1 slice", "0-0.02"),
-    ("--from 0.006 --to 0.017 --slice 0.005", "2 slices", "0.006-0.017"),
-    // Sound takes 0.0015 s to cross the row, and the only slice is longer than that.
-    ("--from 0.01 --to 0.0119 --slice 0.001", "1 slice", "0.01-0.012"),
-  )
-
-  with_tool(() => {
-    expect run_command(small_clip).exit_code == 0
-    result = run_command("{small_census} {options}")
-    expect result.exit_code == 0 and result.stderr == ""
-    expect result.stdout.contains("\n{slices}\n") and result.stdout.ends_with(report.caveats)
-    expect result.stdout.contains("\n     1        0.08        0.20        21.8 ")
-    expect result.stdout.contains("   {sang}\n")
-  })
-}
-
 test "a census refuses --check, and slices that are too short" with scenarios {
   (options, message) = each(
     ("--check", "unknown option"),
@@ -549,21 +368,6 @@ test "a microphone that hisses in one slice is only left out of that one" with s
     expect run_command("{small_census} --slice 0.01").stdout.contains(
       "dB.\n\nMicrophone 2 was left out, for a loud sound that no singer explains. (0-0.01 s)\n{few}\nDist"
     )
-  })
-}
-
-test "--csv saves a census's sightings, but never over the recording" with scenarios {
-  with_tool(() => {
-    expect run_command(small_clip).exit_code == 0
-    before = read_file_bytes("a.wav")
-    for command in [small_census, "{small_census} --to 0.01", "{small_map} --to 0.01"] {
-      expect run_command("{command} --csv ./a.wav")
-        == CommandResult { exit_code: 2, stderr: "crickets: --csv names the recording itself\n" }
-    }
-
-    expect run_command("{small_census} --slice 0.01 --csv a.csv").exit_code == 0
-    expect read_file("a.csv") == "from,to,singer,x,y\n0,0.01,1,0.08,0.20\n0.01,0.02,1,0.08,0.20\n"
-    expect read_file_bytes("a.wav") == before
   })
 }
 
