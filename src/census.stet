@@ -1,22 +1,18 @@
 // Works out who sang when, from the singers that were found in each slice of a recording.
-import ./faults { Faults }
-import ./singers { Found, Singers }
+import ./remarks { Remark }
+import ./singers { Found }
 import ./span { Span }
 
 // An entry in one slice's table. `singer` is the index of its row in the census.
 pub data Sighting { slice: Span, singer: Size, found: Found }
 
-// Something beyond the map, on the bearing that it was first heard on.
-pub data FarSinger { degrees: Int, slices: List<Span> }
+// A remark as it was first made, and the slices that it was made about.
+pub data TimedRemark { remark: Remark, slices: List<Span> }
 
 pub type Census {
   pub readonly sightings: List<Sighting> = [],
   firsts: List<Found> = [],  // each singer's first sighting, which later ones are compared with
-  pub readonly beyond: List<FarSinger> = [],  // in the order that they were first heard
-  pub readonly out_of_band: List<Span> = [],  // the slices that had a sound outside the band
-  pub readonly muted: Map<Size, List<Span>> = Map(),  // the slices that left each microphone out
-  pub readonly silent: Map<Size, List<Span>> = Map(),  // the slices that each was silent in
-  pub readonly most_faults: Size = 0,  // the most microphones that failed in any one slice
+  pub readonly remarks: List<TimedRemark> = [],  // in the order that they were first made
   pub readonly end: Size = 0,  // where the latest slice ended
 }
   // Each sighting has a row, and each row has a sighting.
@@ -37,31 +33,28 @@ pub type Census {
 
 pub fn Census.new() -> Census { Census {} }
 
-pub fn Census.add(edit self, slice: Span, singers: Singers, faults: Faults = Faults {}) {
+// Adds one slice's table, and the remarks that go below it.
+pub fn Census.add(edit self, slice: Span, listed: [Found], remarks: [Remark] = []) {
   require @end <= slice.start < slice.end
 
   // Each entry in the table becomes one sighting, with this slice's time, and nothing else does.
   spec known = (old @sightings).size
-  claim @sightings.size == known + singers.listed.size
+  claim @sightings.size == known + listed.size
   claim identical(@sightings[..known], (old @sightings)[..])
-  claim every index, found in singers.listed {
+  claim every index, found in listed {
     @sightings[known + index].slice == slice and identical(@sightings[known + index].found, found)
   }
 
   @end = slice.end
   var taken = List<Size>()
-  for found in singers.listed {
+  for found in listed {
     singer = best_fit(@firsts, taken, found) else @firsts.size
     if singer == @firsts.size { @firsts.push(found) }
     taken.push(singer)
     @sightings.push(Sighting { slice, singer, found })
   }
 
-  for degrees in singers.bearings() { add_bearing(edit @beyond, slice, degrees) }
-  if not singers.out_of_band.is_empty() { @out_of_band.push(slice) }
-  for index in faults.muted { @muted.get_or_insert(index, []).push(slice) }
-  for index in faults.silent { @silent.get_or_insert(index, []).push(slice) }
-  @most_faults = max(@most_faults, faults.count())
+  for remark in remarks { add_remark(edit @remarks, slice, remark) }
 }
 
 // Of the singers that fit and aren't `taken`, returns the nearest, and then the earliest.
@@ -84,14 +77,23 @@ fn fits(first: Found, found: Found) -> Bool {
 // Places lie on a grid, so distances are often equal but for their last bits. That has to be a tie.
 fn to_compare(distance: F64) -> F64 { distance.round_to(9) }
 
-// A bearing joins the nearest that's close enough, and then the earliest.
-fn add_bearing(edit beyond: List<FarSinger>, slice: Span, degrees: Int) {
-  if beyond.find_min_by(far => (far.degrees - degrees).abs()) is some(nearest)
-      and (beyond[nearest].degrees - degrees).abs() <= most_degrees_apart {
-    beyond[nearest].slices.push(slice)
-  } else {
-    beyond.push(FarSinger { degrees, slices: [slice] })
+fn add_remark(edit known: List<TimedRemark>, slice: Span, remark: Remark) {
+  match find_repeated(known, remark) {
+    some(index) => known[index].slices.push(slice)
+    none => known.push(TimedRemark { remark, slices: [slice] })
   }
+}
+
+// Returns the index of the known remark that this one repeats. A bearing repeats the nearest that's
+// close enough, and then the earliest.
+fn find_repeated(known: [TimedRemark], remark: Remark) -> Size? {
+  :bearing(degrees) = remark else return known.find_where(each => each.remark == remark)
+  gaps = known.map(each => {
+    if each.remark is :bearing(first) { (first - degrees).abs() } else { Int.max_value() }
+  })
+
+  nearest = try gaps.find_min_by(gap => gap)
+  if gaps[nearest] <= most_degrees_apart { nearest } else { none }
 }
 
 // A row of the census: a singer's middle sighting, and the slices that it was sighted in.

@@ -1,6 +1,8 @@
 import random
 import ./distance { Spread }
-import ./geometry { Grid, Point }
+import ./faults { Faults }
+import ./geometry { Grid, Point, Row }
+import ./singers { Singers }
 
 fn seen(x: F64, y: F64, nearest: F64 = 0.0, farthest: F64? = none) -> Found {
   Found { position: Point { x, y }, level: 1.0, spread: Spread { nearest, farthest } }
@@ -12,7 +14,7 @@ fn second(index: Size) -> Span { Span { start: index, end: index + 1 } }
 
 fn census_of(tables: List<List<Found>>) -> Census {
   var census = Census.new()
-  for index, listed in tables { census.add(second(index), Singers { listed }) }
+  for index, listed in tables { census.add(second(index), listed) }
   census
 }
 
@@ -72,12 +74,14 @@ test "a row shows the middle sighting by distance and then time, or the first of
 fn lines_of(bearings: List<List<F64>>) -> List<(Int, List<Size>)> {
   var census = Census.new()
   for index, heard in bearings {
-    census.add(second(index), Singers {
-      beyond: heard.map(degrees => on_bearing(degrees).position),
-    })
+    found = Singers { beyond: heard.map(degrees => on_bearing(degrees).position) }
+    census.add(second(index), [], remarks.about(found, Faults {}, Row { count: 16, spacing: 0.2 }))
   }
 
-  census.beyond.map(far => (far.degrees, far.slices.map(slice => slice.start)))
+  census.remarks.map(each => {
+    :bearing(degrees) = each.remark else panic("there are only bearings")
+    (degrees, each.slices.map(slice => slice.start))
+  })
 }
 
 test "in whole degrees, a bearing within 2 of a line's own joins it" {

@@ -9,6 +9,7 @@ import ./filter { Band }
 import ./geometry { Grid, Length, MicrophoneCount, Point, Row, SampleRate, speed_of_sound }
 import ./meadow { Bout, Meadow, Singer }
 import ./recording { Recording }
+import ./remarks
 import ./report
 import ./search { Findings, Setup }
 import ./span { Slices, Span }
@@ -205,7 +206,7 @@ fn take_census(file: cli.File, listening: Listening, options: Slicing) {
     slice = slices.get(index)
     Findings { found, faults, .. } =
       search.run(wave.decode(slice), setup, heard => setup.map(heard))
-    counted.add(slice, found, faults)
+    counted.add(slice, found.listed, remarks.about(found, faults, setup.row))
   }
 
   // The folder is made first, since the CSV may go in it.

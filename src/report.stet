@@ -3,6 +3,7 @@ import ./census { Census, Sighting }
 import ./distance { Spread }
 import ./faults { Faults }
 import ./geometry { SampleRate, speed_of_sound }
+import ./remarks { Remark }
 import ./search { Setup }
 import ./singers { Found, Singers }
 import ./span { Slices, Span }
@@ -28,11 +29,8 @@ pub fn write(
 
   var text = heading(setup, seconds)
   text.add("\n{picture}\n{singer_table(singers)}\n")
-  for degrees in singers.bearings() { text.add("{bearing_line(degrees)}\n") }
-  if not singers.out_of_band.is_empty() { text.add("{band_line}\n") }
-  for index in faults.muted { text.add("{muted_line(index)}\n") }
-  for index in faults.silent { text.add("{silent_line(index)}\n") }
-  add_warnings(edit text, setup, faults.count())
+  lines = remarks.about(singers, faults, setup.row).map(remark => Line { remark })
+  add_ending(edit text, setup, lines)
   text
 }
 
@@ -41,44 +39,20 @@ pub fn write_census(setup: Setup, rate: SampleRate, slices: Slices, census: Cens
 
   var text = heading(setup, slices.whole.seconds(rate))
   text.add("{slices.count().with_noun("slice", "slices")}\n\n{census_table(census, rate)}\n")
-  for far in census.beyond.sorted_by(each => each.degrees) {
-    text.add(with_times(bearing_line(far.degrees), far.slices, rate))
-  }
-
-  if not census.out_of_band.is_empty() { text.add(with_times(band_line, census.out_of_band, rate)) }
-  for entry in census.muted.entry_list().sorted_by(each => each.key) {
-    text.add(with_times(muted_line(entry.key), entry.value, rate))
-  }
-
-  for entry in census.silent.entry_list().sorted_by(each => each.key) {
-    text.add(with_times(silent_line(entry.key), entry.value, rate))
-  }
-
-  add_warnings(edit text, setup, census.most_faults)
+  lines = census.remarks.map(each => Line { remark: each.remark, times: times(each.slices, rate) })
+  add_ending(edit text, setup, lines)
   text
 }
 
-fn bearing_line(degrees: Int) -> Text {
-  "Something sings beyond the map, on a bearing of {degrees} degrees."
-}
+// A line below the table. Only a census's have times.
+type Line { remark: Remark, times: Text? = none }
 
-const band_line = "A sound outside the band was left off the list."
-
-fn muted_line(index: Size) -> Text {
-  "Microphone {index + 1} was left out, for a loud sound that no singer explains."
-}
-
-fn silent_line(index: Size) -> Text { "Microphone {index + 1} heard almost nothing." }
-
-fn with_times(line: Str, slices: [Span], rate: SampleRate) -> Text {
-  "{line} ({times(slices, rate)} s)\n"
-}
-
-fn add_warnings(edit text: Text, setup: Setup, fault_count: Size) {
+// Adds all that follows the table.
+fn add_ending(edit text: Text, setup: Setup, lines: [Line]) {
   claim text.ends_with(caveats)
 
-  if setup.row.count - fault_count < 10 {
-    text.add("With under ten working microphones, singers are often missed or misplaced.\n")
+  for Line { remark, times: when } in lines.sorted_by(line => line.remark.rank()) {
+    text.add("{remark.line(when)}\n")
   }
 
   if is_too_coarse(setup) {
@@ -121,7 +95,7 @@ fn singer_table(singers: Singers) -> Text {
 fn census_table(census: Census, rate: SampleRate) -> Text {
   tallies = census.tallies()
   if tallies.is_empty() {
-    return empty_table(has_bearings: not census.beyond.is_empty())
+    return empty_table(has_bearings: census.remarks.any(each => each.remark is :bearing(_)))
   }
 
   var text = census_line("Singer", ["x (m)", "y (m)", "bearing"], "distance (m)", "sang (s)")

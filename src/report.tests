@@ -110,14 +110,22 @@ fn found_at(x: F64, y: F64, nearest: F64, farthest: F64?) -> Found {
 // Four slices of a third of a second, from 10 s on. The last has half a slice more.
 const thirds = Slices { whole: Span { start: 480_000, end: 552_000 }, size: 16_000 }
 
+fn add_third(edit census: Census, index: Size, singers: Singers, faults: Faults = Faults {}) {
+  census.add(
+    thirds.get(index),
+    singers.listed,
+    remarks.about(singers, faults, setup_with(0.02).row),
+  )
+}
+
 test "a census, in full" {
   (near, far) = (found_at(-0.3, 1.56, 1.5, 1.7), found_at(-0.001, 11.0, 9.5, 12.5))
   vague = found_at(3.0, 0.1, 2.5, none)
   var census = Census.new()
-  census.add(thirds.get(0), Singers { listed: [near] })
-  census.add(thirds.get(1), Singers { listed: [far] })
-  census.add(thirds.get(2), Singers { listed: [far, near] })
-  census.add(thirds.get(3), Singers { listed: [vague, near] })
+  add_third(edit census, 0, Singers { listed: [near] })
+  add_third(edit census, 1, Singers { listed: [far] })
+  add_third(edit census, 2, Singers { listed: [far, near] })
+  add_third(edit census, 3, Singers { listed: [vague, near] })
   expect write_census(setup_with(0.02), 48_000, thirds, census) == """
     1.5 s from 16 microphones, 0.2 m apart, filtered to 3000-7000 Hz
     60,200 positions, 0.02 m apart
@@ -144,17 +152,19 @@ test "a census has each of a map's lines once, in a map's order, with its times"
   (left, right) = (Point { x: -5.03, y: 6.0 }, Point { x: 3.1, y: 9.0 })
   beside = Point { x: 3.3, y: 9.0 }
   var census = Census.new()
-  census.add(
-    thirds.get(0),
+  add_third(
+    edit census,
+    0,
     Singers { beyond: [right, beside] },
     Faults { muted: [10], silent: [4] },
   )
-  census.add(
-    thirds.get(1),
+  add_third(
+    edit census,
+    1,
     Singers { out_of_band: [left, right] },
     Faults { muted: [1, 10], silent: [0, 4] },
   )
-  census.add(thirds.get(3), Singers { beyond: [beside, left], out_of_band: [left] })
+  add_third(edit census, 3, Singers { beyond: [beside, left], out_of_band: [left] })
   expect write_census(setup_with(0.02), 48_000, thirds, census).ends_with("""
     No singer stands out inside the map.
 
@@ -175,16 +185,16 @@ test "a census warns of few microphones if too many fail in the same slice" {
     (Faults { muted: [7], silent: [0, 8, 9, 10, 11, 12] }, true),
   )
   var census = Census.new()
-  census.add(thirds.get(0), Singers {}, Faults { silent: [1, 2, 3, 4, 5, 6] })
-  census.add(thirds.get(1), Singers {}, second)
-  census.add(thirds.get(2), Singers {})
+  add_third(edit census, 0, Singers {}, Faults { silent: [1, 2, 3, 4, 5, 6] })
+  add_third(edit census, 1, Singers {}, second)
+  add_third(edit census, 2, Singers {})
   expect write_census(setup_with(0.02), 48_000, thirds, census).contains("under ten") == is_warned
 }
 
 test "a census's CSV has each sighting's own place, in the order taken" {
   var census = Census.new(), csv = List<u8>()
-  census.add(thirds.get(0), Singers { listed: [found_at(0.8, 1.2, 1.4, 1.5)] })
-  census.add(thirds.get(3), Singers {
+  add_third(edit census, 0, Singers { listed: [found_at(0.8, 1.2, 1.4, 1.5)] })
+  add_third(edit census, 3, Singers {
     listed: [found_at(-0.001, 3.0, 2.5, none), found_at(0.82, 1.22, 1.4, 1.5)],
   })
 
