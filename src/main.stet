@@ -165,18 +165,9 @@ fn map_recording(file: cli.File, listening: Listening, options: Mapping) {
   io.write_stdout(report.write(setup, seconds, picture, found, faults))
 }
 
-// Two microphones can't place a singer.
-fn open_recording(bytes: [u8]) -> Wave {
-  claim if succeeds { result.format.channels >= 3 }
-
-  wave = wav.open(bytes)
-  if wave.format.channels < 3 { fail wav.Problem.too_few }
-  wave
-}
-
 // This takes the file's bytes, so that they're freed before the search.
 fn load_part(take bytes: List<u8>, options: Listening) -> (Setup, Recording) {
-  wave = open_recording(bytes)
+  wave = wav.open(bytes)
   part = options.part(wave)
   (options.setup(wave, part, "the clip"), wave.decode(part))
 }
@@ -193,7 +184,7 @@ fn take_census(file: cli.File, listening: Listening, options: Slicing) {
   claim if succeeds { io.write_stdout returned _ }
 
   bytes = io.read(file.path())
-  wave = open_recording(bytes)
+  wave = wav.open(bytes)
   rate = wave.format.rate
   slices = options.slices(listening.part(wave), rate)
 

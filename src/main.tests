@@ -20,7 +20,11 @@ pub fn has_file(path: Str) -> Bool { read_file_bytes(path) is not none }
 
 pub fn saved_bytes() -> List<u8> { read_file_bytes("a.wav") else panic("it was saved") }
 
-pub fn saved_recording() -> Recording { wav.decode(saved_bytes()) }
+pub fn saved_recording() -> Recording {
+  bytes = saved_bytes()
+  wave = wav.open(bytes)
+  wave.decode(Span { start: 0, end: wave.frames })
+}
 
 pub fn save_recording(recording: Recording) { write_file("a.wav", wav.encode(recording)) }
 

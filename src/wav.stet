@@ -8,6 +8,8 @@ import ./geometry { MicrophoneCount, SampleRate }
 import ./recording { Recording }
 import ./span { Span }
 
+// Why `open` refuses a file. `bad_channels` is for one channel or over 256, and `too_few` is for
+// two. Both messages say what `open` takes, so that nobody is sent to try two channels in vain.
 pub table Problem | message: LogLine {
   not_wav         | "it isn't a WAV file"
   truncated       | "the file is cut short"
@@ -37,22 +39,23 @@ pub data Format { channels: MicrophoneCount, rate: SampleRate, width: SampleWidt
 pub type Wave { pub readonly format: Format, pub readonly frames: Size, body: [u8] }
   claim @body.size == @frames * @format.channels * @format.width and @frames < 1 << 30
 
-pub fn decode(file: [u8]) -> Recording fails Problem {
+// The commands' reader. Two microphones can't place a singer, so it refuses two channels. But such
+// a file is well formed, and `simulate` can write one, so any damage to it is reported first.
+pub fn open(file: [u8]) -> Wave fails Problem {
   claim never panics
   claim terminates
-  claim if succeeds { result.frames < 1 << 30 }
-
-  // It takes just the files that are well formed, and gives every sample that they hold.
-  claim succeeds == (contents(file) is not none)
+  claim succeeds == (contents(file) is some((format, _)) and format.channels >= 3)
   claim if succeeds and contents(file) is some((format, body)) {
-    is_recording(result, format, body)
+    result.format == format and result.body == body
   }
 
-  wave = open(file)
-  wave.decode(Span { start: 0, end: wave.frames })
+  wave = parse(file)
+  if wave.format.channels < 3 { fail :too_few }
+  wave
 }
 
-pub fn open(file: [u8]) -> Wave fails Problem {
+// Takes just the files that are well formed, which have from 2 to 256 channels.
+fn parse(file: [u8]) -> Wave fails Problem {
   claim never panics
   claim terminates
   claim succeeds == (contents(file) is not none)

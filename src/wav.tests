@@ -15,11 +15,17 @@ fn file_of(format: Str, frames: Str) -> List<u8> {
   riff([chunk("fmt ", hex(format)), chunk("data", hex(frames))])
 }
 
+// All of a file's samples. Unlike `open`, this takes two channels, which keep these tests short.
+fn parsed(file: [u8]) -> Recording fails Problem {
+  wave = parse(file)
+  wave.decode(Span { start: 0, end: wave.frames })
+}
+
 test "the format, worked by hand" {
   recording = Recording { rate: 8000, frames: 2, channels: [[0.5, -1.0], [0.0, -0.25]] }
   file = file_of(stereo, "0040 0000 0080 00e0")
   expect encode(recording) == file
-  expect decode(file) == recording
+  expect parsed(file) == recording
 }
 
 test "full scale doesn't wrap" {
@@ -38,7 +44,7 @@ test "decoding undoes encoding" (rate: SampleRate, frames: List<(i16, i16, i16)>
     ],
   }
 
-  expect decode(encode(recording)) == recording
+  expect parsed(encode(recording)) == recording
 }
 
 test "a field recorder's file, with 24 bits, an extensible header and a chunk of odd size" {
@@ -46,25 +52,25 @@ test "a field recorder's file, with 24 bits, an extensible header and a chunk of
     + "0100 0000 0000 1000 8000 00aa00389b71"
   file =
     riff([chunk("bext", "odd"), chunk("fmt ", hex(format)), chunk("data", hex("000040 ffffff"))])
-  expect decode(file).channels == [[0.5], [-1.0 / 8_388_608.0]]
+  expect parsed(file).channels == [[0.5], [-1.0 / 8_388_608.0]]
 }
 
 test "32-bit samples" {
   file = file_of("0100 0200 401f0000 00fa0000 0800 2000", "00000020 00000080")
-  expect decode(file).channels == [[0.25], [-1.0]]
+  expect parsed(file).channels == [[0.25], [-1.0]]
 }
 
 test "a file that's cut short anywhere is refused" {
   file = file_of(stereo, "0040 0000 0080 00e0")
-  for size in 0..12 { expect decode(file[..size]) fails :not_wav }
-  for size in 12..file.size { expect decode(file[..size]) fails :truncated }
+  for size in 0..12 { expect parsed(file[..size]) fails :not_wav }
+  for size in 12..file.size { expect parsed(file[..size]) fails :truncated }
 }
 
 test "a long chunk, a tag or padding may follow the samples, but nothing longer" {
   chunks = [chunk("fmt ", hex(stereo)), chunk("data", hex("0040 0000"))]
   file = riff(chunks + List.filled(each(0, 1), chunk("iXML", " ".repeat(70_000))))
-  expect decode(concat([file, " ".repeat(65_536)])).channels == [[0.5], [0.0]]
-  expect decode(concat([file, " ".repeat(65_537)])) fails :unfinished
+  expect parsed(concat([file, " ".repeat(65_536)])).channels == [[0.5], [0.0]]
+  expect parsed(concat([file, " ".repeat(65_537)])) fails :unfinished
 }
 
 // The file's first size counts all of these.
@@ -76,8 +82,8 @@ fn filler(size: Size) -> List<u8> { List.filled(size, u8(0xaa)) }
 
 test "only 64 KB may follow the counted samples, besides tags" {
   tags = List.filled(each(0, 1, 2), chunk(each("LIST", "id3 ", "~ ~ "), filler(70_001)))
-  expect decode(followed_by(tags + [filler(65_536)])).channels == [[0.5], [0.0]]
-  expect decode(followed_by(tags + [filler(65_537)])) fails :miscounted
+  expect parsed(followed_by(tags + [filler(65_536)])).channels == [[0.5], [0.0]]
+  expect parsed(followed_by(tags + [filler(65_537)])) fails :miscounted
 }
 
 test "a tag is whole, has a printable name, isn't samples, and follows only tags" {
@@ -92,35 +98,40 @@ test "a tag is whole, has a printable name, isn't samples, and follows only tags
     List.filled(70_000, u8(0)),
   )
 
-  expect decode(followed_by([after])) fails :miscounted
+  expect parsed(followed_by([after])) fails :miscounted
 }
 
 test "a tag may follow the padding of an odd number of bytes, and may lack its own" {
   format = hex("0100 0300 401f0000 40190100 0900 1800")
   file = riff([chunk("fmt ", format), chunk("data", filler(9)), chunk("iXML", filler(70_001))])
   body = file[8..file.size - each(0, 1)]
-  expect decode(concat(["RIFF", u32(body.size).le_bytes(), body])).frames == 1
+  expect parsed(concat(["RIFF", u32(body.size).le_bytes(), body])).frames == 1
 }
 
 test "a first size that's only a placeholder counts for nothing" {
   file = file_of(stereo, "0040 0000")
   start = concat(["RIFF", hex(each("00000000", "ffffffff")), file[8..]])
-  expect decode(start) == decode(file)
-  expect decode(concat([start, " ".repeat(65_537)])) fails :unfinished
+  expect parsed(start) == parsed(file)
+  expect parsed(concat([start, " ".repeat(65_537)])) fails :unfinished
 }
 
 test "each refusal gives its reason" {
-  expect decode("RIFF....AVI LIST") fails :not_wav
-  expect decode(riff([chunk("data", [])])) fails :no_format
-  expect decode(file_of("0100 0200", "")) fails :no_format
-  expect decode(file_of("feff 0200 401f0000 007d0000 0400 1000", "")) fails :no_format
-  expect decode(file_of("0300 0200 401f0000 00fa0000 0800 2000", "")) fails :unsupported
-  expect decode(file_of("0100 0200 401f0000 803e0000 0200 0800", "")) fails :unsupported
-  expect decode(file_of("0100 0100 401f0000 803e0000 0200 1000", "")) fails :bad_channels
-  expect decode(file_of("0100 0101 401f0000 80be3e00 0202 1000", "")) fails :bad_channels
-  expect decode(file_of("0100 0200 00000000 00000000 0400 1000", "")) fails :bad_rate
-  expect decode(file_of("0100 0200 401f0000 007d0000 0600 1000", "")) fails :bad_frame_size
-  expect decode(file_of(stereo, "0040")) fails :bad_frame_size
+  expect parsed("RIFF....AVI LIST") fails :not_wav
+  expect parsed(riff([chunk("data", [])])) fails :no_format
+  expect parsed(file_of("0100 0200", "")) fails :no_format
+  expect parsed(file_of("feff 0200 401f0000 007d0000 0400 1000", "")) fails :no_format
+  expect parsed(file_of("0300 0200 401f0000 00fa0000 0800 2000", "")) fails :unsupported
+  expect parsed(file_of("0100 0200 401f0000 803e0000 0200 0800", "")) fails :unsupported
+  expect parsed(file_of("0100 0100 401f0000 803e0000 0200 1000", "")) fails :bad_channels
+  expect parsed(file_of("0100 0101 401f0000 80be3e00 0202 1000", "")) fails :bad_channels
+  expect parsed(file_of("0100 0200 00000000 00000000 0400 1000", "")) fails :bad_rate
+  expect parsed(file_of("0100 0200 401f0000 007d0000 0600 1000", "")) fails :bad_frame_size
+  expect parsed(file_of(stereo, "0040")) fails :bad_frame_size
+}
+
+test "two channels are refused, but damage is reported first" {
+  expect open(file_of(stereo, "0040 0000")) fails :too_few
+  expect open(file_of(stereo, "0040")) fails :bad_frame_size
 }
 
 test "a file holds up to 4 GB" {
@@ -156,13 +167,13 @@ test "samples of every width go to the right channel and frame" (
   count: u8,
 ) {
   (file, recording) = file_with(words, 2 + count % 4, width)
-  expect decode(file) == recording
+  expect parsed(file) == recording
 }
 
 test "they do with many frames, and with the most channels" {
   words = List.filled_by(1024, index => i32.wrap(index * 2_654_435_761))
   (file, recording) = file_with(words, each(2, 3, 256), each(2, 3, 4))
-  expect decode(file) == recording
+  expect parsed(file) == recording
 }
 
 test "a part is decoded as a file of just its frames would be" {
@@ -186,7 +197,7 @@ test "a part of a field recorder's file gets a plain header, and no tags" {
     + "0100 0000 0000 1000 8000 00aa00389b71"
   samples = chunk("data", hex("010203 040506 0708f9 0a0b0c"))
   file = riff([chunk("bext", "odd"), chunk("fmt ", hex(format)), samples, chunk("iXML", "tag")])
-  expect open(file).cut(Span { start: 1, end: 2 })
+  expect parse(file).cut(Span { start: 1, end: 2 })
     == file_of("0100 0200 401f0000 80bb0000 0600 1800", "0708f9 0a0b0c")
 }
 
