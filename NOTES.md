@@ -42,8 +42,16 @@
 - Power isn't corrected for distance.
 - The first singer may be listed between the map's positions, at a quarter step, if it's near the row
   and is stronger there than the map's peak. Off the ends of the row it has to be 5% stronger.
+- A brief sound has to stand clearer of the noise than a steady one.
+- The limit of 22 dB counts from the first sound that's found, even if that's a cut chirp that's
+  ignored, and holds for bearings too. If the first is beyond the map, a singer inside it only has to be
+  within 25 dB of the map's strongest position.
+- A peak right beside a singer, and over 11 dB fainter, is taken for a trace of it. That's within about
+  9 cm to either side, 2 m in front of the default row, and farther in front or behind. Within 25 steps
+  of the row it's 7 dB, and a third wider.
 - There are always fewer singers than microphones, counting those beyond the map.
-- A singer beyond the map or outside the band gets no mark in the picture.
+- A singer beyond the map gets no mark in the picture. A sound over a quarter beyond the band gets no
+  mark or bearing, and stays off the list even at thirty times a cricket's amplitude.
 - The lines below the table give bearings first, in whole degrees from left to right. One line for any
   sounds outside the band that stood out comes next, and then those about microphones.
 - The report warns if `--step` is over half a wavelength at `--high`.
@@ -54,18 +62,26 @@
   The picture and the CSV leave it out too, and `--check` checks each map that's made on the way.
 - A microphone is silent if three others each have over 1,000 times its energy, after filtering, even
   if it's a good one. Those that are left out count on neither side. A silent one stays in the map.
+- A microphone is working unless it's silent or left out. If under ten are, in a map or in any one
+  slice, that's the report's first warning, wherever in the row they are.
 - A chirp that's cut by either end of a slice, part or file gets no good microphone left out, and gives
   no false bearing.
 
 ### A census
+- A sighting joins an earlier singer if it's within 2 degrees of that singer's first sighting, and their
+  distance ranges overlap. If several fit, the nearest wins, and then the earliest. A row shows its
+  singer's middle sighting.
 - Distance ranges that only touch overlap, and one that ends in "or more" has no far end. Distances
   that agree to nine places are a tie. A singer's middle sighting goes by the distance of its place
   from the middle of the row. The "nearest" first sighting is the nearest on the ground.
-- A line about a bearing keeps the first bearing that it was given. A slice's bearings are taken from
-  left to right, and two of them may share a line.
-- A `--slice` that's longer than the part gives one slice.
-- The folder for clips is made first, so the CSV may go in it. The CSV is saved next, and then the
-  clips in the table's order. If one can't be written, what was saved before it stays.
+- Each line about a bearing, the band or a microphone appears once, with its times. Bearings within 2
+  degrees share a line, which keeps the first that it was given. A slice's bearings are taken from left
+  to right, and two of them may share a line.
+- A remainder that's shorter than `--slice` joins the last slice, or is the only one. Times count from
+  the recording's start, even with `--from`.
+- The folder for clips is made if it's missing, unless the table is empty. That's done first, so the CSV
+  may go in it. The CSV is saved next, and then the clips in the table's order. If one can't be written,
+  what was saved before it stays.
 - A clip has a plain header, and none of the recording's tags.
 
 ### Refusals
@@ -83,4 +99,5 @@
 ### Simulating
 - `simulate` replaces its output file, and the same options always give the same recording. It may
   make a row of two microphones.
-- A bout's times are when its chirps leave the cricket, and may run past the recording's end.
+- A bout has the chirps that leave the cricket from FROM until just before TO, which may be past the
+  recording's end.
